@@ -1,13 +1,10 @@
-// These tests run the real server on a simulated network, disk and clock.
-import server/scenarios { TestClient, anonymous, as_user, kill, start }
-
-fn sign_up(name: Str) -> TestClient {
-  as_user(name).with_login(anonymous().post("/join", "name={name}&password={name}+password", :form))
-}
+// Tests of the whole server. Each feature's own tests are beside its module.
+import server/scenarios { kill, start }
+import ./scenes { member, with_server }
 
 test "a vocabulary's name stays taken after a crash" with scenarios {
-  scenarios.run(main, () => {
-    ann = sign_up("ann")
+  with_server(() => {
+    ann = member("ann", "curator")
     expect ann.post("/vocabularies", `{"name":"topics"}`).status() == 201
     expect ann.post("/vocabularies", `{"name":"a:b"}`).status() == 400
 

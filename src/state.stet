@@ -1,6 +1,7 @@
 // The stored data, and the rules that every change to it has to pass.
 import server/saved_state { Tx }
 import server/store
+import ./roles { Role }
 
 // A name that can go in a path, or before the colon of "topics:Mercury", with no escaping.
 pub type Slug = Text
@@ -22,5 +23,13 @@ pub const database = saved_state.Database<State>.new()
 pub State is saved_state.Stored {
   keeps_members = true
 
-  fn rules(_before: State, _after: State, edit _tx: Tx) {}
+  // Routes refuse a bad request themselves. These are for the day that one of them has a bug.
+  fn rules(before: State, after: State, edit tx: Tx) {
+    // A new table won't compile until it's listed here.
+    State { vocabularies } = after
+
+    is_curator = tx.role >= Role.curator.level
+    by_curator = vocabularies.all_changes(before.vocabularies, (_, _, _) => is_curator)
+    tx.guard_rule("only a curator changes a vocabulary", by_curator)
+  }
 }

@@ -1,16 +1,31 @@
 // A vocabulary is a named set of terms.
 import error
 import json { Json }
-import server/http { Created, Reply, Request, Response, SignedIn }
+import server/http { Created, Reply, Request, Response }
 import server/verbs { Verbs }
+import ./paging { PageJson, Paging }
+import ./roles { Curator, Reader }
 import ./state { database, Description, Slug, Vocabulary }
 
-pub fn add_routes(edit router: http.Router<Text>) { router.write("POST /vocabularies", create) }
+pub fn add_routes(edit router: http.Router<Text>) {
+  router.read("GET /vocabularies", list)
+  router.write("POST /vocabularies", create)
+}
 
 data VocabularyJson is Json { name: Slug, description: Description = "" }
 
-fn create(caller: SignedIn<Text>, request: Request, new: VocabularyJson) -> Response {
-  database.write(request, caller, (state, _) => {
+fn list(_: Reader, request: Request, paging: Paging) -> PageJson<VocabularyJson> {
+  database.read(request, state => {
+    page = state.vocabularies.all().page(paging.from, paging.limit, (name, vocabulary) => {
+      VocabularyJson { name, description: vocabulary.description }
+    })
+
+    PageJson { results: page.items, next: page.next }
+  })
+}
+
+fn create(curator: Curator, request: Request, new: VocabularyJson) -> Response {
+  database.write(request, curator.caller, (state, _) => {
     if state.vocabularies.has(new.name) {
       fail error.conflict("There's already a vocabulary with that name.", code: "name_taken")
     }
