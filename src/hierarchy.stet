@@ -151,3 +151,12 @@ pub fn Hierarchy.unlink(edit self, narrower: TermId, broader: TermId) {
   @links.remove((narrower, broader))
   proof fewer_links_keep_acyclic(old self, self)
 }
+
+// Whether `rule(narrower, broader)` holds for each link that was added or removed since `before`.
+pub fn Hierarchy.all_changed_links(
+  self,
+  before: Hierarchy,
+  rule: fn(TermId, TermId) -> Bool,
+) -> Bool {
+  @links.all_changes(before.links, ((narrower, broader), _, _) => rule(narrower, broader))
+}

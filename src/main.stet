@@ -10,13 +10,16 @@ import server/http
 import server/members
 import server/saved_state
 import ./accounts
+import ./problems
 import ./roles { Role }
 import ./state { database }
+import ./terms
 import ./vocabularies
 
 fn add_routes(edit router: http.Router<Text>) {
   accounts.add_routes(edit router)
   vocabularies.add_routes(edit router)
+  terms.add_routes(edit router)
   router.health("/healthz", () => true)
 }
 
@@ -47,7 +50,7 @@ fn main() {
         port,
         http_config,
         sign_in,
-        http.coded_errors,
+        problems.render,
         add_routes,
         store: database.upkeep(),
       )

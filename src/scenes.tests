@@ -1,5 +1,6 @@
 // Helpers for the tests that run the real server, on a simulated network, disk and clock.
-import server/scenarios { TestClient, anonymous, as_user }
+import json
+import server/scenarios { Reply, TestClient, anonymous, as_user }
 import ./main
 
 pub fn with_server(scene: fn()) {
@@ -18,3 +19,30 @@ pub fn member(name: Str, role: Str) -> TestClient {
   expect log_in("root").put(path, "\{\"role\":\"{role}\"}").status() == 204
   as_user(name).with_login(joined)
 }
+
+pub const topics = "/vocabularies/topics/terms"
+
+pub fn add_term(curator: TestClient, label: Str, broader: [Text] = []) {
+  body = json.object().put("label", label).put("broader", broader).finish()
+  expect curator.post(topics, body).status() == 201
+}
+
+// Runs a scene as a curator, with a vocabulary in which Tomato has two paths to Food.
+pub fn with_topics(scene: fn(TestClient)) {
+  with_server(() => {
+    curator = member("cy", "curator")
+    expect curator.post("/vocabularies", `{"name":"topics"}`).status() == 201
+    add_term(curator, "Food")
+    for kind in ["Fruit", "Vegetable"] { add_term(curator, kind, ["Food"]) }
+    tomato = `{"label":"Tomato","synonyms":["Love apple"],"broader":["Fruit","Vegetable"]}`
+    expect curator.post(topics, tomato).status() == 201
+    scene(curator)
+  })
+}
+
+// One field of each record in a reply's list.
+pub fn column(reply: Reply, list: Str, field: Str) -> List<Text> {
+  List.filled_by(reply.int_at("{list}.size"), i => reply.text_at("{list}.{i}.{field}"))
+}
+
+pub fn labels(reply: Reply, list: Str) -> List<Text> { column(reply, list, "label") }

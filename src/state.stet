@@ -1,7 +1,8 @@
 // The stored data, and the rules that every change to it has to pass.
+import unicode
 import server/saved_state { Tx }
 import server/store
-import ./hierarchy { Hierarchy }
+import ./hierarchy { Hierarchy, TermId }
 import ./roles { Role }
 
 // A name that can go in a path, or before the colon of "topics:Mercury", with no escaping.
@@ -13,8 +14,32 @@ pub type Description = Text where it.size <= 2_000
 
 pub data Vocabulary { description: Description }
 
+// A name that a person gives to something.
+pub type Name = Text
+  where 1 <= it.char_count() <= 100
+      and it == unicode.trim(it)
+      and not it.chars.any(char => char.is_unsafe_to_print()),
+    "must be 1 to 100 printable characters, with no space at either end"
+
+pub type Synonyms = List<Name> where it.size <= 1_000
+
+pub data Term { vocabulary: Text, label: Name, synonyms: Synonyms }
+
+pub fn Term.names(self) -> List<Name> { [@label] + @synonyms }
+
+// Each key is a vocabulary and a `unicode.name_key`, so case doesn't matter.
+pub data TermIndexes { label: store.Index<(Text, Text)>, name: store.Index<(Text, Text)> }
+
+pub TermIndexes is store.Indexes<TermId, Term> {
+  fn add_keys(edit self, _id: TermId, term: Term) {
+    @label.add((term.vocabulary, unicode.name_key(term.label)))
+    for name in term.names() { @name.add_unique((term.vocabulary, unicode.name_key(name))) }
+  }
+}
+
 pub type State {
   pub vocabularies: store.Table<Text, Vocabulary> = store.Table(max_rows: 1_000),  // by name
+  pub terms: store.Table<TermId, Term, store.InMemory, TermIndexes> = store.Table(max_rows: 50_000),
   pub hierarchy: Hierarchy = Hierarchy(),
 }
 
@@ -30,10 +55,12 @@ pub State is saved_state.Stored {
   // Routes refuse a bad request themselves. These are for the day that one of them has a bug.
   fn rules(before: State, after: State, edit tx: Tx) {
     // A new table won't compile until it's listed here.
-    State { vocabularies, hierarchy } = after
+    State { vocabularies, terms, hierarchy } = after
 
     is_curator = tx.role >= Role.curator.level
     by_curator = vocabularies.all_changes(before.vocabularies, (_, _, _) => is_curator)
+      and terms.all_changes(before.terms, (_, _, _) => is_curator)
+      and hierarchy.all_changed_links(before.hierarchy, (_, _) => is_curator)
     tx.guard_rule("only a curator changes a vocabulary", by_curator)
 
     if not tx.skips_proof {

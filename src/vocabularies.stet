@@ -1,9 +1,9 @@
 // A vocabulary is a named set of terms.
-import error
 import json { Json }
 import server/http { Created, Reply, Request, Response }
 import server/verbs { Verbs }
 import ./paging { PageJson, Paging }
+import ./problems { refusal }
 import ./roles { Curator, Reader }
 import ./state { database, Description, Slug, Vocabulary }
 
@@ -26,10 +26,7 @@ fn list(_: Reader, request: Request, paging: Paging) -> PageJson<VocabularyJson>
 
 fn create(curator: Curator, request: Request, new: VocabularyJson) -> Response {
   database.write(request, curator.caller, (state, _) => {
-    if state.vocabularies.has(new.name) {
-      fail error.conflict("There's already a vocabulary with that name.", code: "name_taken")
-    }
-
+    if state.vocabularies.has(new.name) { fail refusal(:name_taken, [("name", new.name)]) }
     state.vocabularies.insert(new.name, Vocabulary { description: new.description })
     Created(new).respond()
   })

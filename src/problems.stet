@@ -1,0 +1,25 @@
+// The ways in which a request can be refused. A case's name is the "error" that the client gets.
+import error
+import json { Json }
+import server/http { Request, Response }
+
+pub table Problem   | status: u16 | message: Literal {
+  unknown_term      | 404         | "There's no such term."
+  name_taken        | 409         | "That name is already in use."
+  cycle             | 409         | "That would make a term its own ancestor."
+  too_many_synonyms | 409         | "A term can have at most 1,000 synonyms."
+}
+
+// `details` name what's in the way. They go to the client, and aren't logged.
+pub fn refusal(problem: Problem, details: [(Text, Text)] = []) -> error.Error {
+  error.with_sentence(error.new(problem.status, code: "{problem}"), problem.message, details)
+}
+
+data ErrorJson is Json { error: Text, message: Text, details: Map<Text, Text> }
+
+pub fn render(request: Request, failure: error.Error) -> Response {
+  (message, details) = failure.sentence() else return http.coded_errors(request, failure)
+  code = http.error_code(request, failure)
+  body = ErrorJson { error: code, message, details: Map.of_pairs(details) }
+  http.json(failure.status, json.encode(body))
+}

@@ -1,0 +1,175 @@
+// Terms, each with a preferred label, its synonyms and any number of broader terms.
+import error
+import json { Json }
+import unicode
+import server/http { Created, Reply, Request, Response, WithSlashes }
+import server/saved_state { Tx }
+import server/verbs { Verbs }
+import ./hierarchy { TermId }
+import ./paging { PageJson, Paging }
+import ./problems { refusal }
+import ./roles { Curator, Reader }
+import ./state { database, Name, State, Synonyms, Term }
+
+pub fn add_routes(edit router: http.Router<Text>) {
+  router.read("GET /vocabularies/:vocabulary/terms", list)
+  router.write("POST /vocabularies/:vocabulary/terms", create)
+  router.read("GET /vocabularies/:vocabulary/terms/:term*", show)
+  router.write("PATCH /vocabularies/:vocabulary/terms/:term*", update)
+}
+
+// How a request refers to a term: by its id, its label or any synonym.
+pub type Reference = Text where 1 <= it.size <= 500
+pub type References = List<Reference> where it.size <= 100
+
+pub fn get(state: State, id: TermId) -> Term {
+  state.terms.get(id) else panic("nothing refers to a term that's gone")
+}
+
+pub fn find(state: State, vocabulary: Str, reference: Str) -> TermId {
+  id = TermId { text: reference }
+  if state.terms.read(id, term => term.vocabulary == vocabulary) == true { return id }
+
+  (named, _) = state.terms.find(it => it.name, (vocabulary, unicode.name_key(reference)))
+    else fail refusal(:unknown_term, [("vocabulary", vocabulary), ("term", reference)])
+  named
+}
+
+// A term that's named twice, as by two of its synonyms, is returned once.
+pub fn find_all(state: State, vocabulary: Str, references: [Reference]) -> List<TermId> {
+  Set.of(references.map(reference => find(state, vocabulary, reference))).into_list()
+}
+
+// Leaves out the names that only repeat the label or an earlier name.
+pub fn synonyms_for(label: Str, names: [Name]) -> Synonyms {
+  var keys = Set.of([unicode.name_key(label)]), distinct = List<Name>()
+  for name in names {
+    if keys.add(unicode.name_key(name)) { distinct.push(name) }
+  }
+
+  Synonyms.of(distinct) else fail refusal(:too_many_synonyms)
+}
+
+pub fn save(edit state: State, id: TermId, take term: Term) {
+  for name in term.names() {
+    (holder, _) =
+      state.terms.find(it => it.name, (term.vocabulary, unicode.name_key(name))) else continue
+    if holder != id {
+      fail refusal(:name_taken, [("name", name), ("term", holder.text)])
+    }
+  }
+
+  state.terms.put(id, term)
+}
+
+pub fn link(edit state: State, narrower: TermId, broader: TermId) {
+  if not state.hierarchy.link(narrower, broader) {
+    fail refusal(:cycle, [
+      ("term", get(state, narrower).label),
+      ("broader", get(state, broader).label),
+    ])
+  }
+}
+
+pub data NewTerm is Json { label: Name, synonyms: Synonyms = [], broader: References = [] }
+
+pub fn add(edit state: State, edit tx: Tx, vocabulary: Str, new: NewTerm) -> TermId {
+  if not state.vocabularies.has(vocabulary) { fail error.not_found() }
+  broader = find_all(state, vocabulary, new.broader)
+  id = TermId { text: tx.new_id() }
+  synonyms = synonyms_for(new.label, new.synonyms)
+  save(edit state, id, Term { vocabulary, label: new.label, synonyms })
+  for parent in broader { link(edit state, id, parent) }
+  id
+}
+
+// A field that's left out stays as it is, and a list that's sent replaces the old one.
+pub data TermChanges {
+  label: Name? = none,
+  synonyms: Synonyms? = none,
+  broader: References? = none,
+}
+
+pub TermChanges is Json { null_is_none = false }
+
+pub fn change(edit state: State, id: TermId, changes: TermChanges) {
+  term = get(state, id)
+  if changes.broader is some(references) {
+    broader = find_all(state, term.vocabulary, references)
+    for parent in state.hierarchy.broader(id) { state.hierarchy.unlink(id, parent) }
+    for parent in broader { link(edit state, id, parent) }
+  }
+
+  // The old label still leads to the term, unless the synonyms are replaced too.
+  label = changes.label else term.label
+  synonyms = synonyms_for(label, changes.synonyms else term.names())
+  save(edit state, id, Term { ..term, label, synonyms })
+}
+
+// How a reply mentions a term.
+pub data TermLink is Json { id: Text, vocabulary: Text, label: Text }
+
+pub fn links_to(state: State, ids: [TermId]) -> List<TermLink> {
+  links = ids.map(id => {
+    state.terms.read(id, term => TermLink {
+      id: id.text,
+      vocabulary: term.vocabulary,
+      label: term.label,
+    }) else panic("nothing refers to a term that's gone")
+  })
+
+  links.sorted_by(link => (link.vocabulary[..], link.label[..]))
+}
+
+pub data TermJson is Json {
+  id: Text,
+  label: Text,
+  synonyms: List<Text>,
+  broader: List<TermLink>,
+  narrower: List<TermLink>,
+}
+
+pub fn view(state: State, id: TermId) -> TermJson {
+  term = get(state, id)
+  TermJson {
+    id: id.text,
+    label: term.label,
+    synonyms: term.synonyms,
+    broader: links_to(state, state.hierarchy.broader(id)),
+    narrower: links_to(state, state.hierarchy.narrower(id)),
+  }
+}
+
+fn list(_: Reader, request: Request, vocabulary: Str, paging: Paging) -> PageJson<TermJson> {
+  database.read(request, state => {
+    if not state.vocabularies.has(vocabulary) { fail error.not_found() }
+    by_label = state.terms.all_by(it => it.label).under(vocabulary)
+    page = by_label.page(paging.from, paging.limit, (id, _) => view(state, id))
+    PageJson { results: page.items, next: page.next }
+  })
+}
+
+fn create(curator: Curator, request: Request, vocabulary: Str, new: NewTerm) -> Response {
+  database.write(request, curator.caller, (state, tx) => {
+    id = add(edit state, edit tx, vocabulary, new)
+    Created(view(state, id)).respond()
+  })
+}
+
+fn show(_: Reader, request: Request, vocabulary: Str, term: WithSlashes) -> TermJson {
+  database.read(request, state => view(state, find(state, vocabulary, term.text)))
+}
+
+fn update(
+  curator: Curator,
+  request: Request,
+  vocabulary: Str,
+  term: WithSlashes,
+  changes: TermChanges,
+) -> Response {
+  database.write(request, curator.caller, (state, _) => {
+    id = find(state, vocabulary, term.text)
+    change(edit state, id, changes)
+    http.json_of(200, view(state, id))
+  })
+}

@@ -1,0 +1,72 @@
+import tasks
+import server/scenarios
+import ./scenes { add_term, labels, topics, with_topics }
+
+test "a term is found by its id, its label or a synonym, in any case" with scenarios {
+  with_topics(curator => {
+    tomato = curator.get("{topics}/LOVE%20APPLE")
+    expect tomato.text_at("label") == "Tomato"
+      and labels(tomato, "broader") == ["Fruit", "Vegetable"]
+    expect curator.get("{topics}/{tomato.text_at("id")}").body == tomato.body
+    expect labels(curator.get("{topics}/food"), "narrower") == ["Fruit", "Vegetable"]
+    expect curator.get("{topics}/Kale").text_at("error") == "unknown_term"
+
+    add_term(curator, "Sweet/Sour: Café")
+    expect curator.get("{topics}/sweet%2Fsour:%20CAFE%CC%81").status() == 200
+  })
+}
+
+test "terms are listed by label, a page at a time" with scenarios {
+  with_topics(curator => {
+    first = curator.get("{topics}?limit=3")
+    expect labels(first, "results") == ["Food", "Fruit", "Tomato"]
+    expect labels(curator.get("{topics}?from={first.text_at("next")}"), "results") == ["Vegetable"]
+  })
+}
+
+test "a name means one term in its vocabulary, and links stay within it" with scenarios {
+  with_topics(curator => {
+    taken = curator.post(topics, `{"label":"Quince","synonyms":["love apple"]}`)
+    expect taken.status() == 409 and taken.text_at("details.name") == "love apple"
+    expect curator.patch("{topics}/Fruit", `{"label":"FOOD"}`).text_at("error") == "name_taken"
+    for label in ["", " Kale", `Ka\nle`] {
+      expect curator.post(topics, "\{\"label\":\"{label}\"}").status() == 400
+    }
+
+    expect curator.post("/vocabularies/colors/terms", `{"label":"Tomato"}`).status() == 404
+    _ = curator.post("/vocabularies", `{"name":"colors"}`)
+    color = curator.post("/vocabularies/colors/terms", `{"label":"Tomato"}`).text_at("id")
+    expect curator.patch("{topics}/Fruit", "\{\"broader\":[\"{color}\"]}").status() == 404
+  })
+}
+
+test "a renamed term keeps its old label as a synonym" with scenarios {
+  with_topics(curator => {
+    renamed = curator.patch("{topics}/Tomato", `{"label":"love apple"}`)
+    expect renamed.json_at("synonyms") == `["Tomato"]` and renamed.int_at("broader.size") == 2
+    expect curator.patch("{topics}/Tomato", `{"synonyms":[]}`).status() == 200
+    expect curator.get("{topics}/Tomato").status() == 404
+  })
+}
+
+test "an edit that would close a cycle changes nothing" with scenarios {
+  with_topics(curator => {
+    for broader in ["Fruit", "Tomato"] {
+      refused = curator.patch("{topics}/Fruit", "\{\"broader\":[\"{broader}\"]}")
+      expect refused.status() == 409 and refused.text_at("error") == "cycle"
+    }
+
+    expect labels(curator.get("{topics}/Fruit"), "broader") == ["Food"]
+  })
+}
+
+test "two curators can't each add half of a cycle at once" with scenarios {
+  with_topics(curator => {
+    edits = [("Fruit", `{"broader":["Vegetable"]}`), ("Vegetable", `{"broader":["Fruit"]}`)]
+    statuses = simulate(only: [], () => {
+      tasks.map_index(2, i => curator.patch("{topics}/{edits[i].0}", edits[i].1).status())
+    })
+
+    expect statuses.sorted() == [200, 409]
+  })
+}
