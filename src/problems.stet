@@ -8,6 +8,7 @@ pub table Problem   | status: u16 | message: Literal {
   name_taken        | 409         | "That name is already in use."
   cycle             | 409         | "That would make a term its own ancestor."
   too_many_synonyms | 409         | "A term can have at most 1,000 synonyms."
+  too_many_tags     | 409         | "An item can have at most 100 tags."
 }
 
 // `details` name what's in the way. They go to the client, and aren't logged.

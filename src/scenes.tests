@@ -46,3 +46,10 @@ pub fn column(reply: Reply, list: Str, field: Str) -> List<Text> {
 }
 
 pub fn labels(reply: Reply, list: Str) -> List<Text> { column(reply, list, "label") }
+
+// Returns the new item's path.
+pub fn add_item(contributor: TestClient, title: Str, tags: [Text]) -> Text {
+  reply = contributor.post("/items", json.object().put("title", title).put("tags", tags).finish())
+  expect reply.status() == 201
+  "/items/{reply.text_at("id")}"
+}

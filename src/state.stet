@@ -37,10 +37,29 @@ pub TermIndexes is store.Indexes<TermId, Term> {
   }
 }
 
+pub type Title = Text where 1 <= it.size <= 500
+
+// Facts about an item, such as its department.
+pub type Fields = Map<Slug, Name> where it.size <= 20
+
+pub data Item { title: Title, description: Description, fields: Fields }
+
+pub data Tag {}
+pub data TagIndexes { term: store.Index<TermId> }
+
+pub TagIndexes is store.Indexes<(Text, TermId), Tag> {
+  fn add_keys(edit self, key: (Text, TermId), _tag: Tag) { @term.add(key.1) }
+}
+
 pub type State {
   pub vocabularies: store.Table<Text, Vocabulary> = store.Table(max_rows: 1_000),  // by name
   pub terms: store.Table<TermId, Term, store.InMemory, TermIndexes> = store.Table(max_rows: 50_000),
   pub hierarchy: Hierarchy = Hierarchy(),
+  pub items: store.Table<Text, Item> = store.Table(max_rows: 100_000),
+
+  // By item and then term. They're apart from the items so that a merge rewrites only small rows.
+  pub tags: store.Table<(Text, TermId), Tag, store.InMemory, TagIndexes> =
+    store.Table(max_rows: 1_000_000),
 }
 
 pub State is store.Tables
@@ -55,13 +74,28 @@ pub State is saved_state.Stored {
   // Routes refuse a bad request themselves. These are for the day that one of them has a bug.
   fn rules(before: State, after: State, edit tx: Tx) {
     // A new table won't compile until it's listed here.
-    State { vocabularies, terms, hierarchy } = after
+    State { vocabularies, terms, hierarchy, items, tags } = after
 
     is_curator = tx.role >= Role.curator.level
     by_curator = vocabularies.all_changes(before.vocabularies, (_, _, _) => is_curator)
       and terms.all_changes(before.terms, (_, _, _) => is_curator)
       and hierarchy.all_changed_links(before.hierarchy, (_, _) => is_curator)
     tx.guard_rule("only a curator changes a vocabulary", by_curator)
+
+    is_contributor = tx.role >= Role.contributor.level
+    by_contributor = items.all_changes(before.items, (_, _, _) => is_contributor)
+      and tags.all_changes(before.tags, (_, _, _) => is_contributor)
+    tx.guard_rule("only a contributor changes an item", by_contributor)
+
+    tags_are_real = tags.all_changes(
+      before.tags,
+      ((item, term), _, tag) => tag is none or (items.has(item) and terms.has(term)),
+    )
+      and items.all_changes(
+        before.items,
+        (id, _, item) => item is not none or tags.count_under(id) == 0,
+      )
+    tx.guard_rule("a tag is of an item and a term that exist", tags_are_real)
 
     if not tx.skips_proof {
       // No route can make a term its own ancestor.

@@ -40,6 +40,19 @@ pub fn find_all(state: State, vocabulary: Str, references: [Reference]) -> List<
   Set.of(references.map(reference => find(state, vocabulary, reference))).into_list()
 }
 
+// Outside a vocabulary, a name is written after its vocabulary's, as in "topics:Mercury".
+pub fn find_anywhere(state: State, reference: Str) -> TermId {
+  if reference.cut(':') is (vocabulary, some(name)) { return find(state, vocabulary, name) }
+
+  id = TermId { text: reference }
+  if not state.terms.has(id) { fail refusal(:unknown_term, [("term", reference)]) }
+  id
+}
+
+pub fn find_all_anywhere(state: State, references: [Reference]) -> List<TermId> {
+  Set.of(references.map(reference => find_anywhere(state, reference))).into_list()
+}
+
 // Leaves out the names that only repeat the label or an earlier name.
 pub fn synonyms_for(label: Str, names: [Name]) -> Synonyms {
   var keys = Set.of([unicode.name_key(label)]), distinct = List<Name>()

@@ -1,0 +1,115 @@
+// The library's items, and the tags that contributors give them.
+import error
+import json { Json }
+import server/http { Created, Reply, Request, Response, WithSlashes }
+import server/saved_state { Tx }
+import server/verbs { Verbs }
+import ./hierarchy { TermId }
+import ./problems { refusal }
+import ./roles { Contributor, Reader }
+import ./state { database, Description, Fields, Item, State, Tag, Title }
+import ./terms { References, TermLink }
+
+pub fn add_routes(edit router: http.Router<Text>) {
+  router.write("POST /items", create)
+  router.read("GET /items/:id", show)
+  router.write("PATCH /items/:id", update)
+  router.write("DELETE /items/:id", delete)
+  router.write("PUT /items/:id/tags/:term*", put_tag)
+  router.write("DELETE /items/:id/tags/:term*", delete_tag)
+}
+
+// A merge or a split never adds to an item's tags, so neither has to check this.
+const max_tags = 100
+
+pub fn get(state: State, id: Str) -> Item { error.found(state.items.get(id)) }
+
+pub fn tags(state: State, id: Str) -> List<TermId> {
+  state.tags.all().under(id).keys().map(key => key.1)
+}
+
+// Gives an item these tags, beside those that it has.
+pub fn tag(edit state: State, id: Str, added: [TermId]) {
+  if not state.items.has(id) { fail error.not_found() }
+  for term in added { state.tags.put((id, term), Tag {}) }
+  if state.tags.count_under(id) > max_tags { fail refusal(:too_many_tags) }
+}
+
+pub data NewItem is Json {
+  title: Title,
+  description: Description = "",
+  fields: Fields = Map(),
+  tags: References = [],
+}
+
+pub fn add(edit state: State, edit tx: Tx, new: NewItem) -> Text {
+  id = tx.new_id()
+  state.items.insert(id, Item {
+    title: new.title,
+    description: new.description,
+    fields: new.fields,
+  })
+
+  tag(edit state, id, terms.find_all_anywhere(state, new.tags))
+  id
+}
+
+pub data ItemJson is Json {
+  id: Text,
+  title: Text,
+  description: Text,
+  fields: Fields,
+  tags: List<TermLink>,
+}
+
+pub fn view(state: State, id: Str) -> ItemJson {
+  Item { title, description, fields } = get(state, id)
+  ItemJson { id, title, description, fields, tags: terms.links_to(state, tags(state, id)) }
+}
+
+fn create(contributor: Contributor, request: Request, new: NewItem) -> Response {
+  database.write(request, contributor.caller, (state, tx) => {
+    id = add(edit state, edit tx, new)
+    Created(view(state, id)).respond()
+  })
+}
+
+fn show(_: Reader, id: Str) -> ItemJson { view(database.state(), id) }
+
+// A field that's left out stays as it is.
+data ItemChanges { title: Title? = none, description: Description? = none, fields: Fields? = none }
+ItemChanges is Json { null_is_none = false }
+
+fn update(contributor: Contributor, request: Request, id: Str, changes: ItemChanges) -> Response {
+  database.write(request, contributor.caller, (state, _) => {
+    var item = get(state, id)
+    if changes.title is some(title) { item.title = title }
+    if changes.description is some(description) { item.description = description }
+    if changes.fields is some(fields) { item.fields = fields }
+    state.items.put(id, item)
+    http.json_of(200, view(state, id))
+  })
+}
+
+fn delete(contributor: Contributor, request: Request, id: Str) -> Response {
+  database.write(request, contributor.caller, (state, _) => {
+    if not state.items.has(id) { fail error.not_found() }
+    state.items.remove(id)
+    _ = state.tags.remove_range(:under(id))
+    http.empty(204)
+  })
+}
+
+fn put_tag(contributor: Contributor, request: Request, id: Str, term: WithSlashes) -> Response {
+  database.write(request, contributor.caller, (state, _) => {
+    tag(edit state, id, [terms.find_anywhere(state, term.text)])
+    http.json_of(200, view(state, id))
+  })
+}
+
+fn delete_tag(contributor: Contributor, request: Request, id: Str, term: WithSlashes) -> Response {
+  database.write(request, contributor.caller, (state, _) => {
+    state.tags.remove((id, terms.find_anywhere(state, term.text)))
+    http.json_of(200, view(state, id))
+  })
+}
