@@ -13,6 +13,7 @@ import ./accounts
 import ./items
 import ./problems
 import ./roles { Role }
+import ./searches
 import ./state { database }
 import ./terms
 import ./vocabularies
@@ -22,6 +23,7 @@ fn add_routes(edit router: http.Router<Text>) {
   vocabularies.add_routes(edit router)
   terms.add_routes(edit router)
   items.add_routes(edit router)
+  searches.add_routes(edit router)
   router.health("/healthz", () => true)
 }
 

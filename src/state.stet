@@ -51,6 +51,10 @@ pub TagIndexes is store.Indexes<(Text, TermId), Tag> {
   fn add_keys(edit self, key: (Text, TermId), _tag: Tag) { @term.add(key.1) }
 }
 
+// Finds the items that count under every term of `all_of`, under at least one of `any_of` unless
+// that's empty, and under none of `none_of`.
+pub data Query { all_of: List<TermId>, any_of: List<TermId>, none_of: List<TermId> }
+
 pub type State {
   pub vocabularies: store.Table<Text, Vocabulary> = store.Table(max_rows: 1_000),  // by name
   pub terms: store.Table<TermId, Term, store.InMemory, TermIndexes> = store.Table(max_rows: 50_000),
@@ -63,6 +67,10 @@ pub type State {
 }
 
 pub State is store.Tables
+
+pub spec fn State.has_tag(self, item: Text, term: TermId) -> Bool {
+  @tags.row((item, term)) is not none
+}
 
 pub proof fn new_state_is_acyclic() { claim State {}.hierarchy.is_acyclic() }
 
