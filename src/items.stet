@@ -4,6 +4,7 @@ import json { Json }
 import server/http { Created, Reply, Request, Response, WithSlashes }
 import server/saved_state { Tx }
 import server/verbs { Verbs }
+import ./groups
 import ./hierarchy { TermId }
 import ./problems { refusal }
 import ./roles { Contributor, Reader }
@@ -33,6 +34,7 @@ pub fn tag(edit state: State, id: Str, added: [TermId]) {
   if not state.items.has(id) { fail error.not_found() }
   for term in added { state.tags.put((id, term), Tag {}) }
   if state.tags.count_under(id) > max_tags { fail refusal(:too_many_tags) }
+  groups.check_tags(state, tags(state, id))
 }
 
 pub data NewItem is Json {

@@ -10,6 +10,7 @@ import server/http
 import server/members
 import server/saved_state
 import ./accounts
+import ./groups
 import ./items
 import ./problems
 import ./roles { Role }
@@ -24,6 +25,7 @@ fn add_routes(edit router: http.Router<Text>) {
   terms.add_routes(edit router)
   items.add_routes(edit router)
   searches.add_routes(edit router)
+  groups.add_routes(edit router)
   router.health("/healthz", () => true)
 }
 

@@ -9,6 +9,8 @@ pub table Problem   | status: u16 | message: Literal {
   cycle             | 409         | "That would make a term its own ancestor."
   too_many_synonyms | 409         | "A term can have at most 1,000 synonyms."
   too_many_tags     | 409         | "An item can have at most 100 tags."
+  item_breaks_group | 409         | "An item would have two terms from one group."
+  term_breaks_group | 409         | "A term would count under two terms of one group."
 }
 
 // `details` name what's in the way. They go to the client, and aren't logged.

@@ -53,3 +53,8 @@ pub fn add_item(contributor: TestClient, title: Str, tags: [Text]) -> Text {
   expect reply.status() == 201
   "/items/{reply.text_at("id")}"
 }
+
+pub fn add_group(curator: TestClient, name: Str, terms: [Text]) {
+  body = json.object().put("terms", terms).finish()
+  expect curator.put("/vocabularies/topics/groups/{name}", body).status() == 200
+}

@@ -37,6 +37,16 @@ pub TermIndexes is store.Indexes<TermId, Term> {
   }
 }
 
+pub type GroupKey = (Text, Text)  // its vocabulary and its name
+pub data Group { terms: List<TermId> }
+pub data GroupIndexes { member: store.Index<TermId> }
+
+pub GroupIndexes is store.Indexes<GroupKey, Group> {
+  fn add_keys(edit self, _key: GroupKey, group: Group) {
+    for term in group.terms { @member.add(term) }
+  }
+}
+
 pub type Title = Text where 1 <= it.size <= 500
 
 // Facts about an item, such as its department.
@@ -59,6 +69,8 @@ pub type State {
   pub vocabularies: store.Table<Text, Vocabulary> = store.Table(max_rows: 1_000),  // by name
   pub terms: store.Table<TermId, Term, store.InMemory, TermIndexes> = store.Table(max_rows: 50_000),
   pub hierarchy: Hierarchy = Hierarchy(),
+  pub groups: store.Table<GroupKey, Group, store.InMemory, GroupIndexes> =
+    store.Table(max_rows: 1_000),
   pub items: store.Table<Text, Item> = store.Table(max_rows: 100_000),
 
   // By item and then term. They're apart from the items so that a merge rewrites only small rows.
@@ -82,11 +94,12 @@ pub State is saved_state.Stored {
   // Routes refuse a bad request themselves. These are for the day that one of them has a bug.
   fn rules(before: State, after: State, edit tx: Tx) {
     // A new table won't compile until it's listed here.
-    State { vocabularies, terms, hierarchy, items, tags } = after
+    State { vocabularies, terms, hierarchy, groups, items, tags } = after
 
     is_curator = tx.role >= Role.curator.level
     by_curator = vocabularies.all_changes(before.vocabularies, (_, _, _) => is_curator)
       and terms.all_changes(before.terms, (_, _, _) => is_curator)
+      and groups.all_changes(before.groups, (_, _, _) => is_curator)
       and hierarchy.all_changed_links(before.hierarchy, (_, _) => is_curator)
     tx.guard_rule("only a curator changes a vocabulary", by_curator)
 

@@ -5,6 +5,7 @@ import unicode
 import server/http { Created, Reply, Request, Response, WithSlashes }
 import server/saved_state { Tx }
 import server/verbs { Verbs }
+import ./groups
 import ./hierarchy { TermId }
 import ./paging { PageJson, Paging }
 import ./problems { refusal }
@@ -93,6 +94,7 @@ pub fn add(edit state: State, edit tx: Tx, vocabulary: Str, new: NewTerm) -> Ter
   synonyms = synonyms_for(new.label, new.synonyms)
   save(edit state, id, Term { vocabulary, label: new.label, synonyms })
   for parent in broader { link(edit state, id, parent) }
+  groups.check_new_term(state, id)
   id
 }
 
@@ -111,6 +113,7 @@ pub fn change(edit state: State, id: TermId, changes: TermChanges) {
     broader = find_all(state, term.vocabulary, references)
     for parent in state.hierarchy.broader(id) { state.hierarchy.unlink(id, parent) }
     for parent in broader { link(edit state, id, parent) }
+    groups.check_above(state, [id])
   }
 
   // The old label still leads to the term, unless the synonyms are replaced too.
