@@ -14,6 +14,7 @@ import ./groups
 import ./items
 import ./problems
 import ./roles { Role }
+import ./saved_searches
 import ./searches
 import ./state { database }
 import ./terms
@@ -26,6 +27,7 @@ fn add_routes(edit router: http.Router<Text>) {
   items.add_routes(edit router)
   searches.add_routes(edit router)
   groups.add_routes(edit router)
+  saved_searches.add_routes(edit router)
   router.health("/healthz", () => true)
 }
 

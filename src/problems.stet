@@ -11,6 +11,7 @@ pub table Problem   | status: u16 | message: Literal {
   too_many_tags     | 409         | "An item can have at most 100 tags."
   item_breaks_group | 409         | "An item would have two terms from one group."
   term_breaks_group | 409         | "A term would count under two terms of one group."
+  too_many_searches | 409         | "A member can have at most 200 saved searches."
 }
 
 // `details` name what's in the way. They go to the client, and aren't logged.

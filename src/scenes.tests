@@ -58,3 +58,14 @@ pub fn add_group(curator: TestClient, name: Str, terms: [Text]) {
   body = json.object().put("terms", terms).finish()
   expect curator.put("/vocabularies/topics/groups/{name}", body).status() == 200
 }
+
+pub fn titles(reader: TestClient, path: Str) -> List<Text> {
+  column(reader.get(path), "results", "title")
+}
+
+// Returns the saved search's path.
+pub fn save_search(reader: TestClient, query: Str) -> Text {
+  reply = reader.post("/searches", "\{\"name\":\"Mine\",\"query\":{query}}")
+  expect reply.status() == 201
+  "/searches/{reply.text_at("id")}"
+}

@@ -28,11 +28,11 @@ pub fn query_for(state: State, wanted: Wanted) -> Query {
   }
 }
 
-data ResultsJson { total: Int, results: List<ItemJson>, next: Text? }
-ResultsJson is Json { writes_null = true }
+pub data ResultsJson { total: Int, results: List<ItemJson>, next: Text? }
+pub ResultsJson is Json { writes_null = true }
 
 // A page's cursor is the id of its last item.
-fn results(state: State, query: Query, paging: Paging) -> ResultsJson {
+pub fn results(state: State, query: Query, paging: Paging) -> ResultsJson {
   found = matching.find(state, query)
   remaining = found[found.partition_point(id => id <= paging.from)..]
   page = remaining.first_items(paging.limit)

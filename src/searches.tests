@@ -1,5 +1,5 @@
 import server/scenarios { TestClient }
-import ./scenes { add_item, column, with_topics }
+import ./scenes { add_item, column, titles, with_topics }
 
 fn add_dishes(contributor: TestClient) {
   _ = add_item(contributor, "Soup", ["topics:Tomato"])
@@ -7,10 +7,6 @@ fn add_dishes(contributor: TestClient) {
   _ = add_item(contributor, "Tart", ["topics:Fruit"])
   _ = add_item(contributor, "Bread", ["topics:Food"])
   _ = add_item(contributor, "Menu", [])
-}
-
-fn titles(reader: TestClient, path: Str) -> List<Text> {
-  column(reader.get(path), "results", "title")
 }
 
 test "an item is found once under a broader term, however many paths lead there" with scenarios {

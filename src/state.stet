@@ -65,6 +65,17 @@ pub TagIndexes is store.Indexes<(Text, TermId), Tag> {
 // that's empty, and under none of `none_of`.
 pub data Query { all_of: List<TermId>, any_of: List<TermId>, none_of: List<TermId> }
 
+pub fn Query.terms(self) -> List<TermId> { @all_of + @any_of + @none_of }
+
+pub data SavedSearch { name: Name, query: Query }
+pub data SearchIndexes { term: store.Index<TermId> }
+
+pub SearchIndexes is store.Indexes<(Text, Text), SavedSearch> {
+  fn add_keys(edit self, _key: (Text, Text), search: SavedSearch) {
+    for term in Set.of(search.query.terms()) { @term.add(term) }
+  }
+}
+
 pub type State {
   pub vocabularies: store.Table<Text, Vocabulary> = store.Table(max_rows: 1_000),  // by name
   pub terms: store.Table<TermId, Term, store.InMemory, TermIndexes> = store.Table(max_rows: 50_000),
@@ -76,6 +87,10 @@ pub type State {
   // By item and then term. They're apart from the items so that a merge rewrites only small rows.
   pub tags: store.Table<(Text, TermId), Tag, store.InMemory, TagIndexes> =
     store.Table(max_rows: 1_000_000),
+
+  // by owner and then id
+  pub searches: store.Table<(Text, Text), SavedSearch, store.InMemory, SearchIndexes> =
+    store.Table(max_rows: 20_000),
 }
 
 pub State is store.Tables
@@ -94,7 +109,7 @@ pub State is saved_state.Stored {
   // Routes refuse a bad request themselves. These are for the day that one of them has a bug.
   fn rules(before: State, after: State, edit tx: Tx) {
     // A new table won't compile until it's listed here.
-    State { vocabularies, terms, hierarchy, groups, items, tags } = after
+    State { vocabularies, terms, hierarchy, groups, items, tags, searches } = after
 
     is_curator = tx.role >= Role.curator.level
     by_curator = vocabularies.all_changes(before.vocabularies, (_, _, _) => is_curator)
@@ -107,6 +122,9 @@ pub State is saved_state.Stored {
     by_contributor = items.all_changes(before.items, (_, _, _) => is_contributor)
       and tags.all_changes(before.tags, (_, _, _) => is_contributor)
     tx.guard_rule("only a contributor changes an item", by_contributor)
+
+    by_owner = searches.all_changes(before.searches, ((owner, _), _, _) => owner == tx.user_id)
+    tx.guard_rule("only its owner changes a saved search", by_owner)
 
     tags_are_real = tags.all_changes(
       before.tags,

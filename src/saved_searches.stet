@@ -1,0 +1,77 @@
+// Searches that a member keeps, which only they can see. They hold terms' ids, and not the names
+// that were typed, so renaming a term or reusing its name doesn't change them.
+import error
+import json { Json }
+import server/http { Created, Reply, Request, Response }
+import server/verbs { Verbs }
+import ./paging { PageJson, Paging }
+import ./problems { refusal }
+import ./roles { Reader }
+import ./searches { ResultsJson, Wanted }
+import ./state { database, Name, SavedSearch, State }
+import ./terms { TermLink }
+
+pub fn add_routes(edit router: http.Router<Text>) {
+  router.read("GET /searches", list)
+  router.write("POST /searches", create)
+  router.read("GET /searches/:id", show)
+  router.write("DELETE /searches/:id", delete)
+  router.read("GET /searches/:id/items", run)
+}
+
+const max_per_member = 200
+
+// Someone else's search gets 404, as if it didn't exist.
+fn get(state: State, reader: Reader, id: Str) -> SavedSearch {
+  error.found(state.searches.get((reader.caller.id, id)))
+}
+
+data QueryJson { all_of: List<TermLink>, any_of: List<TermLink>, none_of: List<TermLink> }
+data SearchJson is Json { id: Text, name: Text, query: QueryJson }
+
+fn view(state: State, id: Str, search: SavedSearch) -> SearchJson {
+  query = QueryJson {
+    all_of: terms.links_to(state, search.query.all_of),
+    any_of: terms.links_to(state, search.query.any_of),
+    none_of: terms.links_to(state, search.query.none_of),
+  }
+
+  SearchJson { id, name: search.name, query }
+}
+
+fn list(reader: Reader, request: Request, paging: Paging) -> PageJson<SearchJson> {
+  database.read(request, state => {
+    own = state.searches.all().under(reader.caller.id)
+    page = own.page(paging.from, paging.limit, ((_, id), search) => view(state, id, search))
+    PageJson { results: page.items, next: page.next }
+  })
+}
+
+data NewSearch is Json { name: Name, query: Wanted }
+
+fn create(reader: Reader, request: Request, new: NewSearch) -> Response {
+  database.write(request, reader.caller, (state, tx) => {
+    if state.searches.count_under(tx.user_id) >= max_per_member { fail refusal(:too_many_searches) }
+    id = tx.new_id()
+    search = SavedSearch { name: new.name, query: searches.query_for(state, new.query) }
+    state.searches.insert((tx.user_id, id), search)
+    Created(view(state, id, search)).respond()
+  })
+}
+
+fn show(reader: Reader, id: Str) -> SearchJson {
+  state = database.state()
+  view(state, id, get(state, reader, id))
+}
+
+fn delete(reader: Reader, request: Request, id: Str) -> Response {
+  database.write(request, reader.caller, (state, tx) => {
+    _ = get(state, reader, id)
+    state.searches.remove((tx.user_id, id))
+    http.empty(204)
+  })
+}
+
+fn run(reader: Reader, request: Request, id: Str, paging: Paging) -> ResultsJson {
+  database.read(request, state => searches.results(state, get(state, reader, id).query, paging))
+}
