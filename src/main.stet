@@ -12,6 +12,7 @@ import server/saved_state
 import ./accounts
 import ./groups
 import ./items
+import ./merging
 import ./problems
 import ./roles { Role }
 import ./saved_searches
@@ -28,6 +29,7 @@ fn add_routes(edit router: http.Router<Text>) {
   searches.add_routes(edit router)
   groups.add_routes(edit router)
   saved_searches.add_routes(edit router)
+  merging.add_routes(edit router)
   router.health("/healthz", () => true)
 }
 

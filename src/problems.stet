@@ -12,6 +12,7 @@ pub table Problem   | status: u16 | message: Literal {
   item_breaks_group | 409         | "An item would have two terms from one group."
   term_breaks_group | 409         | "A term would count under two terms of one group."
   too_many_searches | 409         | "A member can have at most 200 saved searches."
+  same_term         | 409         | "A term can't be merged into itself."
 }
 
 // `details` name what's in the way. They go to the client, and aren't logged.

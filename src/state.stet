@@ -23,17 +23,27 @@ pub type Name = Text
 
 pub type Synonyms = List<Name> where it.size <= 1_000
 
-pub data Term { vocabulary: Text, label: Name, synonyms: Synonyms }
+pub data Term {
+  vocabulary: Text,
+  label: Name,
+  synonyms: Synonyms,
+  merged_ids: List<TermId> = [],  // of the terms that were merged into this one
+}
 
 pub fn Term.names(self) -> List<Name> { [@label] + @synonyms }
 
-// Each key is a vocabulary and a `unicode.name_key`, so case doesn't matter.
-pub data TermIndexes { label: store.Index<(Text, Text)>, name: store.Index<(Text, Text)> }
+// The key for a name is its vocabulary and its `unicode.name_key`, so case doesn't matter.
+pub data TermIndexes {
+  label: store.Index<(Text, Text)>,
+  name: store.Index<(Text, Text)>,
+  merged_id: store.Index<TermId>,
+}
 
 pub TermIndexes is store.Indexes<TermId, Term> {
   fn add_keys(edit self, _id: TermId, term: Term) {
     @label.add((term.vocabulary, unicode.name_key(term.label)))
     for name in term.names() { @name.add_unique((term.vocabulary, unicode.name_key(name))) }
+    for id in term.merged_ids { @merged_id.add_unique(id) }
   }
 }
 
@@ -99,6 +109,14 @@ pub spec fn State.has_tag(self, item: Text, term: TermId) -> Bool {
   @tags.row((item, term)) is not none
 }
 
+pub fn State.refers_to(self, term: TermId) -> Bool {
+  @tags.count_by(it => it.term, term) > 0
+    or @searches.count_by(it => it.term, term) > 0
+    or @groups.count_by(it => it.member, term) > 0
+    or not @hierarchy.broader(term).is_empty()
+    or not @hierarchy.narrower(term).is_empty()
+}
+
 pub proof fn new_state_is_acyclic() { claim State {}.hierarchy.is_acyclic() }
 
 pub const database = saved_state.Database<State>.new()
@@ -123,8 +141,14 @@ pub State is saved_state.Stored {
       and tags.all_changes(before.tags, (_, _, _) => is_contributor)
     tx.guard_rule("only a contributor changes an item", by_contributor)
 
-    by_owner = searches.all_changes(before.searches, ((owner, _), _, _) => owner == tx.user_id)
-    tx.guard_rule("only its owner changes a saved search", by_owner)
+    by_owner = searches.all_changes(before.searches, ((owner, _), was, now) => {
+      owner == tx.user_id
+        or (now is not none
+          and was is some(search)
+          and search.query.terms().any(id => not terms.has(id)))
+    })
+
+    tx.guard_rule("only its owner or a merge changes a saved search", by_owner)
 
     tags_are_real = tags.all_changes(
       before.tags,
@@ -135,6 +159,10 @@ pub State is saved_state.Stored {
         (id, _, item) => item is not none or tags.count_under(id) == 0,
       )
     tx.guard_rule("a tag is of an item and a term that exist", tags_are_real)
+
+    none_dangle =
+      terms.all_changes(before.terms, (id, _, term) => term is not none or not after.refers_to(id))
+    tx.guard_rule("nothing refers to a term that's gone", none_dangle)
 
     if not tx.skips_proof {
       // No route can make a term its own ancestor.

@@ -27,9 +27,14 @@ pub fn get(state: State, id: TermId) -> Term {
   state.terms.get(id) else panic("nothing refers to a term that's gone")
 }
 
+// The id of a term that was merged away leads to the term that it became part of.
+fn with_id(state: State, text: Str) -> TermId? {
+  id = TermId { text }
+  if state.terms.has(id) { id } else { (try state.terms.find(it => it.merged_id, id)).0 }
+}
+
 pub fn find(state: State, vocabulary: Str, reference: Str) -> TermId {
-  id = TermId { text: reference }
-  if state.terms.read(id, term => term.vocabulary == vocabulary) == true { return id }
+  if with_id(state, reference) is some(id) and get(state, id).vocabulary == vocabulary { return id }
 
   (named, _) = state.terms.find(it => it.name, (vocabulary, unicode.name_key(reference)))
     else fail refusal(:unknown_term, [("vocabulary", vocabulary), ("term", reference)])
@@ -44,10 +49,7 @@ pub fn find_all(state: State, vocabulary: Str, references: [Reference]) -> List<
 // Outside a vocabulary, a name is written after its vocabulary's, as in "topics:Mercury".
 pub fn find_anywhere(state: State, reference: Str) -> TermId {
   if reference.cut(':') is (vocabulary, some(name)) { return find(state, vocabulary, name) }
-
-  id = TermId { text: reference }
-  if not state.terms.has(id) { fail refusal(:unknown_term, [("term", reference)]) }
-  id
+  with_id(state, reference) else fail refusal(:unknown_term, [("term", reference)])
 }
 
 pub fn find_all_anywhere(state: State, references: [Reference]) -> List<TermId> {

@@ -1,0 +1,68 @@
+import server/scenarios { Reply, TestClient }
+import ./scenes {
+  add_group, add_item, add_term, labels, member, save_search, titles, topics, with_topics,
+}
+
+fn merge_into(curator: TestClient, source: Str, target: Str) -> Reply {
+  curator.post("{topics}/{source}/merge", "\{\"into\":\"{target}\"}")
+}
+
+test "a merge updates items, links and other people's saved searches" with scenarios {
+  with_topics(curator => {
+    reader = member("ann", "reader")
+    add_term(curator, "Plants")
+    add_term(curator, "Greens", ["Plants"])
+    add_term(curator, "Kale", ["Greens"])
+    slaw = add_item(curator, "Slaw", ["topics:Greens", "topics:Vegetable"])
+    _ = add_item(curator, "Chips", ["topics:Kale"])
+    _ = add_item(curator, "Soup", ["topics:Tomato"])
+    _ = add_item(curator, "Tart", ["topics:Fruit"])
+    wanted = save_search(reader, `{"any_of":["topics:Greens","topics:Vegetable"]}`)
+    unwanted = save_search(reader, `{"all_of":["topics:Food"],"none_of":["topics:Greens"]}`)
+
+    merged = merge_into(curator, "Greens", "Vegetable")
+    expect labels(merged, "broader") == ["Food", "Plants"]
+      and labels(merged, "narrower") == ["Kale", "Tomato"]
+    expect labels(curator.get(slaw), "tags") == ["Vegetable"]
+    expect labels(reader.get(wanted), "query.any_of") == ["Vegetable"]
+    expect titles(reader, "{wanted}/items") == ["Slaw", "Chips", "Soup"]
+    expect titles(reader, "{unwanted}/items") == ["Tart"]
+  })
+}
+
+test "a merged term's names and id still work, even after a second merge" with scenarios {
+  with_topics(curator => {
+    id = curator.get("{topics}/Tomato").text_at("id")
+    expect merge_into(curator, "Tomato", "Fruit").json_at("synonyms") == `["Tomato","Love apple"]`
+    expect merge_into(curator, "Fruit", "Vegetable").status() == 200
+    expect curator.get("{topics}/{id}").text_at("label") == "Vegetable"
+    expect labels(curator.get(add_item(curator, "Soup", [id, "topics:love apple"])), "tags")
+      == ["Vegetable"]
+    expect merge_into(curator, "Tomato", "Vegetable").text_at("error") == "same_term"
+  })
+}
+
+test "a term merges with its child, but not across a term between them" with scenarios {
+  with_topics(curator => {
+    expect merge_into(curator, "Food", "Tomato").text_at("error") == "cycle"
+    expect merge_into(curator, "Tomato", "Food").text_at("error") == "cycle"
+    merged = merge_into(curator, "Food", "Fruit")
+    expect labels(merged, "broader").is_empty()
+      and labels(merged, "narrower") == ["Tomato", "Vegetable"]
+  })
+}
+
+test "a merge that would give an item two terms of a group changes nothing" with scenarios {
+  with_topics(curator => {
+    for label in ["Draft", "Final", "Done"] { add_term(curator, label) }
+    add_group(curator, "status", ["Draft", "Final"])
+    item = add_item(curator, "Soup", ["topics:Draft", "topics:Done"])
+    for refused in [merge_into(curator, "Done", "Final"), merge_into(curator, "Final", "Done")] {
+      expect "/items/{refused.text_at("details.item")}" == item
+    }
+
+    expect labels(curator.delete("{item}/tags/topics:Draft"), "tags") == ["Done"]
+    expect merge_into(curator, "Final", "Done").status() == 200
+    expect curator.put("{item}/tags/topics:Draft", "").text_at("error") == "item_breaks_group"
+  })
+}
