@@ -1,0 +1,61 @@
+// The conditions by which a split sorts items.
+import unicode
+import ./hierarchy { TermId }
+import ./state { Fields, Item }
+
+pub type Test =
+  | phrase(Text)         // as `spaced_words` gives it
+  | field(Text, Text)    // its name, and the `unicode.name_key` of its value
+  | tagged(Set<TermId>)  // with any of these
+
+pub fn Test.for_phrase(phrase: Str) -> Test { :phrase(spaced_words(phrase)) }
+
+pub fn Test.for_field(name: Str, value: Str) -> Test { :field(name, unicode.name_key(value)) }
+
+// What the tests look at, worked out once for each item.
+pub data Facts { words: Text, fields: Fields, tags: List<TermId> }
+
+pub fn Facts.of(item: Item, take tags: List<TermId>) -> Facts {
+  // The line break keeps a phrase from running out of the title and into the description.
+  words = "{spaced_words(item.title)}\n{spaced_words(item.description)}"
+  Facts { words, fields: item.fields, tags }
+}
+
+// Folds the text's case, and puts one space on each side of every word, so that a search for a
+// phrase finds only whole words. A punctuation mark counts as a word, so "C++" isn't found in "C#".
+// So does each wide character, since Chinese and Japanese are written without spaces.
+fn spaced_words(text: Str) -> Text {
+  var spaced = " "
+  for char in unicode.name_key(text).chars {
+    stands_alone = unicode.is_punctuation_or_symbol(char) or unicode.char_width(char) == 2
+    if char.is_space() or stands_alone { end_word(edit spaced) }
+    if not char.is_space() { spaced.push_char(char) }
+    if stands_alone { end_word(edit spaced) }
+  }
+
+  end_word(edit spaced)
+  spaced
+}
+
+fn end_word(edit spaced: Text) {
+  if not spaced.ends_with(" ") { spaced.push(' ') }
+}
+
+fn Test.holds(self, facts: Facts) -> Bool {
+  match self {
+    :phrase(words) => facts.words.contains(words)
+    :field(name, key) => facts.fields.get(name) is some(value) and unicode.name_key(value) == key
+    :tagged(terms) => facts.tags.any(tag => terms.has(tag))
+  }
+}
+
+// An empty `any_of` asks for nothing, as in a search.
+pub data Condition { all_of: List<Test> = [], any_of: List<Test> = [], none_of: List<Test> = [] }
+
+// A condition with no tests fits no item, so its term is only ever chosen by a person.
+pub fn Condition.fits(self, facts: Facts) -> Bool {
+  @all_of.size + @any_of.size + @none_of.size > 0
+    and @all_of.all(rule => rule.holds(facts))
+    and (@any_of.is_empty() or @any_of.any(rule => rule.holds(facts)))
+    and not @none_of.any(rule => rule.holds(facts))
+}
