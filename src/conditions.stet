@@ -1,14 +1,14 @@
 // The conditions by which a split sorts items.
 import unicode
 import ./hierarchy { TermId }
-import ./state { Fields, Item }
+import ./state { Fields, Item, Name }
 
 pub type Test =
   | phrase(Text)         // as `spaced_words` gives it
   | field(Text, Text)    // its name, and the `unicode.name_key` of its value
   | tagged(Set<TermId>)  // with any of these
 
-pub fn Test.for_phrase(phrase: Str) -> Test { :phrase(spaced_words(phrase)) }
+pub fn Test.for_phrase(phrase: Name) -> Test { :phrase(spaced_words(phrase)) }
 
 pub fn Test.for_field(name: Str, value: Str) -> Test { :field(name, unicode.name_key(value)) }
 

@@ -3,7 +3,7 @@ fn facts(title: Str, description: Str = "") -> Facts {
   Facts.of(Item { title, description, fields }, [TermId { text: "planets" }])
 }
 
-fn mentions(title: Str, phrase: Str) -> Bool { Test.for_phrase(phrase).holds(facts(title)) }
+fn mentions(title: Str, phrase: Name) -> Bool { Test.for_phrase(phrase).holds(facts(title)) }
 
 test "a phrase matches whole words, whatever their case and spacing" {
   expect mentions("The SOLAR\n system, mapped", "solar system")

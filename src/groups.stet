@@ -35,12 +35,25 @@ fn Clash.refusal(
   refusal(problem, culprit + [("group", @group.1), ("first", first), ("second", second)])
 }
 
+// Adds `second` to the members that an item counts under, unless it clashes with one of those. A
+// split term doesn't clash with its own successors, since the item is waiting to be given one.
+fn take_member(state: State, group: GroupKey, edit taken: List<TermId>, second: TermId) -> Clash? {
+  if taken.has(second) { return none }
+  for first in taken {
+    is_related = state.successors(first).has(second) or state.successors(second).has(first)
+    if not is_related { return Clash { group, first, second } }
+  }
+
+  taken.push(second)
+  none
+}
+
 fn find_clash(state: State, tags: [TermId]) -> Clash? {
-  var taken = Map<GroupKey, TermId>()
-  for second in state.hierarchy.above(tags) {
-    for group in with_member(state, second) {
-      if taken.get(group) is some(first) { return Clash { group, first, second } }
-      taken[group] = second
+  var taken = Map<GroupKey, List<TermId>>()
+  for member in state.hierarchy.above(tags) {
+    for group in with_member(state, member) {
+      clash = take_member(state, group, edit taken.get_or_insert(group, []), member)
+      if clash is not none { return clash }
     }
   }
 
@@ -65,7 +78,7 @@ pub fn check_above(state: State, changed: [TermId]) {
 
 // This works down from the members, so that it reads each term and each tag at most once.
 fn check_group(state: State, group: GroupKey) {
-  var member_over_term = Map<TermId, TermId>(), member_over_item = Map<Text, TermId>()
+  var member_over_term = Map<TermId, TermId>()
   for second in members(state, group) {
     for term in state.hierarchy.beneath([second]) {
       if member_over_term.get(term) is some(first) {
@@ -77,11 +90,11 @@ fn check_group(state: State, group: GroupKey) {
     }
   }
 
-  for term, second in member_over_term {
+  var taken = Map<Text, List<TermId>>()
+  for term, member in member_over_term {
     for item in matching.items_tagged(state, term) {
-      first = member_over_item.get_or_insert(item, second)
-      if first != second {
-        fail Clash { group, first, second }.refusal(state, :item_breaks_group, [("item", item)])
+      if take_member(state, group, edit taken.get_or_insert(item, []), member) is some(clash) {
+        fail clash.refusal(state, :item_breaks_group, [("item", item)])
       }
     }
   }
@@ -93,9 +106,10 @@ fn members(state: State, group: GroupKey) -> List<TermId> {
 
 pub type Members = List<Reference> where 2 <= it.size <= 1_000
 
-// Adds a group, or replaces the one with this name.
+// Adds a group, or replaces the one with this name. A split term brings its successors with it.
 pub fn define(edit state: State, group: GroupKey, references: Members) {
-  state.groups.put(group, Group { terms: terms.find_all(state, group.0, references) })
+  named = terms.find_all(state, group.0, references)
+  state.groups.put(group, Group { terms: state.with_successors(named).into_list() })
   check_group(state, group)
 }
 

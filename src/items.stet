@@ -32,7 +32,11 @@ pub fn tags(state: State, id: Str) -> List<TermId> {
 // Gives an item these tags, beside those that it has.
 pub fn tag(edit state: State, id: Str, added: [TermId]) {
   if not state.items.has(id) { fail error.not_found() }
-  for term in added { state.tags.put((id, term), Tag {}) }
+  for term in added {
+    terms.check_not_split(state, term)
+    state.tags.put((id, term), Tag {})
+  }
+
   if state.tags.count_under(id) > max_tags { fail refusal(:too_many_tags) }
   groups.check_tags(state, tags(state, id))
 }

@@ -17,6 +17,7 @@ import ./problems
 import ./roles { Role }
 import ./saved_searches
 import ./searches
+import ./splitting
 import ./state { database }
 import ./terms
 import ./vocabularies
@@ -30,6 +31,7 @@ fn add_routes(edit router: http.Router<Text>) {
   groups.add_routes(edit router)
   saved_searches.add_routes(edit router)
   merging.add_routes(edit router)
+  splitting.add_routes(edit router)
   router.health("/healthz", () => true)
 }
 

@@ -2,11 +2,15 @@
 import ./hierarchy { TermId }
 import ./state { Query, State }
 
-// Whether the item is tagged with this term, or with any that lies beneath it.
-pub spec fn counts_under(state: State, item: Text, term: TermId) -> Bool {
-  any tag: TermId {
-    state.has_tag(item, tag) and state.hierarchy.is_under(tag, term)
+// Whether `tag` is this term or lies beneath it. A split term stands for its successors too.
+pub spec fn is_covered(state: State, tag: TermId, term: TermId) -> Bool {
+  any sense: TermId {
+    state.stands_for(term, sense) and state.hierarchy.is_under(tag, sense)
   }
+}
+
+pub spec fn counts_under(state: State, item: Text, term: TermId) -> Bool {
+  any tag: TermId { state.has_tag(item, tag) and is_covered(state, tag, term) }
 }
 
 // A query that asks for no term starts from every item.
@@ -23,13 +27,21 @@ pub fn items_tagged(state: State, term: TermId) -> List<Text> {
   state.tags.all_with_key(it => it.term, term).keys().map(key => key.0)
 }
 
+pub fn tags_under(state: State, terms: [TermId]) -> Set<TermId> {
+  claim every tag: TermId {
+    result.has(tag) == any term in terms { is_covered(state, tag, term) }
+  }
+
+  state.hierarchy.beneath(state.with_successors(terms).keys())
+}
+
 // Returns the items that count under any of these terms.
 pub fn items_under(state: State, terms: [TermId]) -> Set<Text> {
   claim every item: Text {
     result.has(item) == any term in terms { counts_under(state, item, term) }
   }
 
-  tags = state.hierarchy.beneath(terms).keys()
+  tags = tags_under(state, terms).keys()
   var found = Set<Text>()
   for done, tag in tags {
     invariant every item: Text {

@@ -17,11 +17,18 @@ pub fn add_routes(edit router: http.Router<Text>) {
 // `target` takes over all that `source` had, and `source` is removed.
 pub fn merge(edit state: State, source: TermId, target: TermId) {
   if source == target { fail refusal(:same_term) }
+  for id in [source, target] { terms.check_not_split(state, id) }
 
   move_links(edit state, source, target)
   move_tags(edit state, source, target)
   for key in groups.with_member(state, source) {
     _ = state.groups.update(key, group => { group.terms = replaced(group.terms, source, target) })
+  }
+
+  for earlier in state.terms.all_with_key(it => it.successor, source).keys() {
+    _ = state.terms.update(earlier, term => {
+      term.successors = replaced(term.successors, source, target)
+    })
   }
 
   for key in state.searches.all_with_key(it => it.term, source).keys() {

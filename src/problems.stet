@@ -3,16 +3,19 @@ import error
 import json { Json }
 import server/http { Request, Response }
 
-pub table Problem   | status: u16 | message: Literal {
-  unknown_term      | 404         | "There's no such term."
-  name_taken        | 409         | "That name is already in use."
-  cycle             | 409         | "That would make a term its own ancestor."
-  too_many_synonyms | 409         | "A term can have at most 1,000 synonyms."
-  too_many_tags     | 409         | "An item can have at most 100 tags."
-  item_breaks_group | 409         | "An item would have two terms from one group."
-  term_breaks_group | 409         | "A term would count under two terms of one group."
-  too_many_searches | 409         | "A member can have at most 200 saved searches."
-  same_term         | 409         | "A term can't be merged into itself."
+pub table Problem     | status: u16 | message: Literal {
+  unknown_term        | 404         | "There's no such term."
+  name_taken          | 409         | "That name is already in use."
+  cycle               | 409         | "That would make a term its own ancestor."
+  too_many_synonyms   | 409         | "A term can have at most 1,000 synonyms."
+  too_many_tags       | 409         | "An item can have at most 100 tags."
+  item_breaks_group   | 409         | "An item would have two terms from one group."
+  term_breaks_group   | 409         | "A term would count under two terms of one group."
+  too_many_searches   | 409         | "A member can have at most 200 saved searches."
+  same_term           | 409         | "A term can't be merged into itself."
+  term_was_split      | 409         | "That term has been split. Use one of the terms that it was split into."
+  narrower_not_placed | 409         | "Each narrower term has to go beneath at least one of the new terms."
+  not_narrower        | 409         | "That term isn't directly beneath the one being split."
 }
 
 // `details` name what's in the way. They go to the client, and aren't logged.

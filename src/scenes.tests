@@ -69,3 +69,10 @@ pub fn save_search(reader: TestClient, query: Str) -> Text {
   expect reply.status() == 201
   "/searches/{reply.text_at("id")}"
 }
+
+// Splits Tomato into Cherry and Plum, by whether an item mentions those words.
+pub fn split_tomato(curator: TestClient) -> Reply {
+  cherry = `{"label":"Cherry","when":{"all_of":[{"phrase":"cherry"}]}}`
+  plum = `{"label":"Plum","when":{"all_of":[{"phrase":"plum"}]}}`
+  curator.post("{topics}/Tomato/split", "\{\"into\":[{cherry},{plum}]}")
+}

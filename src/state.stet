@@ -28,7 +28,12 @@ pub data Term {
   label: Name,
   synonyms: Synonyms,
   merged_ids: List<TermId> = [],  // of the terms that were merged into this one
+
+  // The terms that this one was split into, and all that those were split into later.
+  successors: List<TermId> = [],
 }
+
+pub fn Term.is_split(self) -> Bool { not @successors.is_empty() }
 
 pub fn Term.names(self) -> List<Name> { [@label] + @synonyms }
 
@@ -36,13 +41,20 @@ pub fn Term.names(self) -> List<Name> { [@label] + @synonyms }
 pub data TermIndexes {
   label: store.Index<(Text, Text)>,
   name: store.Index<(Text, Text)>,
+  split_name: store.Index<(Text, Text)>,  // A split term's names are free for others to take.
   merged_id: store.Index<TermId>,
+  successor: store.Index<TermId>,
 }
 
 pub TermIndexes is store.Indexes<TermId, Term> {
   fn add_keys(edit self, _id: TermId, term: Term) {
     @label.add((term.vocabulary, unicode.name_key(term.label)))
-    for name in term.names() { @name.add_unique((term.vocabulary, unicode.name_key(name))) }
+    for name in term.names() {
+      key = (term.vocabulary, unicode.name_key(name))
+      if term.is_split() { @split_name.add(key) } else { @name.add_unique(key) }
+    }
+
+    for id in term.successors { @successor.add(id) }
     for id in term.merged_ids { @merged_id.add_unique(id) }
   }
 }
@@ -64,7 +76,11 @@ pub type Fields = Map<Slug, Name> where it.size <= 20
 
 pub data Item { title: Title, description: Description, fields: Fields }
 
-pub data Tag {}
+// Why a split left an item for a person. `fitting` is the new terms whose conditions fit it then.
+pub data Doubt { fitting: List<TermId> }
+
+// A tag has a doubt just when its term has been split.
+pub data Tag { doubt: Doubt? = none }
 pub data TagIndexes { term: store.Index<TermId> }
 
 pub TagIndexes is store.Indexes<(Text, TermId), Tag> {
@@ -109,9 +125,39 @@ pub spec fn State.has_tag(self, item: Text, term: TermId) -> Bool {
   @tags.row((item, term)) is not none
 }
 
+// Whether `term` is `named`, or one of the terms that `named` was split into.
+pub spec fn State.stands_for(self, named: TermId, term: TermId) -> Bool {
+  term == named or (@terms.row(named) is some(row) and row.successors.has(term))
+}
+
+pub fn State.successors(self, id: TermId) -> List<TermId> {
+  claim @terms.row(id) is some(row) and result == row.successors
+
+  (@terms.get(id) else panic("nothing refers to a term that's gone")).successors
+}
+
+pub fn State.with_successors(self, ids: [TermId]) -> Set<TermId> {
+  claim every term: TermId {
+    result.has(term) == any id in ids { @stands_for(id, term) }
+  }
+
+  var found = Set<TermId>()
+  for done, id in ids {
+    invariant every term: TermId {
+      found.has(term) == any each in ids[..done] { @stands_for(each, term) }
+    }
+
+    found.add(id)
+    found.extend(@successors(id))
+  }
+
+  found
+}
+
 pub fn State.refers_to(self, term: TermId) -> Bool {
   @tags.count_by(it => it.term, term) > 0
     or @searches.count_by(it => it.term, term) > 0
+    or @terms.count_by(it => it.successor, term) > 0
     or @groups.count_by(it => it.member, term) > 0
     or not @hierarchy.broader(term).is_empty()
     or not @hierarchy.narrower(term).is_empty()

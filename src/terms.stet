@@ -33,12 +33,21 @@ fn with_id(state: State, text: Str) -> TermId? {
   if state.terms.has(id) { id } else { (try state.terms.find(it => it.merged_id, id)).0 }
 }
 
+fn with_name(state: State, vocabulary: Str, name: Str) -> TermId? {
+  (try state.terms.find(it => it.name, (vocabulary, unicode.name_key(name)))).0
+}
+
 pub fn find(state: State, vocabulary: Str, reference: Str) -> TermId {
   if with_id(state, reference) is some(id) and get(state, id).vocabulary == vocabulary { return id }
 
-  (named, _) = state.terms.find(it => it.name, (vocabulary, unicode.name_key(reference)))
+  if with_name(state, vocabulary, reference) is some(id) { return id }
+
+  // Several split terms may have had the name, and then it means the newest.
+  state.terms
+      .all_with_key(it => it.split_name, (vocabulary, unicode.name_key(reference)))
+      .keys()
+      .last()
     else fail refusal(:unknown_term, [("vocabulary", vocabulary), ("term", reference)])
-  named
 }
 
 // A term that's named twice, as by two of its synonyms, is returned once.
@@ -68,9 +77,9 @@ pub fn synonyms_for(label: Str, names: [Name]) -> Synonyms {
 
 pub fn save(edit state: State, id: TermId, take term: Term) {
   for name in term.names() {
-    (holder, _) =
-      state.terms.find(it => it.name, (term.vocabulary, unicode.name_key(name))) else continue
-    if holder != id {
+    if not term.is_split()
+        and with_name(state, term.vocabulary, name) is some(holder)
+        and holder != id {
       fail refusal(:name_taken, [("name", name), ("term", holder.text)])
     }
   }
@@ -78,7 +87,20 @@ pub fn save(edit state: State, id: TermId, take term: Term) {
   state.terms.put(id, term)
 }
 
+// The terms in use that a split term has become.
+pub fn split_into(state: State, id: TermId) -> List<TermId> {
+  state.successors(id).filter(successor => not get(state, successor).is_split())
+}
+
+pub fn check_not_split(state: State, id: TermId) {
+  if not get(state, id).is_split() { return }
+
+  choices = split_into(state, id).map(choice => get(state, choice).label).join("; ")
+  fail refusal(:term_was_split, [("term", id.text), ("split_into", choices)])
+}
+
 pub fn link(edit state: State, narrower: TermId, broader: TermId) {
+  check_not_split(state, broader)
   if not state.hierarchy.link(narrower, broader) {
     fail refusal(:cycle, [
       ("term", get(state, narrower).label),
@@ -125,7 +147,7 @@ pub fn change(edit state: State, id: TermId, changes: TermChanges) {
 }
 
 // How a reply mentions a term.
-pub data TermLink is Json { id: Text, vocabulary: Text, label: Text }
+pub data TermLink is Json { id: Text, vocabulary: Text, label: Text, is_split: Bool }
 
 pub fn links_to(state: State, ids: [TermId]) -> List<TermLink> {
   links = ids.map(id => {
@@ -133,6 +155,7 @@ pub fn links_to(state: State, ids: [TermId]) -> List<TermLink> {
       id: id.text,
       vocabulary: term.vocabulary,
       label: term.label,
+      is_split: term.is_split(),
     }) else panic("nothing refers to a term that's gone")
   })
 
@@ -145,6 +168,7 @@ pub data TermJson is Json {
   synonyms: List<Text>,
   broader: List<TermLink>,
   narrower: List<TermLink>,
+  split_into: List<TermLink>,
 }
 
 pub fn view(state: State, id: TermId) -> TermJson {
@@ -155,6 +179,7 @@ pub fn view(state: State, id: TermId) -> TermJson {
     synonyms: term.synonyms,
     broader: links_to(state, state.hierarchy.broader(id)),
     narrower: links_to(state, state.hierarchy.narrower(id)),
+    split_into: links_to(state, split_into(state, id)),
   }
 }
 

@@ -1,0 +1,87 @@
+import server/scenarios { Reply, TestClient }
+import ./scenes {
+  add_group, add_item, add_term, labels, save_search, split_tomato, titles, topics, with_topics,
+}
+
+fn split_into(curator: TestClient, source: Str, parts: Str) -> Reply {
+  curator.post("{topics}/{source}/split", "\{\"into\":{parts}}")
+}
+
+test "a split moves only the items that exactly one condition fits" with scenarios {
+  with_topics(curator => {
+    dishes: List<Text> = ["Cherry salad", "Plum sauce", "Cherry and plum tart", "Soup"]
+    paths = dishes.map(title => add_item(curator, title, ["topics:Tomato"]))
+    searches = [`{"all_of":["topics:Tomato"]}`, `{"any_of":["topics:Food"]}`].map(
+      query => save_search(curator, query)
+    )
+    without = save_search(curator, `{"none_of":["topics:Tomato"]}`)
+
+    outcome = split_tomato(curator)
+    expect outcome.int_at("moved") == 2 and outcome.int_at("queued") == 2
+    expect labels(outcome, "terms.0.broader") == ["Fruit", "Vegetable"]
+    expect paths.flat_map(path => labels(curator.get(path), "tags"))
+      == ["Cherry", "Plum", "Tomato", "Tomato"]
+    for search in searches { expect titles(curator, "{search}/items") == dishes }
+    expect titles(curator, "{without}/items").is_empty()
+  })
+}
+
+test "a split term can't be used again, and a new term may take its name" with scenarios {
+  with_topics(curator => {
+    _ = split_into(curator, "Tomato", `[{"label":"Tomato"},{"label":"Tomatillo"}]`)
+    item = add_item(curator, "Soup", ["topics:Tomato"])
+    expect curator.get(item).json_at("tags.0.is_split") == "false"
+    for refused in [
+      curator.put("{item}/tags/topics:love%20apple", ""),
+      curator.post(topics, `{"label":"Roma","broader":["Love apple"]}`),
+      curator.post("{topics}/Love%20apple/merge", `{"into":"Fruit"}`),
+      curator.post("{topics}/Fruit/merge", `{"into":"Love apple"}`),
+      split_into(curator, "Love%20apple", `[{"label":"A"},{"label":"B"}]`),
+    ] {
+      expect refused.text_at("error") == "term_was_split"
+    }
+
+    expect labels(curator.get("{topics}/love%20apple"), "split_into") == ["Tomatillo", "Tomato"]
+  })
+}
+
+test "a split has to place each narrower term, and no other" with scenarios {
+  with_topics(curator => {
+    for (parts, problem) in [
+      (`[{"label":"A","narrower":["Fruit"]},{"label":"B"}]`, "narrower_not_placed"),
+      (`[{"label":"A","narrower":["Fruit","Vegetable","Tomato"]},{"label":"B"}]`, "not_narrower"),
+      (`[{"label":"A","narrower":["Fruit","Vegetable"]},{"label":"a"}]`, "name_taken"),
+      (`[{"label":"A","narrower":["Fruit","Vegetable"]}]`, "bad_request"),
+    ] {
+      expect split_into(curator, "Food", parts).text_at("error") == problem
+    }
+
+    _ = add_item(curator, "Tart", ["topics:Food", "topics:Fruit"])
+    lunch = add_item(curator, "Lunch", ["topics:Food"])
+    _ = curator.patch(lunch, `{"fields":{"course":"Main"}}`)
+    sweet = `{"label":"Sweet","narrower":["Fruit"],"when":{"all_of":[{"under":"topics:Fruit"}]}}`
+    main_course = `{"all_of":[{"field":{"name":"course","value":"main"}}]}`
+    savory = "\{\"label\":\"Savory\",\"narrower\":[\"Vegetable\"],\"when\":{main_course}}"
+    expect split_into(curator, "Food", "[{sweet},{savory}]").int_at("moved") == 2
+    expect titles(curator, "/items?all_of=topics:Savory") == ["Lunch"]
+    expect titles(curator, "/items?all_of=topics:Food") == ["Tart", "Lunch"]
+  })
+}
+
+test "the new terms join the old one's group, and no move breaks it" with scenarios {
+  with_topics(curator => {
+    add_term(curator, "Rice")
+    add_term(curator, "Roma", ["Tomato"])
+    add_group(curator, "base", ["Tomato", "Rice"])
+    item = add_item(curator, "Cherry salad", ["topics:Tomato", "topics:Roma"])
+    cherry = `{"label":"Cherry","when":{"all_of":[{"phrase":"cherry"}]}}`
+    outcome = split_into(curator, "Tomato", "[{cherry},{`{"label":"Plum","narrower":["Roma"]}`}]")
+    expect outcome.int_at("queued") == 1
+
+    // An item that waits can still be tagged, within the group's rule.
+    expect curator.put("{item}/tags/topics:Food", "").status() == 200
+    for tag in ["Rice", "Cherry"] {
+      expect curator.put("{item}/tags/topics:{tag}", "").text_at("error") == "item_breaks_group"
+    }
+  })
+}
