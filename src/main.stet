@@ -14,6 +14,7 @@ import ./groups
 import ./items
 import ./merging
 import ./problems
+import ./reviews
 import ./roles { Role }
 import ./saved_searches
 import ./searches
@@ -32,6 +33,7 @@ fn add_routes(edit router: http.Router<Text>) {
   saved_searches.add_routes(edit router)
   merging.add_routes(edit router)
   splitting.add_routes(edit router)
+  reviews.add_routes(edit router)
   router.health("/healthz", () => true)
 }
 

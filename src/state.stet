@@ -81,10 +81,13 @@ pub data Doubt { fitting: List<TermId> }
 
 // A tag has a doubt just when its term has been split.
 pub data Tag { doubt: Doubt? = none }
-pub data TagIndexes { term: store.Index<TermId> }
+pub data TagIndexes { term: store.Index<TermId>, in_doubt: store.Index<TermId> }
 
 pub TagIndexes is store.Indexes<(Text, TermId), Tag> {
-  fn add_keys(edit self, key: (Text, TermId), _tag: Tag) { @term.add(key.1) }
+  fn add_keys(edit self, key: (Text, TermId), tag: Tag) {
+    @term.add(key.1)
+    if tag.doubt is not none { @in_doubt.add(key.1) }
+  }
 }
 
 // Finds the items that count under every term of `all_of`, under at least one of `any_of` unless

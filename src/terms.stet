@@ -149,17 +149,19 @@ pub fn change(edit state: State, id: TermId, changes: TermChanges) {
 // How a reply mentions a term.
 pub data TermLink is Json { id: Text, vocabulary: Text, label: Text, is_split: Bool }
 
-pub fn links_to(state: State, ids: [TermId]) -> List<TermLink> {
-  links = ids.map(id => {
-    state.terms.read(id, term => TermLink {
+pub fn link_to(state: State, id: TermId) -> TermLink {
+  state.terms.read(id, term => {
+    TermLink {
       id: id.text,
       vocabulary: term.vocabulary,
       label: term.label,
       is_split: term.is_split(),
-    }) else panic("nothing refers to a term that's gone")
-  })
+    }
+  }) else panic("nothing refers to a term that's gone")
+}
 
-  links.sorted_by(link => (link.vocabulary[..], link.label[..]))
+pub fn links_to(state: State, ids: [TermId]) -> List<TermLink> {
+  ids.map(id => link_to(state, id)).sorted_by(link => (link.vocabulary[..], link.label[..]))
 }
 
 pub data TermJson is Json {

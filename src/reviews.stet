@@ -1,0 +1,91 @@
+// The queue of items that a split left for a person. An entry is just the item's tag for the old
+// term, so removing that tag or the item removes the entry.
+import error
+import json { Json }
+import server/http { Request, Response, WithSlashes }
+import server/verbs { Verbs }
+import ./hierarchy { TermId }
+import ./items { ItemJson }
+import ./paging { PageJson, Paging }
+import ./problems { refusal }
+import ./roles { Contributor }
+import ./state { database, Doubt, State }
+import ./terms { Reference, TermLink }
+
+pub fn add_routes(edit router: http.Router<Text>) {
+  router.read("GET /reviews", list)
+  router.write("POST /items/:id/reviews/:term*", post)
+}
+
+// Replaces an item's split term with the ones that a person chose from those it was split into.
+pub fn settle(edit state: State, item: Str, term: TermId, chosen: [TermId]) {
+  require not chosen.is_empty()
+
+  if state.tags.get((item, term))?.doubt is none { fail error.not_found() }
+  choices = terms.split_into(state, term)
+  if chosen.first_where(id => not choices.has(id)) is some(stranger) {
+    fail refusal(:not_a_choice, [("term", terms.get(state, stranger).label)])
+  }
+
+  state.tags.remove((item, term))
+  items.tag(edit state, item, chosen)
+}
+
+type Reason = none_fit | several_fit | barred_by_group
+
+fn reason_for(doubt: Doubt) -> Reason {
+  match doubt.fitting.size {
+    0 => :none_fit
+    1 => :barred_by_group
+    else => :several_fit
+  }
+}
+
+data ReviewJson is Json {
+  item: ItemJson,
+  term: TermLink,
+  reason: Reason,
+  fitting: List<TermLink>,
+  choices: List<TermLink>,
+}
+
+fn view(state: State, item: Str, term: TermId, doubt: Doubt) -> ReviewJson {
+  // These may have been merged since, but can't be deleted while the split term is there.
+  fitting = terms.find_all_anywhere(state, doubt.fitting.map(id => id.text))
+  ReviewJson {
+    item: items.view(state, item),
+    term: terms.link_to(state, term),
+    reason: reason_for(doubt),
+    fitting: terms.links_to(state, fitting),
+    choices: terms.links_to(state, terms.split_into(state, term)),
+  }
+}
+
+fn list(_: Contributor, request: Request, paging: Paging) -> PageJson<ReviewJson> {
+  database.read(request, state => {
+    waiting = state.tags.all_by(it => it.in_doubt)
+    page = waiting.page(paging.from, paging.limit, ((item, term), tag) => {
+      view(state, item, term, tag.doubt else panic("the index has only tags with a doubt"))
+    })
+
+    PageJson { results: page.items, next: page.next }
+  })
+}
+
+type Chosen = List<Reference> where 1 <= it.size <= 100
+data Decision is Json { terms: Chosen }
+
+fn post(
+  contributor: Contributor,
+  request: Request,
+  id: Str,
+  term: WithSlashes,
+  decision: Decision,
+) -> Response {
+  database.write(request, contributor.caller, (state, _) => {
+    reviewed = terms.find_anywhere(state, term.text)
+    chosen = terms.find_all_anywhere(state, decision.terms)
+    settle(edit state, id, reviewed, chosen)
+    http.json_of(200, items.view(state, id))
+  })
+}
