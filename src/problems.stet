@@ -17,6 +17,7 @@ pub table Problem     | status: u16 | message: Literal {
   narrower_not_placed | 409         | "Each narrower term has to go beneath at least one of the new terms."
   not_narrower        | 409         | "That term isn't directly beneath the one being split."
   not_a_choice        | 409         | "The old term wasn't split into that one."
+  in_use              | 409         | "Something still depends on it."
 }
 
 // `details` name what's in the way. They go to the client, and aren't logged.

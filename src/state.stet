@@ -157,13 +157,15 @@ pub fn State.with_successors(self, ids: [TermId]) -> Set<TermId> {
   found
 }
 
-pub fn State.refers_to(self, term: TermId) -> Bool {
-  @tags.count_by(it => it.term, term) > 0
-    or @searches.count_by(it => it.term, term) > 0
-    or @terms.count_by(it => it.successor, term) > 0
-    or @groups.count_by(it => it.member, term) > 0
-    or not @hierarchy.broader(term).is_empty()
-    or not @hierarchy.narrower(term).is_empty()
+// Returns a kind of thing that refers to this term, if any does.
+pub fn State.user_of(self, term: TermId) -> Text? {
+  if @tags.count_by(it => it.term, term) > 0 { return "an item" }
+  if @searches.count_by(it => it.term, term) > 0 { return "a saved search" }
+  if @terms.count_by(it => it.successor, term) > 0 { return "a split term" }
+  if @groups.count_by(it => it.member, term) > 0 { return "a group" }
+  if not @hierarchy.narrower(term).is_empty() { return "a narrower term" }
+  if not @hierarchy.broader(term).is_empty() { return "a broader term" }
+  none
 }
 
 pub proof fn new_state_is_acyclic() { claim State {}.hierarchy.is_acyclic() }
@@ -209,8 +211,10 @@ pub State is saved_state.Stored {
       )
     tx.guard_rule("a tag is of an item and a term that exist", tags_are_real)
 
-    none_dangle =
-      terms.all_changes(before.terms, (id, _, term) => term is not none or not after.refers_to(id))
+    none_dangle = terms.all_changes(
+      before.terms,
+      (id, _, term) => term is not none or after.user_of(id) is none,
+    )
     tx.guard_rule("nothing refers to a term that's gone", none_dangle)
 
     if not tx.skips_proof {

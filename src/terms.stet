@@ -17,6 +17,7 @@ pub fn add_routes(edit router: http.Router<Text>) {
   router.write("POST /vocabularies/:vocabulary/terms", create)
   router.read("GET /vocabularies/:vocabulary/terms/:term*", show)
   router.write("PATCH /vocabularies/:vocabulary/terms/:term*", update)
+  router.write("DELETE /vocabularies/:vocabulary/terms/:term*", delete)
 }
 
 // How a request refers to a term: by its id, its label or any synonym.
@@ -146,6 +147,17 @@ pub fn change(edit state: State, id: TermId, changes: TermChanges) {
   save(edit state, id, Term { ..term, label, synonyms })
 }
 
+// A term that's in use has to be merged instead, so that nothing loses its meaning.
+pub fn remove(edit state: State, id: TermId) {
+  for parent in state.hierarchy.broader(id) { state.hierarchy.unlink(id, parent) }
+  for key in groups.with_member(state, id) {
+    _ = state.groups.update(key, group => group.terms.retain(member => member != id))
+  }
+
+  if state.user_of(id) is some(user) { fail refusal(:in_use, [("used_by", user)]) }
+  state.terms.remove(id)
+}
+
 // How a reply mentions a term.
 pub data TermLink is Json { id: Text, vocabulary: Text, label: Text, is_split: Bool }
 
@@ -216,5 +228,13 @@ fn update(
     id = find(state, vocabulary, term.text)
     change(edit state, id, changes)
     http.json_of(200, view(state, id))
+  })
+}
+
+fn delete(curator: Curator, request: Request, vocabulary: Str, term: WithSlashes) -> Response {
+  database.write(request, curator.caller, (state, _) => {
+    id = find(state, vocabulary, term.text)
+    remove(edit state, id)
+    http.empty(204)
   })
 }

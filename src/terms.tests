@@ -1,6 +1,8 @@
 import tasks
 import server/scenarios
-import ./scenes { add_term, labels, topics, with_topics }
+import ./scenes {
+  add_group, add_item, add_term, labels, save_search, split_tomato, topics, with_topics,
+}
 
 test "a term is found by its id, its label or a synonym, in any case" with scenarios {
   with_topics(curator => {
@@ -68,5 +70,36 @@ test "two curators can't each add half of a cycle at once" with scenarios {
     })
 
     expect statuses.sorted() == [200, 409]
+  })
+}
+
+test "a term can't be deleted while anything depends on it" with scenarios {
+  with_topics(curator => {
+    item = add_item(curator, "Soup", ["topics:Tomato"])
+    search = save_search(curator, `{"none_of":["topics:Tomato"]}`)
+    _ = split_tomato(curator)
+    expect curator.delete("{topics}/Fruit").text_at("details.used_by") == "a narrower term"
+    expect curator.delete("{topics}/Plum").text_at("details.used_by") == "a split term"
+    expect curator.delete("{topics}/Tomato").text_at("details.used_by") == "an item"
+    _ = curator.delete(item)
+    expect curator.delete("{topics}/Tomato").text_at("details.used_by") == "a saved search"
+    _ = curator.delete(search)
+    expect curator.delete("{topics}/Tomato").status() == 204
+    expect labels(curator.get("{topics}/Fruit"), "narrower") == ["Cherry", "Plum"]
+  })
+}
+
+test "a vocabulary can be deleted once its terms are, and its groups go with it" with scenarios {
+  with_topics(curator => {
+    add_term(curator, "Drink")
+    add_group(curator, "kind", ["Food", "Drink"])
+    for term in ["Drink", "Tomato", "Fruit", "Vegetable", "Food"] {
+      expect curator.delete("/vocabularies/topics").text_at("error") == "in_use"
+      expect curator.delete("{topics}/{term}").status() == 204
+    }
+
+    expect curator.delete("/vocabularies/topics").status() == 204
+    expect curator.post("/vocabularies", `{"name":"topics"}`).status() == 201
+    expect curator.get("/vocabularies/topics/groups").int_at("results.size") == 0
   })
 }

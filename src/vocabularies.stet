@@ -1,4 +1,5 @@
 // A vocabulary is a named set of terms.
+import error
 import json { Json }
 import server/http { Created, Reply, Request, Response }
 import server/verbs { Verbs }
@@ -10,6 +11,7 @@ import ./state { database, Description, Slug, Vocabulary }
 pub fn add_routes(edit router: http.Router<Text>) {
   router.read("GET /vocabularies", list)
   router.write("POST /vocabularies", create)
+  router.write("DELETE /vocabularies/:vocabulary", delete)
 }
 
 data VocabularyJson is Json { name: Slug, description: Description = "" }
@@ -29,5 +31,18 @@ fn create(curator: Curator, request: Request, new: VocabularyJson) -> Response {
     if state.vocabularies.has(new.name) { fail refusal(:name_taken, [("name", new.name)]) }
     state.vocabularies.insert(new.name, Vocabulary { description: new.description })
     Created(new).respond()
+  })
+}
+
+fn delete(curator: Curator, request: Request, vocabulary: Str) -> Response {
+  database.write(request, curator.caller, (state, _) => {
+    if not state.vocabularies.has(vocabulary) { fail error.not_found() }
+    if state.terms.all_by(it => it.label).under(vocabulary).limit(1).count() > 0 {
+      fail refusal(:in_use, [("used_by", "a term")])
+    }
+
+    state.vocabularies.remove(vocabulary)
+    _ = state.groups.remove_range(:under(vocabulary))
+    http.empty(204)
   })
 }
