@@ -1,5 +1,5 @@
 import server/scenarios { TestClient }
-import ./scenes { add_item, column, titles, with_topics }
+import ./scenes { add_item, column, titles, topics, with_topics }
 
 fn add_dishes(contributor: TestClient) {
   _ = add_item(contributor, "Soup", ["topics:Tomato"])
@@ -13,7 +13,7 @@ test "an item is found once under a broader term, however many paths lead there"
   with_topics(curator => {
     add_dishes(curator)
     found = curator.get("/items?all_of=topics:Food")
-    expect found.int_at("total") == 4
+    expect found.int_at("total") == 4 and curator.get("{topics}/Food").int_at("item_count") == 4
     expect column(found, "results", "title") == ["Soup", "Salad", "Tart", "Bread"]
     expect titles(curator, "/items?all_of=topics:love%20apple") == ["Soup", "Salad"]
   })

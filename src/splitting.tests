@@ -77,6 +77,7 @@ test "the new terms join the old one's group, and no move breaks it" with scenar
     cherry = `{"label":"Cherry","when":{"all_of":[{"phrase":"cherry"}]}}`
     outcome = split_into(curator, "Tomato", "[{cherry},{`{"label":"Plum","narrower":["Roma"]}`}]")
     expect outcome.int_at("queued") == 1
+    expect curator.get("{topics}/Cherry").json_at("groups") == `["base"]`
     expect curator.get("/reviews").text_at("results.0.reason") == "barred_by_group"
 
     // An item that waits can still be tagged, within the group's rule.

@@ -1,5 +1,6 @@
 // Terms, each with a preferred label, its synonyms and any number of broader terms.
 import error
+import format
 import json { Json }
 import unicode
 import server/http { Created, Reply, Request, Response, WithSlashes }
@@ -7,6 +8,7 @@ import server/saved_state { Tx }
 import server/verbs { Verbs }
 import ./groups
 import ./hierarchy { TermId }
+import ./matching
 import ./paging { PageJson, Paging }
 import ./problems { refusal }
 import ./roles { Curator, Reader }
@@ -213,8 +215,17 @@ fn create(curator: Curator, request: Request, vocabulary: Str, new: NewTerm) -> 
   })
 }
 
-fn show(_: Reader, request: Request, vocabulary: Str, term: WithSlashes) -> TermJson {
-  database.read(request, state => view(state, find(state, vocabulary, term.text)))
+data DetailsJson is Json { term: format.Flat<TermJson>, groups: List<Text>, item_count: Int }
+
+fn show(_: Reader, request: Request, vocabulary: Str, term: WithSlashes) -> DetailsJson {
+  database.read(request, state => {
+    id = find(state, vocabulary, term.text)
+    DetailsJson {
+      term: format.Flat { value: view(state, id) },
+      groups: groups.with_member(state, id).map(key => key.1),
+      item_count: matching.items_under(state, [id]).size,
+    }
+  })
 }
 
 fn update(
