@@ -4,6 +4,7 @@ import error
 import json { Json }
 import server/http { Request, Response }
 import server/verbs { Verbs }
+import ./budgets
 import ./hierarchy { TermId }
 import ./matching
 import ./paging { PageJson, Paging }
@@ -14,7 +15,10 @@ import ./terms { Reference, TermLink }
 
 pub fn add_routes(edit router: http.Router<Text>) {
   router.read("GET /vocabularies/:vocabulary/groups", list)
-  router.write("PUT /vocabularies/:vocabulary/groups/:group", put)
+  router.with(budgets.restructuring, slow => {
+    slow.write("PUT /vocabularies/:vocabulary/groups/:group", put)
+  })
+
   router.write("DELETE /vocabularies/:vocabulary/groups/:group", delete)
 }
 

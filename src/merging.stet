@@ -2,6 +2,7 @@
 import json { Json }
 import server/http { Request, Response, WithSlashes }
 import server/verbs { Verbs }
+import ./budgets
 import ./groups
 import ./hierarchy { TermId }
 import ./matching
@@ -11,7 +12,9 @@ import ./state { database, Query, State, Tag, Term }
 import ./terms { Reference }
 
 pub fn add_routes(edit router: http.Router<Text>) {
-  router.write("POST /vocabularies/:vocabulary/terms/:term*/merge", post)
+  router.with(budgets.restructuring, slow => {
+    slow.write("POST /vocabularies/:vocabulary/terms/:term*/merge", post)
+  })
 }
 
 // `target` takes over all that `source` had, and `source` is removed.

@@ -4,6 +4,7 @@ import json { Json }
 import server/http { Request, Response, WithSlashes }
 import server/saved_state { Tx }
 import server/verbs { Verbs }
+import ./budgets
 import ./conditions { Condition, Facts, Test }
 import ./groups
 import ./hierarchy { TermId }
@@ -15,7 +16,9 @@ import ./state { database, Doubt, Name, Slug, State, Synonyms, Tag, Term }
 import ./terms { Reference, TermJson }
 
 pub fn add_routes(edit router: http.Router<Text>) {
-  router.write("POST /vocabularies/:vocabulary/terms/:term*/split", post)
+  router.with(budgets.restructuring, slow => {
+    slow.write("POST /vocabularies/:vocabulary/terms/:term*/split", post)
+  })
 }
 
 pub data FieldJson { name: Slug, value: Name }
@@ -68,6 +71,8 @@ pub fn split(edit state: State, edit tx: Tx, source: TermId, new: NewParts) -> O
   tagged = matching.items_tagged(state, source)
   for item in tagged {
     facts = Facts.of(items.get(state, item), items.tags(state, item))
+
+    // allow(slow-guard): a split has at most ten parts.
     sort_item(edit state, item, facts, source, parts)
   }
 

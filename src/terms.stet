@@ -6,6 +6,7 @@ import unicode
 import server/http { Created, Reply, Request, Response, WithSlashes }
 import server/saved_state { Tx }
 import server/verbs { Verbs }
+import ./budgets
 import ./groups
 import ./hierarchy { TermId }
 import ./matching
@@ -18,7 +19,10 @@ pub fn add_routes(edit router: http.Router<Text>) {
   router.read("GET /vocabularies/:vocabulary/terms", list)
   router.write("POST /vocabularies/:vocabulary/terms", create)
   router.read("GET /vocabularies/:vocabulary/terms/:term*", show)
-  router.write("PATCH /vocabularies/:vocabulary/terms/:term*", update)
+  router.with(budgets.restructuring, slow => {
+    slow.write("PATCH /vocabularies/:vocabulary/terms/:term*", update)
+  })
+
   router.write("DELETE /vocabularies/:vocabulary/terms/:term*", delete)
 }
 

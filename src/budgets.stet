@@ -1,0 +1,11 @@
+// Limits for the routes whose work grows with the library.
+import server/http
+
+// For a change that may read or rewrite a tag of every item. It's made all at once, so that nobody
+// sees half of it, and other writers wait for it. A split's body names each narrower term.
+pub const restructuring = http.Options {
+  cpu: 60s,
+  time_limit: 120s,
+  memory: 1 << 30,
+  max_body: 8 << 20,
+}

@@ -1,0 +1,123 @@
+#!/usr/bin/env python3
+"""Fills the built server, searches, splits and merges across every item, and kills it.
+
+The arguments are the number of items and of terms. slow/full.sh passes the largest allowed.
+"""
+import http.client
+import json
+import os
+import subprocess
+import sys
+import threading
+import time
+from concurrent.futures import ThreadPoolExecutor
+
+ITEMS, TERMS = map(int, sys.argv[1:] or [2_000, 2_000])
+TOPICS = "/vocabularies/topics/terms"
+ADMIN = {"name": "root", "password": "a long password"}
+TITLES = ["An orbit", "A toxic metal", "The orbit of a metal", "A messenger"]
+DESCRIPTION = ("Some words, and ünusual ones. " * 70).encode()[:2_000].decode(errors="ignore")
+local, headers = threading.local(), {"content-type": "application/json"}
+
+
+def start():
+    env = dict(os.environ, ADMIN_NAME=ADMIN["name"], ADMIN_PASSWORD=ADMIN["password"])
+    with open("server.log", "a") as log:
+        server = subprocess.Popen([env["PROGRAM"]], env=env, stdout=subprocess.PIPE, stderr=log)
+    assert server.stdout.readline(), "the server didn't start"
+    return server
+
+
+def call(method, path, body=None):
+    if not hasattr(local, "connection"):
+        local.connection = http.client.HTTPConnection("127.0.0.1", int(os.environ["PORT"]))
+    local.connection.request(method, path, body and json.dumps(body).encode(), headers)
+    reply = local.connection.getresponse()
+    text = reply.read()
+    assert reply.status < 300, (method, path, reply.status, text)
+    return text and json.loads(text)
+
+
+def timed(name, action, *args):
+    vars(local).clear()  # The last connection may have been idle for too long.
+    began = time.monotonic()
+    result = action(*args)
+    print(f"{time.monotonic() - began:6.2f} s  {name}", flush=True)
+    return result
+
+
+def each(action, numbers):
+    with ThreadPoolExecutor(16) as pool:
+        list(pool.map(action, numbers))
+
+
+def add_term(label, broader):
+    call("POST", TOPICS, {"label": label, "broader": broader})
+
+
+def add_terms():
+    """Twenty broad terms under Everything, and the rest beneath two of those each."""
+    for label in ["Everything", "Other", "Planet"]:
+        add_term(label, [])
+    add_term("Mercury", ["Everything"])
+    for i in range(20):
+        add_term(f"b{i}", ["Everything"])
+    each(lambda i: add_term(f"t{i}", [f"b{i % 20}", f"b{i // 20 % 20}"]), range(TERMS - 34))
+    call("PUT", "/vocabularies/topics/groups/kind", {"terms": ["Everything", "Other"]})
+
+
+def add_item(i):
+    tags = ["topics:Mercury"] + [f"topics:t{(i * 9 + k) % (TERMS - 34)}" for k in range(9)]
+    call("POST", "/items", {"title": TITLES[i % 4], "description": DESCRIPTION, "tags": tags})
+
+
+def split():
+    """The most new terms that a split may have, and a full list of tests for each."""
+    misses = [{"phrase": f"some words {i}"} for i in range(20)]
+    words = ["orbit", "metal"] + [f"word{i}" for i in range(8)]
+    into = [{"label": w, "when": {"all_of": [{"phrase": w}], "none_of": misses}} for w in words]
+    return call("POST", f"{TOPICS}/Mercury/split", {"into": into})
+
+
+def count_reviews():
+    count, cursor = 0, ""
+    while cursor is not None:
+        page = call("GET", f"/reviews?limit=200&from={cursor}")
+        count, cursor = count + len(page["results"]), page["next"]
+    return count
+
+
+def total(path):
+    return call("GET", path)["total"]
+
+
+server = start()
+try:
+    headers["authorization"] = "Bearer " + call("POST", "/login", ADMIN)["token"]
+    call("POST", "/vocabularies", {"name": "topics"})
+    timed("add the terms", add_terms)
+    timed("add the items", each, add_item, range(ITEMS))
+    saved = call("POST", "/searches", {"name": "Mine", "query": {"all_of": ["topics:Mercury"]}})
+    saved = f"/searches/{saved['id']}/items"
+
+    assert timed("search by a narrow term", total, "/items?all_of=topics:t1") > 0
+    assert timed("search by the top term", total, "/items?all_of=topics:Everything") == ITEMS
+    timed("search by 20 broad terms", total, "/items?" + "&".join(f"all_of=topics:b{i}" for i in range(20)))
+    assert timed("count", call, "GET", f"{TOPICS}/Everything")["item_count"] == ITEMS
+    timed("list terms", call, "GET", f"{TOPICS}?limit=200")
+    timed("move a term", call, "PATCH", f"{TOPICS}/t1", {"broader": ["b2"]})
+    timed("define a group", call, "PUT", "/vocabularies/topics/groups/kind", {"terms": ["Everything", "Other"]})
+    timed("merge a term on every item", call, "POST", f"{TOPICS}/Mercury/merge", {"into": "Planet"})
+    outcome = timed("split a term on every item", split)
+    assert outcome["moved"] == outcome["queued"] == ITEMS // 2, outcome
+    assert timed("page through the reviews", count_reviews) == ITEMS // 2
+
+    server.kill()
+    server.wait()
+    server = timed("start again", start)
+    assert total(saved) == ITEMS
+    assert total("/items?all_of=topics:orbit") == ITEMS // 4
+    server.terminate()
+    assert server.wait() == 0
+finally:
+    server.kill()
