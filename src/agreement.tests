@@ -30,8 +30,12 @@ fn pick<T: Copy>(edit rng: Rng, choices: [T]) -> T { choices[rng.below(choices.s
 // Makes a random edit of this kind in the model, and then in the State, which may refuse it. Sets
 // `is_allowed` to false if the edit breaks a rule that the model's library doesn't show.
 fn Both.make(edit self, kind: Edit, edit rng: Rng, edit tx: Tx, edit is_allowed: Bool) {
+  // Edits favor broader terms and groups' members, which is where the rules meet.
+  favored = @model.terms()
+    + @model.links.map(link => link.1)
+    + @model.groups.flat_map(group => group.keys())
   (a, b, c) =
-    (pick(edit rng, @model.terms()), pick(edit rng, @model.terms()), pick(edit rng, @model.terms()))
+    (pick(edit rng, favored), pick(edit rng, @model.terms()), pick(edit rng, @model.terms()))
   (a_id, b_id) = (@id(a), @id(b))
   some_terms = copy [b, c][..rng.below(3)]
   match kind {
@@ -59,13 +63,13 @@ fn Both.make(edit self, kind: Edit, edit rng: Rng, edit tx: Tx, edit is_allowed:
     }
     :add_item => {
       title: Text = pick(edit rng, ["red", "blue", "red blue", "green"])
-      is_allowed = not @model.is_split(a)
-      @model.tags.add((@model.titles.size, a))
+      children = @model.links.keys().filter(link => link.1 == a).map(link => link.0)
+      tags = [a] + children.first_items(rng.below(3))
+      is_allowed = not tags.any(tag => @model.is_split(tag))
+      for tag in tags { @model.tags.add((@model.titles.size, tag)) }
       @model.titles.push(title)
-      @item_ids.push(items.add(edit @state, edit tx, items.NewItem {
-        title,
-        tags: ["v:{label(a)}"],
-      }))
+      new = items.NewItem { title, tags: tags.map(tag => "v:{label(tag)}") }
+      @item_ids.push(items.add(edit @state, edit tx, new))
     }
     :tag => {
       if @item_ids.is_empty() { return }
