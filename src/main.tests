@@ -1,6 +1,12 @@
 // Tests of the whole server. Each feature's own tests are beside its module.
-import server/scenarios { kill, start }
-import ./scenes { member, with_server }
+import tasks
+import server/access_test { Customer }
+import server/request_search
+import server/scenarios { anonymous, kill, start }
+import server/two_worlds
+import ./scenes {
+  add_item, labels, member, save_search, split_tomato, titles, topics, with_server, with_topics,
+}
 
 test "a vocabulary's name stays taken after a crash" with scenarios {
   with_server(() => {
@@ -12,4 +18,114 @@ test "a vocabulary's name stays taken after a crash" with scenarios {
     start([])
     expect ann.post("/vocabularies", `{"name":"topics"}`).text_at("error") == "name_taken"
   })
+}
+
+test "whatever fails, a split is saved whole or not at all, and a retry makes it once"
+    with scenarios {
+  with_topics(curator => {
+    paths = ["Cherry salad", "Plum sauce", "Soup"].map(title => add_item(curator, title, [
+      "topics:Tomato",
+    ]))
+    retrying = curator.with_header("idempotency-key", "split")
+    reply = simulate(() => split_tomato(retrying))
+
+    tags = paths.flat_map(path => labels(curator.get(path), "tags"))
+    expect tags == ["Cherry", "Plum", "Tomato"]
+      or (tags == ["Tomato", "Tomato", "Tomato"] and reply.end is not :status(200))
+    expect split_tomato(retrying).int_at("moved") == 2
+    expect curator.get("/reviews").int_at("results.size") == 1
+  })
+}
+
+test "a tag and a search that race a merge end up with the merged term" with scenarios {
+  with_topics(curator => {
+    (search, _, item) = simulate(
+      only: [],
+      () => tasks.all(
+        () => save_search(curator, `{"all_of":["topics:Fruit"]}`),
+        () => curator.post("{topics}/Fruit/merge", `{"into":"Vegetable"}`),
+        () => add_item(curator, "Tart", ["topics:Fruit"]),
+      ),
+    )
+
+    expect labels(curator.get(item), "tags") == ["Vegetable"]
+    expect titles(curator, "{search}/items") == ["Tart"]
+  })
+}
+
+test "an item that races a split is sorted by it or refused" with scenarios {
+  with_topics(curator => {
+    (_, added) = simulate(
+      only: [],
+      () => tasks.all(
+        () => split_tomato(curator),
+        () => curator.post("/items", `{"title":"Plum sauce","tags":["topics:Tomato"]}`),
+      ),
+    )
+
+    if added.status() == 201 {
+      expect titles(curator, "/items?all_of=topics:Plum") == ["Plum sauce"]
+    } else {
+      expect added.text_at("error") == "term_was_split"
+    }
+  })
+}
+
+// Someone in each role, and a vocabulary of theirs that has been through every kind of change.
+fn set_up_team(name: Str) -> Customer {
+  curator = member("{name}-curator", "curator")
+  (contributor, reader) =
+    (member("{name}-contributor", "contributor"), member("{name}-reader", "reader"))
+  (vocabulary, terms) = ("/vocabularies/{name}", "/vocabularies/{name}/terms")
+  for slug in [name, "{name}-spare"] { _ = curator.post("/vocabularies", "\{\"name\":\"{slug}\"}") }
+  for label in ["a", "b", "c", "d", "e"] { _ = curator.post(terms, "\{\"label\":\"{label}\"}") }
+  _ = curator.patch("{terms}/b", `{"broader":["a"]}`)
+  _ = curator.post(terms, `{"label":"h","broader":["d","e"]}`)
+  _ = reader.get("/items?any_of={name}:a&none_of={name}:c")
+  _ = curator.put("{vocabulary}/groups/kind", `{"terms":["a","c"]}`)
+  items = ["Soup", "Stew"].map(title => add_item(contributor, title, ["{name}:b"]))
+  for saver in [curator, reader] { _ = save_search(saver, "\{\"all_of\":[\"{name}:a\"]}") }
+  _ = contributor.put("{items[0]}/tags/{name}:d", "")
+  _ = contributor.delete("{items[0]}/tags/{name}:e")
+  _ = curator.post("{terms}/d/merge", `{"into":"e"}`)
+  _ = curator.post("{terms}/b/split", `{"into":[{"label":"f"},{"label":"g"}]}`)
+  settled = contributor.post("{items[0]}/reviews/{name}:b", "\{\"terms\":[\"{name}:f\"]}")
+  expect settled.status() == 200
+
+  Customer {
+    people: [curator, contributor, reader],
+    staff: [scenes.log_in("root")],
+    staff_only: ["/members/*"],
+    refused: [
+      (contributor, "POST PUT PATCH DELETE /vocabularies/*"),
+      (reader, "POST PUT PATCH DELETE /vocabularies/*"),
+      (reader, "POST PUT PATCH DELETE /items/*"),
+      (reader, "/reviews"),
+      (member("{name}-newcomer", "no_access"), "/* except /join /login /logout /healthz"),
+    ],
+  }
+}
+
+// Everyone shares one library, and a saved search may use anyone's terms. The next test covers the
+// privacy of the searches themselves.
+test "each route keeps to its roles" with scenarios {
+  set_time_limit(5m)
+  access_test.run(with_server, set_up_team, [:shared("/*")])
+}
+
+test "another reader can't tell that Ann has a saved search" with scenarios {
+  set_time_limit(5m)
+  two_worlds.run(with_server, worlds => {
+    (ann, bo) = (set_up_team("ann").people[2], set_up_team("bo").people[2])
+    _ = worlds.secretly(
+      owner: ann,
+      outsiders: [bo, anonymous()],
+      () => ann.post("/searches", `{"name":"Job hunt","query":{"all_of":["bo:c"]}}`),
+    )
+  })
+}
+
+test "no sequence of requests breaks a rule" (seed: request_search.Seed) with scenarios {
+  set_time_limit(5m)
+  request_search.run(with_server, seed, set_up_team)
 }
