@@ -14,3 +14,33 @@
 5. Saved searches keep their meaning. A split changes no search's results, and after a merge, a search for either term finds the items of both.
 6. No item loses a tag to a merge, a split or a deletion, and nothing refers to a term that's gone.
 7. Only curators change vocabularies, only contributors and curators change items, and my saved searches are mine alone.
+
+## Other rules
+**Terms**
+- A name belongs to one term of its vocabulary. Links, groups and merges stay within a vocabulary.
+- A renamed term keeps its old label as a synonym, unless the same request replaces the synonyms.
+- A term can't be deleted while an item, anyone's saved search, a narrower term or a split term refers to it. A deleted term leaves its groups.
+
+**Merges**
+- The remaining term takes the other's names, broader and narrower terms, and groups. The old id leads to it too.
+- A term may be merged with its parent or its child. If another term lies between the two, the merge is refused as a cycle.
+- A saved search that told the two terms apart no longer can, so one for "A but not B" finds nothing afterward.
+
+**Splits**
+- The new terms start with the old one's broader terms and groups. Each of its narrower terms has to be placed beneath at least one of them.
+- The old term stays, marked `is_split`, until a curator deletes it. It keeps the items that wait for review, and a search for it covers all that it was split into, even after later merges and splits. It can't be given to an item, merged, split again or made a broader term.
+- Its names still lead to it, except for those that another term takes.
+- In a group, a split term doesn't clash with the terms that it was split into. Naming it in a group adds those too.
+- A new term with no condition fits no item.
+- A phrase matches whole words of the title or the description, in any case. Punctuation has to match too. A field test matches the whole value, in any case.
+- Items are sorted once. Editing one that waits doesn't sort it again, and removing its old tag takes it off the queue.
+
+**Items and people**
+- Any contributor may edit or delete any item. Searches list items oldest first.
+- An admin can't change another admin's role, or their own.
+
+**Quotas**
+- The library holds 100,000 items, 1,000,000 tags, 50,000 terms, 200,000 links between terms, 1,000 vocabularies, 1,000 groups and 20,000 saved searches. A write past one of those gets 507.
+- An item has at most 100 tags and 20 fields, a term 1,000 synonyms, and a member 200 saved searches.
+- A request may give a term 100 broader terms, a group 1,000 terms, and each list of a search or a condition 20 entries.
+- A label, a synonym, a phrase or a field's value has at most 100 characters. A title has at most 500 bytes, and a description 2,000.
