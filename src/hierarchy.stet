@@ -149,7 +149,6 @@ pub fn Hierarchy.unlink(edit self, narrower: TermId, broader: TermId) {
   claim if (old self).is_acyclic() { @is_acyclic() }
 
   @links.remove((narrower, broader))
-  proof fewer_links_keep_acyclic(old self, self)
 }
 
 // Whether `rule(narrower, broader)` holds for each link that was added or removed since `before`.

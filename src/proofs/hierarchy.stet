@@ -81,9 +81,6 @@ proof fn chain_stays_in_closed_set(
 
   if at > 0 {
     chain_stays_in_closed_set(h, direction, set, chain, low, high, at - 1)
-    prove h.has_link(chain.terms[at - 1], chain.terms[at])
-    prove h.is_step(:up, chain.terms[at - 1], chain.terms[at])
-      and h.is_step(:down, chain.terms[at], chain.terms[at - 1])
   }
 }
 
@@ -109,26 +106,6 @@ proof fn closed_set_has_all_reached(h: Hierarchy, direction: Direction, set: Set
     }
   } by {
     chain_stays_in_closed_set(h, direction, set, chain, low, high, chain.terms.size - 1)
-  }
-}
-
-proof fn fewer_links_keep_acyclic(before: Hierarchy, after: Hierarchy) {
-  require every low: TermId {
-    every high: TermId {
-      if after.has_link(low, high) { before.has_link(low, high) }
-    }
-  }
-
-  claim if before.is_acyclic() { after.is_acyclic() }
-
-  prove every low: TermId {
-    every high: TermId {
-      every chain: Chain {
-        if after.leads_up(chain, low, high) { before.is_under(low, high) }
-      }
-    }
-  } by {
-    prove before.leads_up(chain, low, high)
   }
 }
 
@@ -218,6 +195,7 @@ proof fn one_more_link_keeps_acyclic(
     if before.has_link(low, high)
         and before.is_under(broader, low)
         and before.is_under(high, narrower) {
+      // The cycle's old links join up into a chain from `broader` to `narrower`.
       link_at_top(before, broader, low, high)
       under_is_transitive(before, broader, high, narrower)
     }
