@@ -154,6 +154,9 @@ fn decide(parts: [Part], facts: Facts) -> Verdict {
 fn sort_item(edit state: State, item: Text, facts: Facts, source: TermId, parts: [Part]) {
   require parts.all(part => part.id != source)
 
+  // It waits only if it can't be moved.
+  claim state.has_tag(item, source) == (decide(parts, facts) is :ask(_))
+
   // The item isn't lost: it waits for a person, or has the one term whose condition fits.
   claim if state.tags.row((item, source)) is some(tag) {
     tag.doubt is not none
