@@ -41,6 +41,8 @@ pub fn tag(edit state: State, id: Str, added: [TermId]) {
   groups.check_tags(state, tags(state, id))
 }
 
+pub fn untag(edit state: State, id: Str, term: TermId) { state.tags.remove((id, term)) }
+
 pub data NewItem is Json {
   title: Title,
   description: Description = "",
@@ -58,6 +60,12 @@ pub fn add(edit state: State, edit tx: Tx, new: NewItem) -> Text {
 
   tag(edit state, id, terms.find_all_anywhere(state, new.tags))
   id
+}
+
+pub fn remove(edit state: State, id: Str) {
+  if not state.items.has(id) { fail error.not_found() }
+  state.items.remove(id)
+  _ = state.tags.remove_range(:under(id))
 }
 
 pub data ItemJson is Json {
@@ -99,9 +107,7 @@ fn update(contributor: Contributor, request: Request, id: Str, changes: ItemChan
 
 fn delete(contributor: Contributor, request: Request, id: Str) -> Response {
   database.write(request, contributor.caller, (state, _) => {
-    if not state.items.has(id) { fail error.not_found() }
-    state.items.remove(id)
-    _ = state.tags.remove_range(:under(id))
+    remove(edit state, id)
     http.empty(204)
   })
 }
@@ -115,7 +121,7 @@ fn put_tag(contributor: Contributor, request: Request, id: Str, term: WithSlashe
 
 fn delete_tag(contributor: Contributor, request: Request, id: Str, term: WithSlashes) -> Response {
   database.write(request, contributor.caller, (state, _) => {
-    state.tags.remove((id, terms.find_anywhere(state, term.text)))
+    untag(edit state, id, terms.find_anywhere(state, term.text))
     http.json_of(200, view(state, id))
   })
 }

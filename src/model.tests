@@ -2,12 +2,15 @@
 // Terms and items are numbered in the order that they were made. An edit here is never refused:
 // the server should refuse just those that leave a library that isn't `is_legal`.
 pub data Library {
-  term_count: Int = 0,
+  labels: List<Text> = [],          // of every term that there has been
+  names: Set<(Int, Text)> = Set(),  // term, its label or a synonym
   removed: Set<Int> = Set(),
+  merges: Set<(Int, Int)> = Set(),  // the term that went, the one that stayed
   links: Set<(Int, Int)> = Set(),   // narrower, broader
   splits: Set<(Int, Int)> = Set(),  // old term, new term
   groups: List<Set<Int>> = [Set(), Set()],
   titles: List<Text> = [],
+  removed_items: Set<Int> = Set(),
   tags: Set<(Int, Int)> = Set(),    // item, term
   searches: List<(Int, Int)> = [],  // under the first term, and not under the second
 }
@@ -26,7 +29,22 @@ fn leads(pairs: Set<(Int, Int)>, from: Int, to: Int) -> Bool {
 }
 
 pub fn Library.terms(self) -> List<Int> {
-  List.filled_by(@term_count, term => Int(term)).filter(term => not @removed.has(term))
+  List.filled_by(@labels.size, term => Int(term)).filter(term => not @removed.has(term))
+}
+
+pub fn Library.items(self) -> List<Int> {
+  List.filled_by(@titles.size, item => Int(item)).filter(item => not @removed_items.has(item))
+}
+
+// A split term has a name only if no other term does, and then the newest has it.
+pub fn Library.named(self, name: Str) -> Int? {
+  holders = @names.keys().filter(pair => pair.1 == name).map(pair => pair.0)
+  holders.filter(term => not @is_split(term)).max() else holders.max()
+}
+
+// The term that this one's id leads to, after any merges.
+pub fn Library.heir_of(self, term: Int) -> Int? {
+  @terms().filter(each => each == term or leads(@merges, term, each)).max()
 }
 
 pub fn Library.is_split(self, term: Int) -> Bool { @splits.any(pair => pair.0 == term) }
@@ -42,9 +60,7 @@ fn Library.has_under(self, item: Int, term: Int) -> Bool {
 // The items that a search for this term finds.
 pub fn Library.found_by(self, term: Int) -> List<Int> {
   senses = @terms().filter(sense => sense == term or @came_from(sense, term))
-  List
-    .filled_by(@titles.size, item => Int(item))
-    .filter(item => senses.any(sense => @has_under(item, sense)))
+  @items().filter(item => senses.any(sense => @has_under(item, sense)))
 }
 
 fn Library.breaks_group(self, item: Int) -> Bool {
@@ -60,11 +76,42 @@ pub fn Library.is_legal(self) -> Bool {
     if @groups.any(group => group.count(member => @is_under(term, member)) > 1) { return false }
   }
 
-  for item in 0..@titles.size {
-    if @breaks_group(item) { return false }
+  in_use = @names.keys().filter(pair => not @is_split(pair.0)).map(pair => pair.1)
+  referred_to = @tags.map(tag => tag.1)
+    + @links.map(link => link.1)
+    + @splits.map(pair => pair.1)
+    + @searches.flat_map(((wanted, unwanted)) => [wanted, unwanted])
+  Set.of(in_use).size == in_use.size
+    and not referred_to.any(term => @removed.has(term))
+    and not @tags.any(tag => @removed_items.has(tag.0))
+    and not @items().any(item => @breaks_group(item))
+    and not @links.any(link => @is_split(link.1))
+}
+
+pub fn Library.add_term(edit self, label: Text, broader: [Int]) -> Int {
+  term = @labels.size
+  @labels.push(label)
+  @names.add((term, label))
+  for parent in broader { @links.add((term, parent)) }
+  term
+}
+
+pub fn Library.rename(edit self, term: Int, label: Text, synonyms: List<Text>?) {
+  if synonyms is some(names) {
+    @names.retain(pair => pair.0 != term)
+    for name in names { @names.add((term, name)) }
   }
 
-  not @links.any(link => @is_split(link.1))
+  @labels[term] = label
+  @names.add((term, label))
+}
+
+pub fn Library.delete_term(edit self, term: Int) {
+  @removed.add(term)
+  @names.retain(pair => pair.0 != term)
+  @links.retain(link => link.0 != term)
+  @splits.retain(pair => pair.0 != term)
+  for edit group in @groups { group.swap_remove(term) }
 }
 
 fn renamed(term: Int, source: Int, target: Int) -> Int {
@@ -73,6 +120,8 @@ fn renamed(term: Int, source: Int, target: Int) -> Int {
 
 pub fn Library.merge(edit self, source: Int, target: Int) {
   @removed.add(source)
+  @merges.add((source, target))
+  @names = Set.of(@names.map(((term, name)) => (renamed(term, source, target), name)))
   @links = Set.of(@links.map(((a, b)) => (renamed(a, source, target), renamed(b, source, target))))
   @links.swap_remove((target, target))
   @splits = Set.of(@splits.map(((a, b)) => (a, renamed(b, source, target))))
@@ -83,14 +132,12 @@ pub fn Library.merge(edit self, source: Int, target: Int) {
 
 // Makes a new term for each word, whose condition is that an item's title has it. `children` says
 // which narrower terms go beneath each.
-pub fn Library.split(edit self, source: Int, words: [Text], children: [List<Int>]) {
-  first = @term_count
-  @term_count += words.size
+pub fn Library.split(edit self, source: Int, labels: [Text], words: [Text], children: [List<Int>]) {
+  first = @labels.size
   parents = @links.keys().filter(link => link.0 == source).map(link => link.1)
   @links.retain(link => link.1 != source)
   for i in 0..words.size {
-    @splits.add((source, first + i))
-    for parent in parents { @links.add((first + i, parent)) }
+    @splits.add((source, @add_term(labels[i], parents)))
     for child in children[i] { @links.add((child, first + i)) }
     for edit group in @groups {
       if group.has(source) { group.add(first + i) }
