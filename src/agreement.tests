@@ -4,11 +4,12 @@ import server/saved_state { Tx }
 import ./groups
 import ./hierarchy { TermId }
 import ./items
-import ./matching
 import ./merging
-import ./model { Library }
+import ./model { Clue, Content, Library, Part, Wish }
+import ./paging { Paging }
 import ./reviews
-import ./splitting { ConditionJson, NewPart }
+import ./searches { Wanted }
+import ./splitting { ConditionJson, FieldJson, NewPart, TestJson }
 import ./state { Name, Query, SavedSearch, State, Vocabulary }
 import ./terms
 
@@ -60,6 +61,96 @@ fn Both.add_term(edit self, edit tx: Tx, label: Text, broader: [Int]) {
   @term_ids.push(terms.add(edit @state, edit tx, "v", new))
 }
 
+fn random_wish<T>(edit rng: Rng, draw: fn(edit Rng) -> T) -> Wish<T> {
+  sizes = [0, 0, 0, 1, 1, 2]
+  Wish {
+    all_of: List.filled_by(pick(edit rng, sizes), _ => draw(edit rng)),
+    any_of: List.filled_by(pick(edit rng, sizes), _ => draw(edit rng)),
+    none_of: List.filled_by(pick(edit rng, sizes), _ => draw(edit rng)),
+  }
+}
+
+const colors: List<Text> = ["red", "blue"]
+
+fn Both.random_clue(self, edit rng: Rng) -> Clue {
+  match rng.below(3) {
+    0 => :word(pick(edit rng, colors))
+    1 => :color(pick(edit rng, colors))
+    else => :under(@favored_term(edit rng))
+  }
+}
+
+fn Both.test_for(self, clue: Clue) -> TestJson {
+  match clue {
+    :word(word) => :phrase(word)
+    :color(color) => :field(FieldJson { name: "color", value: color })
+    :under(term) => :under("v:{@reference(term)}")
+  }
+}
+
+fn Both.add_item(edit self, edit rng: Rng, edit tx: Tx, tags: [Int]) {
+  texts: List<Text> = ["red", "blue", "red blue", "green", "reddish"]
+  content = Content {
+    title: pick(edit rng, texts),
+    description: pick(edit rng, texts),
+    color: colors.get(rng.below(3)),
+  }
+
+  for tag in tags { @model.tags.add((@model.contents.size, tag)) }
+  @model.contents.push(content)
+  var new = items.NewItem {
+    title: content.title,
+    description: content.description,
+    tags: tags.map(tag => "v:{@reference(tag)}"),
+  }
+
+  if content.color is some(color) { new.fields = Map.of_pairs([("color", color)]) }
+  @item_ids.push(items.add(edit @state, edit tx, new))
+}
+
+fn Both.save_search(edit self, edit rng: Rng, owner: Str) {
+  search = random_wish(edit rng, each => @favored_term(edit each))
+  query = searches.query_for(@state, Wanted {
+    all_of: search.all_of.map(term => "v:{@reference(term)}"),
+    any_of: search.any_of.map(term => "v:{@reference(term)}"),
+    none_of: search.none_of.map(term => "v:{@reference(term)}"),
+  })
+
+  @state.searches.insert((owner, "{@model.searches.size}"), SavedSearch { name: "Mine", query })
+  @model.searches.push(search)
+}
+
+// Each narrower term goes beneath one or two of the new terms, and now and then beneath none.
+fn Both.split(edit self, edit rng: Rng, edit tx: Tx, source: Int, edit is_allowed: Bool) {
+  var parts = List.filled_by(pick(edit rng, [2, 2, 3, 4]), _ => Part {
+    label: if rng.below(8) == 0 { @model.labels[source] } else { random_name(edit rng) },
+    children: [],
+    condition: random_wish(edit rng, each => @random_clue(edit each)),
+  })
+
+  is_allowed = not @model.is_split(source)
+  for (child, _) in @model.links.keys().filter(link => link.1 == source) {
+    homes = pick(edit rng, [0, 1, 1, 1, 1, 1, 2, 2])
+    if homes == 0 { is_allowed = false }
+    for _ in 0..homes { parts[rng.below(parts.size)].children.push(child) }
+  }
+
+  new = parts.map(part => NewPart {
+    label: part.label,
+    narrower: part.children.map(child => @reference(child)),
+    when: ConditionJson {
+      all_of: part.condition.all_of.map(clue => @test_for(clue)),
+      any_of: part.condition.any_of.map(clue => @test_for(clue)),
+      none_of: part.condition.none_of.map(clue => @test_for(clue)),
+    },
+  })
+
+  moved = @model.split(source, parts)
+  outcome = splitting.split(edit @state, edit tx, @term_ids[source], new)
+  expect outcome.moved == moved and outcome.queued == @model.tags.count(tag => tag.1 == source)
+  @term_ids.extend(outcome.parts)
+}
+
 // Makes a random edit of this kind in the model, and then in the State, which may refuse it. Sets
 // `is_allowed` to false if the edit breaks a rule that the model's library doesn't show.
 fn Both.make(edit self, kind: Edit, edit rng: Rng, edit tx: Tx, edit is_allowed: Bool) {
@@ -90,21 +181,18 @@ fn Both.make(edit self, kind: Edit, edit rng: Rng, edit tx: Tx, edit is_allowed:
     }
     :group => {
       group = rng.below(2)
+      members = copy [a, b, c][..2 + rng.below(2)]
       @model.groups[group] = Set.of(
         @model.terms()
-          .filter(term => [a, b].any(named => term == named or @model.came_from(term, named)))
+          .filter(term => members.any(named => term == named or @model.came_from(term, named)))
       )
-      groups.define(edit @state, ("v", "g{group}"), [@reference(a), @reference(b)])
+      groups.define(edit @state, ("v", "g{group}"), members.map(term => @reference(term)))
     }
     :add_item => {
-      title: Text = pick(edit rng, ["red", "blue", "red blue", "green"])
       children = @model.links.keys().filter(link => link.1 == a).map(link => link.0)
       tags = [a] + children.first_items(rng.below(3))
       is_allowed = not tags.any(tag => @model.is_split(tag))
-      for tag in tags { @model.tags.add((@model.titles.size, tag)) }
-      @model.titles.push(title)
-      new = items.NewItem { title, tags: tags.map(tag => "v:{@reference(tag)}") }
-      @item_ids.push(items.add(edit @state, edit tx, new))
+      @add_item(edit rng, edit tx, tags)
     }
     :delete_item => {
       if @item_ids.is_empty() { return }
@@ -125,40 +213,16 @@ fn Both.make(edit self, kind: Edit, edit rng: Rng, edit tx: Tx, edit is_allowed:
       @model.tags.swap_remove((item, term))
       items.untag(edit @state, @item_ids[item], @term_ids[term])
     }
-    :save_search => {
-      query = Query { all_of: [a_id], any_of: [], none_of: [b_id] }
-      @state.searches.insert((tx.user_id, "{@model.searches.size}"), SavedSearch {
-        name: "Mine",
-        query,
-      })
-
-      @model.searches.push((a, b))
-    }
+    :save_search => @save_search(edit rng, tx.user_id)
     :merge => {
       is_allowed = a != b and not @model.is_split(a) and not @model.is_split(b)
       if is_allowed { @model.merge(a, b) }
       merging.merge(edit @state, a_id, b_id)
     }
     :split => {
-      words: List<Text> = ["red", "blue"]
-      labels =
-        words.map(_ => if rng.below(5) == 0 { @model.labels[a] } else { random_name(edit rng) })
-      var children: List<List<Int>> = [[], []]
-      for (child, parent) in @model.links {
-        if parent == a {
-          for i in pick(edit rng, [[0, 0], [1, 1], [0, 1]]) { children[i].push(child) }
-        }
-      }
-
-      parts = List.filled_by(2, i => NewPart {
-        label: labels[i],
-        narrower: children[i].map(child => @reference(child)),
-        when: ConditionJson { all_of: [:phrase(words[i])] },
-      })
-
-      is_allowed = not @model.is_split(a)
-      if is_allowed { @model.split(a, labels, words, children) }
-      @term_ids.extend(splitting.split(edit @state, edit tx, a_id, parts).parts)
+      in_use = @model.tags.map(tag => tag.1).filter(term => not @model.is_split(term))
+      source = if rng.below(3) == 0 { a } else { rng.choice(in_use) else a }
+      @split(edit rng, edit tx, source, edit is_allowed)
     }
     :settle => {
       (item, term) =
@@ -173,10 +237,19 @@ fn Both.make(edit self, kind: Edit, edit rng: Rng, edit tx: Tx, edit is_allowed:
   }
 }
 
+// Reads a search's results as a reader would, a page at a time.
 fn Both.found(self, query: Query) -> List<Int> {
-  matching.find(@state, query)
-    .map(id => Int(@item_ids.find(id) else panic("an item that nobody added")))
-    .sorted()
+  var ids = List<Text>(), paging = Paging { limit: 3 }
+  loop {
+    page = searches.results(@state, query, paging) catch _ { panic("a search finds real items") }
+    ids.extend(page.results.map(item => item.id))
+    paging.from = page.next else {
+      expect page.total == ids.size
+      break
+    }
+  }
+
+  ids.map(id => Int(@item_ids.find(id) else panic("an item that nobody added")))
 }
 
 fn Both.found_by(self, term: Int) -> List<Int> {
@@ -206,15 +279,24 @@ fn Both.expect_agreement(self, owner: Str) {
   for term, id in @term_ids { expect @looked_up(id.text) == @model.heir_of(term) }
   expect @found(Query { all_of: [], any_of: [], none_of: [] }) == @model.items()
 
-  for i, (wanted, unwanted) in @model.searches {
-    excluded = @model.found_by(unwanted)
-    expect @state.searches.get((owner, "{i}")) is some(search)
-      and @found(search.query) == @model.found_by(wanted).filter(item => not excluded.has(item))
+  for i, search in @model.searches {
+    expect @found(@saved_query(owner, i)) == @model.found(search)
   }
 }
 
+fn Both.saved_query(self, owner: Str, number: Int) -> Query {
+  (@state.searches.get((owner, "{number}")) else panic("no edit deletes a saved search")).query
+}
+
 // What a reader relies on, said without the model's rules.
-fn expect_no_harm(kind: Edit, before: Both, after: Both) {
+fn expect_no_harm(kind: Edit, owner: Str, before: Both, after: Both) {
+  for i, search in before.model.searches {
+    was = before.found(before.saved_query(owner, i))
+    now = after.found(after.saved_query(owner, i))
+    if kind is :split | :rename | :add_term | :delete_term { expect now == was }
+    if kind is :merge and search.none_of.is_empty() { expect was.all(item => now.has(item)) }
+  }
+
   for term in before.model.terms() {
     heir = after.looked_up(before.term_ids[term].text)
     was = before.found_by(term)
@@ -231,9 +313,10 @@ test "the server agrees with the model, and refuses just what breaks a rule" (se
   var tx = saved_state.fake_tx("cy", Moment.epoch(), role: 3)
   both.state.vocabularies.insert("v", Vocabulary { description: "" })
   for label in all_names[..6] { both.add_term(edit tx, label, []) }
+  for item in 0..6 { both.add_item(edit rng, edit tx, [item % 3]) }
 
   for _ in 0..60 {
-    kinds = Edit.all[..] + [Edit.add_term, :add_item, :add_item, :tag, :tag]
+    kinds = Edit.all[..] + [Edit.add_term, :add_item, :add_item, :tag, :tag, :split]
     kind = if both.model.terms().size < 3 { Edit.add_term } else { pick(edit rng, kinds) }
     var next = copy both, is_allowed = true, was_refused = false
     next.make(kind, edit rng, edit tx, edit is_allowed) catch _ { was_refused = true }
@@ -243,7 +326,7 @@ test "the server agrees with the model, and refuses just what breaks a rule" (se
     saved_state.run_rules(both.state, next.state, edit tx)
     expect tx.broken_rule is none
     next.expect_agreement(tx.user_id)
-    expect_no_harm(kind, both, next)
+    expect_no_harm(kind, tx.user_id, both, next)
     both = next
   }
 }

@@ -9,11 +9,25 @@ pub data Library {
   links: Set<(Int, Int)> = Set(),   // narrower, broader
   splits: Set<(Int, Int)> = Set(),  // old term, new term
   groups: List<Set<Int>> = [Set(), Set()],
-  titles: List<Text> = [],
+  contents: List<Content> = [],  // of every item that there has been
   removed_items: Set<Int> = Set(),
-  tags: Set<(Int, Int)> = Set(),    // item, term
-  searches: List<(Int, Int)> = [],  // under the first term, and not under the second
+  tags: Set<(Int, Int)> = Set(),  // item, term
+  searches: List<Wish<Int>> = [],
 }
+
+pub data Content { title: Text, description: Text, color: Text? }
+
+// A search is a Wish about terms, and a split's condition is one about Clues.
+pub data Wish<T> { all_of: List<T>, any_of: List<T>, none_of: List<T> }
+pub type Clue = word(Text) | color(Text) | under(Int)
+
+fn Wish.is_met(self, holds: fn(T) -> Bool) -> Bool {
+  @all_of.count(holds) == @all_of.size
+    and @any_of.count(holds) >= min(@any_of.size, 1)
+    and @none_of.count(holds) == 0
+}
+
+pub data Part { label: Text, children: List<Int>, condition: Wish<Clue> }
 
 // Whether one or more of these pairs lead from one number to the other.
 fn leads(pairs: Set<(Int, Int)>, from: Int, to: Int) -> Bool {
@@ -33,7 +47,7 @@ pub fn Library.terms(self) -> List<Int> {
 }
 
 pub fn Library.items(self) -> List<Int> {
-  List.filled_by(@titles.size, item => Int(item)).filter(item => not @removed_items.has(item))
+  List.filled_by(@contents.size, item => Int(item)).filter(item => not @removed_items.has(item))
 }
 
 // A split term has a name only if no other term does, and then the newest has it.
@@ -63,6 +77,20 @@ pub fn Library.found_by(self, term: Int) -> List<Int> {
   @items().filter(item => senses.any(sense => @has_under(item, sense)))
 }
 
+pub fn Library.found(self, search: Wish<Int>) -> List<Int> {
+  @items().filter(item => search.is_met(term => @found_by(term).has(item)))
+}
+
+fn Library.fits(self, item: Int, condition: Wish<Clue>) -> Bool {
+  Content { title, description, color } = @contents[item]
+  clues = condition.all_of + condition.any_of + condition.none_of
+  not clues.is_empty() and condition.is_met(clue => match clue {
+    :word(word) => title.words().has(word) or description.words().has(word)
+    :color(wanted) => color == wanted
+    :under(term) => @found_by(term).has(item)
+  })
+}
+
 fn Library.breaks_group(self, item: Int) -> Bool {
   @groups.any(group => {
     taken = group.keys().filter(member => @has_under(item, member))
@@ -80,7 +108,7 @@ pub fn Library.is_legal(self) -> Bool {
   referred_to = @tags.map(tag => tag.1)
     + @links.map(link => link.1)
     + @splits.map(pair => pair.1)
-    + @searches.flat_map(((wanted, unwanted)) => [wanted, unwanted])
+    + @searches.flat_map(search => search.all_of + search.any_of + search.none_of)
   Set.of(in_use).size == in_use.size
     and not referred_to.any(term => @removed.has(term))
     and not @tags.any(tag => @removed_items.has(tag.0))
@@ -127,30 +155,40 @@ pub fn Library.merge(edit self, source: Int, target: Int) {
   @splits = Set.of(@splits.map(((a, b)) => (a, renamed(b, source, target))))
   @groups = @groups.map(group => Set.of(group.map(member => renamed(member, source, target))))
   @tags = Set.of(@tags.map(((item, tag)) => (item, renamed(tag, source, target))))
-  @searches = @searches.map(((a, b)) => (renamed(a, source, target), renamed(b, source, target)))
+  @searches = @searches.map(search => Wish {
+    all_of: search.all_of.map(term => renamed(term, source, target)),
+    any_of: search.any_of.map(term => renamed(term, source, target)),
+    none_of: search.none_of.map(term => renamed(term, source, target)),
+  })
 }
 
-// Makes a new term for each word, whose condition is that an item's title has it. `children` says
-// which narrower terms go beneath each.
-pub fn Library.split(edit self, source: Int, labels: [Text], words: [Text], children: [List<Int>]) {
-  first = @labels.size
+// Returns the number of items that it moved.
+pub fn Library.split(edit self, source: Int, parts: [Part]) -> Int {
+  before = copy self
   parents = @links.keys().filter(link => link.0 == source).map(link => link.1)
   @links.retain(link => link.1 != source)
-  for i in 0..words.size {
-    @splits.add((source, @add_term(labels[i], parents)))
-    for child in children[i] { @links.add((child, first + i)) }
+  var new_terms = List<(Int, Wish<Clue>)>()
+  for part in parts {
+    term = @add_term(part.label, parents)
+    new_terms.push((term, part.condition))
+    @splits.add((source, term))
+    for child in part.children { @links.add((child, term)) }
     for edit group in @groups {
-      if group.has(source) { group.add(first + i) }
+      if group.has(source) { group.add(term) }
     }
   }
 
-  for item in 0..@titles.size {
-    fitting = words.filter(word => @titles[item].contains(word))
-    if not @tags.has((item, source)) or fitting.size != 1 { continue }
+  var moved_count = 0
+  for item in @items().filter(item => before.tags.has((item, source))) {
+    [(term, _)] = new_terms.filter(((_, condition)) => before.fits(item, condition)) else continue
 
     var moved = copy self
     moved.tags.swap_remove((item, source))
-    moved.tags.add((item, first + (words.find(fitting[0]) else panic("it's one of the words"))))
-    if not moved.breaks_group(item) { self = moved }
+    moved.tags.add((item, term))
+    if moved.breaks_group(item) { continue }
+    self = moved
+    moved_count += 1
   }
+
+  moved_count
 }
