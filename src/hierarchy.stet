@@ -151,11 +151,15 @@ pub fn Hierarchy.unlink(edit self, narrower: TermId, broader: TermId) {
   @links.remove((narrower, broader))
 }
 
-// Whether `rule(narrower, broader)` holds for each link that was added or removed since `before`.
+// Whether `rule(narrower, broader, is_added)` holds for each link that was added or removed since
+// `before`.
 pub fn Hierarchy.all_changed_links(
   self,
   before: Hierarchy,
-  rule: fn(TermId, TermId) -> Bool,
+  rule: fn(TermId, TermId, Bool) -> Bool,
 ) -> Bool {
-  @links.all_changes(before.links, ((narrower, broader), _, _) => rule(narrower, broader))
+  @links.all_changes(
+    before.links,
+    ((narrower, broader), _, link) => rule(narrower, broader, link is not none),
+  )
 }

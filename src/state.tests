@@ -3,20 +3,24 @@
 
 fn term(name: Str) -> TermId { TermId { text: name } }
 
-// Each term but "spare" has just one thing that refers to it.
+// Each term but "spare" and "split" has just one kind of thing that refers to it.
 fn library() -> State {
   var state = State {}
   for name in ["spare", "tagged", "searched", "grouped", "low", "high", "successor"] {
     state.terms.insert(term(name), Term { vocabulary: "v", label: name, synonyms: [] })
   }
 
-  split = Term { vocabulary: "v", label: "split", synonyms: [], successors: [term("successor")] }
-  state.terms.insert(term("split"), split)
+  for label in ["split", "awaited"] {
+    split = Term { vocabulary: "v", label, synonyms: [], successors: [term("successor")] }
+    state.terms.insert(term(label), split)
+  }
+
   expect state.hierarchy.link(term("low"), term("high"))
   state.groups.insert(("v", "group"), Group { terms: [term("grouped")] })
   state.items.insert("soup", Item { title: "Soup", description: "", fields: Map() })
   state.tags.insert(("soup", term("tagged")), Tag {})
-  state.searches.insert(("ann", "1"), search_for("searched"))
+  state.tags.insert(("soup", term("awaited")), Tag { doubt: Doubt { fitting: [] } })
+  for owner in ["ann", "bo"] { state.searches.insert((owner, "1"), search_for("searched")) }
   state
 }
 
@@ -54,12 +58,39 @@ test "only a contributor changes an item" {
 }
 
 test "only its owner or a merge changes a saved search" {
-  expect is_allowed(:reader, state => state.searches.put(("bo", "1"), search_for("spare")))
+  expect is_allowed(:reader, state => state.searches.put(("bo", "2"), search_for("spare")))
   expect not is_allowed(:admin, state => state.searches.put(("ann", "1"), search_for("spare")))
   expect not is_allowed(:admin, state => state.searches.remove(("ann", "1")))
-  expect is_allowed(:curator, state => {
+}
+
+test "a merge only swaps the term that went for the one that stayed" {
+  right = search_for("spare")
+  wrong = each(
+    search_for("tagged"),
+    SavedSearch { ..right, name: "Yours" },
+    SavedSearch { ..right, query: Query { ..right.query, none_of: [] } },
+    SavedSearch { ..right, query: Query { ..right.query, none_of: [term("spare"), term("low")] } },
+    SavedSearch { ..right, query: Query { ..right.query, all_of: [term("spare")] } },
+    SavedSearch { ..right, query: Query { ..right.query, any_of: [term("spare")] } },
+  )
+
+  // That goes for the curator's own search too.
+  for wronged in ["ann", "bo"] {
+    for search in [right, wrong] {
+      expect is_allowed(:curator, state => {
+        state.terms.remove(term("searched"))
+        _ = state.terms.update(term("spare"), heir => heir.merged_ids.push(term("searched")))
+        for owner in ["ann", "bo"] { state.searches.put((owner, "1"), right) }
+        state.searches.put((wronged, "1"), search)
+      }) == (search == right)
+    }
+  }
+}
+
+test "a deletion isn't a merge" {
+  expect not is_allowed(:curator, state => {
     state.terms.remove(term("searched"))
-    state.searches.put(("ann", "1"), search_for("spare"))
+    for owner in ["ann", "bo"] { state.searches.put((owner, "1"), search_for("spare")) }
   })
 }
 
@@ -72,4 +103,52 @@ test "a tag is of an item and a term that exist" {
 test "nothing refers to a term that's gone" {
   name = each("tagged", "searched", "grouped", "low", "high", "successor")
   expect not is_allowed(:admin, state => state.terms.remove(term(name)))
+}
+
+fn mark_split(edit state: State, name: Str, successor: Str = "successor") {
+  _ = state.terms.update(term(name), row => row.successors.push(term(successor)))
+}
+
+test "a link, a group, a saved search or a split names terms that exist" {
+  name = each("tagged", "unknown")
+  exists = name == "tagged"
+  expect is_allowed(:admin, state => { _ = state.hierarchy.link(term(name), term("high")) })
+    == exists
+  expect is_allowed(:admin, state => { _ = state.hierarchy.link(term("low"), term(name)) })
+    == exists
+  group = Group { terms: [term("spare"), term(name)] }
+  expect is_allowed(:admin, state => state.groups.put(("v", "group"), group)) == exists
+  expect is_allowed(:admin, state => mark_split(edit state, "spare", name)) == exists
+
+  (named, empty) = ([term(name)], Query { all_of: [], any_of: [], none_of: [] })
+  for query in [
+    Query { ..empty, all_of: named },
+    Query { ..empty, any_of: named },
+    Query { ..empty, none_of: named },
+  ] {
+    search = SavedSearch { name: "Mine", query }
+    expect is_allowed(:admin, state => state.searches.put(("bo", "2"), search)) == exists
+  }
+}
+
+test "an item waits for review just when it has a split term" {
+  waits = each(false, true)
+  tag = Tag { doubt: if waits { Doubt { fitting: [] } } else { none } }
+  expect is_allowed(:admin, state => state.tags.put(("soup", term("split")), tag)) == waits
+  expect is_allowed(:admin, state => state.tags.put(("soup", term("spare")), tag)) != waits
+  expect is_allowed(:admin, state => {
+    mark_split(edit state, "tagged")
+    state.tags.put(("soup", term("tagged")), tag)
+  }) == waits
+
+  // Undoing a split would strand the items that wait.
+  expect not is_allowed(:admin, state => {
+    _ = state.terms.update(term("awaited"), row => row.successors.clear())
+  })
+}
+
+test "no term is beneath a split term" {
+  expect not is_allowed(:admin, state => { _ = state.hierarchy.link(term("low"), term("split")) })
+  expect not is_allowed(:admin, state => mark_split(edit state, "high"))
+  expect is_allowed(:admin, state => mark_split(edit state, "low"))
 }
