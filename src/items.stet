@@ -77,6 +77,9 @@ pub data ItemJson is Json {
 }
 
 pub fn view(state: State, id: Str) -> ItemJson {
+  claim if succeeds { result.id == id }
+  claim succeeds == (state.items.row(id) is not none)
+
   Item { title, description, fields } = get(state, id)
   ItemJson { id, title, description, fields, tags: terms.links_to(state, tags(state, id)) }
 }

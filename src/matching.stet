@@ -14,7 +14,7 @@ pub spec fn counts_under(state: State, item: Text, term: TermId) -> Bool {
 }
 
 // A query that asks for no term starts from every item.
-spec fn is_match(state: State, query: Query, item: Text) -> Bool {
+pub spec fn is_match(state: State, query: Query, item: Text) -> Bool {
   (state.items.row(item) is not none or query.all_of.size + query.any_of.size > 0)
     and (every term in query.all_of { counts_under(state, item, term) })
     and (query.any_of.size == 0 or any term in query.any_of { counts_under(state, item, term) })
@@ -54,11 +54,20 @@ pub fn items_under(state: State, terms: [TermId]) -> Set<Text> {
   found
 }
 
+pub spec fn is_ascending(ids: [Text]) -> Bool {
+  every j in 0..ids.size {
+    every i in 0..j { ids[i] < ids[j] }
+  }
+}
+
 // Returns the ids of the items that match, oldest first.
 pub fn find(state: State, query: Query) -> List<Text> {
   // Each is listed exactly once, however many of its tags or paths lead to the query's terms.
   claim every item: Text { result.has(item) == is_match(state, query, item) }
   claim result.all_distinct(item => item)
+
+  // Ids sort by age, and pages rely on this order.
+  claim is_ascending(result)
 
   // The search starts from its first term's items, so that it needn't visit the whole library.
   var found = if query.all_of.first() is some(first) {
