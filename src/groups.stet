@@ -23,6 +23,8 @@ pub fn add_routes(edit router: http.Router<Text>) {
 }
 
 pub fn with_member(state: State, term: TermId) -> List<GroupKey> {
+  claim every group: GroupKey { result.has(group) == state.has_member(group, term) }
+
   state.groups.all_with_key(it => it.member, term).keys()
 }
 

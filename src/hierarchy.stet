@@ -151,6 +151,29 @@ pub fn Hierarchy.unlink(edit self, narrower: TermId, broader: TermId) {
   @links.remove((narrower, broader))
 }
 
+// Removes the links from this term to its broader ones.
+pub fn Hierarchy.detach(edit self, term: TermId) {
+  claim every low: TermId {
+    every high: TermId {
+      @has_link(low, high) == ((old self).has_link(low, high) and low != term)
+    }
+  }
+
+  claim if (old self).is_acyclic() { @is_acyclic() }
+
+  parents = @broader(term)
+  for done, parent in parents {
+    invariant every low: TermId {
+      every high: TermId {
+        @has_link(low, high)
+          == ((old self).has_link(low, high) and not (low == term and parents[..done].has(high)))
+      }
+    }
+
+    @unlink(term, parent)
+  }
+}
+
 // Whether `rule(narrower, broader, is_added)` holds for each link that was added or removed since
 // `before`.
 pub fn Hierarchy.all_changed_links(

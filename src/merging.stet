@@ -4,12 +4,14 @@ import server/http { Request, Response, WithSlashes }
 import server/verbs { Verbs }
 import ./budgets
 import ./groups
-import ./hierarchy { TermId }
+import ./hierarchy { Hierarchy, TermId }
 import ./matching
 import ./problems { refusal }
 import ./roles { Curator }
-import ./state { database, Query, State, Tag, Term }
+import ./state { database, GroupKey, Query, SavedSearch, State, Tag, Term }
 import ./terms { Reference }
+
+part proofs/merging
 
 pub fn add_routes(edit router: http.Router<Text>) {
   router.with(budgets.restructuring, slow => {
@@ -17,24 +19,181 @@ pub fn add_routes(edit router: http.Router<Text>) {
   })
 }
 
+// Whether an item would count under `term` if `a` and `b` were one term.
+spec fn counts_if_same(state: State, a: TermId, b: TermId, item: Text, term: TermId) -> Bool {
+  matching.counts_under(state, item, term)
+    or ((matching.is_covered(state, a, term) or matching.is_covered(state, b, term))
+      and (matching.counts_under(state, item, a) or matching.counts_under(state, item, b)))
+}
+
+spec fn matches_if_same(state: State, a: TermId, b: TermId, query: Query, item: Text) -> Bool {
+  (state.has_item(item) or query.all_of.size + query.any_of.size > 0)
+    and (every term in query.all_of { counts_if_same(state, a, b, item, term) })
+    and (query.any_of.size == 0
+      or any term in query.any_of { counts_if_same(state, a, b, item, term) })
+    and not (any term in query.none_of { counts_if_same(state, a, b, item, term) })
+}
+
 // `target` takes over all that `source` had, and `source` is removed.
 pub fn merge(edit state: State, source: TermId, target: TermId) {
+  spec before = old state
+  spec is_done = succeeds and before.hierarchy.is_acyclic()
+
+  // The term that stays finds the items of both, and no others.
+  claim if is_done {
+    every item: Text {
+      matching.counts_under(state, item, target)
+        == (matching.counts_under(before, item, source)
+          or matching.counts_under(before, item, target))
+    }
+  }
+
+  // Every saved search is kept, and finds what it would have found had the two been one term.
+  claim if is_done {
+    every key: (Text, Text) {
+      if before.searches.row(key) is some(was) {
+        state.searches.row(key) is some(now) and now.name == was.name and every item: Text {
+          matching.is_match(state, now.query, item)
+            == matches_if_same(before, source, target, was.query, item)
+        }
+      }
+    }
+  }
+
+  // No other term loses an item.
+  claim if is_done {
+    every item: Text {
+      every term: TermId {
+        if term != source and matching.counts_under(before, item, term) {
+          matching.counts_under(state, item, term)
+        }
+      }
+    }
+  }
+
+  // An item's tag for the source becomes one for the target, and nothing else about it changes.
+  claim if succeeds { tags_moved(before, state, source, target) }
+  claim identical(state.items, before.items)
+
   if source == target { fail refusal(:same_term) }
-  for id in [source, target] { terms.check_not_split(state, id) }
+  terms.check_not_split(state, source)
+  terms.check_not_split(state, target)
 
   move_links(edit state, source, target)
   move_tags(edit state, source, target)
-  for key in groups.with_member(state, source) {
-    _ = state.groups.update(key, group => { group.terms = replaced(group.terms, source, target) })
+  move_memberships(edit state, source, target)
+  move_successions(edit state, source, target)
+  move_searches(edit state, source, target)
+  move_names(edit state, source, target)
+  groups.check_above(state, [target])
+  proof if before.hierarchy.is_acyclic() {
+    hierarchy.under_is_reflexive(before.hierarchy)
+    merge_keeps_meaning(before, state, source, target)
+  }
+}
+
+// A link between the two is dropped. If a third term lies between them, it would end up both above
+// and beneath the merged term, so this fails.
+fn move_links(edit state: State, source: TermId, target: TermId) {
+  require source != target
+  claim if succeeds and not (old state).hierarchy.has_link(source, source) {
+    links_moved(old state.hierarchy, state.hierarchy, source, target)
   }
 
-  for earlier in state.terms.all_with_key(it => it.successor, source).keys() {
+  claim if (old state).hierarchy.is_acyclic() { state.hierarchy.is_acyclic() }
+
+  (parents, children) = (state.hierarchy.broader(source), state.hierarchy.narrower(source))
+  state.hierarchy.detach(source)
+  spec detached = state.hierarchy
+  for done, child in children {
+    invariant every low: TermId {
+      every high: TermId {
+        state.hierarchy.has_link(low, high)
+          == (detached.has_link(low, high) and not (high == source and children[..done].has(low)))
+      }
+    }
+
+    state.hierarchy.unlink(child, source)
+  }
+
+  terms.link_all(edit state, target, parents.filter(parent => parent != target))
+  spec raised = state.hierarchy
+  for done, child in children {
+    invariant every low: TermId {
+      every high: TermId {
+        state.hierarchy.has_link(low, high)
+          == (raised.has_link(low, high)
+            or (high == target and low != target and children[..done].has(low)))
+      }
+    }
+
+    if child != target { terms.link(edit state, child, target) }
+  }
+}
+
+fn move_memberships(edit state: State, source: TermId, target: TermId) {
+  require source != target
+  claim memberships_moved(old state, state, source, target)
+
+  keys = groups.with_member(state, source)
+  for done, key in keys {
+    invariant every group: GroupKey {
+      every term: TermId {
+        state.has_member(group, term)
+          == if keys[..done].has(group) {
+            term != source and ((old state).has_member(group, term) or term == target)
+          } else {
+            (old state).has_member(group, term)
+          }
+      }
+    }
+
+    _ = state.groups.update(key, group => { group.terms = replaced(group.terms, source, target) })
+  }
+}
+
+fn move_successions(edit state: State, source: TermId, target: TermId) {
+  require source != target
+  claim successions_moved(old state, state, source, target)
+  claim every term: TermId { state.has_term(term) == (old state).has_term(term) }
+
+  predecessors = state.predecessors(source)
+  for done, earlier in predecessors {
+    invariant every term: TermId { state.has_term(term) == (old state).has_term(term) }
+    invariant every term: TermId {
+      every successor: TermId {
+        state.has_successor(term, successor)
+          == if predecessors[..done].has(term) {
+            successor != source
+              and ((old state).has_successor(term, successor) or successor == target)
+          } else {
+            (old state).has_successor(term, successor)
+          }
+      }
+    }
+
+    invariant every term: TermId { state.was_split(term) == (old state).was_split(term) }
+
     _ = state.terms.update(earlier, term => {
       term.successors = replaced(term.successors, source, target)
     })
   }
+}
 
-  for key in state.searches.all_with_key(it => it.term, source).keys() {
+fn move_searches(edit state: State, source: TermId, target: TermId) {
+  require source != target
+  claim searches_moved(old state, state, source, target)
+
+  keys = state.searches_for(source)
+  for done, key in keys {
+    invariant every each: (Text, Text) {
+      if keys[..done].has(each) {
+        search_moved((old state).searches.row(each), state.searches.row(each), source, target)
+      } else {
+        identical(state.searches.row(each), (old state).searches.row(each))
+      }
+    }
+
     _ = state.searches.update(key, search => {
       search.query = Query {
         all_of: replaced(search.query.all_of, source, target),
@@ -42,24 +201,6 @@ pub fn merge(edit state: State, source: TermId, target: TermId) {
         none_of: replaced(search.query.none_of, source, target),
       }
     })
-  }
-
-  move_names(edit state, source, target)
-  groups.check_above(state, [target])
-}
-
-// A link between the two is dropped. If a third term lies between them, it would end up both above
-// and beneath the merged term, so this fails.
-fn move_links(edit state: State, source: TermId, target: TermId) {
-  (parents, children) = (state.hierarchy.broader(source), state.hierarchy.narrower(source))
-  for parent in parents { state.hierarchy.unlink(source, parent) }
-  for child in children { state.hierarchy.unlink(child, source) }
-  for parent in parents {
-    if parent != target { terms.link(edit state, target, parent) }
-  }
-
-  for child in children {
-    if child != target { terms.link(edit state, child, target) }
   }
 }
 
@@ -81,6 +222,14 @@ fn move_tags(edit state: State, source: TermId, target: TermId) {
     }
   }
 
+  claim every item: Text {
+    every term: TermId {
+      if state.is_queued(item, term) != (old state).is_queued(item, term) {
+        (term == source or term == target) and not state.is_queued(item, term)
+      }
+    }
+  }
+
   tagged = matching.items_tagged(state, source)
   for done, item in tagged {
     invariant every each: Text {
@@ -96,6 +245,23 @@ fn move_tags(edit state: State, source: TermId, target: TermId) {
 
 // The source's names and its id still work, and now lead to the target.
 fn move_names(edit state: State, source: TermId, target: TermId) {
+  require source != target
+  claim if succeeds {
+    every term: TermId {
+      state.has_term(term) == ((old state).has_term(term) and term != source)
+        and state.was_split(term) == ((old state).was_split(term) and term != source)
+    }
+  }
+
+  claim if succeeds {
+    every term: TermId {
+      every successor: TermId {
+        state.has_successor(term, successor)
+          == ((old state).has_successor(term, successor) and term != source)
+      }
+    }
+  }
+
   (merged, kept) = (terms.get(state, source), terms.get(state, target))
   state.terms.remove(source)
   synonyms = terms.synonyms_for(kept.label, kept.synonyms + merged.names())
@@ -107,6 +273,8 @@ fn replaced(ids: [TermId], source: TermId, target: TermId) -> List<TermId> {
   claim every id: TermId {
     result.has(id) == ((id != source and ids.has(id)) or (id == target and ids.has(source)))
   }
+
+  claim result.is_empty() == ids.is_empty()
 
   var kept = ids.filter(id => id != source)
   if ids.has(source) { _ = kept.push_unique(target) }

@@ -48,6 +48,10 @@ pub data TermIndexes {
 
 pub TermIndexes is store.Indexes<TermId, Term> {
   fn add_keys(edit self, _id: TermId, term: Term) {
+    claim every id: TermId {
+      @successor.has(id) == ((old @successor).has(id) or term.successors.has(id))
+    }
+
     @label.add((term.vocabulary, unicode.name_key(term.label)))
     for name in term.names() {
       key = (term.vocabulary, unicode.name_key(name))
@@ -65,6 +69,10 @@ pub data GroupIndexes { member: store.Index<TermId> }
 
 pub GroupIndexes is store.Indexes<GroupKey, Group> {
   fn add_keys(edit self, _key: GroupKey, group: Group) {
+    claim every id: TermId {
+      @member.has(id) == ((old @member).has(id) or group.terms.has(id))
+    }
+
     for term in group.terms { @member.add(term) }
   }
 }
@@ -96,11 +104,19 @@ pub data Query { all_of: List<TermId>, any_of: List<TermId>, none_of: List<TermI
 
 pub fn Query.terms(self) -> List<TermId> { @all_of + @any_of + @none_of }
 
+pub spec fn Query.names(self, term: TermId) -> Bool {
+  @all_of.has(term) or @any_of.has(term) or @none_of.has(term)
+}
+
 pub data SavedSearch { name: Name, query: Query }
 pub data SearchIndexes { term: store.Index<TermId> }
 
 pub SearchIndexes is store.Indexes<(Text, Text), SavedSearch> {
   fn add_keys(edit self, _key: (Text, Text), search: SavedSearch) {
+    claim every id: TermId {
+      @term.has(id) == ((old @term).has(id) or search.query.names(id))
+    }
+
     for term in Set.of(search.query.terms()) { @term.add(term) }
   }
 }
@@ -128,9 +144,43 @@ pub spec fn State.has_tag(self, item: Text, term: TermId) -> Bool {
   @tags.row((item, term)) is not none
 }
 
+pub spec fn State.has_item(self, item: Text) -> Bool { @items.row(item) is not none }
+
+pub spec fn State.has_term(self, term: TermId) -> Bool { @terms.row(term) is not none }
+
+pub spec fn State.is_queued(self, item: Text, term: TermId) -> Bool {
+  @tags.row((item, term)) is some(tag) and tag.doubt is not none
+}
+
+pub spec fn State.was_split(self, term: TermId) -> Bool {
+  @terms.row(term) is some(row) and row.successors.size > 0
+}
+
+pub spec fn State.has_successor(self, term: TermId, successor: TermId) -> Bool {
+  @terms.row(term) is some(row) and row.successors.has(successor)
+}
+
+pub spec fn State.has_member(self, group: GroupKey, term: TermId) -> Bool {
+  @groups.row(group) is some(row) and row.terms.has(term)
+}
+
 // Whether `term` is `named`, or one of the terms that `named` was split into.
 pub spec fn State.stands_for(self, named: TermId, term: TermId) -> Bool {
-  term == named or (@terms.row(named) is some(row) and row.successors.has(term))
+  term == named or @has_successor(named, term)
+}
+
+pub fn State.predecessors(self, id: TermId) -> List<TermId> {
+  claim every term: TermId { result.has(term) == @has_successor(term, id) }
+
+  @terms.all_with_key(it => it.successor, id).keys()
+}
+
+pub fn State.searches_for(self, id: TermId) -> List<(Text, Text)> {
+  claim every key: (Text, Text) {
+    result.has(key) == (@searches.row(key) is some(search) and search.query.names(id))
+  }
+
+  @searches.all_with_key(it => it.term, id).keys()
 }
 
 pub fn State.successors(self, id: TermId) -> List<TermId> {

@@ -31,6 +31,8 @@ pub type Reference = Text where 1 <= it.size <= 500
 pub type References = List<Reference> where it.size <= 100
 
 pub fn get(state: State, id: TermId) -> Term {
+  claim state.terms.row(id) is some(row) and identical(result, row)
+
   state.terms.get(id) else panic("nothing refers to a term that's gone")
 }
 
@@ -83,6 +85,11 @@ pub fn synonyms_for(label: Str, names: [Name]) -> Synonyms {
 }
 
 pub fn save(edit state: State, id: TermId, take term: Term) {
+  claim state.terms.differs_only_at(old state.terms, id)
+  claim if succeeds {
+    state.terms.row(id) is some(row) and identical(row, old term)
+  }
+
   for name in term.names() {
     if not term.is_split()
         and with_name(state, term.vocabulary, name) is some(holder)
@@ -100,6 +107,8 @@ pub fn split_into(state: State, id: TermId) -> List<TermId> {
 }
 
 pub fn check_not_split(state: State, id: TermId) {
+  claim state.has_term(id) and fails == state.was_split(id)
+
   if not get(state, id).is_split() { return }
 
   choices = split_into(state, id).map(choice => get(state, choice).label).join("; ")
@@ -107,12 +116,53 @@ pub fn check_not_split(state: State, id: TermId) {
 }
 
 pub fn link(edit state: State, narrower: TermId, broader: TermId) {
+  claim if succeeds { state.has_term(broader) and not state.was_split(broader) }
+  claim if succeeds {
+    every low: TermId {
+      every high: TermId {
+        state.hierarchy.has_link(low, high)
+          == ((old state).hierarchy.has_link(low, high) or (low == narrower and high == broader))
+      }
+    }
+  }
+
+  claim if (old state).hierarchy.is_acyclic() { state.hierarchy.is_acyclic() }
+
   check_not_split(state, broader)
   if not state.hierarchy.link(narrower, broader) {
     fail refusal(:cycle, [
       ("term", get(state, narrower).label),
       ("broader", get(state, broader).label),
     ])
+  }
+}
+
+pub fn link_all(edit state: State, narrower: TermId, parents: [TermId]) {
+  claim if succeeds {
+    every parent in parents { state.has_term(parent) and not state.was_split(parent) }
+  }
+
+  claim if succeeds {
+    every low: TermId {
+      every high: TermId {
+        state.hierarchy.has_link(low, high)
+          == ((old state).hierarchy.has_link(low, high) or (low == narrower and parents.has(high)))
+      }
+    }
+  }
+
+  claim if (old state).hierarchy.is_acyclic() { state.hierarchy.is_acyclic() }
+
+  for done, parent in parents {
+    invariant every low: TermId {
+      every high: TermId {
+        state.hierarchy.has_link(low, high)
+          == ((old state).hierarchy.has_link(low, high)
+            or (low == narrower and parents[..done].has(high)))
+      }
+    }
+
+    link(edit state, narrower, parent)
   }
 }
 
@@ -124,7 +174,7 @@ pub fn add(edit state: State, edit tx: Tx, vocabulary: Str, new: NewTerm) -> Ter
   id = TermId { text: tx.new_id() }
   synonyms = synonyms_for(new.label, new.synonyms)
   save(edit state, id, Term { vocabulary, label: new.label, synonyms })
-  for parent in broader { link(edit state, id, parent) }
+  link_all(edit state, id, broader)
   groups.check_new_term(state, id)
   id
 }
@@ -142,8 +192,8 @@ pub fn change(edit state: State, id: TermId, changes: TermChanges) {
   term = get(state, id)
   if changes.broader is some(references) {
     broader = find_all(state, term.vocabulary, references)
-    for parent in state.hierarchy.broader(id) { state.hierarchy.unlink(id, parent) }
-    for parent in broader { link(edit state, id, parent) }
+    state.hierarchy.detach(id)
+    link_all(edit state, id, broader)
     groups.check_above(state, [id])
   }
 
@@ -155,7 +205,7 @@ pub fn change(edit state: State, id: TermId, changes: TermChanges) {
 
 // A term that's in use has to be merged instead, so that nothing loses its meaning.
 pub fn remove(edit state: State, id: TermId) {
-  for parent in state.hierarchy.broader(id) { state.hierarchy.unlink(id, parent) }
+  state.hierarchy.detach(id)
   for key in groups.with_member(state, id) {
     _ = state.groups.update(key, group => group.terms.retain(member => member != id))
   }

@@ -1,7 +1,7 @@
 // Lemmas about chains of links, for the claims in hierarchy.stet.
 part of hierarchy
 
-proof fn under_is_reflexive(h: Hierarchy) {
+pub proof fn under_is_reflexive(h: Hierarchy) {
   claim every term: TermId { h.is_under(term, term) }
 
   prove every term: TermId { h.is_under(term, term) } by {
@@ -9,7 +9,7 @@ proof fn under_is_reflexive(h: Hierarchy) {
   }
 }
 
-proof fn link_at_top(h: Hierarchy, low: TermId, middle: TermId, high: TermId) {
+pub proof fn link_at_top(h: Hierarchy, low: TermId, middle: TermId, high: TermId) {
   require h.is_under(low, middle), h.has_link(middle, high)
   claim h.is_under(low, high)
 
@@ -144,7 +144,7 @@ proof fn chain_with_new_link(
   }
 }
 
-proof fn under_is_transitive(h: Hierarchy, low: TermId, middle: TermId, high: TermId) {
+pub proof fn under_is_transitive(h: Hierarchy, low: TermId, middle: TermId, high: TermId) {
   require h.is_under(low, middle), h.is_under(middle, high)
   claim h.is_under(low, high)
 
@@ -200,4 +200,60 @@ proof fn one_more_link_keeps_acyclic(
       under_is_transitive(before, broader, high, narrower)
     }
   }
+}
+
+// What's true of a term, and is passed up by every link, is true of all its ancestors.
+pub proof fn holds_above(h: Hierarchy, low: TermId, high: TermId, holds: fn(TermId) -> Bool) {
+  require h.is_under(low, high), holds(low)
+  require every from: TermId {
+    every to: TermId {
+      if holds(from) and h.has_link(from, to) { holds(to) }
+    }
+  }
+
+  claim holds(high)
+
+  prove every chain: Chain {
+    if h.leads_up(chain, low, high) { holds(high) }
+  } by {
+    holds_along(h, chain, low, high, chain.terms.size - 1, holds)
+  }
+}
+
+proof fn holds_along(
+  h: Hierarchy,
+  chain: Chain,
+  low: TermId,
+  high: TermId,
+  at: Int,
+  holds: fn(TermId) -> Bool,
+) {
+  require h.leads_up(chain, low, high), holds(low), 0 <= at < chain.terms.size
+  require every from: TermId {
+    every to: TermId {
+      if holds(from) and h.has_link(from, to) { holds(to) }
+    }
+  }
+
+  claim holds(chain.terms[at])
+
+  if at > 0 {
+    holds_along(h, chain, low, high, at - 1, holds)
+    prove h.has_link(chain.terms[at - 1], chain.terms[at])
+  }
+}
+
+pub proof fn under_follows_links(h: Hierarchy) {
+  claim every term: TermId { h.is_under(term, term) }
+  claim every low: TermId {
+    every middle: TermId {
+      every high: TermId {
+        if h.is_under(low, middle) and h.has_link(middle, high) { h.is_under(low, high) }
+      }
+    }
+  } by {
+    link_at_top(h, low, middle, high)
+  }
+
+  under_is_reflexive(h)
 }
