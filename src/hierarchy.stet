@@ -174,6 +174,29 @@ pub fn Hierarchy.detach(edit self, term: TermId) {
   }
 }
 
+// Removes the links to this term from its narrower ones.
+pub fn Hierarchy.release(edit self, term: TermId) {
+  claim every low: TermId {
+    every high: TermId {
+      @has_link(low, high) == ((old self).has_link(low, high) and high != term)
+    }
+  }
+
+  claim if (old self).is_acyclic() { @is_acyclic() }
+
+  children = @narrower(term)
+  for done, child in children {
+    invariant every low: TermId {
+      every high: TermId {
+        @has_link(low, high)
+          == ((old self).has_link(low, high) and not (high == term and children[..done].has(low)))
+      }
+    }
+
+    @unlink(child, term)
+  }
+}
+
 // Whether `rule(narrower, broader, is_added)` holds for each link that was added or removed since
 // `before`.
 pub fn Hierarchy.all_changed_links(

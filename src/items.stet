@@ -26,6 +26,8 @@ const max_tags = 100
 pub fn get(state: State, id: Str) -> Item { error.found(state.items.get(id)) }
 
 pub fn tags(state: State, id: Str) -> List<TermId> {
+  claim every term: TermId { result.has(term) == state.has_tag(id, term) }
+
   state.tags.all().under(id).keys().map(key => key.1)
 }
 

@@ -23,6 +23,7 @@ pub spec fn is_match(state: State, query: Query, item: Text) -> Bool {
 
 pub fn items_tagged(state: State, term: TermId) -> List<Text> {
   claim every item: Text { result.has(item) == state.has_tag(item, term) }
+  claim result.all_distinct(item => item)
 
   state.tags.all_with_key(it => it.term, term).keys().map(key => key.0)
 }

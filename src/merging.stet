@@ -104,31 +104,9 @@ fn move_links(edit state: State, source: TermId, target: TermId) {
 
   (parents, children) = (state.hierarchy.broader(source), state.hierarchy.narrower(source))
   state.hierarchy.detach(source)
-  spec detached = state.hierarchy
-  for done, child in children {
-    invariant every low: TermId {
-      every high: TermId {
-        state.hierarchy.has_link(low, high)
-          == (detached.has_link(low, high) and not (high == source and children[..done].has(low)))
-      }
-    }
-
-    state.hierarchy.unlink(child, source)
-  }
-
+  state.hierarchy.release(source)
   terms.link_all(edit state, target, parents.filter(parent => parent != target))
-  spec raised = state.hierarchy
-  for done, child in children {
-    invariant every low: TermId {
-      every high: TermId {
-        state.hierarchy.has_link(low, high)
-          == (raised.has_link(low, high)
-            or (high == target and low != target and children[..done].has(low)))
-      }
-    }
-
-    if child != target { terms.link(edit state, child, target) }
-  }
+  terms.adopt(edit state, target, children.filter(child => child != target))
 }
 
 fn move_memberships(edit state: State, source: TermId, target: TermId) {

@@ -7,13 +7,15 @@ import server/verbs { Verbs }
 import ./budgets
 import ./conditions { Condition, Facts, Test }
 import ./groups
-import ./hierarchy { TermId }
+import ./hierarchy { Hierarchy, TermId }
 import ./items
 import ./matching
 import ./problems { refusal }
 import ./roles { Curator }
-import ./state { database, Doubt, Name, Slug, State, Synonyms, Tag, Term }
+import ./state { database, Doubt, GroupKey, Name, Slug, State, Synonyms, Tag }
 import ./terms { Reference, TermJson }
+
+part proofs/splitting
 
 pub fn add_routes(edit router: http.Router<Text>) {
   router.with(budgets.restructuring, slow => {
@@ -41,44 +43,139 @@ data Part { id: TermId, condition: Condition, rivals: Set<TermId> }
 
 pub data Outcome { parts: List<TermId>, moved: Int, queued: Int }
 
+// Whether the split term is in a group, and the item has a tag beneath another of the new terms.
+spec fn has_rival(
+  before: State,
+  after: Hierarchy,
+  source: TermId,
+  ids: [TermId],
+  item: Text,
+  id: TermId,
+) -> Bool {
+  (any group: GroupKey { before.has_member(group, source) }) and any tag: TermId {
+    before.has_tag(item, tag) and any other in ids { other != id and after.is_under(tag, other) }
+  }
+}
+
+// Whether the condition at `i`, and no other, fits the item.
+spec fn fits_only(state: State, item: Text, conditions: [Condition], i: Int) -> Bool {
+  facts_about(state, item) is some(facts)
+    and every j, condition in conditions { condition.fits(facts) == (j == i) }
+}
+
+// Whether the item had the old term, the condition at `i` is the only one that fits it, and no
+// group bars it from that new term.
+spec fn belongs_to(
+  before: State,
+  after: Hierarchy,
+  source: TermId,
+  conditions: [Condition],
+  ids: [TermId],
+  item: Text,
+  i: Int,
+) -> Bool {
+  opaque
+
+  0 <= i < ids.size
+    and before.has_tag(item, source)
+    and fits_only(before, item, conditions, i)
+    and not has_rival(before, after, source, ids, item, ids[i])
+}
+
 pub fn split(edit state: State, edit tx: Tx, source: TermId, new: NewParts) -> Outcome {
-  terms.check_not_split(state, source)
+  spec was = old state
+  spec is_done = succeeds and was.is_consistent()
 
-  // Names are looked up first, since a new term may take over one of the old term's.
-  vocabulary = terms.get(state, source).vocabulary
-  conditions = new.map(part => condition_for(state, part.when))
-  children = new.map(part => terms.find_all(state, vocabulary, part.narrower))
-  check_placement(state, source, children.join([]))
+  // Each new term is on just the items that belong to it.
+  claim if is_done {
+    conditions_for(was, new) returns conditions
+      and result.parts.size == conditions.size
+      and every item: Text {
+        every i, id in result.parts {
+          state.has_tag(item, id)
+            == belongs_to(was, state.hierarchy, source, conditions, result.parts, item, i)
+        }
+      }
+  }
 
-  ids = new.map(_ => TermId { text: tx.new_id() })
-  add_successors(edit state, source, ids)
-  for i, part in new {
-    synonyms = terms.synonyms_for(part.label, part.synonyms)
-    terms.save(edit state, ids[i], Term { vocabulary, label: part.label, synonyms })
-    for parent in state.hierarchy.broader(source) { terms.link(edit state, ids[i], parent) }
-    for child in children[i] {
-      state.hierarchy.unlink(child, source)
-      terms.link(edit state, child, ids[i])
+  // Every other item that had the old term keeps it, and waits for a person.
+  claim if is_done {
+    every item: Text {
+      state.is_queued(item, source) == state.has_tag(item, source)
+        and state.has_tag(item, source)
+          == (was.has_tag(item, source) and not any id in result.parts { state.has_tag(item, id) })
     }
   }
 
-  is_grouped = not groups.with_member(state, source).is_empty()
-  parts = List.filled_by(ids.size, i => {
-    others = ids.filter(id => is_grouped and id != ids[i])
-    Part { id: ids[i], condition: conditions[i], rivals: state.hierarchy.beneath(others) }
-  })
+  // No other tag, no item's own data and no saved search changes.
+  claim if is_done {
+    every item: Text {
+      every term: TermId {
+        term == source
+          or result.parts.has(term)
+          or identical(state.tags.row((item, term)), was.tags.row((item, term)))
+      }
+    }
+  }
 
-  tagged = matching.items_tagged(state, source)
-  for item in tagged {
-    facts = Facts.of(items.get(state, item), items.tags(state, item))
+  claim identical(state.items, was.items) and identical(state.searches, was.searches)
 
-    // allow(slow-guard): a split has at most ten parts.
-    sort_item(edit state, item, facts, source, parts)
+  terms.check_not_split(state, source)
+
+  // Names are looked up first, since a new term may take over one of the old term's.
+  before = copy state
+  vocabulary = terms.get(state, source).vocabulary
+  conditions = conditions_for(state, new)
+  children = new.map(part => terms.find_all(state, vocabulary, part.narrower))
+  check_placement(state, source, children)
+
+  ids = new.map(_ => TermId { text: tx.new_id() })
+  add_successors(edit state, source, ids)
+  add_parts(edit state, vocabulary, ids, new)
+  join_groups(edit state, source, ids)
+  link_parts(edit state, source, ids, children)
+
+  parts = parts_for(before, state.hierarchy, source, conditions, ids)
+  sort_items(edit state, before, source, parts)
+  proof if before.is_consistent() {
+    verdicts_follow_conditions(before, state, source, conditions, ids, parts)
   }
 
   groups.check_above(state, ids)
   queued = state.tags.count_by(it => it.term, source)
-  Outcome { parts: ids, moved: tagged.size - queued, queued }
+  Outcome { parts: ids, moved: before.tags.count_by(it => it.term, source) - queued, queued }
+}
+
+fn parts_for(
+  before: State,
+  links: Hierarchy,
+  source: TermId,
+  conditions: [Condition],
+  ids: [TermId],
+) -> List<Part> {
+  require conditions.size == ids.size
+  claim are_parts(before, links, source, conditions, ids, result)
+
+  is_grouped = not groups.with_member(before, source).is_empty()
+  prove is_grouped == any group: GroupKey { before.has_member(group, source) }
+  List.filled_by(ids.size, i => {
+    Part { id: ids[i], condition: conditions[i], rivals: rivals_of(links, ids, ids[i], is_grouped) }
+  })
+}
+
+fn rivals_of(links: Hierarchy, ids: [TermId], id: TermId, is_grouped: Bool) -> Set<TermId> {
+  claim every tag: TermId {
+    result.has(tag)
+      == (is_grouped and any other in ids { other != id and links.is_under(tag, other) })
+  }
+
+  links.beneath(ids.filter(other => is_grouped and other != id))
+}
+
+fn conditions_for(state: State, new: NewParts) -> List<Condition> {
+  claim if succeeds { result.size == new.size }
+
+  new.map(part => condition_for(state, part.when))
 }
 
 fn condition_for(state: State, when: ConditionJson) -> Condition {
@@ -100,25 +197,164 @@ fn test_for(state: State, rule: TestJson) -> Test {
 
 // Each narrower term needs a new home, and no other term may be brought in. Either would change
 // what a search for the old term finds.
-fn check_placement(state: State, source: TermId, placed: [TermId]) {
-  (children, placed_set) = (Set.of(state.hierarchy.narrower(source)), Set.of(placed))
-  if children.difference(placed_set).keys().first() is some(child) {
+fn check_placement(state: State, source: TermId, placements: [List<TermId>]) {
+  claim if succeeds { places_children(state.hierarchy, source, placements) }
+
+  var placed = Set<TermId>()
+  for done, placement in placements {
+    invariant every term: TermId {
+      placed.has(term) == any each in placements[..done] { each.has(term) }
+    }
+
+    placed.extend(placement)
+  }
+
+  children = Set.of(state.hierarchy.narrower(source))
+  if children.difference(placed).keys().first() is some(child) {
     fail refusal(:narrower_not_placed, [("term", terms.get(state, child).label)])
   }
 
-  if placed.first_where(term => not children.has(term)) is some(stranger) {
+  if placed.difference(children).keys().first() is some(stranger) {
     fail refusal(:not_narrower, [("term", terms.get(state, stranger).label)])
   }
 }
 
-// The new terms succeed the source, and any term that it came from. They also join its groups.
+// The new terms succeed the source, and any term that it came from.
 fn add_successors(edit state: State, source: TermId, ids: [TermId]) {
-  for earlier in state.terms.all_with_key(it => it.successor, source).keys() + [source] {
-    _ = state.terms.update(earlier, term => term.successors.extend(ids))
+  claim every term: TermId { state.has_term(term) == (old state).has_term(term) }
+  claim every term: TermId {
+    every successor: TermId {
+      state.has_successor(term, successor)
+        == ((old state).has_successor(term, successor)
+          or (ids.has(successor)
+            and (old state).has_term(term)
+            and (old state).stands_for(term, source)))
+    }
   }
 
-  for key in groups.with_member(state, source) {
+  origins = state.predecessors(source) + [source]
+  for done, origin in origins {
+    invariant every term: TermId { state.has_term(term) == (old state).has_term(term) }
+    invariant every term: TermId {
+      every successor: TermId {
+        state.has_successor(term, successor)
+          == ((old state).has_successor(term, successor)
+            or (ids.has(successor) and (old state).has_term(term) and origins[..done].has(term)))
+      }
+    }
+
+    _ = state.terms.update(origin, term => term.successors.extend(ids))
+  }
+}
+
+fn add_parts(edit state: State, vocabulary: Str, ids: [TermId], new: NewParts) {
+  require ids.size == new.size
+  claim if succeeds { ids.all_distinct(id => id) }
+  claim if succeeds {
+    every term: TermId {
+      if ids.has(term) {
+        not (old state).has_term(term) and state.has_term(term) and not state.was_split(term)
+      } else {
+        identical(state.terms.row(term), (old state).terms.row(term))
+      }
+    }
+  }
+
+  for i, part in new {
+    invariant ids[..i].all_distinct(id => id)
+    invariant every term: TermId {
+      if ids[..i].has(term) {
+        not (old state).has_term(term) and state.has_term(term) and not state.was_split(term)
+      } else {
+        identical(state.terms.row(term), (old state).terms.row(term))
+      }
+    }
+
+    terms.save_new(edit state, ids[i], vocabulary, part.label, part.synonyms)
+  }
+}
+
+fn join_groups(edit state: State, source: TermId, ids: [TermId]) {
+  claim memberships_split(old state, state, source, ids)
+
+  keys = groups.with_member(state, source)
+  for done, key in keys {
+    invariant every group: GroupKey {
+      every term: TermId {
+        state.has_member(group, term)
+          == ((old state).has_member(group, term) or (ids.has(term) and keys[..done].has(group)))
+      }
+    }
+
     _ = state.groups.update(key, group => group.terms.extend(ids))
+  }
+}
+
+// Each new term goes beneath the source's broader terms, and takes its share of the narrower ones.
+fn link_parts(edit state: State, source: TermId, ids: [TermId], children: [List<TermId>]) {
+  require ids.size == children.size
+  claim if succeeds and places_children(old state.hierarchy, source, children) {
+    links_split(old state.hierarchy, state.hierarchy, source, ids)
+  }
+
+  claim if (old state).hierarchy.is_acyclic() { state.hierarchy.is_acyclic() }
+
+  parents = state.hierarchy.broader(source)
+  state.hierarchy.release(source)
+  for i, id in ids {
+    invariant every low: TermId {
+      every high: TermId {
+        state.hierarchy.has_link(low, high)
+          == (((old state).hierarchy.has_link(low, high) and high != source)
+            or (ids[..i].has(low) and parents.has(high))
+            or any j in 0..i { ids[j] == high and children[j].has(low) })
+      }
+    }
+
+    terms.link_all(edit state, id, parents)
+    terms.adopt(edit state, id, children[i])
+  }
+}
+
+fn facts_about(state: State, item: Str) -> Facts? {
+  claim if result is some(facts) {
+    every tag: TermId { facts.tags.has(tag) == state.has_tag(item, tag) }
+  }
+
+  Facts.of(try state.items.get(item), items.tags(state, item))
+}
+
+// Each item is judged as it was `before` the split.
+fn sort_items(edit state: State, before: State, source: TermId, parts: [Part]) {
+  require parts.all(part => part.id != source)
+  proved require identical(state.tags, before.tags)
+  claim every item: Text {
+    if before.has_tag(item, source) {
+      is_sorted(before, state, source, parts, item)
+    } else {
+      has_same_tags(before, state, item)
+    }
+  }
+
+  tagged = matching.items_tagged(before, source)
+  for done, item in tagged {
+    invariant every each: Text {
+      if tagged[..done].has(each) {
+        is_sorted(before, state, source, parts, each)
+      } else {
+        has_same_tags(before, state, each)
+      }
+    }
+
+    facts = facts_about(before, item) else panic("a tag's item exists")
+
+    spec unsorted = state
+    prove not tagged[..done].has(item)
+
+    // allow(slow-guard): a split has at most ten parts.
+    sort_item(edit state, item, facts, source, parts)
+    prove is_sorted(before, state, source, parts, item)
+    prove every each: Text { each == item or has_same_tags(unsorted, state, each) }
   }
 }
 
@@ -173,6 +409,9 @@ fn sort_item(edit state: State, item: Text, facts: Facts, source: TermId, parts:
       or (state.has_tag(item, term)
         and any i, part in parts { part.id == term and is_only_fit(parts, i, facts) })
   }
+
+  claim has_verdict(old state, state, source, parts, item, facts)
+  claim every other: Text { other == item or has_same_tags(old state, state, other) }
 
   match decide(parts, facts) {
     :move_to(i) => {

@@ -5,6 +5,8 @@ import server/store
 import ./hierarchy { Hierarchy, TermId }
 import ./roles { Role }
 
+part invariants
+
 // A name that can go in a path, or before the colon of "topics:Mercury", with no escaping.
 pub type Slug = Text
   where 1 <= it.size <= 64 and it.bytes.all(byte => byte is 'a'..='z' | '0'..='9' | '-' | '_'),

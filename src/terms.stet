@@ -101,6 +101,14 @@ pub fn save(edit state: State, id: TermId, take term: Term) {
   state.terms.put(id, term)
 }
 
+pub fn save_new(edit state: State, id: TermId, vocabulary: Str, label: Name, names: [Name]) {
+  require not state.terms.has(id)
+  claim state.terms.differs_only_at(old state.terms, id)
+  claim if succeeds { state.has_term(id) and not state.was_split(id) }
+
+  save(edit state, id, Term { vocabulary, label, synonyms: synonyms_for(label, names) })
+}
+
 // The terms in use that a split term has become.
 pub fn split_into(state: State, id: TermId) -> List<TermId> {
   state.successors(id).filter(successor => not get(state, successor).is_split())
@@ -166,14 +174,38 @@ pub fn link_all(edit state: State, narrower: TermId, parents: [TermId]) {
   }
 }
 
+pub fn adopt(edit state: State, broader: TermId, children: [TermId]) {
+  claim if succeeds {
+    every low: TermId {
+      every high: TermId {
+        state.hierarchy.has_link(low, high)
+          == ((old state).hierarchy.has_link(low, high) or (high == broader and children.has(low)))
+      }
+    }
+  }
+
+  claim if (old state).hierarchy.is_acyclic() { state.hierarchy.is_acyclic() }
+
+  for done, child in children {
+    invariant every low: TermId {
+      every high: TermId {
+        state.hierarchy.has_link(low, high)
+          == ((old state).hierarchy.has_link(low, high)
+            or (high == broader and children[..done].has(low)))
+      }
+    }
+
+    link(edit state, child, broader)
+  }
+}
+
 pub data NewTerm is Json { label: Name, synonyms: Synonyms = [], broader: References = [] }
 
 pub fn add(edit state: State, edit tx: Tx, vocabulary: Str, new: NewTerm) -> TermId {
   if not state.vocabularies.has(vocabulary) { fail error.not_found() }
   broader = find_all(state, vocabulary, new.broader)
   id = TermId { text: tx.new_id() }
-  synonyms = synonyms_for(new.label, new.synonyms)
-  save(edit state, id, Term { vocabulary, label: new.label, synonyms })
+  save_new(edit state, id, vocabulary, new.label, new.synonyms)
   link_all(edit state, id, broader)
   groups.check_new_term(state, id)
   id

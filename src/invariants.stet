@@ -1,0 +1,57 @@
+// What's true of the whole library between changes.
+part of state
+
+// Nothing refers to an item or a term that's gone, an item waits for review just when it has a
+// split term, and no term is beneath a split term or itself.
+pub spec fn State.is_consistent(self) -> Bool {
+  @hierarchy.is_acyclic()
+    and @tags_are_sound()
+    and @links_are_sound()
+    and @members_exist()
+    and @successors_exist()
+    and @searched_terms_exist()
+}
+
+pub spec fn State.tags_are_sound(self) -> Bool {
+  every item: Text {
+    every term: TermId {
+      if @has_tag(item, term) {
+        @has_item(item) and @has_term(term) and @is_queued(item, term) == @was_split(term)
+      }
+    }
+  }
+}
+
+pub spec fn State.links_are_sound(self) -> Bool {
+  every low: TermId {
+    every high: TermId {
+      if @hierarchy.has_link(low, high) {
+        @has_term(low) and @has_term(high) and not @was_split(high)
+      }
+    }
+  }
+}
+
+pub spec fn State.members_exist(self) -> Bool {
+  every group: GroupKey {
+    every term: TermId {
+      if @has_member(group, term) { @has_term(term) }
+    }
+  }
+}
+
+pub spec fn State.successors_exist(self) -> Bool {
+  every term: TermId {
+    every successor: TermId {
+      if @has_successor(term, successor) { @has_term(successor) }
+    }
+  }
+}
+
+pub spec fn State.searched_terms_exist(self) -> Bool {
+  every key: (Text, Text) {
+    every term: TermId {
+      if @searches.row(key) is some(search) and search.query.names(term) { @has_term(term) }
+    }
+  }
+}
