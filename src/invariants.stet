@@ -50,8 +50,12 @@ pub spec fn State.successors_exist(self) -> Bool {
 
 pub spec fn State.searched_terms_exist(self) -> Bool {
   every key: (Text, Text) {
-    every term: TermId {
-      if @searches.row(key) is some(search) and search.query.names(term) { @has_term(term) }
-    }
+    if @searches.row(key) is some(search) { @has_terms_of(search.query) }
+  }
+}
+
+pub spec fn State.has_terms_of(self, query: Query) -> Bool {
+  every term: TermId {
+    if query.names(term) { @has_term(term) }
   }
 }

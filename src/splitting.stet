@@ -12,7 +12,7 @@ import ./items
 import ./matching
 import ./problems { refusal }
 import ./roles { Curator }
-import ./state { database, Doubt, GroupKey, Name, Slug, State, Synonyms, Tag }
+import ./state { database, Doubt, GroupKey, Name, Query, Slug, State, Synonyms, Tag }
 import ./terms { Reference, TermJson }
 
 part proofs/splitting
@@ -120,6 +120,17 @@ pub fn split(edit state: State, edit tx: Tx, source: TermId, new: NewParts) -> O
 
   claim identical(state.items, was.items) and identical(state.searches, was.searches)
 
+  // Any search that could be made before, saved or not, finds just what it did.
+  claim if is_done {
+    every query: Query {
+      every item: Text {
+        if was.has_terms_of(query) {
+          matching.is_match(state, query, item) == matching.is_match(was, query, item)
+        }
+      }
+    }
+  }
+
   terms.check_not_split(state, source)
 
   // Names are looked up first, since a new term may take over one of the old term's.
@@ -139,6 +150,8 @@ pub fn split(edit state: State, edit tx: Tx, source: TermId, new: NewParts) -> O
   sort_items(edit state, before, source, parts)
   proof if before.is_consistent() {
     verdicts_follow_conditions(before, state, source, conditions, ids, parts)
+    prove terms_split(before, state, source, ids)
+    split_keeps_results(before, state, source, ids)
   }
 
   groups.check_above(state, ids)

@@ -1,4 +1,4 @@
-// What a split does to each table.
+// What a split does to each table, and why searches then find the same items.
 part of splitting
 
 spec fn places_children(links: Hierarchy, source: TermId, placements: [List<TermId>]) -> Bool {
@@ -186,4 +186,205 @@ spec fn item_split(before: State, after: State, source: TermId, ids: [TermId], i
 
 spec fn tags_split(before: State, after: State, source: TermId, ids: [TermId]) -> Bool {
   every item: Text { item_split(before, after, source, ids, item) }
+}
+
+spec fn terms_split(before: State, after: State, source: TermId, ids: [TermId]) -> Bool {
+  (every id in ids { not before.has_term(id) })
+    and (every term: TermId {
+      after.has_term(term) == (before.has_term(term) or ids.has(term))
+    })
+    and every term: TermId {
+      every successor: TermId {
+        after.has_successor(term, successor)
+          == (before.has_successor(term, successor)
+            or (ids.has(successor) and before.stands_for(term, source)))
+      }
+    }
+}
+
+spec fn is_split(before: State, after: State, source: TermId, ids: [TermId]) -> Bool {
+  before.is_consistent()
+    and before.has_term(source)
+    and identical(after.items, before.items)
+    and terms_split(before, after, source, ids)
+    and links_split(before.hierarchy, after.hierarchy, source, ids)
+    and tags_split(before, after, source, ids)
+}
+
+// The term that this one was before the split.
+spec fn origin(term: TermId, source: TermId, ids: [TermId]) -> TermId {
+  if ids.has(term) { source } else { term }
+}
+
+spec fn is_under_heir(
+  links: Hierarchy,
+  source: TermId,
+  ids: [TermId],
+  low: TermId,
+  high: TermId,
+) -> Bool {
+  links.is_under(low, high) or (high == source and any id in ids { links.is_under(low, id) })
+}
+
+spec fn are_unlinked(links: Hierarchy, ids: [TermId]) -> Bool {
+  every low: TermId {
+    every high: TermId {
+      if links.has_link(low, high) { not ids.has(low) and not ids.has(high) }
+    }
+  }
+}
+
+proof fn path_was_there(
+  before: Hierarchy,
+  after: Hierarchy,
+  source: TermId,
+  ids: [TermId],
+  low: TermId,
+  high: TermId,
+) {
+  require links_split(before, after, source, ids),
+    are_unlinked(before, ids),
+    after.is_under(low, high)
+  claim before.is_under(origin(low, source, ids), origin(high, source, ids))
+
+  hierarchy.under_follows_links(before)
+  prove every from: TermId {
+    every to: TermId {
+      if after.has_link(from, to) {
+        before.has_link(origin(from, source, ids), origin(to, source, ids))
+      }
+    }
+  }
+
+  hierarchy.holds_above(
+    after,
+    low,
+    high,
+    term => before.is_under(origin(low, source, ids), origin(term, source, ids)),
+  )
+}
+
+proof fn path_is_kept(
+  before: Hierarchy,
+  after: Hierarchy,
+  source: TermId,
+  ids: [TermId],
+  low: TermId,
+  high: TermId,
+) {
+  require links_split(before, after, source, ids), not before.has_link(source, source)
+  require before.is_under(origin(low, source, ids), high)
+  claim is_under_heir(after, source, ids, low, high)
+
+  hierarchy.under_follows_links(after)
+  prove every from: TermId {
+    every to: TermId {
+      if is_under_heir(after, source, ids, low, from) and before.has_link(from, to) {
+        is_under_heir(after, source, ids, low, to)
+      }
+    }
+  } by {
+    cases to == source
+  }
+
+  hierarchy.holds_above(
+    before,
+    origin(low, source, ids),
+    high,
+    term => is_under_heir(after, source, ids, low, term),
+  )
+}
+
+proof fn cover_after_split(
+  before: State,
+  after: State,
+  source: TermId,
+  ids: [TermId],
+  tag: TermId,
+  term: TermId,
+) {
+  require is_split(before, after, source, ids), before.has_term(term)
+  claim matching.is_covered(after, tag, term)
+    == matching.is_covered(before, origin(tag, source, ids), term)
+
+  hierarchy.under_is_reflexive(before.hierarchy)
+  prove not before.hierarchy.has_link(source, source)
+  prove are_unlinked(before.hierarchy, ids)
+  prove every sense: TermId {
+    if after.stands_for(term, sense) and after.hierarchy.is_under(tag, sense) {
+      matching.is_covered(before, origin(tag, source, ids), term)
+    }
+  } by {
+    path_was_there(before.hierarchy, after.hierarchy, source, ids, tag, sense)
+    prove before.stands_for(term, origin(sense, source, ids))
+  }
+
+  prove every sense: TermId {
+    if before.stands_for(term, sense)
+        and before.hierarchy.is_under(origin(tag, source, ids), sense) {
+      matching.is_covered(after, tag, term)
+    }
+  } by {
+    path_is_kept(before.hierarchy, after.hierarchy, source, ids, tag, sense)
+    prove after.stands_for(term, sense)
+    prove if sense == source {
+      every id in ids { after.stands_for(term, id) }
+    }
+  }
+}
+
+proof fn count_after_split(
+  before: State,
+  after: State,
+  source: TermId,
+  ids: [TermId],
+  item: Text,
+  term: TermId,
+) {
+  require is_split(before, after, source, ids), before.has_term(term)
+  claim matching.counts_under(after, item, term) == matching.counts_under(before, item, term)
+
+  prove item_split(before, after, source, ids, item)
+  prove every tag: TermId {
+    if after.has_tag(item, tag) and matching.is_covered(after, tag, term) {
+      matching.counts_under(before, item, term)
+    }
+  } by {
+    cover_after_split(before, after, source, ids, tag, term)
+    prove before.has_tag(item, origin(tag, source, ids))
+  }
+
+  prove every tag: TermId {
+    if before.has_tag(item, tag) and matching.is_covered(before, tag, term) {
+      matching.counts_under(after, item, term)
+    }
+  } by {
+    prove not ids.has(tag)
+    cover_after_split(before, after, source, ids, tag, term)
+    if not after.has_tag(item, tag) {
+      prove tag == source
+      prove every id in ids { matching.is_covered(after, id, term) } by {
+        cover_after_split(before, after, source, ids, id, term)
+      }
+    }
+  }
+}
+
+proof fn split_keeps_results(before: State, after: State, source: TermId, ids: [TermId]) {
+  require is_split(before, after, source, ids)
+  claim every query: Query {
+    every item: Text {
+      if before.has_terms_of(query) {
+        matching.is_match(after, query, item) == matching.is_match(before, query, item)
+      }
+    }
+  } by {
+    prove every term: TermId {
+      if query.names(term) {
+        matching.counts_under(after, item, term) == matching.counts_under(before, item, term)
+      }
+    } by {
+      count_after_split(before, after, source, ids, item, term)
+    }
+  }
 }
