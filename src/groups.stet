@@ -114,9 +114,31 @@ pub type Members = List<Reference> where 2 <= it.size <= 1_000
 
 // Adds a group, or replaces the one with this name. A split term brings its successors with it.
 pub fn define(edit state: State, group: GroupKey, references: Members) {
+  claim if succeeds and (old state).is_consistent() { state.is_consistent() }
+
   named = terms.find_all(state, group.0, references)
   state.groups.put(group, Group { terms: state.with_successors(named).into_list() })
   check_group(state, group)
+}
+
+pub fn leave_all(edit state: State, id: TermId) {
+  claim every group: GroupKey {
+    every term: TermId {
+      state.has_member(group, term) == ((old state).has_member(group, term) and term != id)
+    }
+  }
+
+  keys = with_member(state, id)
+  for done, key in keys {
+    invariant every group: GroupKey {
+      every term: TermId {
+        state.has_member(group, term)
+          == ((old state).has_member(group, term) and not (term == id and keys[..done].has(group)))
+      }
+    }
+
+    _ = state.groups.update(key, group => group.terms.retain(member => member != id))
+  }
 }
 
 data GroupJson is Json { name: Text, terms: List<TermLink> }

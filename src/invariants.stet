@@ -59,3 +59,16 @@ pub spec fn State.has_terms_of(self, query: Query) -> Bool {
     if query.names(term) { @has_term(term) }
   }
 }
+
+pub spec fn State.is_unused(self, term: TermId) -> Bool {
+  (every item: Text { not @has_tag(item, term) })
+    and (every key: (Text, Text) {
+      not (@searches.row(key) is some(search) and search.query.names(term))
+    })
+    and (every group: GroupKey { not @has_member(group, term) })
+    and every other: TermId {
+      not @has_successor(other, term)
+        and not @hierarchy.has_link(other, term)
+        and not @hierarchy.has_link(term, other)
+    }
+}

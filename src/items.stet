@@ -33,8 +33,12 @@ pub fn tags(state: State, id: Str) -> List<TermId> {
 
 // Gives an item these tags, beside those that it has.
 pub fn tag(edit state: State, id: Str, added: [TermId]) {
+  claim if succeeds and (old state).is_consistent() { state.is_consistent() }
+
   if not state.items.has(id) { fail error.not_found() }
   for term in added {
+    invariant if (old state).tags_are_sound() { state.tags_are_sound() }
+
     terms.check_not_split(state, term)
     state.tags.put((id, term), Tag {})
   }
@@ -43,7 +47,11 @@ pub fn tag(edit state: State, id: Str, added: [TermId]) {
   groups.check_tags(state, tags(state, id))
 }
 
-pub fn untag(edit state: State, id: Str, term: TermId) { state.tags.remove((id, term)) }
+pub fn untag(edit state: State, id: Str, term: TermId) {
+  claim if (old state).is_consistent() { state.is_consistent() }
+
+  state.tags.remove((id, term))
+}
 
 pub data NewItem is Json {
   title: Title,
@@ -53,6 +61,8 @@ pub data NewItem is Json {
 }
 
 pub fn add(edit state: State, edit tx: Tx, new: NewItem) -> Text {
+  claim if succeeds and (old state).is_consistent() { state.is_consistent() }
+
   id = tx.new_id()
   state.items.insert(id, Item {
     title: new.title,
@@ -65,6 +75,8 @@ pub fn add(edit state: State, edit tx: Tx, new: NewItem) -> Text {
 }
 
 pub fn remove(edit state: State, id: Str) {
+  claim if succeeds and (old state).is_consistent() { state.is_consistent() }
+
   if not state.items.has(id) { fail error.not_found() }
   state.items.remove(id)
   _ = state.tags.remove_range(:under(id))

@@ -74,6 +74,7 @@ pub fn merge(edit state: State, source: TermId, target: TermId) {
   // An item's tag for the source becomes one for the target, and nothing else about it changes.
   claim if succeeds { tags_moved(before, state, source, target) }
   claim identical(state.items, before.items)
+  claim if succeeds and (old state).is_consistent() { state.is_consistent() }
 
   if source == target { fail refusal(:same_term) }
   terms.check_not_split(state, source)

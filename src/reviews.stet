@@ -20,6 +20,7 @@ pub fn add_routes(edit router: http.Router<Text>) {
 // Replaces an item's split term with the ones that a person chose from those it was split into.
 pub fn settle(edit state: State, item: Str, term: TermId, chosen: [TermId]) {
   require not chosen.is_empty()
+  claim if succeeds and (old state).is_consistent() { state.is_consistent() }
 
   if state.tags.get((item, term))?.doubt is none { fail error.not_found() }
   choices = terms.split_into(state, term)

@@ -21,6 +21,8 @@ pub data Wanted is Json, http.Query {
 }
 
 pub fn query_for(state: State, wanted: Wanted) -> Query {
+  claim if succeeds { state.has_terms_of(result) }
+
   Query {
     all_of: terms.find_all_anywhere(state, wanted.all_of),
     any_of: terms.find_all_anywhere(state, wanted.any_of),

@@ -120,6 +120,8 @@ pub fn split(edit state: State, edit tx: Tx, source: TermId, new: NewParts) -> O
 
   claim identical(state.items, was.items) and identical(state.searches, was.searches)
 
+  claim if succeeds and (old state).is_consistent() { state.is_consistent() }
+
   // Any search that could be made before, saved or not, finds just what it did.
   claim if is_done {
     every query: Query {
@@ -152,6 +154,7 @@ pub fn split(edit state: State, edit tx: Tx, source: TermId, new: NewParts) -> O
     verdicts_follow_conditions(before, state, source, conditions, ids, parts)
     prove terms_split(before, state, source, ids)
     split_keeps_results(before, state, source, ids)
+    split_stays_consistent(before, state, source, ids)
   }
 
   groups.check_above(state, ids)

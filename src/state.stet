@@ -211,6 +211,8 @@ pub fn State.with_successors(self, ids: [TermId]) -> Set<TermId> {
 
 // Returns a kind of thing that refers to this term, if any does.
 pub fn State.user_of(self, term: TermId) -> Text? {
+  claim if result is none { @is_unused(term) }
+
   if @tags.count_by(it => it.term, term) > 0 { return "an item" }
   if @searches.count_by(it => it.term, term) > 0 { return "a saved search" }
   if @terms.count_by(it => it.successor, term) > 0 { return "a split term" }
@@ -239,7 +241,7 @@ fn State.heirs_of(self, ids: [TermId]) -> Set<TermId> {
   }))
 }
 
-pub proof fn new_state_is_acyclic() { claim State {}.hierarchy.is_acyclic() }
+pub proof fn new_state_is_consistent() { claim State {}.is_consistent() }
 
 pub const database = saved_state.Database<State>.new()
 
@@ -332,6 +334,9 @@ pub State is saved_state.Stored {
     if not tx.skips_proof {
       // No route can make a term its own ancestor.
       proved require if before.hierarchy.is_acyclic() { hierarchy.is_acyclic() }
+
+      // Nor can one leave a reference dangling, or the review queue wrong.
+      proved require if before.is_consistent() { after.is_consistent() }
     }
   }
 }

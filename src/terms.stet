@@ -38,15 +38,21 @@ pub fn get(state: State, id: TermId) -> Term {
 
 // The id of a term that was merged away leads to the term that it became part of.
 fn with_id(state: State, text: Str) -> TermId? {
+  claim if result is some(id) { state.has_term(id) }
+
   id = TermId { text }
   if state.terms.has(id) { id } else { (try state.terms.find(it => it.merged_id, id)).0 }
 }
 
 fn with_name(state: State, vocabulary: Str, name: Str) -> TermId? {
+  claim if result is some(id) { state.has_term(id) }
+
   (try state.terms.find(it => it.name, (vocabulary, unicode.name_key(name)))).0
 }
 
 pub fn find(state: State, vocabulary: Str, reference: Str) -> TermId {
+  claim if succeeds { state.has_term(result) }
+
   if with_id(state, reference) is some(id) and get(state, id).vocabulary == vocabulary { return id }
 
   if with_name(state, vocabulary, reference) is some(id) { return id }
@@ -61,16 +67,26 @@ pub fn find(state: State, vocabulary: Str, reference: Str) -> TermId {
 
 // A term that's named twice, as by two of its synonyms, is returned once.
 pub fn find_all(state: State, vocabulary: Str, references: [Reference]) -> List<TermId> {
+  claim if succeeds {
+    every id in result { state.has_term(id) }
+  }
+
   Set.of(references.map(reference => find(state, vocabulary, reference))).into_list()
 }
 
 // Outside a vocabulary, a name is written after its vocabulary's, as in "topics:Mercury".
 pub fn find_anywhere(state: State, reference: Str) -> TermId {
+  claim if succeeds { state.has_term(result) }
+
   if reference.cut(':') is (vocabulary, some(name)) { return find(state, vocabulary, name) }
   with_id(state, reference) else fail refusal(:unknown_term, [("term", reference)])
 }
 
 pub fn find_all_anywhere(state: State, references: [Reference]) -> List<TermId> {
+  claim if succeeds {
+    every id in result { state.has_term(id) }
+  }
+
   Set.of(references.map(reference => find_anywhere(state, reference))).into_list()
 }
 
@@ -202,6 +218,8 @@ pub fn adopt(edit state: State, broader: TermId, children: [TermId]) {
 pub data NewTerm is Json { label: Name, synonyms: Synonyms = [], broader: References = [] }
 
 pub fn add(edit state: State, edit tx: Tx, vocabulary: Str, new: NewTerm) -> TermId {
+  claim if succeeds and (old state).is_consistent() { state.is_consistent() }
+
   if not state.vocabularies.has(vocabulary) { fail error.not_found() }
   broader = find_all(state, vocabulary, new.broader)
   id = TermId { text: tx.new_id() }
@@ -221,6 +239,8 @@ pub data TermChanges {
 pub TermChanges is Json { null_is_none = false }
 
 pub fn change(edit state: State, id: TermId, changes: TermChanges) {
+  claim if succeeds and (old state).is_consistent() { state.is_consistent() }
+
   term = get(state, id)
   if changes.broader is some(references) {
     broader = find_all(state, term.vocabulary, references)
@@ -237,11 +257,10 @@ pub fn change(edit state: State, id: TermId, changes: TermChanges) {
 
 // A term that's in use has to be merged instead, so that nothing loses its meaning.
 pub fn remove(edit state: State, id: TermId) {
-  state.hierarchy.detach(id)
-  for key in groups.with_member(state, id) {
-    _ = state.groups.update(key, group => group.terms.retain(member => member != id))
-  }
+  claim if succeeds and (old state).is_consistent() { state.is_consistent() }
 
+  state.hierarchy.detach(id)
+  groups.leave_all(edit state, id)
   if state.user_of(id) is some(user) { fail refusal(:in_use, [("used_by", user)]) }
   state.terms.remove(id)
 }

@@ -388,3 +388,37 @@ proof fn split_keeps_results(before: State, after: State, source: TermId, ids: [
     }
   }
 }
+
+proof fn split_stays_consistent(before: State, after: State, source: TermId, ids: [TermId]) {
+  require is_split(before, after, source, ids), ids.size > 0, not before.was_split(source)
+  claim after.tags_are_sound() and after.links_are_sound()
+
+  hierarchy.under_is_reflexive(before.hierarchy)
+  prove not before.hierarchy.has_link(source, source)
+  prove every low: TermId { not after.hierarchy.has_link(low, source) }
+  prove every term: TermId {
+    after.was_split(term) == (before.was_split(term) or term == source)
+  } by {
+    prove after.has_successor(source, ids[0])
+    if before.terms.row(term) is some(was) and was.successors.size > 0 {
+      prove after.has_successor(term, was.successors[0])
+    }
+
+    if after.terms.row(term) is some(now) and now.successors.size > 0 {
+      prove after.has_successor(term, now.successors[0])
+    }
+  }
+
+  prove every item: Text {
+    every term: TermId {
+      if after.has_tag(item, term) {
+        after.has_item(item)
+          and after.has_term(term)
+          and after.is_queued(item, term) == after.was_split(term)
+      }
+    }
+  } by {
+    prove item_split(before, after, source, ids, item)
+    prove before.has_tag(item, origin(term, source, ids))
+  }
+}
