@@ -6,12 +6,15 @@ import server/http { Request, Response }
 import server/verbs { Verbs }
 import ./budgets
 import ./hierarchy { TermId }
+import ./items
 import ./matching
 import ./paging { PageJson, Paging }
 import ./problems { refusal, Problem }
 import ./roles { Curator, Reader }
 import ./state { database, Group, GroupKey, Slug, State }
 import ./terms { Reference, TermLink }
+
+part proofs/groups
 
 pub fn add_routes(edit router: http.Router<Text>) {
   router.read("GET /vocabularies/:vocabulary/groups", list)
@@ -44,8 +47,19 @@ fn Clash.refusal(
 // Adds `second` to the members that an item counts under, unless it clashes with one of those. A
 // split term doesn't clash with its own successors, since the item is waiting to be given one.
 fn take_member(state: State, group: GroupKey, edit taken: List<TermId>, second: TermId) -> Clash? {
+  claim if result is none {
+    every term: TermId { taken.has(term) == ((old taken).has(term) or term == second) }
+  }
+
+  claim if result is none and are_all_akin(state, old taken) { are_all_akin(state, taken) }
+  claim if result is some(clash) {
+    (old taken).has(clash.first) and not state.are_akin(clash.first, second)
+  }
+
   if taken.has(second) { return none }
-  for first in taken {
+  for done, first in taken {
+    invariant every each in taken[..done] { state.are_akin(each, second) }
+
     is_related = state.successors(first).has(second) or state.successors(second).has(first)
     if not is_related { return Clash { group, first, second } }
   }
@@ -54,20 +68,79 @@ fn take_member(state: State, group: GroupKey, edit taken: List<TermId>, second: 
   none
 }
 
+// Whether these tags lead up to two members of one group.
+spec fn tags_clash(state: State, tags: [TermId]) -> Bool {
+  any group: GroupKey {
+    any a: TermId {
+      any b: TermId {
+        reaches(state, tags, group, a)
+          and reaches(state, tags, group, b)
+          and not state.are_akin(a, b)
+      }
+    }
+  }
+}
+
+spec fn reaches(state: State, tags: [TermId], group: GroupKey, member: TermId) -> Bool {
+  state.has_member(group, member) and any tag in tags { state.hierarchy.is_under(tag, member) }
+}
+
 fn find_clash(state: State, tags: [TermId]) -> Clash? {
+  claim (result is not none) == tags_clash(state, tags)
+
   var taken = Map<GroupKey, List<TermId>>()
-  for member in state.hierarchy.above(tags) {
-    for group in with_member(state, member) {
+  ancestors = state.hierarchy.above(tags).into_list()
+  for i, member in ancestors {
+    invariant has_no_clash(state, taken)
+    invariant every key: GroupKey {
+      every term: TermId {
+        is_taken(taken, key, term) == (ancestors[..i].has(term) and state.has_member(key, term))
+      }
+    }
+
+    keys = with_member(state, member)
+    for j, group in keys {
+      invariant has_no_clash(state, taken)
+      invariant every key: GroupKey {
+        every term: TermId {
+          is_taken(taken, key, term)
+            == ((ancestors[..i].has(term) and state.has_member(key, term))
+              or (term == member and keys[..j].has(key)))
+        }
+      }
+
+      spec earlier = taken
       clash = take_member(state, group, edit taken.get_or_insert(group, []), member)
+      proof if clash is some(found) {
+        prove is_taken(earlier, group, found.first)
+        prove reaches(state, tags, group, found.first) and reaches(state, tags, group, member)
+      }
+
       if clash is not none { return clash }
+    }
+  }
+
+  prove every key: GroupKey {
+    every term: TermId {
+      if reaches(state, tags, key, term) { is_taken(taken, key, term) }
     }
   }
 
   none
 }
 
-// Fails unless one item may have all of these tags.
-pub fn check_tags(state: State, tags: [TermId]) {
+// Fails unless the item may have all of its tags.
+pub fn check_item(state: State, item: Str) {
+  claim succeeds == every group: GroupKey { state.obeys_group(item, group) }
+
+  tags = items.tags(state, item)
+  prove every group: GroupKey {
+    every term: TermId {
+      reaches(state, tags, group, term)
+        == (state.has_member(group, term) and state.takes(item, term))
+    }
+  }
+
   if find_clash(state, tags) is some(clash) { fail clash.refusal(state, :item_breaks_group) }
 }
 
@@ -75,18 +148,102 @@ pub fn check_new_term(state: State, term: TermId) {
   if find_clash(state, [term]) is some(clash) { fail clash.refusal(state, :term_breaks_group) }
 }
 
+// Whether one of the `changed` terms is a member of the group, or lies beneath one.
+pub spec fn is_affected(state: State, changed: [TermId], group: GroupKey) -> Bool {
+  any member: TermId { reaches(state, changed, group, member) }
+}
+
 // Checks each group that these terms are in or beneath, after their links or their items changed.
 pub fn check_above(state: State, changed: [TermId]) {
+  claim if succeeds {
+    every group: GroupKey {
+      if is_affected(state, changed, group) { is_obeyed(state, group) }
+    }
+  }
+
   var affected = Set<GroupKey>()
-  for term in state.hierarchy.above(changed) { affected.extend(with_member(state, term)) }
+  ancestors = state.hierarchy.above(changed).into_list()
+  for done, term in ancestors {
+    invariant every group: GroupKey {
+      every member: TermId {
+        if ancestors[..done].has(member) and state.has_member(group, member) { affected.has(group) }
+      }
+    }
+
+    affected.extend(with_member(state, term))
+  }
+
   for group in affected { check_group(state, group) }
+}
+
+pub spec fn is_obeyed(state: State, group: GroupKey) -> Bool {
+  every item: Text { state.obeys_group(item, group) }
 }
 
 // This works down from the members, so that it reads each term and each tag at most once.
 fn check_group(state: State, group: GroupKey) {
+  claim if succeeds { is_obeyed(state, group) }
+
+  member_over_term = members_over_terms(state, group)
+  var taken = Map<Text, List<TermId>>()
+  for term, member in member_over_term {
+    invariant has_no_clash(state, taken)
+    invariant every item: Text {
+      every tag: TermId {
+        if state.has_tag(item, tag)
+            and not _rest.has(tag)
+            and member_over_term.get(tag) is some(over) {
+          is_taken(taken, item, over)
+        }
+      }
+    }
+
+    take_for_items(state, group, edit taken, matching.items_tagged(state, term), member)
+  }
+
+  prove every item: Text {
+    every member: TermId {
+      if state.has_member(group, member) and state.takes(item, member) {
+        is_taken(taken, item, member)
+      }
+    }
+  }
+}
+
+// Maps each term that's in or beneath the group to its member, and fails if a term has two.
+fn members_over_terms(state: State, group: GroupKey) -> Map<TermId, TermId> {
+  claim if succeeds {
+    every term: TermId {
+      every member: TermId {
+        if state.has_member(group, member) and state.hierarchy.is_under(term, member) {
+          result.get(term) == member
+        }
+      }
+    }
+  }
+
   var member_over_term = Map<TermId, TermId>()
-  for second in members(state, group) {
-    for term in state.hierarchy.beneath([second]) {
+  all = members(state, group)
+  for done, second in all {
+    invariant every low: TermId {
+      every member: TermId {
+        if all[..done].has(member) and state.hierarchy.is_under(low, member) {
+          member_over_term.get(low) == member
+        }
+      }
+    }
+
+    below = state.hierarchy.beneath([second]).into_list()
+    for i, term in below {
+      invariant every low: TermId {
+        every member: TermId {
+          if (all[..done].has(member) or (member == second and below[..i].has(low)))
+              and state.hierarchy.is_under(low, member) {
+            member_over_term.get(low) == member
+          }
+        }
+      }
+
       if member_over_term.get(term) is some(first) {
         culprit: List<(Text, Text)> = [("term", terms.get(state, term).label)]
         fail Clash { group, first, second }.refusal(state, :term_breaks_group, culprit)
@@ -96,12 +253,37 @@ fn check_group(state: State, group: GroupKey) {
     }
   }
 
-  var taken = Map<Text, List<TermId>>()
-  for term, member in member_over_term {
-    for item in matching.items_tagged(state, term) {
-      if take_member(state, group, edit taken.get_or_insert(item, []), member) is some(clash) {
-        fail clash.refusal(state, :item_breaks_group, [("item", item)])
+  member_over_term
+}
+
+fn take_for_items(
+  state: State,
+  group: GroupKey,
+  edit taken: Map<Text, List<TermId>>,
+  tagged: [Text],
+  member: TermId,
+) {
+  claim if succeeds and has_no_clash(state, old taken) { has_no_clash(state, taken) }
+  claim if succeeds {
+    every item: Text {
+      every term: TermId {
+        is_taken(taken, item, term)
+          == (is_taken(old taken, item, term) or (term == member and tagged.has(item)))
       }
+    }
+  }
+
+  for done, item in tagged {
+    invariant if has_no_clash(state, old taken) { has_no_clash(state, taken) }
+    invariant every each: Text {
+      every term: TermId {
+        is_taken(taken, each, term)
+          == (is_taken(old taken, each, term) or (term == member and tagged[..done].has(each)))
+      }
+    }
+
+    if take_member(state, group, edit taken.get_or_insert(item, []), member) is some(clash) {
+      fail clash.refusal(state, :item_breaks_group, [("item", item)])
     }
   }
 }

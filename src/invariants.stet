@@ -72,3 +72,23 @@ pub spec fn State.is_unused(self, term: TermId) -> Bool {
         and not @hierarchy.has_link(term, other)
     }
 }
+
+// Whether the item has this term, or one beneath it.
+pub spec fn State.takes(self, item: Text, term: TermId) -> Bool {
+  any tag: TermId { @has_tag(item, tag) and @hierarchy.is_under(tag, term) }
+}
+
+// Whether these are the same term, or one was split into the other.
+pub spec fn State.are_akin(self, a: TermId, b: TermId) -> Bool {
+  a == b or @has_successor(a, b) or @has_successor(b, a)
+}
+
+pub spec fn State.obeys_group(self, item: Text, group: GroupKey) -> Bool {
+  every a: TermId {
+    every b: TermId {
+      if @has_member(group, a) and @has_member(group, b) and @takes(item, a) and @takes(item, b) {
+        @are_akin(a, b)
+      }
+    }
+  }
+}

@@ -44,7 +44,7 @@ pub fn tag(edit state: State, id: Str, added: [TermId]) {
   }
 
   if state.tags.count_under(id) > max_tags { fail refusal(:too_many_tags) }
-  groups.check_tags(state, tags(state, id))
+  groups.check_item(state, id)
 }
 
 pub fn untag(edit state: State, id: Str, term: TermId) {
