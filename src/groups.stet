@@ -31,6 +31,21 @@ pub fn with_member(state: State, term: TermId) -> List<GroupKey> {
   state.groups.all_with_key(it => it.member, term).keys()
 }
 
+// What the rule is for: no reader finds one item under two terms of a group that are both in use.
+pub proof fn searches_never_overlap(
+  state: State,
+  group: GroupKey,
+  a: TermId,
+  b: TermId,
+  item: Text,
+) {
+  require state.obeys_groups(), state.has_member(group, a), state.has_member(group, b)
+  require a != b, not state.was_split(a), not state.was_split(b)
+  claim not (matching.counts_under(state, item, a) and matching.counts_under(state, item, b))
+
+  prove state.obeys_group(item, group)
+}
+
 // Two members of a group that one item or one term would count under.
 data Clash { group: GroupKey, first: TermId, second: TermId }
 
@@ -297,6 +312,7 @@ pub type Members = List<Reference> where 2 <= it.size <= 1_000
 // Adds a group, or replaces the one with this name. A split term brings its successors with it.
 pub fn define(edit state: State, group: GroupKey, references: Members) {
   claim if succeeds and (old state).is_consistent() { state.is_consistent() }
+  claim if succeeds and (old state).is_valid() { state.obeys_groups() }
 
   named = terms.find_all(state, group.0, references)
   state.groups.put(group, Group { terms: state.with_successors(named).into_list() })

@@ -92,3 +92,12 @@ pub spec fn State.obeys_group(self, item: Text, group: GroupKey) -> Bool {
     }
   }
 }
+
+// No item has two terms from one group.
+pub spec fn State.obeys_groups(self) -> Bool {
+  every item: Text {
+    every group: GroupKey { @obeys_group(item, group) }
+  }
+}
+
+pub spec fn State.is_valid(self) -> Bool { @is_consistent() and @obeys_groups() }

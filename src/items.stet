@@ -34,10 +34,16 @@ pub fn tags(state: State, id: Str) -> List<TermId> {
 // Gives an item these tags, beside those that it has.
 pub fn tag(edit state: State, id: Str, added: [TermId]) {
   claim if succeeds and (old state).is_consistent() { state.is_consistent() }
+  claim if succeeds and (old state).is_valid() { state.obeys_groups() }
 
   if not state.items.has(id) { fail error.not_found() }
   for term in added {
     invariant if (old state).tags_are_sound() { state.tags_are_sound() }
+    invariant every item: Text {
+      every each: TermId {
+        item == id or state.has_tag(item, each) == (old state).has_tag(item, each)
+      }
+    }
 
     terms.check_not_split(state, term)
     state.tags.put((id, term), Tag {})
@@ -49,6 +55,7 @@ pub fn tag(edit state: State, id: Str, added: [TermId]) {
 
 pub fn untag(edit state: State, id: Str, term: TermId) {
   claim if (old state).is_consistent() { state.is_consistent() }
+  claim if (old state).is_valid() { state.obeys_groups() }
 
   state.tags.remove((id, term))
 }
@@ -62,6 +69,7 @@ pub data NewItem is Json {
 
 pub fn add(edit state: State, edit tx: Tx, new: NewItem) -> Text {
   claim if succeeds and (old state).is_consistent() { state.is_consistent() }
+  claim if succeeds and (old state).is_valid() { state.obeys_groups() }
 
   id = tx.new_id()
   state.items.insert(id, Item {
@@ -76,6 +84,7 @@ pub fn add(edit state: State, edit tx: Tx, new: NewItem) -> Text {
 
 pub fn remove(edit state: State, id: Str) {
   claim if succeeds and (old state).is_consistent() { state.is_consistent() }
+  claim if succeeds and (old state).is_valid() { state.obeys_groups() }
 
   if not state.items.has(id) { fail error.not_found() }
   state.items.remove(id)

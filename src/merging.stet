@@ -75,6 +75,7 @@ pub fn merge(edit state: State, source: TermId, target: TermId) {
   claim if succeeds { tags_moved(before, state, source, target) }
   claim identical(state.items, before.items)
   claim if succeeds and (old state).is_consistent() { state.is_consistent() }
+  claim if succeeds and (old state).is_valid() { state.obeys_groups() }
 
   if source == target { fail refusal(:same_term) }
   terms.check_not_split(state, source)
@@ -90,6 +91,8 @@ pub fn merge(edit state: State, source: TermId, target: TermId) {
   proof if before.hierarchy.is_acyclic() {
     hierarchy.under_is_reflexive(before.hierarchy)
     merge_keeps_meaning(before, state, source, target)
+    merge_gains_only_above(before, state, source, target)
+    if before.obeys_groups() { groups.others_stay_obeyed(before, state, [target]) }
   }
 }
 

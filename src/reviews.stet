@@ -21,6 +21,7 @@ pub fn add_routes(edit router: http.Router<Text>) {
 pub fn settle(edit state: State, item: Str, term: TermId, chosen: [TermId]) {
   require not chosen.is_empty()
   claim if succeeds and (old state).is_consistent() { state.is_consistent() }
+  claim if succeeds and (old state).is_valid() { state.obeys_groups() }
 
   if state.tags.get((item, term))?.doubt is none { fail error.not_found() }
   choices = terms.split_into(state, term)

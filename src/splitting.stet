@@ -121,6 +121,7 @@ pub fn split(edit state: State, edit tx: Tx, source: TermId, new: NewParts) -> O
   claim identical(state.items, was.items) and identical(state.searches, was.searches)
 
   claim if succeeds and (old state).is_consistent() { state.is_consistent() }
+  claim if succeeds and (old state).is_valid() { state.obeys_groups() }
 
   // Any search that could be made before, saved or not, finds just what it did.
   claim if is_done {
@@ -158,6 +159,11 @@ pub fn split(edit state: State, edit tx: Tx, source: TermId, new: NewParts) -> O
   }
 
   groups.check_above(state, ids)
+  proof if before.is_valid() {
+    split_gains_only_above(before, state, source, ids)
+    groups.others_stay_obeyed(before, state, ids)
+  }
+
   queued = state.tags.count_by(it => it.term, source)
   Outcome { parts: ids, moved: before.tags.count_by(it => it.term, source) - queued, queued }
 }

@@ -241,7 +241,7 @@ fn State.heirs_of(self, ids: [TermId]) -> Set<TermId> {
   }))
 }
 
-pub proof fn new_state_is_consistent() { claim State {}.is_consistent() }
+pub proof fn new_state_is_valid() { claim State {}.is_valid() }
 
 pub const database = saved_state.Database<State>.new()
 
@@ -337,6 +337,9 @@ pub State is saved_state.Stored {
 
       // Nor can one leave a reference dangling, or the review queue wrong.
       proved require if before.is_consistent() { after.is_consistent() }
+
+      // Nor give an item two terms from one group.
+      proved require if before.is_valid() { after.obeys_groups() }
     }
   }
 }

@@ -219,6 +219,7 @@ pub data NewTerm is Json { label: Name, synonyms: Synonyms = [], broader: Refere
 
 pub fn add(edit state: State, edit tx: Tx, vocabulary: Str, new: NewTerm) -> TermId {
   claim if succeeds and (old state).is_consistent() { state.is_consistent() }
+  claim if succeeds and (old state).is_valid() { state.obeys_groups() }
 
   if not state.vocabularies.has(vocabulary) { fail error.not_found() }
   broader = find_all(state, vocabulary, new.broader)
@@ -226,6 +227,14 @@ pub fn add(edit state: State, edit tx: Tx, vocabulary: Str, new: NewTerm) -> Ter
   save_new(edit state, id, vocabulary, new.label, new.synonyms)
   link_all(edit state, id, broader)
   groups.check_new_term(state, id)
+
+  // No item counts under the new term, so its links can't break a group.
+  proof if (old state).is_valid() {
+    hierarchy.new_paths_pass_through(old state.hierarchy, state.hierarchy, id)
+    hierarchy.nothing_is_under_leaf(old state.hierarchy, id)
+    groups.others_stay_obeyed(old state, state, [])
+  }
+
   id
 }
 
@@ -240,6 +249,7 @@ pub TermChanges is Json { null_is_none = false }
 
 pub fn change(edit state: State, id: TermId, changes: TermChanges) {
   claim if succeeds and (old state).is_consistent() { state.is_consistent() }
+  claim if succeeds and (old state).is_valid() { state.obeys_groups() }
 
   term = get(state, id)
   if changes.broader is some(references) {
@@ -247,22 +257,35 @@ pub fn change(edit state: State, id: TermId, changes: TermChanges) {
     state.hierarchy.detach(id)
     link_all(edit state, id, broader)
     groups.check_above(state, [id])
+    proof if (old state).is_valid() {
+      hierarchy.new_paths_pass_through(old state.hierarchy, state.hierarchy, id)
+      groups.others_stay_obeyed(old state, state, [id])
+    }
   }
 
   // The old label still leads to the term, unless the synonyms are replaced too.
   label = changes.label else term.label
   synonyms = synonyms_for(label, changes.synonyms else term.names())
+  spec unsaved = state
   save(edit state, id, Term { ..term, label, synonyms })
+  prove every a: TermId {
+    every b: TermId { state.are_akin(a, b) == unsaved.are_akin(a, b) }
+  }
 }
 
 // A term that's in use has to be merged instead, so that nothing loses its meaning.
 pub fn remove(edit state: State, id: TermId) {
   claim if succeeds and (old state).is_consistent() { state.is_consistent() }
+  claim if succeeds and (old state).is_valid() { state.obeys_groups() }
 
   state.hierarchy.detach(id)
   groups.leave_all(edit state, id)
   if state.user_of(id) is some(user) { fail refusal(:in_use, [("used_by", user)]) }
   state.terms.remove(id)
+  proof if (old state).is_valid() {
+    hierarchy.unlinking_adds_no_path(old state.hierarchy, state.hierarchy)
+    groups.others_stay_obeyed(old state, state, [])
+  }
 }
 
 // How a reply mentions a term.

@@ -1,4 +1,4 @@
-// What the checks in groups.stet know of the members that they have met so far.
+// Why the checks in groups.stet miss no clash, though they only visit some of the groups.
 part of groups
 
 spec fn are_all_akin(state: State, taken: [TermId]) -> Bool {
@@ -16,5 +16,59 @@ spec fn is_taken<K: Key>(taken: Map<K, List<TermId>>, key: K, member: TermId) ->
 spec fn has_no_clash<K: Key>(state: State, taken: Map<K, List<TermId>>) -> Bool {
   every key: K {
     if taken.get(key) is some(list) { are_all_akin(state, list) }
+  }
+}
+
+pub spec fn is_above_any(state: State, changed: [TermId], term: TermId) -> Bool {
+  any low in changed { state.hierarchy.is_under(low, term) }
+}
+
+// The term is in no more groups than it was, and no more items count under it.
+pub spec fn gains_nothing(before: State, after: State, term: TermId) -> Bool {
+  (every group: GroupKey {
+    if after.has_member(group, term) { before.has_member(group, term) }
+  })
+    and every item: Text {
+      if after.takes(item, term) { before.takes(item, term) }
+    }
+}
+
+// A change only has to check the groups above the terms that gained something.
+pub proof fn others_stay_obeyed(before: State, after: State, changed: [TermId]) {
+  require before.obeys_groups()
+  require every group: GroupKey {
+    if is_affected(after, changed, group) { is_obeyed(after, group) }
+  }
+
+  require every term: TermId {
+    is_above_any(after, changed, term) or gains_nothing(before, after, term)
+  }
+
+  require every group: GroupKey {
+    every a: TermId {
+      every b: TermId {
+        if after.has_member(group, a)
+            and after.has_member(group, b)
+            and before.has_successor(a, b) {
+          after.has_successor(a, b)
+        }
+      }
+    }
+  }
+
+  claim after.obeys_groups()
+
+  prove every item: Text {
+    every group: GroupKey { after.obeys_group(item, group) }
+  } by {
+    if not is_affected(after, changed, group) {
+      prove every term: TermId {
+        if after.has_member(group, term) { gains_nothing(before, after, term) }
+      } by {
+        prove not reaches(after, changed, group, term)
+      }
+
+      prove before.obeys_group(item, group)
+    }
   }
 }

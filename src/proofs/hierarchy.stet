@@ -257,3 +257,53 @@ pub proof fn under_follows_links(h: Hierarchy) {
 
   under_is_reflexive(h)
 }
+
+// If only this term's own links are new, then any new path passes through it.
+pub proof fn new_paths_pass_through(before: Hierarchy, after: Hierarchy, term: TermId) {
+  require every low: TermId {
+    every high: TermId {
+      if after.has_link(low, high) { low == term or before.has_link(low, high) }
+    }
+  }
+
+  claim every low: TermId {
+    every high: TermId {
+      if after.is_under(low, high) {
+        before.is_under(low, high) or (before.is_under(low, term) and after.is_under(term, high))
+      }
+    }
+  } by {
+    under_follows_links(before)
+    under_follows_links(after)
+    holds_above(
+      after,
+      low,
+      high,
+      each => before.is_under(low, each)
+        or (before.is_under(low, term) and after.is_under(term, each)),
+    )
+  }
+}
+
+pub proof fn unlinking_adds_no_path(before: Hierarchy, after: Hierarchy) {
+  require every low: TermId {
+    every high: TermId {
+      if after.has_link(low, high) { before.has_link(low, high) }
+    }
+  }
+
+  claim every low: TermId {
+    every high: TermId {
+      if after.is_under(low, high) { before.is_under(low, high) }
+    }
+  }
+}
+
+pub proof fn nothing_is_under_leaf(h: Hierarchy, leaf: TermId) {
+  require every low: TermId { not h.has_link(low, leaf) }
+  claim every low: TermId {
+    if h.is_under(low, leaf) { low == leaf }
+  } by {
+    holds_above(h, low, leaf, each => each == low or each != leaf)
+  }
+}
