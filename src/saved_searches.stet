@@ -26,6 +26,30 @@ fn get(state: State, reader: Reader, id: Str) -> SavedSearch {
   error.found(state.searches.get((reader.caller.id, id)))
 }
 
+type Lookup = found(SavedSearch) | refused(error.Error)
+
+fn look_up(state: State, reader: Reader, id: Str) -> Lookup {
+  :found(get(state, reader, id) catch failure { return :refused(failure) })
+}
+
+// Whatever someone else saves or deletes, `get` gives this reader the same search or the same
+// refusal. Only this function's claim is used.
+pub fn keeps_others_secret(
+  edit state: State,
+  reader: Reader,
+  asked_id: Str,
+  key: (Text, Text),
+  secret: SavedSearch?,
+) -> ProofOnly<Bool> fails nothing {
+  claim result
+
+  if key.0 == reader.caller.id { return proof_only(true) }
+  before = look_up(state, reader, asked_id)
+  if secret is some(search) { state.searches.put(key, search) } else { state.searches.remove(key) }
+  after = look_up(state, reader, asked_id)
+  proof_only(identical(before, after))
+}
+
 data QueryJson { all_of: List<TermLink>, any_of: List<TermLink>, none_of: List<TermLink> }
 data SearchJson is Json { id: Text, name: Text, query: QueryJson }
 

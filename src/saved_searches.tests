@@ -1,4 +1,5 @@
 import server/scenarios
+import server/two_worlds
 import ./scenes { add_item, add_term, labels, member, save_search, titles, topics, with_topics }
 
 test "a saved search follows its term through a rename, and finds new items" with scenarios {
@@ -27,6 +28,35 @@ test "a saved search is its owner's alone" with scenarios {
 
     expect reader.get("/searches").int_at("results.size") == 1
     expect reader.delete(search).status() == 204 and reader.get(search).status() == 404
+  })
+}
+
+// The term has an item too, so it can't be deleted in either world.
+test "an admin can't tell that Ann has a saved search for a term in use" with scenarios {
+  set_time_limit(5m)
+  two_worlds.run(
+    scene => with_topics(_ => scene()),
+    worlds => {
+      (ann, admin) = (member("ann", "reader"), scenes.log_in("root"))
+      _ = add_item(admin, "Soup", ["topics:Tomato"])
+      _ = save_search(admin, `{"all_of":["topics:Fruit"]}`)
+      _ = worlds.secretly(
+        owner: ann,
+        outsiders: [admin],
+        () => ann.post("/searches", `{"name":"Job hunt","query":{"all_of":["topics:Tomato"]}}`),
+      )
+
+      expect scenes.split_tomato(admin).status() == 200
+      _ = admin.post("/vocabularies", `{"name":"spare"}`)
+      expect admin.delete("/vocabularies/spare").status() == 204
+    },
+  )
+}
+
+test "a curator learns that a saved search keeps a term, but not which or whose" with scenarios {
+  with_topics(curator => {
+    _ = save_search(member("ann", "reader"), `{"all_of":["topics:Tomato"]}`)
+    expect curator.delete("{topics}/Tomato").json_at("details") == `{"used_by":"a saved search"}`
   })
 }
 
