@@ -31,19 +31,24 @@ pub fn tags(state: State, id: Str) -> List<TermId> {
   state.tags.all().under(id).keys().map(key => key.1)
 }
 
+pub spec fn adds_tags(before: State, after: State, id: Text, added: [TermId]) -> Bool {
+  every item: Text {
+    every term: TermId {
+      after.has_tag(item, term) == (before.has_tag(item, term) or (item == id and added.has(term)))
+    }
+  }
+}
+
 // Gives an item these tags, beside those that it has.
 pub fn tag(edit state: State, id: Str, added: [TermId]) {
+  claim if succeeds { adds_tags(old state, state, id, added) }
   claim if succeeds and (old state).is_consistent() { state.is_consistent() }
   claim if succeeds and (old state).is_valid() { state.obeys_groups() }
 
   if not state.items.has(id) { fail error.not_found() }
-  for term in added {
+  for done, term in added {
     invariant if (old state).tags_are_sound() { state.tags_are_sound() }
-    invariant every item: Text {
-      every each: TermId {
-        item == id or state.has_tag(item, each) == (old state).has_tag(item, each)
-      }
-    }
+    invariant adds_tags(old state, state, id, added[..done])
 
     terms.check_not_split(state, term)
     state.tags.put((id, term), Tag {})

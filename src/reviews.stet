@@ -20,6 +20,26 @@ pub fn add_routes(edit router: http.Router<Text>) {
 // Replaces an item's split term with the ones that a person chose from those it was split into.
 pub fn settle(edit state: State, item: Str, term: TermId, chosen: [TermId]) {
   require not chosen.is_empty()
+
+  // Only an item that waits is settled, and only with terms that its old one was split into.
+  claim if succeeds {
+    (old state).is_queued(item, term) and every id in chosen { state.has_successor(term, id) }
+  }
+
+  // It gets those in place of the old one, and no other tag changes.
+  claim if succeeds {
+    every each: Text {
+      every id: TermId {
+        state.has_tag(each, id)
+          == if each == item {
+            chosen.has(id) or (id != term and (old state).has_tag(item, id))
+          } else {
+            (old state).has_tag(each, id)
+          }
+      }
+    }
+  }
+
   claim if succeeds and (old state).is_consistent() { state.is_consistent() }
   claim if succeeds and (old state).is_valid() { state.obeys_groups() }
 

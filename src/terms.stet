@@ -275,6 +275,8 @@ pub fn change(edit state: State, id: TermId, changes: TermChanges) {
 
 // A term that's in use has to be merged instead, so that nothing loses its meaning.
 pub fn remove(edit state: State, id: TermId) {
+  // It doesn't make way for the deletion by taking the term off items or out of searches.
+  claim identical(state.tags, old state.tags) and identical(state.searches, old state.searches)
   claim if succeeds and (old state).is_consistent() { state.is_consistent() }
   claim if succeeds and (old state).is_valid() { state.obeys_groups() }
 
