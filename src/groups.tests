@@ -69,3 +69,24 @@ test "when two members of a group are added to an item at once, one is refused" 
     expect statuses.sorted() == [200, 409]
   })
 }
+
+test "when a tag and a curator's edit would together break a group, one is refused" with scenarios {
+  kind = each("group", "link", "merge")
+  with_statuses(curator => {
+    item = add_item(curator, "Soup", ["topics:Final"])
+    (tagged, edited) = simulate(
+      only: [],
+      () => tasks.all(
+        () => curator.put("{item}/tags/topics:Tomato", ""),
+        () => match kind {
+          "group" => curator.put(status_group, `{"terms":["Final","Food"]}`)
+          "link" => curator.patch("{topics}/Food", `{"broader":["Sketch"]}`)
+          else => curator.post("{topics}/Food/merge", `{"into":"Sketch"}`)
+        },
+      ),
+    )
+
+    expect [tagged.status(), edited.status()].sorted() == [200, 409]
+    expect labels(curator.get(item), "tags").has("Tomato") == (tagged.status() == 200)
+  })
+}

@@ -1,3 +1,4 @@
+import json
 import server/scenarios { Reply, TestClient }
 import ./scenes {
   add_group, add_item, add_term, labels, member, save_search, titles, topics, with_topics,
@@ -64,5 +65,24 @@ test "a merge that would give an item two terms of a group changes nothing" with
     expect labels(curator.delete("{item}/tags/topics:Draft"), "tags") == ["Done"]
     expect merge_into(curator, "Final", "Done").status() == 200
     expect curator.put("{item}/tags/topics:Draft", "").text_at("error") == "item_breaks_group"
+  })
+}
+
+// Names are the last thing that a merge moves.
+test "a merge with too many names between its terms changes nothing" with scenarios {
+  with_topics(curator => {
+    names = List.filled_by(1_000, i => "Name {i}")
+    body = json.object().put("label", "Produce").put("synonyms", names).finish()
+    expect curator.post(topics, body).status() == 201
+    item = add_item(curator, "Tart", ["topics:Fruit"])
+    search = save_search(curator, `{"all_of":["topics:Fruit"]}`)
+
+    expect merge_into(curator, "Fruit", "Produce").text_at("error") == "too_many_synonyms"
+    expect labels(curator.get(item), "tags") == ["Fruit"]
+    expect labels(curator.get(search), "query.all_of") == ["Fruit"]
+    expect labels(curator.get("{topics}/Tomato"), "broader") == ["Fruit", "Vegetable"]
+
+    _ = curator.patch("{topics}/Produce", json.object().put("synonyms", names[1..]).finish())
+    expect merge_into(curator, "Fruit", "Produce").int_at("synonyms.size") == 1_000
   })
 }
