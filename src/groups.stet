@@ -42,8 +42,6 @@ pub proof fn searches_never_overlap(
   require state.obeys_groups(), state.has_member(group, a), state.has_member(group, b)
   require a != b, not state.was_split(a), not state.was_split(b)
   claim not (matching.counts_under(state, item, a) and matching.counts_under(state, item, b))
-
-  prove state.obeys_group(item, group)
 }
 
 // Two members of a group that one item or one term would count under.
@@ -149,13 +147,6 @@ pub fn check_item(state: State, item: Str) {
   claim succeeds == every group: GroupKey { state.obeys_group(item, group) }
 
   tags = items.tags(state, item)
-  prove every group: GroupKey {
-    every term: TermId {
-      reaches(state, tags, group, term)
-        == (state.has_member(group, term) and state.takes(item, term))
-    }
-  }
-
   if find_clash(state, tags) is some(clash) { fail clash.refusal(state, :item_breaks_group) }
 }
 
@@ -214,14 +205,6 @@ fn check_group(state: State, group: GroupKey) {
     }
 
     take_for_items(state, group, edit taken, matching.items_tagged(state, term), member)
-  }
-
-  prove every item: Text {
-    every member: TermId {
-      if state.has_member(group, member) and state.takes(item, member) {
-        is_taken(taken, item, member)
-      }
-    }
   }
 }
 
@@ -289,7 +272,6 @@ fn take_for_items(
   }
 
   for done, item in tagged {
-    invariant if has_no_clash(state, old taken) { has_no_clash(state, taken) }
     invariant every each: Text {
       every term: TermId {
         is_taken(taken, each, term)

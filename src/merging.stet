@@ -154,8 +154,6 @@ fn move_successions(edit state: State, source: TermId, target: TermId) {
       }
     }
 
-    invariant every term: TermId { state.was_split(term) == (old state).was_split(term) }
-
     _ = state.terms.update(earlier, term => {
       term.successors = replaced(term.successors, source, target)
     })

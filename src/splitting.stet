@@ -283,15 +283,6 @@ fn add_parts(edit state: State, vocabulary: Str, ids: [TermId], new: NewParts) {
   }
 
   for i, part in new {
-    invariant ids[..i].all_distinct(id => id)
-    invariant every term: TermId {
-      if ids[..i].has(term) {
-        not (old state).has_term(term) and state.has_term(term) and not state.was_split(term)
-      } else {
-        identical(state.terms.row(term), (old state).terms.row(term))
-      }
-    }
-
     terms.save_new(edit state, ids[i], vocabulary, part.label, part.synonyms)
   }
 }
@@ -370,13 +361,11 @@ fn sort_items(edit state: State, before: State, source: TermId, parts: [Part]) {
 
     facts = facts_about(before, item) else panic("a tag's item exists")
 
-    spec unsorted = state
     prove not tagged[..done].has(item)
 
     // allow(slow-guard): a split has at most ten parts.
     sort_item(edit state, item, facts, source, parts)
     prove is_sorted(before, state, source, parts, item)
-    prove every each: Text { each == item or has_same_tags(unsorted, state, each) }
   }
 }
 

@@ -177,17 +177,7 @@ pub fn link_all(edit state: State, narrower: TermId, parents: [TermId]) {
 
   claim if (old state).hierarchy.is_acyclic() { state.hierarchy.is_acyclic() }
 
-  for done, parent in parents {
-    invariant every low: TermId {
-      every high: TermId {
-        state.hierarchy.has_link(low, high)
-          == ((old state).hierarchy.has_link(low, high)
-            or (low == narrower and parents[..done].has(high)))
-      }
-    }
-
-    link(edit state, narrower, parent)
-  }
+  for parent in parents { link(edit state, narrower, parent) }
 }
 
 pub fn adopt(edit state: State, broader: TermId, children: [TermId]) {
@@ -202,17 +192,7 @@ pub fn adopt(edit state: State, broader: TermId, children: [TermId]) {
 
   claim if (old state).hierarchy.is_acyclic() { state.hierarchy.is_acyclic() }
 
-  for done, child in children {
-    invariant every low: TermId {
-      every high: TermId {
-        state.hierarchy.has_link(low, high)
-          == ((old state).hierarchy.has_link(low, high)
-            or (high == broader and children[..done].has(low)))
-      }
-    }
-
-    link(edit state, child, broader)
-  }
+  for child in children { link(edit state, child, broader) }
 }
 
 pub data NewTerm is Json { label: Name, synonyms: Synonyms = [], broader: References = [] }
@@ -266,11 +246,7 @@ pub fn change(edit state: State, id: TermId, changes: TermChanges) {
   // The old label still leads to the term, unless the synonyms are replaced too.
   label = changes.label else term.label
   synonyms = synonyms_for(label, changes.synonyms else term.names())
-  spec unsaved = state
   save(edit state, id, Term { ..term, label, synonyms })
-  prove every a: TermId {
-    every b: TermId { state.are_akin(a, b) == unsaved.are_akin(a, b) }
-  }
 }
 
 // A term that's in use has to be merged instead, so that nothing loses its meaning.
@@ -286,7 +262,6 @@ pub fn remove(edit state: State, id: TermId) {
   state.terms.remove(id)
   proof if (old state).is_valid() {
     hierarchy.unlinking_adds_no_path(old state.hierarchy, state.hierarchy)
-    groups.others_stay_obeyed(old state, state, [])
   }
 }
 

@@ -58,6 +58,7 @@ pub proof fn others_stay_obeyed(before: State, after: State, changed: [TermId]) 
 
   claim after.obeys_groups()
 
+  // A group was either checked, or has no member that gained anything.
   prove every item: Text {
     every group: GroupKey { after.obeys_group(item, group) }
   } by {

@@ -237,10 +237,7 @@ proof fn holds_along(
 
   claim holds(chain.terms[at])
 
-  if at > 0 {
-    holds_along(h, chain, low, high, at - 1, holds)
-    prove h.has_link(chain.terms[at - 1], chain.terms[at])
-  }
+  if at > 0 { holds_along(h, chain, low, high, at - 1, holds) }
 }
 
 pub proof fn under_follows_links(h: Hierarchy) {
@@ -303,7 +300,5 @@ pub proof fn nothing_is_under_leaf(h: Hierarchy, leaf: TermId) {
   require every low: TermId { not h.has_link(low, leaf) }
   claim every low: TermId {
     if h.is_under(low, leaf) { low == leaf }
-  } by {
-    holds_above(h, low, leaf, each => each == low or each != leaf)
   }
 }

@@ -147,6 +147,8 @@ proof fn paths_after_merge(
     path_survives(before, after, source, target, low, source)
     path_survives(before, after, source, target, low, target)
     path_survives(before, after, source, target, source, high)
+
+    // A path may go on from either term.
     path_survives(before, after, source, target, target, high)
     if after.is_under(bottom, target) and after.is_under(target, top) {
       hierarchy.under_is_transitive(after, bottom, target, top)
@@ -171,8 +173,6 @@ proof fn cover_after_merge(
         and (matching.is_covered(before, tag, source) or matching.is_covered(before, tag, target))))
 
   (new_tag, new_term) = (heir(tag, source, target), heir(term, source, target))
-  prove matching.is_covered(before, tag, source) == before.hierarchy.is_under(tag, source)
-  prove matching.is_covered(before, tag, target) == before.hierarchy.is_under(tag, target)
   prove every sense: TermId {
     if before.stands_for(term, sense)
         and is_under_if_same(before.hierarchy, source, target, tag, sense) {
@@ -180,7 +180,6 @@ proof fn cover_after_merge(
     }
   } by {
     paths_after_merge(before.hierarchy, after.hierarchy, source, target, tag, sense)
-    prove after.stands_for(new_term, heir(sense, source, target))
   }
 
   prove every sense: TermId {
@@ -191,9 +190,7 @@ proof fn cover_after_merge(
       }
     }
   } by {
-    paths_after_merge(before.hierarchy, after.hierarchy, source, target, tag, sense)
     paths_after_merge(before.hierarchy, after.hierarchy, source, target, tag, source)
-    prove before.stands_for(term, sense) or (sense == target and before.stands_for(term, source))
   }
 }
 
@@ -222,7 +219,6 @@ proof fn count_after_merge(
     }
   } by {
     cover_after_merge(before, after, source, target, tag, term)
-    prove after.has_tag(item, heir(tag, source, target))
   }
 
   prove every tag: TermId {
@@ -231,7 +227,6 @@ proof fn count_after_merge(
     }
   } by {
     earlier = if before.has_tag(item, tag) { tag } else { source }
-    prove before.has_tag(item, earlier) and heir(earlier, source, target) == tag
     cover_after_merge(before, after, source, target, earlier, term)
   }
 }
@@ -265,14 +260,7 @@ proof fn list_after_merge(
       matching.counts_under(after, item, term)
         == counts_if_same(before, source, target, item, earlier)
     }
-  } by {
-    earlier = if was.has(term) { term } else { source }
-    prove was.has(earlier) and heir(earlier, source, target) == term
-    count_after_merge(before, after, source, target, item, earlier)
   }
-
-  if was.size > 0 { prove now.has(heir(was[0], source, target)) }
-  if now.size > 0 { prove was.has(now[0]) or was.has(source) }
 }
 
 proof fn match_after_merge(
@@ -302,7 +290,6 @@ proof fn merge_keeps_meaning(before: State, after: State, source: TermId, target
   } by {
     count_after_merge(before, after, source, target, item, target)
     hierarchy.under_is_reflexive(before.hierarchy)
-    prove matching.is_covered(before, target, target)
   }
 
   claim every item: Text {
@@ -335,7 +322,6 @@ proof fn merge_gains_only_above(before: State, after: State, source: TermId, tar
   claim every term: TermId {
     if not after.hierarchy.is_under(target, term) { groups.gains_nothing(before, after, term) }
   } by {
-    hierarchy.under_is_reflexive(after.hierarchy)
     prove every tag: TermId {
       if after.hierarchy.is_under(tag, term) { before.hierarchy.is_under(tag, term) }
     } by {

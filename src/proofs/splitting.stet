@@ -112,12 +112,8 @@ proof fn choice_follows_conditions(
     == belongs_to(before, links, source, conditions, ids, item, i)
 
   prove is_only_fit(parts, i, facts) == fits_only(before, item, conditions, i)
-  prove every tag: TermId { facts.tags.has(tag) == before.has_tag(item, tag) }
   prove parts[i].is_barred(facts)
     == any tag: TermId { before.has_tag(item, tag) and parts[i].rivals.has(tag) }
-  prove parts[i].is_barred(facts) == has_rival(before, links, source, ids, item, ids[i])
-  prove is_chosen(parts, facts, ids[i])
-    == (is_only_fit(parts, i, facts) and not parts[i].is_barred(facts))
 }
 
 proof fn verdicts_follow_conditions(
@@ -148,7 +144,6 @@ proof fn verdicts_follow_conditions(
         == belongs_to(before, after.hierarchy, source, conditions, ids, item, i)
     }
   } by {
-    prove not before.has_tag(item, id)
     if before.has_tag(item, source) and facts_about(before, item) is some(facts) {
       choice_follows_conditions(
         before, after.hierarchy, source, conditions, ids, parts, item, facts, i,
@@ -157,14 +152,8 @@ proof fn verdicts_follow_conditions(
   }
 
   prove every item: Text { item_split(before, after, source, ids, item) } by {
-    prove every id in ids { not before.has_tag(item, id) }
     if before.has_tag(item, source) and facts_about(before, item) is some(facts) {
       prove has_verdict(before, after, source, parts, item, facts)
-      prove every term: TermId {
-        if is_chosen(parts, facts, term) { ids.has(term) }
-      }
-
-      prove every id in ids { after.has_tag(item, id) == is_chosen(parts, facts, id) }
     }
   }
 }
@@ -248,6 +237,8 @@ proof fn path_was_there(
   claim before.is_under(origin(low, source, ids), origin(high, source, ids))
 
   hierarchy.under_follows_links(before)
+
+  // Each link was there before, if every new term is read as the old one.
   prove every from: TermId {
     every to: TermId {
       if after.has_link(from, to) {
@@ -283,8 +274,6 @@ proof fn path_is_kept(
         is_under_heir(after, source, ids, low, to)
       }
     }
-  } by {
-    cases to == source
   }
 
   hierarchy.holds_above(
@@ -308,7 +297,6 @@ proof fn cover_after_split(
     == matching.is_covered(before, origin(tag, source, ids), term)
 
   hierarchy.under_is_reflexive(before.hierarchy)
-  prove not before.hierarchy.has_link(source, source)
   prove are_unlinked(before.hierarchy, ids)
   prove every sense: TermId {
     if after.stands_for(term, sense) and after.hierarchy.is_under(tag, sense) {
@@ -316,7 +304,6 @@ proof fn cover_after_split(
     }
   } by {
     path_was_there(before.hierarchy, after.hierarchy, source, ids, tag, sense)
-    prove before.stands_for(term, origin(sense, source, ids))
   }
 
   prove every sense: TermId {
@@ -327,9 +314,6 @@ proof fn cover_after_split(
   } by {
     path_is_kept(before.hierarchy, after.hierarchy, source, ids, tag, sense)
     prove after.stands_for(term, sense)
-    prove if sense == source {
-      every id in ids { after.stands_for(term, id) }
-    }
   }
 }
 
@@ -351,7 +335,6 @@ proof fn count_after_split(
     }
   } by {
     cover_after_split(before, after, source, ids, tag, term)
-    prove before.has_tag(item, origin(tag, source, ids))
   }
 
   prove every tag: TermId {
@@ -362,7 +345,6 @@ proof fn count_after_split(
     prove not ids.has(tag)
     cover_after_split(before, after, source, ids, tag, term)
     if not after.has_tag(item, tag) {
-      prove tag == source
       prove every id in ids { matching.is_covered(after, id, term) } by {
         cover_after_split(before, after, source, ids, id, term)
       }
@@ -394,32 +376,12 @@ proof fn split_stays_consistent(before: State, after: State, source: TermId, ids
   claim after.tags_are_sound() and after.links_are_sound()
 
   hierarchy.under_is_reflexive(before.hierarchy)
-  prove not before.hierarchy.has_link(source, source)
-  prove every low: TermId { not after.hierarchy.has_link(low, source) }
   prove every term: TermId {
     after.was_split(term) == (before.was_split(term) or term == source)
   } by {
-    prove after.has_successor(source, ids[0])
-    if before.terms.row(term) is some(was) and was.successors.size > 0 {
-      prove after.has_successor(term, was.successors[0])
-    }
-
     if after.terms.row(term) is some(now) and now.successors.size > 0 {
       prove after.has_successor(term, now.successors[0])
     }
-  }
-
-  prove every item: Text {
-    every term: TermId {
-      if after.has_tag(item, term) {
-        after.has_item(item)
-          and after.has_term(term)
-          and after.is_queued(item, term) == after.was_split(term)
-      }
-    }
-  } by {
-    prove item_split(before, after, source, ids, item)
-    prove before.has_tag(item, origin(term, source, ids))
   }
 }
 
@@ -430,8 +392,6 @@ proof fn split_gains_only_above(before: State, after: State, source: TermId, ids
     if not groups.is_above_any(after, ids, term) { groups.gains_nothing(before, after, term) }
   } by {
     hierarchy.under_is_reflexive(after.hierarchy)
-    prove not ids.has(term)
-    prove are_unlinked(before.hierarchy, ids)
     prove every item: Text {
       every tag: TermId {
         if after.has_tag(item, tag) and after.hierarchy.is_under(tag, term) {
@@ -439,9 +399,6 @@ proof fn split_gains_only_above(before: State, after: State, source: TermId, ids
         }
       }
     } by {
-      prove not ids.has(tag)
-      prove item_split(before, after, source, ids, item)
-      prove before.has_tag(item, tag)
       path_was_there(before.hierarchy, after.hierarchy, source, ids, tag, term)
     }
   }
