@@ -283,6 +283,7 @@ fn add_parts(edit state: State, vocabulary: Str, ids: [TermId], new: NewParts) {
   }
 
   for i, part in new {
+    // allow(slow-guard): checking that the id is new takes one lookup.
     terms.save_new(edit state, ids[i], vocabulary, part.label, part.synonyms)
   }
 }

@@ -204,6 +204,8 @@ pub fn add(edit state: State, edit tx: Tx, vocabulary: Str, new: NewTerm) -> Ter
   if not state.vocabularies.has(vocabulary) { fail error.not_found() }
   broader = find_all(state, vocabulary, new.broader)
   id = TermId { text: tx.new_id() }
+
+  // allow(slow-guard): checking that the id is new takes one lookup.
   save_new(edit state, id, vocabulary, new.label, new.synonyms)
   link_all(edit state, id, broader)
   groups.check_new_term(state, id)
