@@ -4,7 +4,7 @@
 - **Does a group also cover the terms beneath its members?** The spec says that an item may take only one term from a group. Here it does cover them: if Draft and Final are a group, an item can't have both "Early draft" and Final, since readers would then find it under both. It follows that no term may lie beneath two members of one group.
 - **What if a merge or another edit would leave an item with two terms of a group?** It's refused, and the reply names the item. The alternative is to drop one of the tags, and nothing says which.
 - **What if exactly one condition fits an item, but moving it would break a group?** The spec says when a split may move an item, and not that it must. This item is queued for a person.
-- **Who may see a saved search?** Only the member who saved it.
+- **Who may see a saved search?** Only the member who saved it. But it keeps its terms from being deleted, so a curator who tries to delete one can learn that somebody's search names it, though not whose or which. Hiding that would mean letting the search lose its meaning.
 
 ## Rules that must always hold
 1. No term is ever its own ancestor.
