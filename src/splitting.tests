@@ -26,6 +26,16 @@ test "a split moves only the items that exactly one condition fits" with scenari
   })
 }
 
+test "an item isn't moved by a phrase that it only seems to have" with scenarios {
+  (phrase, title) = each((".NET", "Sales fell. Net income rose"), ("수성", "특수성 연구"))
+  with_topics(curator => {
+    for text in [title, phrase] { _ = add_item(curator, text, ["topics:Tomato"]) }
+    part = "\{\"label\":\"A\",\"when\":\{\"all_of\":[\{\"phrase\":\"{phrase}\"}]}}"
+    expect split_into(curator, "Tomato", "[{part},{`{"label":"B"}`}]").int_at("queued") == 1
+    expect titles(curator, "/items?all_of=topics:A") == [phrase]
+  })
+}
+
 test "a split term can't be used again, and a new term may take its name" with scenarios {
   with_topics(curator => {
     _ = split_into(curator, "Tomato", `[{"label":"Tomato"},{"label":"Tomatillo"}]`)
