@@ -1,3 +1,5 @@
+import random { Rng }
+
 fn facts(title: Str, description: Str = "") -> Facts {
   fields: Fields = Map.of_pairs([("department", "Space Science")])
   Facts.of(Item { title, description, fields }, [TermId { text: "planets" }])
@@ -12,6 +14,62 @@ test "a phrase matches whole words, whatever their case and spacing" {
   expect not mentions("Orbital period", "orbit") and not mentions("Start here", "art")
   expect mentions("Modern C++", "c++") and not mentions("Modern C#", "c++")
   expect mentions("水星の軌道", "軌道")
+}
+
+// A text is drawn as a list of pieces, so the test knows its words without having to find them.
+type Piece = word(Text) | sign(Text) | gap
+
+// Letters and digits join up into words. A sign is a word by itself.
+const letters: List<Text> = ["a", "é", "я", "5", "ب", "क", "수", "성", "ａ", "５"]
+const signs: List<Text> = [".", "+", "'", "。", "水", "の", "ー", "🙂"]
+const gaps: List<Text> = [" ", "  ", "\n", "\u{a0}", "\u{3000}"]
+
+fn pick(edit rng: Rng, choices: [Text]) -> Text { choices[rng.below(choices.size)] }
+
+// It begins and ends with something other than a gap, and has a gap or a sign between any two
+// words.
+fn random_pieces(edit rng: Rng, letter: Str, sign: Text, count: Int) -> List<Piece> {
+  var pieces = List<Piece>()
+  for _ in 0..count {
+    piece: Piece = if rng.below(2) == 0 {
+      :word(letter.repeat(1 + rng.below(2)))
+    } else {
+      :sign(sign)
+    }
+
+    would_join = piece is :word(_) and pieces.last() is some(:word(_))
+    if would_join or (not pieces.is_empty() and rng.below(2) == 0) { pieces.push(:gap) }
+    pieces.push(piece)
+  }
+
+  pieces
+}
+
+fn written(edit rng: Rng, pieces: [Piece]) -> Text {
+  var text = ""
+  for piece in pieces {
+    text.add(match piece {
+      :word(word) => if rng.below(2) == 0 { unicode.upper(word) } else { word }
+      :sign(sign) => sign
+      :gap => pick(edit rng, gaps)
+    })
+  }
+
+  text
+}
+
+test "a text has a phrase just when it has the same words, signs and gaps in a row" (seed: u64) {
+  var rng = random.new(seed)
+  for letter in letters {
+    for sign in signs {
+      text = random_pieces(edit rng, letter, sign, 1 + rng.below(6))
+      phrase = random_pieces(edit rng, letter, sign, 1 + rng.below(3))
+      runs = List.filled_by(text.size, at => copy text[at..].first_items(phrase.size))
+      title = written(edit rng, text)
+      typed = written(edit rng, phrase).replace("\n", " ")  // A Name can't have a line break.
+      expect mentions(title, typed) == runs.has(phrase)
+    }
+  }
 }
 
 test "a phrase is in the title or the description, and not across them" {
