@@ -21,20 +21,36 @@ pub fn Facts.of(item: Item, take tags: List<TermId>) -> Facts {
   Facts { words, fields: item.fields, tags }
 }
 
-// Folds the text's case, and puts one space on each side of every word, so that a search for a
-// phrase finds only whole words. A punctuation mark counts as a word, so "C++" isn't found in "C#".
-// So does each wide character, since Chinese and Japanese are written without spaces.
+// Folds the text's case, and puts a space on each side of every word, so that a search for a phrase
+// finds only whole words. Words that were apart have two spaces between them, so ".NET" isn't found
+// in "fell. Net income".
 fn spaced_words(text: Str) -> Text {
   var spaced = " "
   for char in unicode.name_key(text).chars {
-    stands_alone = unicode.is_punctuation_or_symbol(char) or unicode.char_width(char) == 2
-    if char.is_space() or stands_alone { end_word(edit spaced) }
-    if not char.is_space() { spaced.push_char(char) }
-    if stands_alone { end_word(edit spaced) }
+    if char.is_space() {
+      end_word(edit spaced)
+      if not spaced.ends_with("  ") { spaced.push(' ') }
+    } else if stands_alone(char) {
+      end_word(edit spaced)
+      spaced.push_char(char)
+      end_word(edit spaced)
+    } else {
+      spaced.push_char(char)
+    }
   }
 
   end_word(edit spaced)
   spaced
+}
+
+// A punctuation mark counts as a word, so "C++" isn't found in "C#". So does a wide character,
+// since Chinese and Japanese are written without spaces. Korean and full-width Latin are written
+// with them.
+fn stands_alone(char: Char) -> Bool {
+  unicode.is_punctuation_or_symbol(char)
+    or (unicode.char_width(char) == 2
+      and unicode.script(char) is not :hangul | :latin
+      and not unicode.is_digit(char))
 }
 
 fn end_word(edit spaced: Text) {
