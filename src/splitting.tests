@@ -36,6 +36,13 @@ test "an item isn't moved by a phrase that it only seems to have" with scenarios
   })
 }
 
+test "an invisible character doesn't hide that two conditions fit" with scenarios {
+  with_topics(curator => {
+    _ = add_item(curator, "Cher\u{ad}ry and plum tart", ["topics:Tomato"])  // a soft hyphen
+    expect split_tomato(curator).int_at("queued") == 1
+  })
+}
+
 test "a split term can't be used again, and a new term may take its name" with scenarios {
   with_topics(curator => {
     _ = split_into(curator, "Tomato", `[{"label":"Tomato"},{"label":"Tomatillo"}]`)
