@@ -16,6 +16,12 @@ test "a phrase matches whole words, whatever their case and spacing" {
   expect mentions("水星の軌道", "軌道")
 }
 
+test "an invisible character isn't a word, and only a zero-width space ends one" {
+  expect mentions("\u{feff}Orbit\u{200e}", "orbit") and mentions("Orbit", "\u{200b} orbit \u{ad}")
+  expect mentions("An\u{200b}orbit", "orbit") and not mentions("St\u{ad}art", "art")
+  expect not mentions("An or\u{ad}bit", each("\u{ad}", "\u{200b} \u{200b}"))
+}
+
 // A text is drawn as a list of pieces, so the test knows its words without having to find them.
 type Piece = word(Text) | sign(Text) | gap
 
@@ -23,6 +29,7 @@ type Piece = word(Text) | sign(Text) | gap
 const letters: List<Text> = ["a", "é", "я", "5", "ب", "क", "수", "성", "ａ", "５"]
 const signs: List<Text> = [".", "+", "'", "。", "水", "の", "ー", "🙂"]
 const gaps: List<Text> = [" ", "  ", "\n", "\u{a0}", "\u{3000}"]
+const invisibles: List<Text> = ["\u{ad}", "\u{feff}", "\u{200d}", "\u{2060}", "\u{fe0f}"]
 
 fn pick(edit rng: Rng, choices: [Text]) -> Text { choices[rng.below(choices.size)] }
 
@@ -45,6 +52,7 @@ fn random_pieces(edit rng: Rng, letter: Str, sign: Text, count: Int) -> List<Pie
   pieces
 }
 
+// Its case, its kinds of space and its invisible characters should make no difference.
 fn written(edit rng: Rng, pieces: [Piece]) -> Text {
   var text = ""
   for piece in pieces {
@@ -55,7 +63,13 @@ fn written(edit rng: Rng, pieces: [Piece]) -> Text {
     })
   }
 
-  text
+  var pasted = ""
+  for char in text.chars {
+    pasted.push_char(char)
+    if rng.below(8) == 0 { pasted.add(pick(edit rng, invisibles)) }
+  }
+
+  pasted
 }
 
 test "a text has a phrase just when it has the same words, signs and gaps in a row" (seed: u64) {
