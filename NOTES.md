@@ -32,7 +32,7 @@
 - Its names still lead to it, except for those that another term takes.
 - In a group, a split term doesn't clash with the terms that it was split into. Naming it in a group adds those too.
 - A new term with no condition fits no item.
-- A phrase matches whole words of the title or the description, in any case. Punctuation has to match too, and so does where the spaces are, so ".NET" isn't in "fell. Net income". Each punctuation mark, and each Chinese or Japanese character, is a word by itself, so "C" is in "C#".
+- A phrase matches whole words of the title or the description, in any case. Punctuation has to match too, and so does where the spaces are, so ".NET" isn't in "fell. Net income". Each punctuation mark, and each Chinese or Japanese character, is a word by itself, so "C" is in "C#". Invisible characters, such as soft hyphens, are ignored.
 - A field test matches the whole value, in any case.
 - Items are sorted once. Editing one that waits doesn't sort it again, and removing its old tag takes it off the queue.
 

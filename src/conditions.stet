@@ -21,15 +21,20 @@ pub fn Facts.of(item: Item, take tags: List<TermId>) -> Facts {
   Facts { words, fields: item.fields, tags }
 }
 
+const zero_width_space: Char = '\u{200b}'
+
 // Folds the text's case, and puts a space on each side of every word, so that a search for a phrase
 // finds only whole words. Words that were apart have two spaces between them, so ".NET" isn't found
-// in "fell. Net income".
+// in "fell. Net income". Invisible characters, such as soft hyphens, are left out.
 fn spaced_words(text: Str) -> Text {
   var spaced = " "
-  for char in unicode.name_key(text).chars {
+  trimmed = unicode.trim_where(text, char => char.is_space() or unicode.is_default_ignorable(char))
+  for char in unicode.name_key(trimmed).chars {
     if char.is_space() {
       end_word(edit spaced)
       if not spaced.ends_with("  ") { spaced.push(' ') }
+    } else if unicode.is_default_ignorable(char) {
+      if char == zero_width_space { end_word(edit spaced) }
     } else if stands_alone(char) {
       end_word(edit spaced)
       spaced.push_char(char)
@@ -59,7 +64,7 @@ fn end_word(edit spaced: Text) {
 
 fn Test.holds(self, facts: Facts) -> Bool {
   match self {
-    :phrase(words) => facts.words.contains(words)
+    :phrase(words) => not words.is_blank() and facts.words.contains(words)
     :field(name, key) => facts.fields.get(name) is some(value) and unicode.name_key(value) == key
     :tagged(terms) => facts.tags.any(tag => terms.has(tag))
   }
