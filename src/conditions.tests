@@ -1,4 +1,5 @@
 import random { Rng }
+import tasks
 
 fn facts(title: Str, description: Str = "") -> Facts {
   fields: Fields = Map.of_pairs([("department", "Space Science")])
@@ -107,4 +108,20 @@ test "a condition needs all of one list, one of the next and none of the last" {
   expect not Condition { all_of: [yes], any_of: [no] }.fits(item)
   expect not Condition { all_of: [yes], none_of: [no, yes] }.fits(item)
   expect not Condition {}.fits(item)
+}
+
+// A test counts CPU time in steps, so a slow machine gets the same result.
+test "the most field tests that a split may have are quick on a long value" {
+  item = Item {
+    title: "Orbits",
+    description: "",
+    fields: Map.of_pairs([("author", "É".repeat(100))]),
+  }
+
+  condition = Condition { none_of: List.filled_by(600, i => Test.for_field("author", "{i}")) }
+  fitting = tasks.isolated(limits: tasks.Limits { cpu: :total(3s) }, () => {
+    List.filled(2_000, item).count(each => condition.fits(Facts.of(each, [])))
+  })
+
+  expect fitting == 2_000
 }
