@@ -75,6 +75,9 @@ pub data Condition { all_of: List<Test> = [], any_of: List<Test> = [], none_of: 
 
 // A condition with no tests fits no item, so its term is only ever chosen by a person.
 pub fn Condition.fits(self, facts: Facts) -> Bool {
+  // Folding is slow, and each item may face 600 tests, so that has to be done in its Facts.
+  claim unicode.name_key never called
+
   @all_of.size + @any_of.size + @none_of.size > 0
     and @all_of.all(rule => rule.holds(facts))
     and (@any_of.is_empty() or @any_of.any(rule => rule.holds(facts)))
