@@ -1,7 +1,7 @@
 // The conditions by which a split sorts items.
 import unicode
 import ./hierarchy { TermId }
-import ./state { Fields, Item, Name }
+import ./state { Item, Name }
 
 pub type Test =
   | phrase(Text)         // as `spaced_words` gives it
@@ -13,12 +13,14 @@ pub fn Test.for_phrase(phrase: Name) -> Test { :phrase(spaced_words(phrase)) }
 pub fn Test.for_field(name: Str, value: Str) -> Test { :field(name, unicode.name_key(value)) }
 
 // What the tests look at, worked out once for each item.
-pub data Facts { words: Text, fields: Fields, tags: List<TermId> }
+pub data Facts { words: Text, field_keys: Map<Text, Text>, tags: List<TermId> }
 
 pub fn Facts.of(item: Item, take tags: List<TermId>) -> Facts {
   // The line break keeps a phrase from running out of the title and into the description.
   words = "{spaced_words(item.title)}\n{spaced_words(item.description)}"
-  Facts { words, fields: item.fields, tags }
+  var field_keys = Map<Text, Text>()
+  for name, value in item.fields { field_keys[name] = unicode.name_key(value) }
+  Facts { words, field_keys, tags }
 }
 
 const zero_width_space: Char = '\u{200b}'
@@ -65,7 +67,7 @@ fn end_word(edit spaced: Text) {
 fn Test.holds(self, facts: Facts) -> Bool {
   match self {
     :phrase(words) => not words.is_blank() and facts.words.contains(words)
-    :field(name, key) => facts.fields.get(name) is some(value) and unicode.name_key(value) == key
+    :field(name, key) => facts.field_keys.get(name) == key
     :tagged(terms) => facts.tags.any(tag => terms.has(tag))
   }
 }

@@ -2,7 +2,7 @@ import random { Rng }
 import tasks
 
 fn facts(title: Str, description: Str = "") -> Facts {
-  fields: Fields = Map.of_pairs([("department", "Space Science")])
+  fields: state.Fields = Map.of_pairs([("department", "Space Science")])
   Facts.of(Item { title, description, fields }, [TermId { text: "planets" }])
 }
 
