@@ -42,6 +42,14 @@ test "a name means one term in its vocabulary, and links stay within it" with sc
   })
 }
 
+test "a term can't be named by another term's id" with scenarios {
+  with_topics(curator => {
+    id = curator.get("{topics}/Tomato").text_at("id")
+    refused = curator.patch("{topics}/Fruit", "\{\"synonyms\":[\"{id}\"]}")
+    expect refused.status() == 409 and refused.text_at("details.term") == id
+  })
+}
+
 test "a renamed term keeps its old label as a synonym" with scenarios {
   with_topics(curator => {
     renamed = curator.patch("{topics}/Tomato", `{"label":"love apple"}`)
