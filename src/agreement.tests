@@ -168,8 +168,14 @@ fn Both.make(edit self, kind: Edit, edit rng: Rng, edit tx: Tx, edit is_allowed:
     }
     :rename => {
       label = random_name(edit rng)
-      synonyms = List.filled_by(rng.below(3), _ => random_name(edit rng))
+      var synonyms = List.filled_by(rng.below(3), _ => random_name(edit rng))
       keeps_synonyms = rng.below(2) == 0
+      if not keeps_synonyms and rng.below(3) == 0 {
+        other = rng.below(@term_ids.size)
+        synonyms.push(@term_ids[other].text)
+        is_allowed = @model.is_split(a) or (@model.heir_of(other) else a) == a
+      }
+
       @model.rename(a, label, if keeps_synonyms { none } else { synonyms })
       var changes = terms.TermChanges { label }
       if not keeps_synonyms { changes.synonyms = synonyms }
@@ -276,7 +282,10 @@ fn Both.expect_agreement(self, owner: Str) {
   }
 
   for name in all_names { expect @looked_up(name) == @model.named(name) }
-  for term, id in @term_ids { expect @looked_up(id.text) == @model.heir_of(term) }
+  for term, id in @term_ids {
+    expect @looked_up(id.text) == (@model.heir_of(term) else @model.named(id.text))
+  }
+
   expect @found(Query { all_of: [], any_of: [], none_of: [] }) == @model.items()
 
   for i, search in @model.searches {
@@ -304,6 +313,12 @@ fn expect_no_harm(kind: Edit, owner: Str, before: Both, after: Both) {
     if kind is :split | :rename | :add_term { expect now == was }
     if kind is :delete_term and heir is not none { expect now == was }
     if kind is :merge { expect was.all(item => now.has(item)) }
+  }
+
+  // Each name that's listed for a term in use leads to that term.
+  for term in after.model.terms() {
+    row = terms.get(after.state, after.term_ids[term])
+    expect row.is_split() or row.names().all(name => after.looked_up(name) == term)
   }
 }
 
