@@ -17,7 +17,7 @@
 
 ## Other rules
 **Terms**
-- A name belongs to one term of its vocabulary. Links, groups and merges stay within a vocabulary.
+- A name belongs to one term of its vocabulary, and can't be another one's id. Links, groups and merges stay within a vocabulary.
 - A renamed term keeps its old label as a synonym, unless the same request replaces the synonyms.
 - A term can't be deleted while an item, anyone's saved search, a narrower term or a split term refers to it. A deleted term leaves its groups.
 

@@ -44,18 +44,19 @@ fn with_id(state: State, text: Str) -> TermId? {
   if state.terms.has(id) { id } else { (try state.terms.find(it => it.merged_id, id)).0 }
 }
 
-fn with_name(state: State, vocabulary: Str, name: Str) -> TermId? {
+// Ids and names are looked up together, so a name can't be another term's id.
+fn with_id_or_name(state: State, vocabulary: Str, reference: Str) -> TermId? {
   claim if result is some(id) { state.has_term(id) }
 
-  (try state.terms.find(it => it.name, (vocabulary, unicode.name_key(name)))).0
+  key = unicode.name_key(reference)
+  if with_id(state, key) is some(id) and get(state, id).vocabulary == vocabulary { return id }
+  (try state.terms.find(it => it.name, (vocabulary, key))).0
 }
 
 pub fn find(state: State, vocabulary: Str, reference: Str) -> TermId {
   claim if succeeds { state.has_term(result) }
 
-  if with_id(state, reference) is some(id) and get(state, id).vocabulary == vocabulary { return id }
-
-  if with_name(state, vocabulary, reference) is some(id) { return id }
+  if with_id_or_name(state, vocabulary, reference) is some(id) { return id }
 
   // Several split terms may have had the name, and then it means the newest.
   state.terms
@@ -108,7 +109,7 @@ pub fn save(edit state: State, id: TermId, take term: Term) {
 
   for name in term.names() {
     if not term.is_split()
-        and with_name(state, term.vocabulary, name) is some(holder)
+        and with_id_or_name(state, term.vocabulary, name) is some(holder)
         and holder != id {
       fail refusal(:name_taken, [("name", name), ("term", holder.text)])
     }
