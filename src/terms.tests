@@ -1,3 +1,4 @@
+import json
 import tasks
 import server/scenarios
 import ./scenes {
@@ -47,6 +48,14 @@ test "a term can't be named by another term's id" with scenarios {
     id = curator.get("{topics}/Tomato").text_at("id")
     refused = curator.patch("{topics}/Fruit", "\{\"synonyms\":[\"{id}\"]}")
     expect refused.status() == 409 and refused.text_at("details.term") == id
+  })
+}
+
+test "a new term can have 1,000 long synonyms" with scenarios {
+  with_topics(curator => {
+    names = List.filled_by(1_000, i => "{i}{"水".repeat(97)}")
+    body = json.object().put("label", "Water").put("synonyms", names).finish()
+    expect curator.post(topics, body).status() == 201
   })
 }
 
