@@ -1,4 +1,5 @@
 // Tests of the whole server. Each feature's own tests are beside its module.
+import json
 import tasks
 import server/access_test { Customer }
 import server/request_search
@@ -68,6 +69,56 @@ test "an item that races a split is sorted by it or refused" with scenarios {
     } else {
       expect added.text_at("error") == "term_was_split"
     }
+  })
+}
+
+// Names of about the most bytes that a name can have.
+fn long_names(prefix: Str, count: Size) -> List<Text> {
+  List.filled_by(count, i => "{prefix}{i.zero_pad(3)}{"🙂".repeat(96)}")
+}
+
+test "each write accepts a body that has its lists full of the longest names" with scenarios {
+  set_time_limit(5m)
+  with_topics(curator => {
+    names = long_names("t", 3)
+    ids = names.map(name => {
+      curator.post(topics, json.object().put("label", name).finish()).text_at("id")
+    })
+
+    with_synonyms = ["a", "b"].map(label => {
+      json.object()
+        .put("label", label)
+        .put("synonyms", long_names(label, 1_000))
+        .put("broader", List.filled(100, names[0]))
+        .finish()
+    })
+
+    expect curator.post(topics, with_synonyms[0]).status() == 201
+    expect curator.patch("{topics}/a", with_synonyms[1]).status() == 200
+    scenes.add_group(curator, "kind", List.filled_by(1_000, i => names[i % 2]))
+
+    tags = List.filled(100, "topics:{names[2]}")
+    fields = Map.of_pairs(List.filled_by(20, i => (i.zero_pad(64), names[0])))
+    item = json.object()
+      .put("title", "t".repeat(500))
+      .put("description", "d".repeat(2_000))
+      .put("fields", fields)
+      .put("tags", tags)
+    item_id = curator.post("/items", item.finish()).text_at("id")
+
+    wanted = copy tags[..20]
+    query = json.object().put("all_of", wanted).put("any_of", wanted).put("none_of", wanted)
+    _ = save_search(curator, query.finish())
+
+    new_labels = long_names("p", 10)
+    parts = List.filled_by(10, i => {
+      json.object().put("label", new_labels[i]).put("synonyms", long_names("{i}", 1_000)).finish()
+    })
+
+    expect curator.post("{topics}/{ids[2]}/split", "\{\"into\":[{parts.join(",")}]}").status()
+      == 200
+    decision = json.object().put("terms", List.filled(100, "topics:{new_labels[0]}")).finish()
+    expect curator.post("/items/{item_id}/reviews/{ids[2]}", decision).status() == 200
   })
 }
 
