@@ -17,9 +17,9 @@ import ./state { database, Name, State, Synonyms, Term }
 
 pub fn add_routes(edit router: http.Router<Text>) {
   router.read("GET /vocabularies/:vocabulary/terms", list)
-  router.write("POST /vocabularies/:vocabulary/terms", create)
   router.read("GET /vocabularies/:vocabulary/terms/:term*", show)
   router.with(budgets.restructuring, slow => {
+    slow.write("POST /vocabularies/:vocabulary/terms", create)
     slow.write("PATCH /vocabularies/:vocabulary/terms/:term*", update)
   })
 
