@@ -71,6 +71,9 @@ pub fn merge(edit state: State, source: TermId, target: TermId) {
     }
   }
 
+  // The target takes the source's place in each group, and no other member changes.
+  claim if succeeds { memberships_moved(before, state, source, target) }
+
   // An item's tag for the source becomes one for the target, and nothing else about it changes.
   claim if succeeds { tags_moved(before, state, source, target) }
   claim identical(state.items, before.items)

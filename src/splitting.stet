@@ -120,6 +120,9 @@ pub fn split(edit state: State, edit tx: Tx, source: TermId, new: NewParts) -> O
 
   claim identical(state.items, was.items) and identical(state.searches, was.searches)
 
+  // The new terms join the old one's groups, and no group loses a term.
+  claim if succeeds { memberships_split(was, state, source, result.parts) }
+
   claim if succeeds and (old state).is_consistent() { state.is_consistent() }
   claim if succeeds and (old state).is_valid() { state.obeys_groups() }
 
