@@ -82,9 +82,16 @@ spec fn belongs_to(
     and not has_rival(before, after, source, ids, item, ids[i])
 }
 
+spec fn have_labels(state: State, ids: [TermId], new: [NewPart]) -> Bool {
+  ids.size == new.size and every i, id in ids { state.has_label(id, new[i].label) }
+}
+
 pub fn split(edit state: State, edit tx: Tx, source: TermId, new: NewParts) -> Outcome {
   spec was = old state
   spec is_done = succeeds and was.is_consistent()
+
+  // The new terms are in the request's order, as the conditions are.
+  claim if succeeds { have_labels(state, result.parts, new) }
 
   // Each new term is on just the items that belong to it.
   claim if is_done {
@@ -199,6 +206,11 @@ fn rivals_of(links: Hierarchy, ids: [TermId], id: TermId, is_grouped: Bool) -> S
 
 fn conditions_for(state: State, new: NewParts) -> List<Condition> {
   claim if succeeds { result.size == new.size }
+  claim if succeeds {
+    every i, part in new {
+      condition_for(state, part.when) returns condition and identical(result[i], condition)
+    }
+  }
 
   new.map(part => condition_for(state, part.when))
 }
@@ -275,6 +287,7 @@ fn add_successors(edit state: State, source: TermId, ids: [TermId]) {
 fn add_parts(edit state: State, vocabulary: Str, ids: [TermId], new: NewParts) {
   require ids.size == new.size
   claim if succeeds { ids.all_distinct(id => id) }
+  claim if succeeds { have_labels(state, ids, new) }
   claim if succeeds {
     every term: TermId {
       if ids.has(term) {

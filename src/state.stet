@@ -150,6 +150,10 @@ pub spec fn State.has_item(self, item: Text) -> Bool { @items.row(item) is not n
 
 pub spec fn State.has_term(self, term: TermId) -> Bool { @terms.row(term) is not none }
 
+pub spec fn State.has_label(self, term: TermId, label: Text) -> Bool {
+  @terms.row(term) is some(row) and row.label == label
+}
+
 pub spec fn State.is_queued(self, item: Text, term: TermId) -> Bool {
   @tags.row((item, term)) is some(tag) and tag.doubt is not none
 }

@@ -121,7 +121,7 @@ pub fn save(edit state: State, id: TermId, take term: Term) {
 pub fn save_new(edit state: State, id: TermId, vocabulary: Str, label: Name, names: [Name]) {
   require not state.terms.has(id)
   claim state.terms.differs_only_at(old state.terms, id)
-  claim if succeeds { state.has_term(id) and not state.was_split(id) }
+  claim if succeeds { state.has_label(id, label) and not state.was_split(id) }
 
   save(edit state, id, Term { vocabulary, label, synonyms: synonyms_for(label, names) })
 }
