@@ -73,7 +73,10 @@ data ReviewJson is Json {
 
 fn view(state: State, item: Str, term: TermId, doubt: Doubt) -> ReviewJson {
   // These may have been merged since, but can't be deleted while the split term is there.
-  fitting = terms.find_all_anywhere(state, doubt.fitting.map(id => id.text))
+  fitting = terms.find_all_anywhere(state, doubt.fitting.map(id => id.text)) catch _ {
+    panic("each term that fit, or its heir, is still there")
+  }
+
   ReviewJson {
     item: items.view(state, item),
     term: terms.link_to(state, term),
