@@ -72,6 +72,47 @@ test "an item that races a split is sorted by it or refused" with scenarios {
   })
 }
 
+test "each list has the same rows in pages of one as it has whole" with scenarios {
+  with_topics(_ => {
+    admin = scenes.log_in("root")
+
+    // Each split leaves one more term with the label Tomato.
+    for name in ["a", "b"] {
+      _ = admin.post("/vocabularies", "\{\"name\":\"{name}\"}")
+      _ = add_item(admin, name, ["topics:Tomato"])
+      _ = save_search(admin, `{}`)
+      _ = admin.post(
+        "{topics}/Tomato/split",
+        "\{\"into\":[\{\"label\":\"Tomato\"},\{\"label\":\"{name}\"}]}",
+      )
+      scenes.add_group(admin, name, ["Tomato", name])
+    }
+
+    for path in [
+      topics,
+      "/vocabularies",
+      "/vocabularies/topics/groups",
+      "/reviews",
+      "/searches",
+      "/members",
+    ] {
+      whole = admin.get(path)
+      count = whole.int_at("results.size")
+      expect count >= 2
+      var page = admin.get("{path}?limit=1")
+      for i in 0..count {
+        if i > 0 {
+          page = admin.get("{path}?limit=1&from={page.text_at("next")}")
+        }
+
+        expect page.json_at("results") == "[{whole.json_at("results.{i}")}]"
+      }
+
+      expect page.json_at("next") == "null"
+    }
+  })
+}
+
 // Names of about the most bytes that a name can have.
 fn long_names(prefix: Str, count: Size) -> List<Text> {
   List.filled_by(count, i => "{prefix}{i.zero_pad(3)}{"🙂".repeat(96)}")
