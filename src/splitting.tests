@@ -62,6 +62,16 @@ test "a split term can't be used again, and a new term may take its name" with s
   })
 }
 
+test "each new term gets its own synonyms, which may be the old term's" with scenarios {
+  with_topics(curator => {
+    parts = `[{"label":"Cherry","synonyms":["Love apple"]},{"label":"Plum","synonyms":["Roma"]}]`
+    _ = split_into(curator, "Tomato", parts)
+    for (name, label) in [("love apple", "Cherry"), ("roma", "Plum")] {
+      expect labels(curator.get(add_item(curator, "Soup", ["topics:{name}"])), "tags") == [label]
+    }
+  })
+}
+
 test "a split has to place each narrower term, and no other" with scenarios {
   with_topics(curator => {
     for (parts, problem) in [
