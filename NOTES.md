@@ -5,6 +5,11 @@
 - **What if a merge or another edit would leave an item with two terms of a group?** It's refused, and the reply names the item. The alternative is to drop one of the tags, and nothing says which.
 - **What if exactly one condition fits an item, but moving it would break a group?** The spec says when a split may move an item, and not that it must. This item is queued for a person.
 - **Who may see a saved search?** Only the member who saved it. But it keeps its terms from being deleted, so a curator who tries to delete one can learn that somebody's search names it, though not whose or which. Hiding that would mean letting the search lose its meaning.
+- **What happens when someone leaves?** They can be given `no_access`, but their saved searches stay. Nobody else can delete those, so they go on keeping their terms from being deleted, and count toward the library's 20,000. No account can be removed, no password changed and no admin demoted, and anyone may join. The alternative is a route by which an admin removes a member along with their searches.
+- **Should a split term's broader terms find all that it was split into?** A search for the split term does. Its broader terms find only the items that still wait, and the new terms only where those are beneath them too. So moving a split term alone brings none of its sorted items along. The alternative would keep "Mercury (god)" under Science even after a curator had moved it away.
+- **May a split term lie beneath one of its own new terms, if they share a group?** It's refused, since it would be beneath two members. That also stops a curator from merging all the new terms into the old one's parent. The alternative is to exempt it, as an item is.
+- **What's a word where spaces don't say?** A phrase is found anywhere in Chinese or Japanese, even inside a longer word. In Thai, Lao and Khmer it has to be all that's between two spaces or marks, and in Korean it has to include the word's particle. Doing better takes a dictionary.
+- **How long may a curator's edit hold up other writes?** Nothing limits it but the request's budget. A move, a merge or a split rechecks every item of each group above the term, and under hundreds of large groups it fails (README.md has the times). The alternative is a limit on the groups above a term, or a check of just the items that changed.
 
 ## Rules that must always hold
 1. No term is ever its own ancestor.
@@ -29,7 +34,7 @@
 **Splits**
 - The new terms start with the old one's broader terms and groups. Each of its narrower terms has to be placed beneath at least one of them.
 - The old term stays, marked `is_split`, until a curator deletes it. It keeps the items that wait for review, and a search for it covers all that it was split into, even after later merges and splits. It can't be given to an item, merged, split again or made a broader term.
-- Its names still lead to it, except for those that another term takes.
+- Its names still lead to it, except for those that another term takes. A name that only split terms have leads to the newest of them.
 - In a group, a split term doesn't clash with the terms that it was split into. Naming it in a group adds those too.
 - A new term with no condition fits no item.
 - A phrase matches whole words of the title or the description, in any case. Punctuation has to match too, and so does where the spaces are, so ".NET" isn't in "fell. Net income". Each punctuation mark, and each Chinese or Japanese character, is a word by itself, so "C" is in "C#". Invisible characters, such as soft hyphens, are ignored.
@@ -44,4 +49,5 @@
 - The library holds 100,000 items, 1,000,000 tags, 50,000 terms, 200,000 links between terms, 1,000 vocabularies, 1,000 groups and 20,000 saved searches. A write past one of those gets 507.
 - An item has at most 100 tags and 20 fields, a term 1,000 synonyms, and a member 200 saved searches.
 - A request may give a term 100 broader terms, a group 1,000 terms, and each list of a search or a condition 20 entries.
+- A request's body has at most 256 KB, or 8 MB to create, edit, merge or split a term or to define a group. A search whose names don't fit in a URL has to use ids, and so does a path to a term named "." or "..".
 - A label, a synonym, a phrase or a field's value has at most 100 characters. A title has at most 500 bytes, and a description 2,000.
