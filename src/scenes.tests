@@ -76,3 +76,40 @@ pub fn split_tomato(curator: TestClient) -> Reply {
   plum = `{"label":"Plum","when":{"all_of":[{"phrase":"plum"}]}}`
   curator.post("{topics}/Tomato/split", "\{\"into\":[{cherry},{plum}]}")
 }
+
+pub fn item_count(reader: TestClient, term: Str) -> Int {
+  reader.get("{topics}/{term}").int_at("item_count")
+}
+
+pub fn move_term(curator: TestClient, term: Str, broader: [Text]) -> Reply {
+  curator.patch("{topics}/{term}", json.object().put("broader", broader).finish())
+}
+
+// Runs a scene as a curator. Mercury is beneath Science, and the readers Ann and Bob have each
+// saved a search for it. It has since been split, so "orbit" is tagged Planet, "metal" is tagged
+// Metal, and "other" waits.
+pub fn with_split_mercury(scene: fn(TestClient)) {
+  with_server(() => {
+    curator = member("cy", "curator")
+    expect curator.post("/vocabularies", `{"name":"topics"}`).status() == 201
+    for label in ["Science", "Nature"] { add_term(curator, label) }
+    add_term(curator, "Mercury", ["Science"])
+    for title in ["orbit", "metal", "other"] { _ = add_item(curator, title, ["topics:Mercury"]) }
+    for name in ["ann", "bob"] {
+      _ = save_search(member(name, "reader"), `{"all_of":["topics:Mercury"]}`)
+    }
+
+    planet = `{"label":"Planet","when":{"all_of":[{"phrase":"orbit"}]}}`
+    metal = `{"label":"Metal","when":{"all_of":[{"phrase":"metal"}]}}`
+    outcome = curator.post("{topics}/Mercury/split", "\{\"into\":[{planet},{metal}]}")
+    expect outcome.int_at("moved") == 2 and outcome.int_at("queued") == 1
+    scene(curator)
+  })
+}
+
+// Settles the one review that the split of Mercury left.
+pub fn settle_as_metal(contributor: TestClient) {
+  item = contributor.get("/reviews").text_at("results.0.item.id")
+  path = "/items/{item}/reviews/topics:Mercury"
+  expect contributor.post(path, `{"terms":["topics:Metal"]}`).status() == 200
+}

@@ -1,8 +1,9 @@
 import json
 import tasks
-import server/scenarios
+import server/scenarios { TestClient }
 import ./scenes {
-  add_group, add_item, add_term, labels, save_search, split_tomato, topics, with_topics,
+  add_group, add_item, add_term, item_count, labels, move_term, save_search, split_tomato, topics,
+  with_split_mercury, with_topics,
 }
 
 test "a term is found by its id, its label or a synonym, in any case" with scenarios {
@@ -87,6 +88,63 @@ test "two curators can't each add half of a cycle at once" with scenarios {
     })
 
     expect statuses.sorted() == [200, 409]
+  })
+}
+
+// The label of the term whose id the refusal gives.
+fn left_behind(curator: TestClient, refused: scenarios.Reply) -> Text {
+  expect refused.status() == 409 and refused.text_at("error") == "split_left_behind"
+  term = curator.get("{topics}/{refused.text_at("details.term")}")
+  expect term.text_at("id") == refused.text_at("details.term")
+  term.text_at("label")
+}
+
+test "a split term can't be moved away from its items" with scenarios {
+  with_split_mercury(curator => {
+    path = "{topics}/Mercury"
+    refused = curator.patch(path, `{"label":"Old Mercury","broader":["Nature"]}`)
+    expect left_behind(curator, refused) is "Planet" | "Metal"
+    expect curator.get(path).text_at("label") == "Mercury"
+    expect item_count(curator, "Science") == 3 and item_count(curator, "Nature") == 0
+    expect curator.patch(path, `{"label":"Old Mercury","broader":["Science"]}`).status() == 200
+  })
+}
+
+test "a split term may follow once all of its new terms have moved" with scenarios {
+  with_split_mercury(curator => {
+    expect move_term(curator, "Planet", ["Nature"]).status() == 200
+    expect left_behind(curator, move_term(curator, "Mercury", ["Nature"])) == "Metal"
+    expect move_term(curator, "Metal", ["Planet"]).status() == 200
+    expect move_term(curator, "Mercury", ["Nature"]).status() == 200
+    expect item_count(curator, "Nature") == 3 and item_count(curator, "Science") == 0
+
+    scenes.settle_as_metal(curator)
+    expect item_count(curator, "Nature") == 3
+  })
+}
+
+test "a new term that has been split itself has to move first too" with scenarios {
+  with_split_mercury(curator => {
+    parts = `{"into":[{"label":"Liquid"},{"label":"Vapor"}]}`
+    expect curator.post("{topics}/Metal/split", parts).int_at("queued") == 1
+    for term in ["Planet", "Liquid", "Vapor"] {
+      expect move_term(curator, term, ["Nature"]).status() == 200
+    }
+
+    expect left_behind(curator, move_term(curator, "Mercury", ["Nature"])) == "Metal"
+    for term in ["Metal", "Mercury"] { expect move_term(curator, term, ["Nature"]).status() == 200 }
+    expect item_count(curator, "Nature") == 3
+  })
+}
+
+test "a split term may keep or lose a broader term that a new term has left" with scenarios {
+  with_split_mercury(curator => {
+    expect move_term(curator, "Planet", ["Nature"]).status() == 200
+    expect move_term(curator, "Mercury", ["Science"]).status() == 200
+    expect item_count(curator, "Science") == 2
+    expect move_term(curator, "Mercury", []).status() == 200
+    expect item_count(curator, "Science") == 1 and item_count(curator, "Mercury") == 3
+    expect move_term(curator, "Mercury", ["Nowhere"]).text_at("error") == "unknown_term"
   })
 }
 
