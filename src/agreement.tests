@@ -16,6 +16,7 @@ import ./terms
 type Edit =
   | add_term
   | relink
+  | relink_split
   | rename
   | delete_term
   | group
@@ -59,6 +60,18 @@ fn Both.add_term(edit self, edit tx: Tx, label: Text, broader: [Int]) {
   new = terms.NewTerm { label, broader: broader.map(term => @reference(term)) }
   _ = @model.add_term(label, broader)
   @term_ids.push(terms.add(edit @state, edit tx, "v", new))
+}
+
+fn Both.relink(edit self, term: Int, parents: [Int], edit is_allowed: Bool) {
+  successors = @model.terms().filter(each => @model.came_from(each, term))
+  is_allowed = parents.all(parent => {
+    @model.links.has((term, parent)) or successors.all(each => @model.is_under(each, parent))
+  })
+
+  @model.links.retain(link => link.0 != term)
+  for parent in parents { @model.links.add((term, parent)) }
+  broader = parents.map(parent => @reference(parent))
+  terms.change(edit @state, @term_ids[term], terms.TermChanges { broader })
 }
 
 fn random_wish<T>(edit rng: Rng, draw: fn(edit Rng) -> T) -> Wish<T> {
@@ -160,11 +173,12 @@ fn Both.make(edit self, kind: Edit, edit rng: Rng, edit tx: Tx, edit is_allowed:
   some_terms = copy [b, c][..rng.below(3)]
   match kind {
     :add_term => @add_term(edit tx, random_name(edit rng), some_terms)
-    :relink => {
-      @model.links.retain(link => link.0 != a)
-      for parent in some_terms { @model.links.add((a, parent)) }
-      broader = some_terms.map(term => @reference(term))
-      terms.change(edit @state, a_id, terms.TermChanges { broader })
+    :relink => @relink(a, some_terms, edit is_allowed)
+    :relink_split => {
+      // These are over one of its new terms, and so have a chance of being over them all.
+      (term, successor) = rng.choice(@model.splits.keys()) else return
+      homes = @model.terms().filter(each => @model.is_under(successor, each))
+      @relink(term, List.filled_by(1 + rng.below(2), _ => pick(edit rng, homes)), edit is_allowed)
     }
     :rename => {
       label = random_name(edit rng)
@@ -313,6 +327,13 @@ fn expect_no_harm(kind: Edit, owner: Str, before: Both, after: Both) {
     if kind is :split | :rename | :add_term { expect now == was }
     if kind is :delete_term and heir is not none { expect now == was }
     if kind is :merge { expect was.all(item => now.has(item)) }
+  }
+
+  // Readers of a term's new broader term find all that the term does.
+  if kind is :relink | :relink_split {
+    for (term, parent) in after.model.links.difference(before.model.links) {
+      expect after.found_by(term).all(item => after.found_by(parent).has(item))
+    }
   }
 
   // Each name that's listed for a term in use leads to that term.

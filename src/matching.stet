@@ -13,6 +13,13 @@ pub spec fn counts_under(state: State, item: Text, term: TermId) -> Bool {
   any tag: TermId { state.has_tag(item, tag) and is_covered(state, tag, term) }
 }
 
+// Whether a search for `broader` finds every item that a search for `term` does.
+pub spec fn finds_all_of(state: State, broader: TermId, term: TermId) -> Bool {
+  every item: Text {
+    if counts_under(state, item, term) { counts_under(state, item, broader) }
+  }
+}
+
 // A query that asks for no term starts from every item.
 pub spec fn is_match(state: State, query: Query, item: Text) -> Bool {
   (state.items.row(item) is not none or query.all_of.size + query.any_of.size > 0)

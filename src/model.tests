@@ -65,7 +65,9 @@ pub fn Library.is_split(self, term: Int) -> Bool { @splits.any(pair => pair.0 ==
 
 pub fn Library.came_from(self, term: Int, origin: Int) -> Bool { leads(@splits, origin, term) }
 
-fn Library.is_under(self, low: Int, high: Int) -> Bool { low == high or leads(@links, low, high) }
+pub fn Library.is_under(self, low: Int, high: Int) -> Bool {
+  low == high or leads(@links, low, high)
+}
 
 fn Library.has_under(self, item: Int, term: Int) -> Bool {
   @tags.any(((tagged, tag)) => tagged == item and @is_under(tag, term))

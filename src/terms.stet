@@ -231,6 +231,15 @@ pub data TermChanges {
 pub TermChanges is Json { null_is_none = false }
 
 pub fn change(edit state: State, id: TermId, changes: TermChanges) {
+  // A new broader term finds every item that the term does, whether or not the term was split.
+  claim if succeeds {
+    every parent: TermId {
+      if state.hierarchy.has_link(id, parent) and not (old state).hierarchy.has_link(id, parent) {
+        matching.finds_all_of(state, parent, id)
+      }
+    }
+  }
+
   claim if succeeds and (old state).is_consistent() { state.is_consistent() }
   claim if succeeds and (old state).is_valid() { state.obeys_groups() }
 
