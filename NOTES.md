@@ -6,7 +6,7 @@
 - **What if exactly one condition fits an item, but moving it would break a group?** The spec says when a split may move an item, and not that it must. This item is queued for a person.
 - **Who may see a saved search?** Only the member who saved it. But it keeps its terms from being deleted, so a curator who tries to delete one can learn that somebody's search names it, though not whose or which. Hiding that would mean letting the search lose its meaning.
 - **What happens when someone leaves?** They can be given `no_access`, but their saved searches stay. Nobody else can delete those, so they go on keeping their terms from being deleted, and count toward the library's 20,000. No account can be removed, no password changed and no admin demoted, and anyone may join. The alternative is a route by which an admin removes a member along with their searches.
-- **Should a split term's broader terms find all that it was split into?** A search for the split term does. Its broader terms find only the items that still wait, and the new terms only where those are beneath them too. So moving a split term alone brings none of its sorted items along. The alternative would keep "Mercury (god)" under Science even after a curator had moved it away.
+- **Should splitting a broader term be refused if it parts a split term from its new terms?** If Science is split, a curator may place the old Mercury beneath one new term, and Planet and Metal beneath another. The first then finds only Mercury's items that still wait. That's allowed, since `split_left_behind` was only asked of a PATCH.
 - **May a split term lie beneath one of its own new terms, if they share a group?** It's refused, since it would be beneath two members. That also stops a curator from merging all the new terms into the old one's parent. The alternative is to exempt it, as an item is.
 - **What's a word where spaces don't say?** A phrase is found anywhere in Chinese or Japanese, even inside a longer word. In Thai, Lao and Khmer it has to be all that's between two spaces or marks, and in Korean it has to include the word's particle. Doing better takes a dictionary.
 - **How long may a curator's edit hold up other writes?** Nothing limits it but the request's budget. A move, a merge or a split rechecks every item of each group above the term, and under hundreds of large groups it fails (README.md has the times). The alternative is a limit on the groups above a term, or a check of just the items that changed.
@@ -19,6 +19,7 @@
 5. Saved searches keep their meaning. A split changes no search's results, and after a merge, a search for either term finds the items of both.
 6. No item loses a tag to a merge, a split or a deletion, and nothing refers to a term that's gone.
 7. Only curators change vocabularies, only contributors and curators change items, and my saved searches are mine alone.
+8. Just after a PATCH gives a term a new broader term, split or not, the broader term finds every item that the term finds.
 
 ## Other rules
 **Terms**
@@ -34,6 +35,7 @@
 **Splits**
 - The new terms start with the old one's broader terms and groups. Each of its narrower terms has to be placed beneath at least one of them.
 - The old term stays, marked `is_split`, until a curator deletes it. It keeps the items that wait for review, and a search for it covers all that it was split into, even after later merges and splits. It can't be given to an item, merged, split again or made a broader term.
+- A PATCH may give it a broader term that it isn't directly beneath yet only if every term that it was split into is that term or lies beneath it. That follows later merges and splits, and includes terms that have since been split themselves. Otherwise the PATCH gets `split_left_behind`, unless it has earned any other refusal, even a quota's.
 - Its names still lead to it, except for those that another term takes. A name that only split terms have leads to the newest of them.
 - In a group, a split term doesn't clash with the terms that it was split into. Naming it in a group adds those too.
 - A new term with no condition fits no item.

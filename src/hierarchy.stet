@@ -1,5 +1,6 @@
 // Which terms are broader than which. Terms are known here only by their ids. The links are
 // private, so `link` is the only way to add one, and it refuses any that would close a cycle.
+import error
 import server/store
 
 part proofs/hierarchy
@@ -141,6 +142,13 @@ pub fn Hierarchy.link(edit self, narrower: TermId, broader: TermId) -> Bool {
   @links.put((narrower, broader), Link {})
   proof one_more_link_keeps_acyclic(old self, self, narrower, broader)
   true
+}
+
+// The store only counts the links when a change ends. This gives the same refusal sooner.
+pub fn Hierarchy.check_quota(self) {
+  if @links.size() > @links.max_rows {
+    fail error.new_with_cause(507, "there would be too many links between terms", :full)
+  }
 }
 
 pub fn Hierarchy.unlink(edit self, narrower: TermId, broader: TermId) {

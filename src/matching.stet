@@ -20,6 +20,32 @@ pub spec fn finds_all_of(state: State, broader: TermId, term: TermId) -> Bool {
   }
 }
 
+// Whether each term that `term` was split into is `broader` or lies beneath it.
+pub spec fn is_over_successors(state: State, broader: TermId, term: TermId) -> Bool {
+  every successor: TermId {
+    if state.has_successor(term, successor) { state.hierarchy.is_under(successor, broader) }
+  }
+}
+
+pub proof fn parents_find_all(state: State, term: TermId, parents: [TermId]) {
+  require every parent in parents {
+    state.hierarchy.has_link(term, parent) and is_over_successors(state, parent, term)
+  }
+
+  claim every parent in parents { finds_all_of(state, parent, term) } by {
+    hierarchy.under_follows_links(state.hierarchy)
+    prove every tag: TermId {
+      every sense: TermId {
+        if state.stands_for(term, sense) and state.hierarchy.is_under(tag, sense) {
+          is_covered(state, tag, parent)
+        }
+      }
+    } by {
+      hierarchy.under_is_transitive(state.hierarchy, tag, sense, parent)
+    }
+  }
+}
+
 // A query that asks for no term starts from every item.
 pub spec fn is_match(state: State, query: Query, item: Text) -> Bool {
   (state.items.row(item) is not none or query.all_of.size + query.any_of.size > 0)

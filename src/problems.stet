@@ -14,6 +14,7 @@ pub table Problem     | status: u16 | message: Literal {
   too_many_searches   | 409         | "A member can have at most 200 saved searches."
   same_term           | 409         | "A term can't be merged into itself."
   term_was_split      | 409         | "That term has been split. Use one of the terms that it was split into."
+  split_left_behind   | 409         | "Each term that it was split into has to go beneath the new broader term first."
   narrower_not_placed | 409         | "Each narrower term has to go beneath at least one of the new terms."
   not_narrower        | 409         | "That term isn't directly beneath the one being split."
   not_a_choice        | 409         | "The old term wasn't split into that one."

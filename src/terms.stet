@@ -244,6 +244,7 @@ pub fn change(edit state: State, id: TermId, changes: TermChanges) {
   claim if succeeds and (old state).is_valid() { state.obeys_groups() }
 
   term = get(state, id)
+  old_parents = Set.of(state.hierarchy.broader(id))
   if changes.broader is some(references) {
     broader = find_all(state, term.vocabulary, references)
     state.hierarchy.detach(id)
@@ -259,6 +260,27 @@ pub fn change(edit state: State, id: TermId, changes: TermChanges) {
   label = changes.label else term.label
   synonyms = synonyms_for(label, changes.synonyms else term.names())
   save(edit state, id, Term { ..term, label, synonyms })
+
+  // This comes last, since any other refusal outranks it.
+  gained = state.hierarchy.broader(id).filter(parent => not old_parents.has(parent))
+  check_none_left_behind(state, id, gained)
+  proof matching.parents_find_all(state, id, gained)
+}
+
+// A link brings along only the items that still wait under a split term. The rest are under its
+// successors, so those have to be in or beneath each of `parents` already.
+fn check_none_left_behind(state: State, id: TermId, parents: [TermId]) {
+  claim succeeds == every parent in parents { matching.is_over_successors(state, parent, id) }
+
+  successors = state.successors(id)
+  if successors.is_empty() { return }
+  for parent in parents {
+    covered = state.hierarchy.beneath([parent])
+    if successors.first_where(successor => not covered.has(successor)) is some(left) {
+      state.hierarchy.check_quota()  // A full library still gets its 507.
+      fail refusal(:split_left_behind, [("term", left.text)])
+    }
+  }
 }
 
 // A term that's in use has to be merged instead, so that nothing loses its meaning.

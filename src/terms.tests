@@ -148,6 +148,76 @@ test "a split term may keep or lose a broader term that a new term has left" wit
   })
 }
 
+test "a split term's move follows merges, and may be to one of its new terms" with scenarios {
+  with_split_mercury(curator => {
+    expect curator.post("{topics}/Planet/merge", `{"into":"Nature"}`).status() == 200
+    expect left_behind(curator, move_term(curator, "Mercury", ["Science", "Nature"])) == "Metal"
+    expect move_term(curator, "Metal", ["Nature"]).status() == 200
+    expect left_behind(curator, move_term(curator, "Mercury", ["Nature", "Metal"])) == "Nature"
+    expect move_term(curator, "Mercury", ["Science", "Nature"]).status() == 200
+    expect item_count(curator, "Nature") == 3
+  })
+}
+
+test "a split term's move that races its new term's is made after it or refused" with scenarios {
+  with_split_mercury(curator => {
+    _ = move_term(curator, "Planet", ["Nature"])
+    (metal, mercury) = simulate(
+      only: [],
+      () => tasks.all(
+        () => move_term(curator, "Metal", ["Nature"]),
+        () => move_term(curator, "Mercury", ["Nature"]),
+      ),
+    )
+
+    expect metal.status() == 200
+    if mercury.status() == 200 {
+      expect item_count(curator, "Nature") == 3
+    } else {
+      expect left_behind(curator, mercury) == "Metal" and item_count(curator, "Science") == 1
+    }
+  })
+}
+
+test "a move that leaves a new term behind gets any other refusal first" with scenarios {
+  with_split_mercury(curator => {
+    add_group(curator, "field", ["Science", "Nature"])
+    synonyms = json.object().put("synonyms", List.filled_by(1_000, i => "Hg{i}")).finish()
+    expect curator.patch("{topics}/Mercury", synonyms).status() == 200
+    for (body, problem) in [
+      (`{"broader":["Nature","Nowhere"]}`, "unknown_term"),
+      (`{"broader":["Nature","Mercury"]}`, "term_was_split"),
+      (`{"broader":["Nature","Science"]}`, "term_breaks_group"),
+      (`{"broader":["Nature"],"label":"Old Mercury"}`, "too_many_synonyms"),
+    ] {
+      expect curator.patch("{topics}/Mercury", body).text_at("error") == problem
+    }
+  })
+}
+
+test "a move that leaves a new term behind gets 507 if it's past the quota of links" {
+  set_time_limit(120s)
+  var state = State {}
+  for name in ["split", "part", "a", "b"] {
+    save_new(edit state, TermId { text: name }, "v", name, [])
+  }
+
+  (split, part) = (find(state, "v", "split"), find(state, "v", "part"))
+  _ = state.terms.update(split, term => term.successors.push(part))
+
+  for i in 0..199_999 { _ = state.hierarchy.link(TermId { text: "{i}" }, part) }
+  var other = copy state
+  expect change(edit state, split, TermChanges { broader: ["a"] }) fails error.Error {
+    status: 409,
+    ..,
+  }
+
+  expect change(edit other, split, TermChanges { broader: ["a", "b"] }) fails error.Error {
+    status: 507,
+    ..,
+  }
+}
+
 test "a term can't be deleted while anything depends on it" with scenarios {
   with_topics(curator => {
     item = add_item(curator, "Soup", ["topics:Tomato"])
