@@ -1,31 +1,31 @@
 # Notes
 
 ## Open questions
-- **Does a group also cover the terms beneath its members?** The spec says that an item may take only one term from a group. Here it does cover them: if Draft and Final are a group, an item can't have both "Early draft" and Final, since readers would then find it under both. It follows that no term may lie beneath two members of one group.
-- **What if a merge or another edit would leave an item with two terms of a group?** It's refused, and the reply names the item. The alternative is to drop one of the tags, and nothing says which.
-- **What if exactly one condition fits an item, but moving it would break a group?** The spec says when a split may move an item, and not that it must. This item is queued for a person.
-- **Who may see a saved search?** Only the member who saved it. But it keeps its terms from being deleted, so a curator who tries to delete one can learn that somebody's search names it, though not whose or which. Hiding that would mean letting the search lose its meaning.
-- **What happens when someone leaves?** They can be given `no_access`, but their saved searches stay. Nobody else can delete those, so they go on keeping their terms from being deleted, and count toward the library's 20,000. No account can be removed, no password changed and no admin demoted, and anyone may join. The alternative is a route by which an admin removes a member along with their searches.
 - **Should splitting a broader term be refused if it parts a split term from its new terms?** If Science is split, a curator may place the old Mercury beneath one new term, and Planet and Metal beneath another. The first then finds only Mercury's items that still wait. That's allowed, since `split_left_behind` was only asked of a PATCH.
-- **May a split term lie beneath one of its own new terms, if they share a group?** It's refused, since it would be beneath two members. That also stops a curator from merging all the new terms into the old one's parent. The alternative is to exempt it, as an item is.
-- **What's a word where spaces don't say?** A phrase is found anywhere in Chinese or Japanese, even inside a longer word. In Thai, Lao and Khmer it has to be all that's between two spaces or marks, and in Korean it has to include the word's particle. Doing better takes a dictionary.
-- **How long may a curator's edit hold up other writes?** Nothing limits it but the request's budget. A move, a merge or a split rechecks every item of each group above the term, and under hundreds of large groups it fails (README.md has the times). The alternative is a limit on the groups above a term, or a check of just the items that changed.
 
 ## Rules that must always hold
 1. No term is ever its own ancestor.
 2. An item counts exactly once under a broader term, however many paths lead there.
 3. A split moves an item automatically only when exactly one of the new terms' conditions fits it. Every other item waits for a person.
-4. No item has two terms from one group.
+4. No item has two terms from one group, counting the terms beneath its members.
 5. Saved searches keep their meaning. A split changes no search's results, and after a merge, a search for either term finds the items of both.
 6. No item loses a tag to a merge, a split or a deletion, and nothing refers to a term that's gone.
-7. Only curators change vocabularies, only contributors and curators change items, and my saved searches are mine alone.
+7. Only curators change vocabularies, and only contributors and curators change items.
 8. Just after a PATCH gives a term a new broader term, split or not, the broader term finds every item that the term finds.
+9. While I have a role, nobody else can delete my saved searches. Nobody else can ever read them.
+10. Clearing a member's searches changes nothing else.
 
 ## Other rules
 **Terms**
 - A name belongs to one term of its vocabulary, and can't be another one's id. Links, groups and merges stay within a vocabulary.
 - A renamed term keeps its old label as a synonym, unless the same request replaces the synonyms.
 - A term can't be deleted while an item, anyone's saved search, a narrower term or a split term refers to it. A deleted term leaves its groups.
+
+**Groups**
+- A group covers the terms beneath its members. If Draft and Final are a group, an item can't have both "Early draft" and Final, and no term may lie beneath both.
+- A merge or any other edit that would break a group is refused, and the reply names the item or the term.
+- If exactly one of a split's conditions fits an item, but a group bars the move, the item is queued.
+- A split term can't lie beneath one of its new terms if they share a group. So its new terms can't then all be merged into its parent.
 
 **Merges**
 - The remaining term takes the other's names, broader and narrower terms, and groups. The old id leads to it too.
@@ -40,12 +40,18 @@
 - In a group, a split term doesn't clash with the terms that it was split into. Naming it in a group adds those too.
 - A new term with no condition fits no item.
 - A phrase matches whole words of the title or the description, in any case. Punctuation has to match too, and so does where the spaces are, so ".NET" isn't in "fell. Net income". Each punctuation mark, and each Chinese or Japanese character, is a word by itself, so "C" is in "C#". Invisible characters, such as soft hyphens, are ignored.
+- A phrase is found anywhere in Chinese or Japanese, even inside a longer word. In Thai, Lao and Khmer it has to be all that's between two spaces or marks, and in Korean it has to include the word's particle.
 - A field test matches the whole value, in any case.
 - Items are sorted once. Editing one that waits doesn't sort it again, and removing its old tag takes it off the queue.
+
+**Saved searches**
+- They're private. A curator who tries to delete a term may learn that some search names it, but not whose or which.
+- Giving someone `no_access` deletes nothing. An admin may then clear all of their searches in one write, which frees their terms and their share of the quota. The reply doesn't tell whether there were any, and the account stays.
 
 **Items and people**
 - Any contributor may edit or delete any item. Searches list items oldest first.
 - An admin can't change another admin's role, or their own.
+- No account is removed, no password changed and no admin demoted.
 
 **Quotas**
 - The library holds 100,000 items, 1,000,000 tags, 50,000 terms, 200,000 links between terms, 1,000 vocabularies, 1,000 groups and 20,000 saved searches. A write past one of those gets 507.
@@ -53,3 +59,4 @@
 - A request may give a term 100 broader terms, a group 1,000 terms, and each list of a search or a condition 20 entries.
 - A request's body has at most 256 KB, or 8 MB to create, edit, merge or split a term or to define a group. A search whose names don't fit in a URL has to use ids, and so does a path to a term named "." or "..".
 - A label, a synonym, a phrase or a field's value has at most 100 characters. A title has at most 500 bytes, and a description 2,000.
+- A curator's edit has no limit on its time but its request's budget, and other writes wait for it.
