@@ -1,5 +1,6 @@
 // Makes the same random edits to the server's State and to the plain model, and compares the two.
 import random { Rng }
+import server/members { Member }
 import server/saved_state { Tx }
 import ./groups
 import ./hierarchy { TermId }
@@ -8,6 +9,8 @@ import ./merging
 import ./model { Clue, Content, Library, Part, Wish }
 import ./paging { Paging }
 import ./reviews
+import ./roles { Role }
+import ./saved_searches
 import ./searches { Wanted }
 import ./splitting { ConditionJson, FieldJson, NewPart, TestJson }
 import ./state { Name, Query, SavedSearch, State, Vocabulary }
@@ -25,6 +28,7 @@ type Edit =
   | tag
   | untag
   | save_search
+  | clear_searches
   | merge
   | split
   | settle
@@ -234,6 +238,12 @@ fn Both.make(edit self, kind: Edit, edit rng: Rng, edit tx: Tx, edit is_allowed:
       items.untag(edit @state, @item_ids[item], @term_ids[term])
     }
     :save_search => @save_search(edit rng, tx.user_id)
+    :clear_searches => {
+      role = pick(edit rng, Role.all)
+      is_allowed = role is :no_access
+      @model.searches.clear()
+      saved_searches.clear(edit @state, Member { id: tx.user_id, name: "cy", role: role.level })
+    }
     :merge => {
       is_allowed = a != b and not @model.is_split(a) and not @model.is_split(b)
       if is_allowed { @model.merge(a, b) }
@@ -302,18 +312,20 @@ fn Both.expect_agreement(self, owner: Str) {
 
   expect @found(Query { all_of: [], any_of: [], none_of: [] }) == @model.items()
 
+  expect @state.searches.size() == @model.searches.size
   for i, search in @model.searches {
     expect @found(@saved_query(owner, i)) == @model.found(search)
   }
 }
 
 fn Both.saved_query(self, owner: Str, number: Int) -> Query {
-  (@state.searches.get((owner, "{number}")) else panic("no edit deletes a saved search")).query
+  (@state.searches.get((owner, "{number}")) else panic("only clearing deletes a search")).query
 }
 
 // What a reader relies on, said without the model's rules.
 fn expect_no_harm(kind: Edit, owner: Str, before: Both, after: Both) {
   for i, search in before.model.searches {
+    if kind is :clear_searches { break }
     was = before.found(before.saved_query(owner, i))
     now = after.found(after.saved_query(owner, i))
     if kind is :split | :rename | :add_term | :delete_term { expect now == was }
@@ -351,7 +363,7 @@ test "the server agrees with the model, and refuses just what breaks a rule" (se
   for label in all_names[..6] { both.add_term(edit tx, label, []) }
   for item in 0..6 { both.add_item(edit rng, edit tx, [item % 3]) }
 
-  for _ in 0..60 {
+  for _ in 0..66 {
     kinds = Edit.all[..] + [Edit.add_term, :add_item, :add_item, :tag, :tag, :split]
     kind = if both.model.terms().size < 3 { Edit.add_term } else { pick(edit rng, kinds) }
     var next = copy both, is_allowed = true, was_refused = false

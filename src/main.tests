@@ -184,9 +184,15 @@ fn set_up_team(name: Str) -> Customer {
   settled = contributor.post("{items[0]}/reviews/{name}:b", "\{\"terms\":[\"{name}:f\"]}")
   expect settled.status() == 200
 
+  admin = scenes.log_in("root")
+  _ = save_search(member("{name}-leaver", "reader"), "\{\"all_of\":[\"{name}:c\"]}")
+  leaver = scenes.member_path(admin, "{name}-leaver")
+  scenes.set_role(admin, leaver, "no_access")
+  expect admin.delete("{leaver}/searches").status() == 204
+
   Customer {
     people: [curator, contributor, reader],
-    staff: [scenes.log_in("root")],
+    staff: [admin],
     staff_only: ["/members/*"],
     refused: [
       (contributor, "POST PUT PATCH DELETE /vocabularies/*"),

@@ -12,6 +12,7 @@ pub table Problem     | status: u16 | message: Literal {
   item_breaks_group   | 409         | "An item would have two terms from one group."
   term_breaks_group   | 409         | "A term would count under two terms of one group."
   too_many_searches   | 409         | "A member can have at most 200 saved searches."
+  member_has_access   | 409         | "Only the searches of a member with no access can be cleared."
   same_term           | 409         | "A term can't be merged into itself."
   term_was_split      | 409         | "That term has been split. Use one of the terms that it was split into."
   split_left_behind   | 409         | "Each term that it was split into has to go beneath the new broader term first."

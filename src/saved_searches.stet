@@ -2,11 +2,12 @@
 // that were typed, so renaming a term or reusing its name doesn't change them.
 import error
 import json { Json }
-import server/http { Created, Reply, Request, Response }
+import server/http { Created, Reply, Request, Response, Staff }
+import server/members { Member }
 import server/verbs { Verbs }
 import ./paging { PageJson, Paging }
 import ./problems { refusal }
-import ./roles { Reader }
+import ./roles { Reader, Role }
 import ./searches { ResultsJson, Wanted }
 import ./state { database, Name, SavedSearch, State }
 import ./terms { TermLink }
@@ -17,6 +18,7 @@ pub fn add_routes(edit router: http.Router<Text>) {
   router.read("GET /searches/:id", show)
   router.write("DELETE /searches/:id", delete)
   router.read("GET /searches/:id/items", run)
+  router.write("DELETE /members/:id/searches", delete_all)
 }
 
 const max_per_member = 200
@@ -92,6 +94,30 @@ fn delete(reader: Reader, request: Request, id: Str) -> Response {
   database.write(request, reader.caller, (state, tx) => {
     _ = get(state, reader, id)
     state.searches.remove((tx.user_id, id))
+    http.empty(204)
+  })
+}
+
+// Deletes the searches of a member who has left, which would otherwise hold their terms for good.
+pub fn clear(edit state: State, member: Member) {
+  claim succeeds == (member.role == Role.no_access.level)
+  claim every key: (Text, Text) {
+    if succeeds and key.0 == member.id {
+      state.searches.row(key) is none
+    } else {
+      identical(state.searches.row(key), (old state).searches.row(key))
+    }
+  }
+
+  claim identical(state, State { ..old state, searches: state.searches })
+
+  if member.role != Role.no_access.level { fail refusal(:member_has_access) }
+  _ = state.searches.remove_range(:under(member.id))
+}
+
+fn delete_all(admin: Staff<Text>, request: Request, id: Str) -> Response {
+  database.write(request, admin, (state, tx) => {
+    clear(edit state, error.found(tx.members.get(id)))
     http.empty(204)
   })
 }

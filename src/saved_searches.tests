@@ -1,6 +1,10 @@
-import server/scenarios
+import tasks
+import server/scenarios { TestClient, kill, start }
 import server/two_worlds
-import ./scenes { add_item, add_term, labels, member, save_search, titles, topics, with_topics }
+import ./scenes {
+  add_item, add_term, column, labels, log_in, member, member_path, save_search, set_role, titles,
+  topics, with_split_mercury, with_topics,
+}
 
 test "a saved search follows its term through a rename, and finds new items" with scenarios {
   with_topics(curator => {
@@ -46,6 +50,7 @@ test "an admin can't tell that Ann has a saved search for a term in use" with sc
         () => ann.post("/searches", `{"name":"Job hunt","query":{"all_of":["topics:Tomato"]}}`),
       )
 
+      expect admin.delete("{member_path(admin, "ann")}/searches").status() == 409
       expect scenes.split_tomato(admin).status() == 200
       _ = admin.post("/vocabularies", `{"name":"spare"}`)
       expect admin.delete("/vocabularies/spare").status() == 204
@@ -66,5 +71,121 @@ test "a member has at most 200 saved searches" with scenarios {
     refused = curator.post("/searches", `{"name":"One more","query":{}}`)
     expect refused.text_at("error") == "too_many_searches"
     _ = save_search(member("ann", "reader"), `{}`)
+  })
+}
+
+fn first_search_finds(name: Str) -> List<Text> {
+  reader = log_in(name)
+  titles(reader, "/searches/{reader.get("/searches").text_at("results.0.id")}/items")
+}
+
+test "only an admin clears searches, and only those of a member with no access" with scenarios {
+  with_split_mercury(curator => {
+    admin = log_in("root")
+    ann = member_path(admin, "ann")
+    _ = member("di", "contributor")
+    for name in ["ann", "di", "cy", "root"] {
+      refused = admin.delete("{member_path(admin, name)}/searches")
+      expect refused.status() == 409 and refused.text_at("error") == "member_has_access"
+    }
+
+    set_role(admin, ann, "no_access")
+    for caller in [curator, log_in("ann")] {
+      expect caller.delete("{ann}/searches").status() == 403
+    }
+
+    set_role(admin, ann, "reader")
+    expect first_search_finds("ann") == ["orbit", "metal", "other"]
+    expect admin.delete("/members/unknown/searches").status() == 404
+  })
+}
+
+test "clearing a leaver's searches frees their terms, and keeps their account" with scenarios {
+  with_split_mercury(curator => {
+    (admin, bob) = (log_in("root"), log_in("bob"))
+    ann = member_path(admin, "ann")
+    scenes.settle_as_metal(curator)
+    set_role(admin, ann, "no_access")
+    for _ in 0..2 {
+      cleared = admin.delete("{ann}/searches")
+      expect cleared.status() == 204 and cleared.body == ""
+    }
+
+    expect first_search_finds("bob") == ["orbit", "metal", "other"]
+    refused = curator.delete("{topics}/Mercury")
+    expect refused.status() == 409 and refused.text_at("error") == "in_use"
+    expect bob.delete("/searches/{bob.get("/searches").text_at("results.0.id")}").status() == 204
+    expect curator.delete("{topics}/Mercury").status() == 204
+
+    kill()
+    start([])
+    set_role(admin, ann, "reader")
+    expect log_in("ann").get("/searches").int_at("results.size") == 0
+  })
+}
+
+test "no reply tells an admin who clears a leaver's searches whether there were any"
+    with scenarios {
+  set_time_limit(5m)
+  two_worlds.run(
+    scene => with_topics(_ => scene()),
+    worlds => {
+      (ann, admin) = (member("ann", "reader"), log_in("root"))
+      _ = add_item(admin, "Soup", ["topics:Tomato"])
+      _ = save_search(admin, `{"all_of":["topics:Fruit"]}`)
+      _ = worlds.secretly(
+        owner: ann,
+        outsiders: [admin],
+        () => ann.post("/searches", `{"name":"Job hunt","query":{"all_of":["topics:Tomato"]}}`),
+      )
+
+      _ = ann.get("/searches")
+      path = member_path(admin, "ann")
+      set_role(admin, path, "no_access")
+      began = Clock.now()
+      expect admin.delete("{path}/searches").status() == 204
+
+      // A write that saves something takes a moment longer, and later ids would show the time.
+      scenarios.wait(1s - (Clock.now() - began))
+      expect scenes.split_tomato(admin).status() == 200
+      _ = admin.post("/vocabularies", `{"name":"spare"}`)
+      expect admin.delete("/vocabularies/spare").status() == 204
+    },
+  )
+}
+
+test "whatever fails, a leaver's searches are all cleared or all kept" with scenarios {
+  with_topics(_ => {
+    (admin, reader) = (log_in("root"), member("ann", "reader"))
+    ann = member_path(admin, "ann")
+    for _ in 0..3 { _ = save_search(reader, `{"all_of":["topics:Tomato"]}`) }
+    set_role(admin, ann, "no_access")
+    reply = simulate(() => admin.delete("{ann}/searches"))
+
+    set_role(admin, ann, "reader")
+    left = reader.get("/searches").int_at("results.size")
+    expect left == 0 or (left == 3 and reply.end is not :status(204))
+  })
+}
+
+test "a clearing that races a member's return spares what they save afterward" with scenarios {
+  with_topics(_ => {
+    (admin, reader) = (log_in("root"), member("ann", "reader"))
+    ann = member_path(admin, "ann")
+    earlier = save_search(reader, `{}`)
+    set_role(admin, ann, "no_access")
+    (cleared, later) = simulate(
+      only: [],
+      () => tasks.all(
+        () => admin.delete("{ann}/searches"),
+        () => {
+          set_role(admin, ann, "reader")
+          save_search(reader, `{}`)
+        },
+      ),
+    )
+
+    expect reader.get(later).status() == 200
+    expect (cleared.status(), reader.get(earlier).status()) is (204, 404) | (409, 200)
   })
 }

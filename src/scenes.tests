@@ -12,11 +12,20 @@ pub fn log_in(name: Str) -> TestClient {
     .with_login(anonymous().post("/login", "name={name}&password={name}+password", :form))
 }
 
+pub fn member_path(admin: TestClient, name: Text) -> Text {
+  everyone = admin.get("/members")
+  at = column(everyone, "results", "name").find(name) else panic("they have joined")
+  "/members/{everyone.text_at("results.{at}.id")}"
+}
+
+pub fn set_role(admin: TestClient, path: Str, role: Str) {
+  expect admin.put("{path}/role", "\{\"role\":\"{role}\"}").status() == 204
+}
+
 // Someone who has joined, and whom the admin has given this role.
 pub fn member(name: Str, role: Str) -> TestClient {
   joined = anonymous().post("/join", "name={name}&password={name}+password", :form)
-  path = "/members/{joined.text_at("id")}/role"
-  expect log_in("root").put(path, "\{\"role\":\"{role}\"}").status() == 204
+  set_role(log_in("root"), "/members/{joined.text_at("id")}", role)
   as_user(name).with_login(joined)
 }
 

@@ -272,10 +272,19 @@ pub State is saved_state.Stored {
     by_owner = searches.all_changes(before.searches, ((owner, _), was, now) => match (was, now) {
       (some(earlier), some(later)) if earlier.query.terms().any(id => not terms.has(id)) =>
         after.follows_merges(earlier, later)
+      (_, none) if tx.role >= Role.admin.level => true
       else => owner == tx.user_id
     })
 
-    tx.guard_rule("only its owner or a merge changes a saved search", by_owner)
+    tx.guard_rule("only its owner, a merge or an admin's deletion changes a saved search", by_owner)
+
+    only_leavers = searches.all_changes(before.searches, ((owner, _), _, now) => {
+      now is not none or owner == tx.user_id or tx.members.get(owner)?.role == Role.no_access.level
+    })
+
+    kept_searches =
+      tx.keeps_rule("nobody else deletes my searches while I have a role", only_leavers)
+    proved require kept_searches
 
     tags_are_real = tags.all_changes(
       before.tags,

@@ -1,5 +1,6 @@
 // These tests break each rule in `State.rules` on purpose. The routes never do, so nothing else
 // would notice if a rule were weakened or removed.
+import server/members
 
 fn term(name: Str) -> TermId { TermId { text: name } }
 
@@ -61,6 +62,28 @@ test "only its owner or a merge changes a saved search" {
   expect is_allowed(:reader, state => state.searches.put(("bo", "2"), search_for("spare")))
   expect not is_allowed(:admin, state => state.searches.put(("ann", "1"), search_for("spare")))
   expect not is_allowed(:admin, state => state.searches.remove(("ann", "1")))
+}
+
+test "only its owner deletes a saved search, or an admin once they've left" {
+  (role, owners_role) = (each(Role.all), each(Role.all))
+  var tx = saved_state.fake_tx("bo", Moment.epoch(), role.level)
+  owner = members.add_account(edit tx, "di", members.no_password(), database).to_member().id
+  members.set_role(edit tx, owner, owners_role.level, members.allowed_by_app(), database)
+  var before = library()
+  before.searches.insert((owner, "1"), search_for("searched"))
+
+  // Nobody else may edit or add one, even then.
+  put_id: Text? = each(none, "1", "2")
+  var after = copy before
+  if put_id is some(id) {
+    after.searches.put((owner, id), search_for("spare"))
+  } else {
+    after.searches.remove((owner, "1"))
+  }
+
+  saved_state.run_rules(before, after, edit tx)
+  expect (tx.broken_rule is none)
+    == (put_id is none and role is :admin and owners_role is :no_access)
 }
 
 test "a merge only swaps the term that went for the one that stayed" {
