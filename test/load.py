@@ -28,7 +28,7 @@ def start():
     return server
 
 
-def call(method, path, body=None):
+def call(method, path, body=None, headers=headers):
     if not hasattr(local, "connection"):
         local.connection = http.client.HTTPConnection("127.0.0.1", int(os.environ["PORT"]))
     local.connection.request(method, path, body and json.dumps(body).encode(), headers)
@@ -79,6 +79,30 @@ def split():
     return call("POST", f"{TOPICS}/Mercury/split", {"into": into})
 
 
+def move_split_term(parts):
+    """Its new terms have to go first. Each gets the most broader terms that a request may give."""
+    move = {"broader": [f"b{i}" for i in range(20)] + [f"t{i}" for i in range(80)]}
+    for part in parts:
+        call("PATCH", f"{TOPICS}/{part['id']}", move)
+    timed("move a split term", call, "PATCH", f"{TOPICS}/Mercury", move)
+    assert total("/items?all_of=topics:t79") == ITEMS
+
+
+def clear_searches():
+    """A member saves the most searches that they may, with the most terms, and then leaves."""
+    leaver = call("POST", "/join", {"name": "ann", "password": "another long password"})
+    path, theirs = f"/members/{leaver['id']}", {**headers, "authorization": "Bearer " + leaver["token"]}
+    call("PUT", f"{path}/role", {"role": "reader"})
+    for i in range(200):
+        names = [f"topics:t{(i * 60 + k) % (TERMS - 34)}" for k in range(60)]
+        query = {"all_of": names[:20], "any_of": names[20:40], "none_of": names[40:]}
+        call("POST", "/searches", {"name": "Mine", "query": query}, theirs)
+    call("PUT", f"{path}/role", {"role": "no_access"})
+    timed("clear a leaver's searches", call, "DELETE", f"{path}/searches")
+    call("PUT", f"{path}/role", {"role": "reader"})
+    assert call("GET", "/searches", headers=theirs)["results"] == []
+
+
 def count_reviews():
     count, cursor = 0, ""
     while cursor is not None:
@@ -111,6 +135,8 @@ try:
     outcome = timed("split a term on every item", split)
     assert outcome["moved"] == outcome["queued"] == ITEMS // 2, outcome
     assert timed("page through the reviews", count_reviews) == ITEMS // 2
+    move_split_term(outcome["terms"])
+    clear_searches()
 
     server.kill()
     server.wait()
