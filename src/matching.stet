@@ -33,7 +33,6 @@ pub proof fn parents_find_all(state: State, term: TermId, parents: [TermId]) {
   }
 
   claim every parent in parents { finds_all_of(state, parent, term) } by {
-    hierarchy.under_follows_links(state.hierarchy)
     prove every tag: TermId {
       every sense: TermId {
         if state.stands_for(term, sense) and state.hierarchy.is_under(tag, sense) {
