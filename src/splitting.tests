@@ -114,3 +114,16 @@ test "the new terms join the old one's group, and no move breaks it" with scenar
     }
   })
 }
+
+test "splitting a broader term may part a split term from its new terms" with scenarios {
+  scenes.with_split_mercury(curator => {
+    astronomy = `{"label":"Astronomy","narrower":["Mercury","Planet"]}`
+    chemistry = `{"label":"Chemistry","narrower":["Metal"]}`
+    expect split_into(curator, "Science", "[{astronomy},{chemistry}]").status() == 200
+    expect titles(curator, "/items?all_of=topics:Astronomy") == ["orbit", "other"]
+    expect titles(curator, "/items?all_of=topics:Chemistry") == ["metal"]
+    for term in ["Mercury", "Science"] {
+      expect titles(curator, "/items?all_of=topics:{term}") == ["orbit", "metal", "other"]
+    }
+  })
+}
