@@ -13,6 +13,7 @@ import ./accounts
 import ./groups
 import ./items
 import ./merging
+import ./previews
 import ./problems
 import ./reviews
 import ./roles { Role }
@@ -33,6 +34,7 @@ fn add_routes(edit router: http.Router<Text>) {
   saved_searches.add_routes(edit router)
   merging.add_routes(edit router)
   splitting.add_routes(edit router)
+  previews.add_routes(edit router)
   reviews.add_routes(edit router)
   router.health("/healthz", () => true)
 }

@@ -156,8 +156,11 @@ test "each write accepts a body that has its lists full of the longest names" wi
       json.object().put("label", new_labels[i]).put("synonyms", long_names("{i}", 1_000)).finish()
     })
 
-    expect curator.post("{topics}/{ids[2]}/split", "\{\"into\":[{parts.join(",")}]}").status()
-      == 200
+    for action in ["split-preview", "split"] {
+      body = "\{\"into\":[{parts.join(",")}]}"
+      expect curator.post("{topics}/{ids[2]}/{action}", body).status() == 200
+    }
+
     decision = json.object().put("terms", List.filled(100, "topics:{new_labels[0]}")).finish()
     expect curator.post("/items/{item_id}/reviews/{ids[2]}", decision).status() == 200
   })
@@ -180,7 +183,10 @@ fn set_up_team(name: Str) -> Customer {
   _ = contributor.put("{items[0]}/tags/{name}:d", "")
   _ = contributor.delete("{items[0]}/tags/{name}:e")
   _ = curator.post("{terms}/d/merge", `{"into":"e"}`)
-  _ = curator.post("{terms}/b/split", `{"into":[{"label":"f"},{"label":"g"}]}`)
+  for action in ["split-preview", "split"] {
+    _ = curator.post("{terms}/b/{action}", `{"into":[{"label":"f"},{"label":"g"}]}`)
+  }
+
   settled = contributor.post("{items[0]}/reviews/{name}:b", "\{\"terms\":[\"{name}:f\"]}")
   expect settled.status() == 200
 

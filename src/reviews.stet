@@ -53,9 +53,9 @@ pub fn settle(edit state: State, item: Str, term: TermId, chosen: [TermId]) {
   items.tag(edit state, item, chosen)
 }
 
-type Reason = none_fit | several_fit | barred_by_group
+pub type Reason = none_fit | several_fit | barred_by_group
 
-fn reason_for(doubt: Doubt) -> Reason {
+pub fn reason_for(doubt: Doubt) -> Reason {
   match doubt.fitting.size {
     0 => :none_fit
     1 => :barred_by_group

@@ -122,3 +122,48 @@ pub fn settle_as_metal(contributor: TestClient) {
   path = "/items/{item}/reviews/topics:Mercury"
   expect contributor.post(path, `{"terms":["topics:Metal"]}`).status() == 200
 }
+
+// Runs a scene as the curator cy. Java (or JDK) is beneath Backend and above Spring, and JavaScript
+// is beneath Frontend and above React. Item "a" has Java, "b" JavaScript, "c" both and "d" Spring,
+// and four more have Mercury. The reader Ann has saved a search for Java but not JavaScript.
+pub fn with_languages(scene: fn(TestClient)) {
+  with_server(() => {
+    curator = member("cy", "curator")
+    expect curator.post("/vocabularies", `{"name":"topics"}`).status() == 201
+    for label in ["Backend", "Frontend", "Mercury"] { add_term(curator, label) }
+    java = `{"label":"Java","synonyms":["JDK"],"broader":["Backend"]}`
+    expect curator.post(topics, java).status() == 201
+    for (label, parent) in [
+      ("Spring", "Java"),
+      ("JavaScript", "Frontend"),
+      ("React", "JavaScript"),
+    ] {
+      add_term(curator, label, [parent])
+    }
+
+    _ = add_item(curator, "a", ["topics:Java"])
+    _ = add_item(curator, "b", ["topics:JavaScript"])
+    _ = add_item(curator, "c", ["topics:Java", "topics:JavaScript"])
+    _ = add_item(curator, "d", ["topics:Spring"])
+    for title in ["orbit", "metal", "orbit metal", "other"] {
+      _ = add_item(curator, title, ["topics:Mercury"])
+    }
+
+    query = `{"all_of":["topics:Java"],"none_of":["topics:JavaScript"]}`
+    _ = save_search(member("ann", "reader"), query)
+    scene(curator)
+  })
+}
+
+pub const planet_or_metal = `{"into":[{"label":"Planet","when":{"all_of":[{"phrase":"orbit"}]}},`
+  + `{"label":"Metal","when":{"all_of":[{"phrase":"metal"}]}}]}`
+
+pub fn split_mercury(curator: TestClient) -> Reply {
+  curator.post("{topics}/Mercury/split", planet_or_metal)
+}
+
+// All that Ann and a curator can read of the terms, groups, items, reviews and her searches.
+pub fn snapshot(curator: TestClient) -> List<Text> {
+  [topics, "/vocabularies/topics/groups", "/items", "/reviews"].map(path => curator.get(path).body)
+    + [log_in("ann").get("/searches").body]
+}

@@ -450,7 +450,7 @@ fn sort_item(edit state: State, item: Text, facts: Facts, source: TermId, parts:
   }
 }
 
-data SplitJson is Json { into: NewParts }
+pub data SplitJson is Json { into: NewParts }
 data OutcomeJson is Json { terms: List<TermJson>, moved: Int, queued: Int }
 
 fn post(

@@ -1,0 +1,96 @@
+import server/scenarios { Reply, TestClient, kill, start }
+import ./scenes {
+  add_group, add_item, add_term, column, labels, member, planet_or_metal, snapshot, split_mercury,
+  titles, topics, with_languages,
+}
+
+fn preview(curator: TestClient, body: Str = planet_or_metal, term: Str = "Mercury") -> Reply {
+  curator.post("{topics}/{term}/split-preview", body)
+}
+
+test "a preview says what a split would do, and changes nothing" with scenarios {
+  with_languages(curator => {
+    before = snapshot(curator)
+    reply = preview(curator)
+    expect reply.status() == 200 and reply.int_at("moved") == 2 and reply.int_at("queued") == 2
+    expect labels(reply, "terms") == ["Planet", "Metal"]
+    for i, title in ["orbit", "metal"] {
+      expect reply.int_at("terms.{i}.moved") == 1
+      expect column(reply, "terms.{i}.sample", "title") == [title]
+      expect labels(reply, "terms.{i}.sample.0.tags") == ["Mercury"]
+    }
+
+    expect column(reply, "waiting", "item.title") == ["orbit metal", "other"]
+    expect column(reply, "waiting", "reason") == ["several_fit", "none_fit"]
+
+    expect curator.get("{topics}/Planet").text_at("error") == "unknown_term"
+    expect snapshot(curator) == before
+    kill()
+    start([])
+    expect snapshot(curator) == before
+    expect preview(member("bo", "contributor")).status() == 403
+  })
+}
+
+test "a preview gives the refusal that the split would" with scenarios {
+  with_languages(curator => {
+    add_group(curator, "side", ["Frontend", "Mercury"])
+    _ = curator.post("{topics}/React/split", `{"into":[{"label":"Web"},{"label":"Native"}]}`)
+    under_both = `{"label":"A","narrower":["JavaScript"]},{"label":"B","narrower":["JavaScript"]}`
+    cases: List<(Text, Text, Text)> = [
+      ("Mercury", planet_or_metal.replace("Metal", "Spring"), "name_taken"),
+      ("React", planet_or_metal, "term_was_split"),
+      ("Venus", planet_or_metal, "unknown_term"),
+      ("Java", planet_or_metal, "narrower_not_placed"),
+      ("Frontend", "\{\"into\":[{under_both}]}", "term_breaks_group"),
+      ("Mercury", `{"into":[{"label":"A"}]}`, "bad_request"),
+    ]
+
+    for (term, body, problem) in cases {
+      previewed = preview(curator, body, term)
+      refused = curator.post("{topics}/{term}/split", body)
+      expect previewed.text_at("error") == problem
+      expect previewed.status() == refused.status() and previewed.body == refused.body
+    }
+  })
+}
+
+test "a preview counts every item, and shows the ten oldest of each kind" with scenarios {
+  with_languages(curator => {
+    for i in reverse 0..11 {
+      for word in ["orbit", "other"] { _ = add_item(curator, "{word} {i}", ["topics:Mercury"]) }
+    }
+
+    reply = preview(curator)
+    expect column(reply, "terms", "moved") == ["12", "1"] and reply.int_at("queued") == 13
+
+    outcome = split_mercury(curator)
+    for field in ["moved", "queued"] { expect reply.int_at(field) == outcome.int_at(field) }
+    expect column(reply, "terms.0.sample", "title")
+      == titles(curator, "/items?all_of=topics:Planet&limit=10")
+    for field in ["item.title", "reason"] {
+      expect column(reply, "waiting", field)
+        == column(curator.get("/reviews?limit=10"), "results", field)
+    }
+  })
+}
+
+test "a preview shows an item that a group would hold back" with scenarios {
+  with_languages(curator => {
+    add_term(curator, "Amalgam", ["Mercury"])
+    add_group(curator, "kind", ["Mercury", "Backend"])
+    _ = add_item(curator, "orbit again", ["topics:Mercury", "topics:Amalgam"])
+    reply = preview(curator, planet_or_metal.replace(`"Metal"`, `"Metal","narrower":["Amalgam"]`))
+    expect column(reply, "waiting", "reason") == ["several_fit", "none_fit", "barred_by_group"]
+  })
+}
+
+test "a preview is never replayed, and leaves its idempotency key for the split" with scenarios {
+  with_languages(curator => {
+    retrying = curator.with_header("idempotency-key", "mercury")
+    expect preview(retrying).int_at("moved") == 2
+    _ = add_item(curator, "Heavy metal", ["topics:Mercury"])
+    expect preview(retrying).int_at("moved") == 3
+    expect split_mercury(retrying).int_at("moved") == 3
+  })
+}
