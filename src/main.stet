@@ -11,6 +11,7 @@ import server/members
 import server/saved_state
 import ./accounts
 import ./groups
+import ./history
 import ./items
 import ./merging
 import ./previews
@@ -35,6 +36,7 @@ fn add_routes(edit router: http.Router<Text>) {
   merging.add_routes(edit router)
   splitting.add_routes(edit router)
   previews.add_routes(edit router)
+  history.add_routes(edit router)
   reviews.add_routes(edit router)
   router.health("/healthz", () => true)
 }

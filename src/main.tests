@@ -92,6 +92,7 @@ test "each list has the same rows in pages of one as it has whole" with scenario
       topics,
       "/vocabularies",
       "/vocabularies/topics/groups",
+      "/vocabularies/topics/changes",
       "/reviews",
       "/searches",
       "/members",
@@ -205,6 +206,8 @@ fn set_up_team(name: Str) -> Customer {
       (reader, "POST PUT PATCH DELETE /vocabularies/*"),
       (reader, "POST PUT PATCH DELETE /items/*"),
       (reader, "/reviews"),
+      (contributor, "/vocabularies/:vocabulary/changes"),
+      (reader, "/vocabularies/:vocabulary/changes"),
       (member("{name}-newcomer", "no_access"), "/* except /join /login /logout /healthz"),
     ],
   }
@@ -231,5 +234,6 @@ test "another reader can't tell that Ann has a saved search" with scenarios {
 
 test "no sequence of requests breaks a rule" (seed: request_search.Seed) with scenarios {
   set_time_limit(5m)
-  request_search.run(with_server, seed, set_up_team)
+  never_saves = ["POST /vocabularies/:vocabulary/terms/:term*/split-preview"]
+  request_search.run(with_server, seed, set_up_team, except: never_saves)
 }

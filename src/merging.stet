@@ -5,6 +5,7 @@ import server/verbs { Verbs }
 import ./budgets
 import ./groups
 import ./hierarchy { Hierarchy, TermId }
+import ./history
 import ./matching
 import ./problems { refusal }
 import ./roles { Curator }
@@ -273,10 +274,12 @@ fn post(
   term: WithSlashes,
   body: MergeJson,
 ) -> Response {
-  database.write(request, curator.caller, (state, _) => {
+  database.write(request, curator.caller, (state, tx) => {
+    before = copy state
     source = terms.find(state, vocabulary, term.text)
     target = terms.find(state, vocabulary, body.into)
     merge(edit state, source, target)
+    history.record(edit state, edit tx, history.caller_name(tx), before, :merge, source, [target])
     http.json_of(200, terms.view(state, target))
   })
 }

@@ -1,11 +1,8 @@
 import json
-import server/scenarios { Reply, TestClient }
+import server/scenarios
 import ./scenes {
-  add_group, add_item, add_term, labels, member, save_search, titles, topics, with_topics,
-}
-
-fn merge_into(curator: TestClient, source: Str, target: Str) -> Reply {
-  curator.post("{topics}/{source}/merge", "\{\"into\":\"{target}\"}")
+  add_group, add_item, add_term, labels, member, merge_into, save_search, titles, topics,
+  with_topics,
 }
 
 test "a merge updates items, links and other people's saved searches" with scenarios {

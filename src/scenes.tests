@@ -30,6 +30,7 @@ pub fn member(name: Str, role: Str) -> TestClient {
 }
 
 pub const topics = "/vocabularies/topics/terms"
+pub const changes = "/vocabularies/topics/changes"
 
 pub fn add_term(curator: TestClient, label: Str, broader: [Text] = []) {
   body = json.object().put("label", label).put("broader", broader).finish()
@@ -77,6 +78,10 @@ pub fn save_search(reader: TestClient, query: Str) -> Text {
   reply = reader.post("/searches", "\{\"name\":\"Mine\",\"query\":{query}}")
   expect reply.status() == 201
   "/searches/{reply.text_at("id")}"
+}
+
+pub fn merge_into(curator: TestClient, source: Str, target: Str) -> Reply {
+  curator.post("{topics}/{source}/merge", "\{\"into\":\"{target}\"}")
 }
 
 // Splits Tomato into Cherry and Plum, by whether an item mentions those words.

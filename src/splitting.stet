@@ -8,6 +8,7 @@ import ./budgets
 import ./conditions { Condition, Facts, Test }
 import ./groups
 import ./hierarchy { Hierarchy, TermId }
+import ./history
 import ./items
 import ./matching
 import ./problems { refusal }
@@ -461,8 +462,10 @@ fn post(
   body: SplitJson,
 ) -> Response {
   database.write(request, curator.caller, (state, tx) => {
+    before = copy state
     source = terms.find(state, vocabulary, term.text)
     Outcome { parts, moved, queued } = split(edit state, edit tx, source, body.into)
+    history.record(edit state, edit tx, history.caller_name(tx), before, :split, source, parts)
     http.json_of(200, OutcomeJson { terms: parts.map(id => terms.view(state, id)), moved, queued })
   })
 }

@@ -123,6 +123,31 @@ pub SearchIndexes is store.Indexes<(Text, Text), SavedSearch> {
   }
 }
 
+pub type ChangeKind = merge | split
+
+// An entry in the history, with the labels that its terms had then.
+pub data Change {
+  vocabulary: Text,
+  kind: ChangeKind,
+  at: Moment,
+  by: Text,  // the curator's name
+  from: Name,
+  into: List<Name>,
+  items: Size,  // how many were tagged `from` itself
+}
+
+pub data ChangeIndexes {
+  vocabulary: store.Index<Text>,
+  items: store.Index<Text>,  // their total for each kind of change
+}
+
+pub ChangeIndexes is store.Indexes<Text, Change> {
+  fn add_keys(edit self, _id: Text, change: Change) {
+    @vocabulary.add(change.vocabulary)
+    @items.add_amount(change.kind.name, change.items)
+  }
+}
+
 pub type State {
   pub vocabularies: store.Table<Text, Vocabulary> = store.Table(max_rows: 1_000),  // by name
   pub terms: store.Table<TermId, Term, store.InMemory, TermIndexes> = store.Table(max_rows: 50_000),
@@ -138,6 +163,9 @@ pub type State {
   // by owner and then id
   pub searches: store.Table<(Text, Text), SavedSearch, store.InMemory, SearchIndexes> =
     store.Table(max_rows: 20_000),
+
+  // By id, and so oldest first. It has no `max_rows`, since history.stet forgets old ones instead.
+  pub changes: store.Table<Text, Change, store.InMemory, ChangeIndexes> = store.Table(),
 }
 
 pub State is store.Tables
@@ -255,13 +283,14 @@ pub State is saved_state.Stored {
   // Routes refuse a bad request themselves. These are for the day that one of them has a bug.
   fn rules(before: State, after: State, edit tx: Tx) {
     // A new table won't compile until it's listed here.
-    State { vocabularies, terms, hierarchy, groups, items, tags, searches } = after
+    State { vocabularies, terms, hierarchy, groups, items, tags, searches, changes } = after
 
     is_curator = tx.role >= Role.curator.level
     by_curator = vocabularies.all_changes(before.vocabularies, (_, _, _) => is_curator)
       and terms.all_changes(before.terms, (_, _, _) => is_curator)
       and groups.all_changes(before.groups, (_, _, _) => is_curator)
       and hierarchy.all_changed_links(before.hierarchy, (_, _, _) => is_curator)
+      and changes.all_changes(before.changes, (_, _, _) => is_curator)
     tx.guard_rule("only a curator changes a vocabulary", by_curator)
 
     is_contributor = tx.role >= Role.contributor.level

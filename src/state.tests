@@ -22,7 +22,20 @@ fn library() -> State {
   state.tags.insert(("soup", term("tagged")), Tag {})
   state.tags.insert(("soup", term("awaited")), Tag { doubt: Doubt { fitting: [] } })
   for owner in ["ann", "bo"] { state.searches.insert((owner, "1"), search_for("searched")) }
+  state.changes.insert("1", past_merge())
   state
+}
+
+fn past_merge() -> Change {
+  Change {
+    vocabulary: "v",
+    kind: :merge,
+    at: Moment.epoch(),
+    by: "cy",
+    from: "gone",
+    into: ["spare"],
+    items: 0,
+  }
 }
 
 fn search_for(name: Str) -> SavedSearch {
@@ -46,6 +59,8 @@ test "only a curator changes a vocabulary" {
   expect is_allowed(role, state => state.terms.remove(term("spare"))) == may
   expect is_allowed(role, state => state.groups.remove(("v", "group"))) == may
   expect is_allowed(role, state => state.hierarchy.unlink(term("low"), term("high"))) == may
+  expect is_allowed(role, state => state.changes.put("2", past_merge())) == may
+  expect is_allowed(role, state => state.changes.remove("1")) == may
 }
 
 test "only a contributor changes an item" {

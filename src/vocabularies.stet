@@ -3,6 +3,7 @@ import error
 import json { Json }
 import server/http { Created, Reply, Request, Response }
 import server/verbs { Verbs }
+import ./history
 import ./paging { PageJson, Paging }
 import ./problems { refusal }
 import ./roles { Curator, Reader }
@@ -43,6 +44,7 @@ fn delete(curator: Curator, request: Request, vocabulary: Str) -> Response {
 
     state.vocabularies.remove(vocabulary)
     _ = state.groups.remove_range(:under(vocabulary))
+    history.forget_vocabulary(edit state, vocabulary)
     http.empty(204)
   })
 }
