@@ -15,6 +15,7 @@ import ./searches { Wanted }
 import ./splitting { ConditionJson, FieldJson, NewPart, TestJson }
 import ./state { Name, Query, SavedSearch, State, Vocabulary }
 import ./terms
+import ./unsplitting
 
 type Edit =
   | add_term
@@ -162,10 +163,27 @@ fn Both.split(edit self, edit rng: Rng, edit tx: Tx, source: Int, edit is_allowe
     },
   })
 
+  before = copy @state
   moved = @model.split(source, parts)
   outcome = splitting.split(edit @state, edit tx, @term_ids[source], new)
   expect outcome.moved == moved and outcome.queued == @model.tags.count(tag => tag.1 == source)
   @term_ids.extend(outcome.parts)
+
+  var undone = copy @state
+  expect unsplitting.unsplit(edit undone, @term_ids[source], outcome.parts) succeeds
+  expect_restored(before, undone, outcome.parts)
+}
+
+// Every row is as it was, down to the order of its lists, except that `gone` now lead to a term.
+fn expect_restored(before: State, undone: State, gone: [TermId]) {
+  var rows = undone.terms.all().to_list()
+  for edit row in rows { row.1.merged_ids.retain(id => not gone.has(id)) }
+  expect rows == before.terms.all().to_list()
+  expect undone.hierarchy.all_changed_links(before.hierarchy, (_, _, _) => false)
+  expect undone.groups.all().to_list() == before.groups.all().to_list()
+  expect undone.items.all().to_list() == before.items.all().to_list()
+  expect undone.tags.all().to_list() == before.tags.all().to_list()
+  expect undone.searches.all().to_list() == before.searches.all().to_list()
 }
 
 // Makes a random edit of this kind in the model, and then in the State, which may refuse it. Sets

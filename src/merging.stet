@@ -85,11 +85,7 @@ pub fn merge(edit state: State, source: TermId, target: TermId) {
   terms.check_not_split(state, source)
   terms.check_not_split(state, target)
 
-  move_links(edit state, source, target)
-  move_tags(edit state, source, target)
-  move_memberships(edit state, source, target)
-  move_successions(edit state, source, target)
-  move_searches(edit state, source, target)
+  move_references(edit state, source, target)
   move_names(edit state, source, target)
   groups.check_above(state, [target])
   proof if before.hierarchy.is_acyclic() {
@@ -98,6 +94,17 @@ pub fn merge(edit state: State, source: TermId, target: TermId) {
     merge_gains_only_above(before, state, source, target)
     if before.obeys_groups() { groups.others_stay_obeyed(before, state, [target]) }
   }
+}
+
+// Whatever refers to `source` refers to `target` instead. The caller has to check the groups.
+pub fn move_references(edit state: State, source: TermId, target: TermId) {
+  require source != target
+
+  move_links(edit state, source, target)
+  move_tags(edit state, source, target)
+  move_memberships(edit state, source, target)
+  move_successions(edit state, source, target)
+  move_searches(edit state, source, target)
 }
 
 // A link between the two is dropped. If a third term lies between them, it would end up both above
