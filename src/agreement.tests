@@ -15,6 +15,7 @@ import ./searches { Wanted }
 import ./splitting { ConditionJson, FieldJson, NewPart, TestJson }
 import ./state { Name, Query, SavedSearch, State, Vocabulary }
 import ./terms
+import ./unmerging
 import ./unsplitting
 
 type Edit =
@@ -265,7 +266,12 @@ fn Both.make(edit self, kind: Edit, edit rng: Rng, edit tx: Tx, edit is_allowed:
     :merge => {
       is_allowed = a != b and not @model.is_split(a) and not @model.is_split(b)
       if is_allowed { @model.merge(a, b) }
+      before = copy @state
       merging.merge(edit @state, a_id, b_id)
+
+      var undone = copy @state
+      expect unmerging.unmerge(edit undone, unmerging.merger_for(before, a_id, b_id)) succeeds
+      expect_restored(before, undone, [])
     }
     :split => {
       in_use = @model.tags.map(tag => tag.1).filter(term => not @model.is_split(term))

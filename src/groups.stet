@@ -285,7 +285,7 @@ fn take_for_items(
   }
 }
 
-fn members(state: State, group: GroupKey) -> List<TermId> {
+pub fn members(state: State, group: GroupKey) -> List<TermId> {
   (state.groups.get(group) else panic("the key is of a stored group")).terms
 }
 

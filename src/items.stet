@@ -20,8 +20,8 @@ pub fn add_routes(edit router: http.Router<Text>) {
   router.write("DELETE /items/:id/tags/:term*", delete_tag)
 }
 
-// A merge or a split never adds to an item's tags, so neither has to check this.
-const max_tags = 100
+// A merge or a split never adds to an item's tags, so neither has to check this. An undo may.
+pub const max_tags = 100
 
 pub fn get(state: State, id: Str) -> Item { error.found(state.items.get(id)) }
 

@@ -123,6 +123,26 @@ pub SearchIndexes is store.Indexes<(Text, Text), SavedSearch> {
   }
 }
 
+// Where a list had a merge's source, if it did, and whether it had the target too.
+pub data Place { at: Size?, had_both: Bool }
+pub data Places { all_of: Place, any_of: Place, none_of: Place }
+
+// What it takes to undo a merge of `source` into `target`.
+pub data Merger {
+  source: TermId,
+  target: TermId,
+  term: Term,  // the source's row
+  target_synonyms: Synonyms,
+
+  // What had the source, and whether each had the target too.
+  broader: Map<TermId, Bool>,
+  narrower: Map<TermId, Bool>,
+  items: Map<Text, Bool>,
+  groups: Map<GroupKey, Place>,
+  predecessors: Map<TermId, Place>,
+  searches: Map<(Text, Text), Places>,
+}
+
 pub type ChangeKind = merge | split
 
 // An entry in the history, with the labels that its terms had then.
