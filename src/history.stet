@@ -1,13 +1,15 @@
-// The merges and splits that curators have made.
+// The merges and splits that curators have made, each with what it takes to undo it.
 import error
 import json { Json }
+import sha256
 import server/http { Request }
 import server/saved_state { Tx }
 import server/verbs { Verbs }
+import ./groups
 import ./hierarchy { TermId }
 import ./paging { PageJson, Paging }
 import ./roles { Curator }
-import ./state { database, Change, ChangeKind, State }
+import ./state { database, Change, ChangeKind, Fingerprint, Reversal, State, Trace }
 import ./terms
 
 pub fn add_routes(edit router: http.Router<Text>) {
@@ -22,18 +24,17 @@ pub fn caller_name(tx: Tx) -> Text {
   (tx.members.get(tx.user_id) else panic("no account is removed")).name
 }
 
-// Lists a merge or a split of `source`, which has just turned `before` into `state`.
-pub fn record(
-  edit state: State,
-  edit tx: Tx,
-  by: Str,
-  before: State,
-  kind: ChangeKind,
-  source: TermId,
-  into: [TermId],
-) {
+// Lists a merge or a split, which has just turned `before` into `state`.
+pub fn record(edit state: State, edit tx: Tx, by: Str, before: State, take reversal: Reversal) {
   claim identical(state, State { ..old state, changes: state.changes })
 
+  (kind, source, into): (ChangeKind, TermId, List<TermId>) = match reversal {
+    :merge(merger) => (:merge, merger.source, [merger.target])
+    :split(source, parts) => (:split, source, parts)
+  }
+
+  remaining = ([source] + into).filter(id => state.terms.has(id))
+  trace = Trace { reversal, terms: Map.of(remaining, id => (id, fingerprint(state, id))) }
   term = terms.get(before, source)
   change = Change {
     vocabulary: term.vocabulary,
@@ -43,10 +44,27 @@ pub fn record(
     from: term.label,
     into: into.map(id => terms.get(state, id).label),
     items: before.tags.count_by(it => it.term, source),
+    status: :in_force(trace),
   }
 
   state.changes.insert(tx.new_id(), change)
   forget_oldest(edit state)
+}
+
+// Stands for a term's label, synonyms, links and groups, in any order. It's a hash, so that each
+// small merge into a broad term doesn't save all of that one's narrower terms. Saved changes can
+// only be undone so long as this gives the same answers.
+pub fn fingerprint(state: State, id: TermId) -> Fingerprint {
+  term = terms.get(state, id)
+  lists: List<List<Text>> = [
+    [term.label],
+    term.synonyms,
+    state.hierarchy.broader(id).map(parent => parent.text),
+    state.hierarchy.narrower(id).map(child => child.text),
+    groups.with_member(state, id).map(key => key.1),
+  ]
+
+  sha256.sha256(json.encode(lists.map(list => list.sorted())))
 }
 
 fn forget_oldest(edit state: State) {
@@ -77,8 +95,9 @@ pub data ChangeJson {
 pub ChangeJson is Json { writes_null = true }
 
 pub fn view(id: Str, change: Change) -> ChangeJson {
-  Change { kind, at, by, from, into, items, .. } = change
-  ChangeJson { id, kind, at, by, from, into, items, undone_by: none }
+  Change { kind, at, by, from, into, items, status, .. } = change
+  undone_by: Text? = if status is :undone_by(name) { name } else { none }
+  ChangeJson { id, kind, at, by, from, into, items, undone_by }
 }
 
 fn list(_: Curator, request: Request, vocabulary: Str, paging: Paging) -> PageJson<ChangeJson> {

@@ -56,7 +56,17 @@ fn kept_of(made: [(ChangeKind, Size)]) -> List<Int> {
   var state = State {}
   for i, (kind, items) in made {
     vocabulary = "v{i % 2}"
-    change = Change { vocabulary, kind, at: Moment.epoch(), by: "cy", from: "a", into: [], items }
+    change = Change {
+      vocabulary,
+      kind,
+      at: Moment.epoch(),
+      by: "cy",
+      from: "a",
+      into: [],
+      items,
+      status: :undone_by("di"),
+    }
+
     state.changes.insert(i.zero_pad(4), change)
     forget_oldest(edit state)
   }

@@ -23,6 +23,7 @@ import ./searches
 import ./splitting
 import ./state { database }
 import ./terms
+import ./undoing
 import ./vocabularies
 
 fn add_routes(edit router: http.Router<Text>) {
@@ -37,6 +38,7 @@ fn add_routes(edit router: http.Router<Text>) {
   splitting.add_routes(edit router)
   previews.add_routes(edit router)
   history.add_routes(edit router)
+  undoing.add_routes(edit router)
   reviews.add_routes(edit router)
   router.health("/healthz", () => true)
 }

@@ -184,6 +184,9 @@ fn set_up_team(name: Str) -> Customer {
   _ = contributor.put("{items[0]}/tags/{name}:d", "")
   _ = contributor.delete("{items[0]}/tags/{name}:e")
   _ = curator.post("{terms}/d/merge", `{"into":"e"}`)
+  merge = curator.get("{vocabulary}/changes").text_at("results.0.id")
+  expect curator.post("{vocabulary}/changes/{merge}/undo", "").status() == 200
+  _ = curator.post("{terms}/d/merge", `{"into":"e"}`)
   for action in ["split-preview", "split"] {
     _ = curator.post("{terms}/b/{action}", `{"into":[{"label":"f"},{"label":"g"}]}`)
   }

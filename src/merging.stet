@@ -11,6 +11,7 @@ import ./problems { refusal }
 import ./roles { Curator }
 import ./state { database, GroupKey, Query, SavedSearch, State, Tag, Term }
 import ./terms { Reference }
+import ./unmerging
 
 part proofs/merging
 
@@ -286,7 +287,8 @@ fn post(
     source = terms.find(state, vocabulary, term.text)
     target = terms.find(state, vocabulary, body.into)
     merge(edit state, source, target)
-    history.record(edit state, edit tx, history.caller_name(tx), before, :merge, source, [target])
+    merger = unmerging.merger_for(before, source, target)
+    history.record(edit state, edit tx, history.caller_name(tx), before, :merge(merger))
     http.json_of(200, terms.view(state, target))
   })
 }

@@ -19,6 +19,8 @@ pub table Problem     | status: u16 | message: Literal {
   narrower_not_placed | 409         | "Each narrower term has to go beneath at least one of the new terms."
   not_narrower        | 409         | "That term isn't directly beneath the one being split."
   not_a_choice        | 409         | "The old term wasn't split into that one."
+  already_undone      | 409         | "That change has already been undone."
+  changed_since       | 409         | "One of its terms has changed since. Put that right first."
   in_use              | 409         | "Something still depends on it."
 }
 

@@ -465,7 +465,7 @@ fn post(
     before = copy state
     source = terms.find(state, vocabulary, term.text)
     Outcome { parts, moved, queued } = split(edit state, edit tx, source, body.into)
-    history.record(edit state, edit tx, history.caller_name(tx), before, :split, source, parts)
+    history.record(edit state, edit tx, history.caller_name(tx), before, :split(source, parts))
     http.json_of(200, OutcomeJson { terms: parts.map(id => terms.view(state, id)), moved, queued })
   })
 }

@@ -143,6 +143,15 @@ pub data Merger {
   searches: Map<(Text, Text), Places>,
 }
 
+// A split needs only its old term and its new ones, which have all that the old one gets back.
+pub type Reversal = merge(Merger) | split(TermId, List<TermId>)
+
+pub type Fingerprint = [u8; 32]
+
+// `terms` has the change's terms, as it left them.
+pub data Trace { reversal: Reversal, terms: Map<TermId, Fingerprint> }
+
+pub type ChangeStatus = in_force(Trace) | undone_by(Text)
 pub type ChangeKind = merge | split
 
 // An entry in the history, with the labels that its terms had then.
@@ -154,17 +163,22 @@ pub data Change {
   from: Name,
   into: List<Name>,
   items: Size,  // how many were tagged `from` itself
+  status: ChangeStatus,
 }
 
 pub data ChangeIndexes {
   vocabulary: store.Index<Text>,
   items: store.Index<Text>,  // their total for each kind of change
+  in_force_on: store.Index<TermId>,
 }
 
 pub ChangeIndexes is store.Indexes<Text, Change> {
   fn add_keys(edit self, _id: Text, change: Change) {
     @vocabulary.add(change.vocabulary)
     @items.add_amount(change.kind.name, change.items)
+    if change.status is :in_force(trace) {
+      for term, _ in trace.terms { @in_force_on.add(term) }
+    }
   }
 }
 
@@ -321,11 +335,18 @@ pub State is saved_state.Stored {
     by_owner = searches.all_changes(before.searches, ((owner, _), was, now) => match (was, now) {
       (some(earlier), some(later)) if earlier.query.terms().any(id => not terms.has(id)) =>
         after.follows_merges(earlier, later)
+
+      // Undoing a merge is the same, read backward.
+      (some(earlier), some(later)) if later.query.terms().any(id => not before.terms.has(id)) =>
+        before.follows_merges(later, earlier)
       (_, none) if tx.role >= Role.admin.level => true
       else => owner == tx.user_id
     })
 
-    tx.guard_rule("only its owner, a merge or an admin's deletion changes a saved search", by_owner)
+    tx.guard_rule(
+      "only its owner, a merge, an undo or an admin's deletion changes a saved search",
+      by_owner,
+    )
 
     only_leavers = searches.all_changes(before.searches, ((owner, _), _, now) => {
       now is not none or owner == tx.user_id or tx.members.get(owner)?.role == Role.no_access.level

@@ -35,6 +35,7 @@ fn past_merge() -> Change {
     from: "gone",
     into: ["spare"],
     items: 0,
+    status: :undone_by("di"),
   }
 }
 
@@ -125,6 +126,32 @@ test "a merge only swaps the term that went for the one that stayed" {
   }
 }
 
+test "an undo only gives a search back the term that returns" {
+  (plain, both) = (search_for("searched"), [term("searched"), term("back")])
+  allowed = [
+    search_for("back"),
+    SavedSearch { ..plain, query: Query { ..plain.query, none_of: both } },
+  ]
+  search = each(
+    allowed[0],
+    allowed[1],
+    search_for("spare"),
+    SavedSearch { ..allowed[0], name: "Yours" },
+    SavedSearch { ..plain, query: Query { ..plain.query, all_of: [term("back")] } },
+    SavedSearch { ..plain, query: Query { ..plain.query, none_of: [term("back"), term("low")] } },
+  )
+
+  // The term that returns has to be one that was merged into the search's own.
+  heir = each("searched", "spare")
+  var before = library()
+  _ = before.terms.update(term(heir), row => row.merged_ids.push(term("back")))
+  var after = library(), tx = saved_state.fake_tx("bo", Moment.epoch(), Role.curator.level)
+  after.terms.insert(term("back"), Term { vocabulary: "v", label: "back", synonyms: [] })
+  after.searches.put(("ann", "1"), search)
+  saved_state.run_rules(before, after, edit tx)
+  expect (tx.broken_rule is none) == (heir == "searched" and allowed.has(search))
+}
+
 test "a deletion isn't a merge" {
   expect not is_allowed(:curator, state => {
     state.terms.remove(term("searched"))
@@ -179,7 +206,7 @@ test "an item waits for review just when it has a split term" {
     state.tags.put(("soup", term("tagged")), tag)
   }) == waits
 
-  // Undoing a split would strand the items that wait.
+  // Putting the term back in use, and no more, would strand the items that wait.
   expect not is_allowed(:admin, state => {
     _ = state.terms.update(term("awaited"), row => row.successors.clear())
   })

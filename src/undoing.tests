@@ -1,0 +1,191 @@
+import server/scenarios { Reply, TestClient, kill, start }
+import ./scenes {
+  add_group, add_item, add_term, changes, column, item_count, labels, log_in, member, merge_into,
+  save_search, snapshot, split_mercury, titles, topics, with_languages,
+}
+
+// Returns the path that undoes the newest change.
+fn newest(curator: TestClient) -> Text {
+  "{changes}/{curator.get(changes).text_at("results.0.id")}/undo"
+}
+
+fn merged(curator: TestClient, source: Str = "Java", target: Str = "JavaScript") -> Text {
+  expect merge_into(curator, source, target).status() == 200
+  newest(curator)
+}
+
+fn split(curator: TestClient) -> Text {
+  expect split_mercury(curator).status() == 200
+  newest(curator)
+}
+
+fn expect_undone(curator: TestClient, path: Str) { expect curator.post(path, "").status() == 200 }
+
+fn expect_refusal(curator: TestClient, path: Str, problem: Str) -> Reply {
+  before = snapshot(curator) + [curator.get(changes).body]
+  refused = curator.post(path, "")
+  expect refused.status() == 409 and refused.text_at("error") == problem
+  expect snapshot(curator) + [curator.get(changes).body] == before
+  refused
+}
+
+fn expect_changed(curator: TestClient, path: Str, id: Str) {
+  expect expect_refusal(curator, path, "changed_since").text_at("details.term") == id
+}
+
+fn id_of(curator: TestClient, term: Str) -> Text { curator.get("{topics}/{term}").text_at("id") }
+
+fn item_path(curator: TestClient, title: Text) -> Text {
+  all = curator.get("/items")
+  at = column(all, "results", "title").find(title) else panic("the scene has that item")
+  "/items/{all.text_at("results.{at}.id")}"
+}
+
+fn tags_of(curator: TestClient, title: Text) -> List<Text> {
+  labels(curator.get(item_path(curator, title)), "tags")
+}
+
+fn anns_search() -> Text {
+  "/searches/{log_in("ann").get("/searches").text_at("results.0.id")}"
+}
+
+fn waiting(curator: TestClient) -> Int { curator.get("/reviews").int_at("results.size") }
+
+test "a merge is undone once, even after a restart" with scenarios {
+  with_languages(curator => {
+    (before, java) = (snapshot(curator), id_of(curator, "Java"))
+    merge = merged(curator)
+    expect titles(log_in("ann"), "{anns_search()}/items").is_empty()
+    listed = curator.get(changes).json_at("results.0")
+    expect member("bo", "contributor").post(merge, "").status() == 403
+
+    kill()
+    start([])
+    reply = curator.post(merge, "")
+    expect reply.status() == 200
+      and reply.body == listed.replace(`"undone_by":null`, `"undone_by":"cy"`)
+    expect id_of(curator, "Java") == java
+    expect curator.get("{topics}/Java").json_at("synonyms") == `["JDK"]`
+    expect curator.get("{topics}/JavaScript").json_at("synonyms") == `[]`
+    expect tags_of(curator, "c") == ["Java", "JavaScript"]
+    expect item_count(curator, "Backend") == 3 and item_count(curator, "Frontend") == 2
+    expect titles(log_in("ann"), "{anns_search()}/items") == ["a", "d"]
+    expect snapshot(curator) == before
+
+    _ = expect_refusal(curator, merge, "already_undone")
+    expect curator.get(changes).json_at("results") == "[{reply.body}]"
+  })
+}
+
+test "undoing a merge leaves later items and searches with the remaining term" with scenarios {
+  with_languages(curator => {
+    (ann, bob) = (log_in("ann"), member("bob", "reader"))
+    merge = merged(curator)
+    _ = add_item(curator, "e", ["topics:JDK"])
+    _ = curator.delete("{item_path(curator, "c")}/tags/topics:JavaScript")
+    expect ann.delete(anns_search()).status() == 204
+    search = save_search(bob, `{"all_of":["topics:Java"]}`)
+
+    expect_undone(curator, merge)
+    expect tags_of(curator, "a") == ["Java"] and tags_of(curator, "c").is_empty()
+    expect tags_of(curator, "e") == ["JavaScript"]
+    expect labels(bob.get(search), "query.all_of") == ["JavaScript"]
+    expect titles(bob, "{search}/items") == ["b", "e"]
+    expect ann.get("/searches").int_at("results.size") == 0
+  })
+}
+
+test "undoing a split gives the old term to all that has a new one" with scenarios {
+  with_languages(curator => {
+    bob = member("bob", "reader")
+    change = split(curator)
+    planet = id_of(curator, "Planet")
+    review = "{item_path(curator, "other")}/reviews/topics:Mercury"
+    expect curator.post(review, `{"terms":["topics:Metal"]}`).status() == 200
+    _ = add_item(curator, "probe", ["topics:Planet"])
+    search = save_search(bob, `{"all_of":["topics:Planet"]}`)
+
+    expect member("di", "curator").post(change, "").text_at("undone_by") == "di"
+    five: List<Text> = ["orbit", "metal", "orbit metal", "other", "probe"]
+    for title in five { expect tags_of(curator, title) == ["Mercury"] }
+    expect waiting(curator) == 0 and titles(bob, "{search}/items") == five
+    expect curator.get("{topics}/{planet}").text_at("label") == "Mercury"
+    expect curator.get("{topics}/Planet").text_at("error") == "unknown_term"
+
+    again = split_mercury(curator)
+    expect again.int_at("moved") == 2 and again.int_at("queued") == 3
+  })
+}
+
+test "a later merge has to be undone first, even if it's covered up" with scenarios {
+  with_languages(curator => {
+    (before, javascript) = (snapshot(curator), id_of(curator, "JavaScript"))
+    (first, second) = (merged(curator), merged(curator, "Mercury"))
+    expect_changed(curator, first, javascript)
+    _ = curator.patch("{topics}/JavaScript", `{"synonyms":["Java","JDK"]}`)
+    expect_changed(curator, first, javascript)
+
+    _ = curator.patch("{topics}/JavaScript", `{"synonyms":["Java","JDK","Mercury"]}`)
+    for change in [second, first] { expect_undone(curator, change) }
+    expect snapshot(curator) == before
+  })
+}
+
+test "an undo works once its term is put right, whatever happened to others" with scenarios {
+  with_languages(curator => {
+    merge = merged(curator)
+    _ = split(curator)
+    add_term(curator, "Vue", ["JavaScript"])
+    expect_changed(curator, merge, id_of(curator, "JavaScript"))
+    _ = curator.delete("{topics}/Vue")
+    expect_undone(curator, merge)
+
+    expect labels(curator.get("{topics}/Mercury"), "split_into") == ["Metal", "Planet"]
+    expect waiting(curator) == 2
+    listed = curator.get(changes)
+    expect listed.text_at("results.0.kind") == "split" and listed.int_at("results.0.items") == 4
+    expect listed.json_at("results.0.undone_by") == "null"
+  })
+}
+
+test "a split can't be undone while another term has the old one's name" with scenarios {
+  with_languages(curator => {
+    change = split(curator)
+    add_term(curator, "Mercury")
+    _ = expect_refusal(curator, change, "name_taken")
+    expect waiting(curator) == 2
+    expect curator.delete("{topics}/Mercury").status() == 204
+    expect_undone(curator, change)
+  })
+}
+
+test "a merge can't be undone while that would break a group" with scenarios {
+  with_languages(curator => {
+    _ = curator.delete("{item_path(curator, "c")}/tags/topics:Java")
+    add_group(curator, "language", ["Java", "JavaScript"])
+    merge = merged(curator)
+    react = "{item_path(curator, "a")}/tags/topics:React"
+    expect curator.put(react, "").status() == 200
+    _ = expect_refusal(curator, merge, "item_breaks_group")
+    expect id_of(curator, "Java") == id_of(curator, "JavaScript")
+
+    _ = curator.delete(react)
+    expect_undone(curator, merge)
+    expect labels(curator.get("/vocabularies/topics/groups"), "results.0.terms")
+      == ["Java", "JavaScript"]
+  })
+}
+
+test "a change is only found in its own vocabulary" with scenarios {
+  with_languages(curator => {
+    merge = merged(curator)
+    _ = curator.post("/vocabularies", `{"name":"spare"}`)
+    for path in [
+      merge.replace("topics", "spare"),
+      merge.replace("topics", "none"),
+      "{changes}/1/undo",
+    ] {
+      expect curator.post(path, "").status() == 404
+    }
+  })
+}
