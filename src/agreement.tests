@@ -4,9 +4,10 @@ import server/members { Member }
 import server/saved_state { Tx }
 import ./groups
 import ./hierarchy { TermId }
+import ./history
 import ./items
 import ./merging
-import ./model { Clue, Content, Library, Part, Wish }
+import ./model { Clue, Content, Library, Part, Past, Wish }
 import ./paging { Paging }
 import ./reviews
 import ./roles { Role }
@@ -15,8 +16,8 @@ import ./searches { Wanted }
 import ./splitting { ConditionJson, FieldJson, NewPart, TestJson }
 import ./state { Name, Query, SavedSearch, State, Vocabulary }
 import ./terms
+import ./undoing
 import ./unmerging
-import ./unsplitting
 
 type Edit =
   | add_term
@@ -34,6 +35,7 @@ type Edit =
   | merge
   | split
   | settle
+  | undo
 
 // `term_ids` and `item_ids` have the server's id for each of the model's numbers.
 data Both {
@@ -41,6 +43,7 @@ data Both {
   model: Library = Library {},
   term_ids: List<TermId> = [],
   item_ids: List<Text> = [],
+  history: List<Past> = [],  // the model's, oldest first
 }
 
 fn pick<T: Copy>(edit rng: Rng, choices: [T]) -> T { choices[rng.below(choices.size)] }
@@ -127,6 +130,10 @@ fn Both.add_item(edit self, edit rng: Rng, edit tx: Tx, tags: [Int]) {
   @item_ids.push(items.add(edit @state, edit tx, new))
 }
 
+fn Both.search_key(self, owner: Str, number: Int) -> (Text, Text) {
+  (owner, "{@model.cleared_searches + number}")
+}
+
 fn Both.save_search(edit self, edit rng: Rng, owner: Str) {
   search = random_wish(edit rng, each => @favored_term(edit each))
   query = searches.query_for(@state, Wanted {
@@ -135,7 +142,11 @@ fn Both.save_search(edit self, edit rng: Rng, owner: Str) {
     none_of: search.none_of.map(term => "v:{@reference(term)}"),
   })
 
-  @state.searches.insert((owner, "{@model.searches.size}"), SavedSearch { name: "Mine", query })
+  @state.searches.insert(@search_key(owner, @model.searches.size), SavedSearch {
+    name: "Mine",
+    query,
+  })
+
   @model.searches.push(search)
 }
 
@@ -164,19 +175,41 @@ fn Both.split(edit self, edit rng: Rng, edit tx: Tx, source: Int, edit is_allowe
     },
   })
 
-  before = copy @state
+  before = copy self
   moved = @model.split(source, parts)
   outcome = splitting.split(edit @state, edit tx, @term_ids[source], new)
   expect outcome.moved == moved and outcome.queued == @model.tags.count(tag => tag.1 == source)
   @term_ids.extend(outcome.parts)
-
-  var undone = copy @state
-  expect unsplitting.unsplit(edit undone, @term_ids[source], outcome.parts) succeeds
-  expect_restored(before, undone, outcome.parts)
+  history.record(edit @state, edit tx, "cy", before.state, :split(@term_ids[source], outcome.parts))
+  into = @model.terms().filter(term => term >= before.model.labels.size)
+  @history.push(Past { source, into, before: before.model, after: @model })
+  @expect_undo_restores(before.state, outcome.parts)
 }
 
-// Every row is as it was, down to the order of its lists, except that `gone` now lead to a term.
-fn expect_restored(before: State, undone: State, gone: [TermId]) {
+// Newer changes are likelier, since there has been less time for their terms to change.
+fn Both.undo(edit self, edit rng: Rng, edit is_allowed: Bool) {
+  if @history.is_empty() { return }
+  at = max(rng.below(@history.size), rng.below(@history.size))
+  past = @history[at]
+  changed = @model.changed_since(past, @history[at + 1..])
+  is_allowed = not past.is_undone and changed.is_empty()
+  if is_allowed { @model.undo(past) }
+  @history[at].is_undone = true
+
+  _ = undoing.undo(edit @state, "cy", "v", @state.changes.all().keys()[at]) catch refused {
+    expect (refused.code == "already_undone") == past.is_undone
+    expect (refused.code == "changed_since") == not (past.is_undone or changed.is_empty())
+    fail refused
+  }
+}
+
+// Undoing the newest change gives back every row, down to the order of its lists, except that the
+// ids in `gone` now lead to a term.
+fn Both.expect_undo_restores(self, before: State, gone: [TermId]) {
+  var undone = copy @state
+  [newest] = undone.changes.all().reversed().limit(1).keys() else panic("a change was just made")
+  expect undoing.undo(edit undone, "cy", "v", newest) succeeds
+
   var rows = undone.terms.all().to_list()
   for edit row in rows { row.1.merged_ids.retain(id => not gone.has(id)) }
   expect rows == before.terms.all().to_list()
@@ -260,19 +293,21 @@ fn Both.make(edit self, kind: Edit, edit rng: Rng, edit tx: Tx, edit is_allowed:
     :clear_searches => {
       role = pick(edit rng, Role.all)
       is_allowed = role is :no_access
+      @model.cleared_searches += @model.searches.size
       @model.searches.clear()
       saved_searches.clear(edit @state, Member { id: tx.user_id, name: "cy", role: role.level })
     }
     :merge => {
       is_allowed = a != b and not @model.is_split(a) and not @model.is_split(b)
+      before = copy self
       if is_allowed { @model.merge(a, b) }
-      before = copy @state
       merging.merge(edit @state, a_id, b_id)
-
-      var undone = copy @state
-      expect unmerging.unmerge(edit undone, unmerging.merger_for(before, a_id, b_id)) succeeds
-      expect_restored(before, undone, [])
+      merger = unmerging.merger_for(before.state, a_id, b_id)
+      history.record(edit @state, edit tx, "cy", before.state, :merge(merger))
+      @history.push(Past { source: a, into: [b], before: before.model, after: @model })
+      @expect_undo_restores(before.state, [])
     }
+    :undo => @undo(edit rng, edit is_allowed)
     :split => {
       in_use = @model.tags.map(tag => tag.1).filter(term => not @model.is_split(term))
       source = if rng.below(3) == 0 { a } else { rng.choice(in_use) else a }
@@ -320,6 +355,9 @@ fn Both.expect_agreement(self, owner: Str) {
   for (item, term) in @model.tags {
     expect @state.tags.get((@item_ids[item], @term_ids[term])) is some(tag)
       and (tag.doubt is not none) == @model.is_split(term)
+      and (tag.doubt?.fitting else []).all(
+        id => @looked_up(id.text) is some(heir) and @model.came_from(heir, term)
+      )
   }
 
   for term in @model.terms() {
@@ -327,6 +365,11 @@ fn Both.expect_agreement(self, owner: Str) {
     parents = @model.links.keys().filter(link => link.0 == term).map(link => @term_ids[link.1])
     expect Set.of(@state.hierarchy.broader(@term_ids[term])) == Set.of(parents)
     expect terms.get(@state, @term_ids[term]).label == @model.labels[term]
+    successors = @model.terms().filter(each => @model.came_from(each, term))
+    expect Set.of(@state.successors(@term_ids[term])) == @ids_of(successors)
+    for i, group in @model.groups {
+      expect groups.with_member(@state, @term_ids[term]).has(("v", "g{i}")) == group.has(term)
+    }
   }
 
   for name in all_names { expect @looked_up(name) == @model.named(name) }
@@ -338,12 +381,18 @@ fn Both.expect_agreement(self, owner: Str) {
 
   expect @state.searches.size() == @model.searches.size
   for i, search in @model.searches {
-    expect @found(@saved_query(owner, i)) == @model.found(search)
+    query = @saved_query(owner, i)
+    expect @found(query) == @model.found(search)
+    expect [query.all_of, query.any_of, query.none_of].map(ids => Set.of(ids))
+      == [search.all_of, search.any_of, search.none_of].map(named => @ids_of(named))
   }
 }
 
+fn Both.ids_of(self, numbers: [Int]) -> Set<TermId> { Set.of(numbers.map(term => @term_ids[term])) }
+
 fn Both.saved_query(self, owner: Str, number: Int) -> Query {
-  (@state.searches.get((owner, "{number}")) else panic("only clearing deletes a search")).query
+  (@state.searches.get(@search_key(owner, number))
+    else panic("only clearing deletes a search")).query
 }
 
 // What a reader relies on, said without the model's rules.
@@ -379,7 +428,8 @@ fn expect_no_harm(kind: Edit, owner: Str, before: Both, after: Both) {
   }
 }
 
-test "the server agrees with the model, and refuses just what breaks a rule" (seed: u64) {
+// Each of `favored` adds to the chance of that kind of edit.
+fn expect_agreement_from(seed: u64, favored: [Edit]) {
   var rng = random.new(seed)
   var both = Both {}
   var tx = saved_state.fake_tx("cy", Moment.epoch(), role: 3)
@@ -387,8 +437,9 @@ test "the server agrees with the model, and refuses just what breaks a rule" (se
   for label in all_names[..6] { both.add_term(edit tx, label, []) }
   for item in 0..6 { both.add_item(edit rng, edit tx, [item % 3]) }
 
-  for _ in 0..66 {
-    kinds = Edit.all[..] + [Edit.add_term, :add_item, :add_item, :tag, :tag, :split]
+  for _ in 0..70 {
+    kinds =
+      Edit.all[..] + [Edit.add_term, :add_item, :add_item, :tag, :tag, :split, :merge, :undo, :undo]
     kind = if both.model.terms().size < 3 { Edit.add_term } else { pick(edit rng, kinds) }
     var next = copy both, is_allowed = true, was_refused = false
     next.make(kind, edit rng, edit tx, edit is_allowed) catch _ { was_refused = true }
@@ -401,4 +452,13 @@ test "the server agrees with the model, and refuses just what breaks a rule" (se
     expect_no_harm(kind, tx.user_id, both, next)
     both = next
   }
+}
+
+test "the server agrees with the model, and refuses just what breaks a rule" (seed: u64) {
+  expect_agreement_from(seed, [:add_term, :add_item, :add_item, :tag, :tag, :split])
+}
+
+test "the server agrees with the model when changes pile up and are undone" (seed: u64) {
+  kinds = [Edit.merge, :merge, :split, :undo, :undo, :undo, :save_search, :tag]
+  expect_agreement_from(seed, kinds[..] + kinds[..] + kinds[..])
 }

@@ -13,6 +13,22 @@ pub data Library {
   removed_items: Set<Int> = Set(),
   tags: Set<(Int, Int)> = Set(),  // item, term
   searches: List<Wish<Int>> = [],
+  cleared_searches: Int = 0,  // how many came before those
+}
+
+// A merge or a split, with the whole library on either side of it.
+pub data Past {
+  source: Int,
+  into: List<Int>,
+  before: Library,
+  after: Library,
+  is_undone: Bool = false,
+}
+
+pub fn Past.is_merge(self) -> Bool { @into.size == 1 }
+
+pub fn Past.terms(self) -> List<Int> {
+  if @is_merge() { @into } else { [@source] + @into }
 }
 
 pub data Content { title: Text, description: Text, color: Text? }
@@ -156,6 +172,10 @@ pub fn Library.merge(edit self, source: Int, target: Int) {
   @links.swap_remove((target, target))
   @splits = Set.of(@splits.map(((a, b)) => (a, renamed(b, source, target))))
   @groups = @groups.map(group => Set.of(group.map(member => renamed(member, source, target))))
+  @replace_in_uses(source, target)
+}
+
+fn Library.replace_in_uses(edit self, source: Int, target: Int) {
   @tags = Set.of(@tags.map(((item, tag)) => (item, renamed(tag, source, target))))
   @searches = @searches.map(search => Wish {
     all_of: search.all_of.map(term => renamed(term, source, target)),
@@ -193,4 +213,91 @@ pub fn Library.split(edit self, source: Int, parts: [Part]) -> Int {
   }
 
   moved_count
+}
+
+fn Library.has_same_term(self, other: Library, term: Int) -> Bool {
+  not @removed.has(term)
+    and @labels[term] == other.labels[term]
+    and Set.of(@names.keys().filter(pair => pair.0 == term))
+      == Set.of(other.names.keys().filter(pair => pair.0 == term))
+    and Set.of(@links.keys().filter(link => link.0 == term or link.1 == term))
+      == Set.of(other.links.keys().filter(link => link.0 == term or link.1 == term))
+    and @groups.map(group => group.has(term)) == other.groups.map(group => group.has(term))
+}
+
+// The terms that stand in the way of undoing `past`.
+pub fn Library.changed_since(self, past: Past, later: [Past]) -> List<Int> {
+  past.terms().filter(term => {
+    not @has_same_term(past.after, term)
+      or later.any(each => not each.is_undone and (each.source == term or each.into.has(term)))
+  })
+}
+
+pub fn Library.undo(edit self, past: Past) {
+  if past.is_merge() {
+    @undo_merge(past.before, past.source, past.into[0])
+  } else {
+    @undo_split(past.before, past.source, past.into)
+  }
+}
+
+// `now`, with the pairs that are about these terms put back as they were.
+fn as_before<A: Key + Copy, B: Key + Copy>(
+  now: Set<(A, B)>,
+  was: Set<(A, B)>,
+  is_about: fn(A, B) -> Bool,
+) -> Set<(A, B)> {
+  Set.of(
+    now.keys().filter(((a, b)) => not is_about(a, b))
+      + was.keys().filter(((a, b)) => is_about(a, b))
+  )
+}
+
+// What an item's tags or a search's list become.
+fn unmerged(now: [Int], was: [Int], source: Int, target: Int) -> List<Int> {
+  if not (was.has(source) and now.has(target)) { return copy now }
+  now.filter(term => term != target or was.has(target)) + [source]
+}
+
+fn Library.tags_of(self, item: Int) -> List<Int> {
+  @tags.keys().filter(tag => tag.0 == item).map(tag => tag.1)
+}
+
+fn Library.undo_merge(edit self, before: Library, source: Int, target: Int) {
+  both = [source, target]
+  @removed.swap_remove(source)
+  @merges.swap_remove((source, target))
+  @names = as_before(@names, before.names, (term, _) => both.has(term))
+  @links = as_before(@links, before.links, (a, b) => both.has(a) or both.has(b))
+  @splits = as_before(@splits, before.splits, (a, b) => both.has(b) and not @removed.has(a))
+  for i, was in before.groups {
+    @groups[i].retain(member => not both.has(member))
+    @groups[i].extend(both.filter(member => was.has(member)))
+  }
+
+  @tags = Set.of(@items().flat_map(item => {
+    unmerged(@tags_of(item), before.tags_of(item), source, target).map(tag => (item, tag))
+  }))
+
+  if @cleared_searches != before.cleared_searches { return }
+  for i, was in before.searches {
+    now = @searches[i]
+    @searches[i] = Wish {
+      all_of: unmerged(now.all_of, was.all_of, source, target),
+      any_of: unmerged(now.any_of, was.any_of, source, target),
+      none_of: unmerged(now.none_of, was.none_of, source, target),
+    }
+  }
+}
+
+fn Library.undo_split(edit self, before: Library, source: Int, parts: [Int]) {
+  @links = as_before(@links, before.links, (_, b) => b == source)
+  @links.retain(link => not parts.has(link.1))
+  for part in parts {
+    @delete_term(part)
+    @merges.add((part, source))
+    @replace_in_uses(part, source)
+  }
+
+  @splits.retain(pair => pair.0 != source)
 }
