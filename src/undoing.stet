@@ -24,6 +24,7 @@ pub fn undo(edit state: State, by: Str, vocabulary: Str, id: Str) -> Change {
   check_unchanged(state, id, trace)
   match trace.reversal {
     :merge(merger) => unmerging.unmerge(edit state, merger)
+    // allow(slow-guard): a split has at most ten parts.
     :split(source, parts) => unsplitting.unsplit(edit state, source, parts)
   }
 

@@ -1,4 +1,6 @@
+import tasks
 import server/scenarios { Reply, TestClient, kill, start }
+import server/two_worlds
 import ./scenes {
   add_group, add_item, add_term, changes, column, item_count, labels, log_in, member, merge_into,
   save_search, snapshot, split_mercury, titles, topics, with_languages,
@@ -187,5 +189,146 @@ test "a change is only found in its own vocabulary" with scenarios {
     ] {
       expect curator.post(path, "").status() == 404
     }
+  })
+}
+
+test "each way in which a term differs blocks an undo until it's put right" with scenarios {
+  (edit_json, mend_json) = each(
+    (
+      `{"label":"JS","synonyms":["Java","JDK"]}`,
+      `{"label":"JavaScript","synonyms":["JDK","Java"]}`,
+    ),
+    (`{"synonyms":["Java","jdk"]}`, `{"synonyms":["JDK","Java"]}`),
+    (`{"broader":["Backend"]}`, `{"broader":["Frontend","Backend"]}`),
+  )
+
+  with_languages(curator => {
+    (before, javascript) = (snapshot(curator), id_of(curator, "JavaScript"))
+    merge = merged(curator)
+    expect curator.patch("{topics}/{javascript}", edit_json).status() == 200
+    expect_changed(curator, merge, javascript)
+    expect curator.patch("{topics}/{javascript}", mend_json).status() == 200
+
+    add_group(curator, "kind", ["JavaScript", "Mercury"])
+    expect_changed(curator, merge, javascript)
+    _ = curator.delete("/vocabularies/topics/groups/kind")
+
+    _ = curator.patch("{topics}/Spring", `{"label":"Boot"}`)
+    expect_undone(curator, merge)
+    _ = curator.patch("{topics}/Spring", `{"label":"Spring","synonyms":[]}`)
+    expect snapshot(curator) == before
+  })
+}
+
+test "changes unwind in turn, and each id goes back to the term that it came from" with scenarios {
+  with_languages(curator => {
+    mercury = id_of(curator, "Mercury")
+    merge = merged(curator, "Spring", "Mercury")
+    outer = split(curator)
+    (planet, metal) = (id_of(curator, "Planet"), id_of(curator, "Metal"))
+    _ = curator.post("{topics}/Planet/split", `{"into":[{"label":"Mercury"},{"label":"Rock"}]}`)
+    (inner, rock) = (newest(curator), id_of(curator, "Rock"))
+    away = merged(curator, "Metal", "React")
+
+    expect_changed(curator, merge, mercury)
+    expect_changed(curator, outer, planet)
+    expect_undone(curator, inner)
+    expect_changed(curator, outer, metal)
+    expect_undone(curator, away)
+    expect labels(curator.get("/reviews"), "results.0.choices") == ["Metal", "Planet"]
+
+    for change in [outer, merge] { expect_undone(curator, change) }
+    for id in [planet, metal, rock] { expect id_of(curator, id) == mercury }
+    expect tags_of(curator, "d") == ["Spring"] and tags_of(curator, "orbit") == ["Mercury"]
+  })
+}
+
+test "an undo brings back nothing that was deleted" with scenarios {
+  with_languages(curator => {
+    change = split(curator)
+    mercury = id_of(curator, "Mercury")
+    merge = merged(curator, "Planet", "React")
+    for title in ["orbit", "orbit metal", "other"] { _ = curator.delete(item_path(curator, title)) }
+    expect curator.delete("{topics}/Mercury").status() == 204
+
+    expect_undone(curator, merge)
+    expect titles(curator, "/items") == ["a", "b", "c", "d", "metal"]
+    expect item_count(curator, "Planet") == 0
+    expect_changed(curator, change, mercury)
+  })
+}
+
+test "a merge can't be undone while that would give an item over 100 tags" with scenarios {
+  with_languages(curator => {
+    merge = merged(curator)
+    paths = [item_path(curator, "a"), item_path(curator, "c")]
+    for i in 0..99 {
+      add_term(curator, "t{i}")
+      for path in paths {
+        expect curator.put("{path}/tags/topics:t{i}", "").status() == 200
+      }
+    }
+
+    refused = expect_refusal(curator, merge, "too_many_tags")
+    expect "/items/{refused.text_at("details.item")}" == paths[1]
+    _ = curator.delete("{paths[1]}/tags/topics:t0")
+    expect_undone(curator, merge)
+    for path in paths { expect curator.get(path).int_at("tags.size") == 100 }
+  })
+}
+
+test "no reply tells a curator whether a saved search was touched" with scenarios {
+  set_time_limit(5m)
+  two_worlds.run(
+    scene => with_languages(_ => scene()),
+    worlds => {
+      (bob, curator) = (member("bob", "reader"), log_in("cy"))
+      _ = worlds.secretly(
+        owner: bob,
+        outsiders: [curator],
+        () => bob.post("/searches", `{"name":"Job hunt","query":{"all_of":["topics:Java"]}}`),
+      )
+
+      _ = curator.post("{topics}/Mercury/split-preview", scenes.planet_or_metal)
+      expect_undone(curator, merged(curator))
+      _ = merged(curator)
+      expect_undone(curator, split(curator))
+      _ = curator.post("/vocabularies", `{"name":"spare"}`)
+      expect curator.delete("/vocabularies/spare").status() == 204
+    },
+  )
+}
+
+test "whatever fails, an undo is saved whole or not at all" with scenarios {
+  with_languages(curator => {
+    before = snapshot(curator)
+    merge = merged(curator)
+    during = snapshot(curator)
+    retrying = curator.with_header("idempotency-key", "undo")
+    reply = simulate(() => retrying.post(merge, ""))
+
+    is_undone = curator.get(changes).json_at("results.0.undone_by") != "null"
+    expect is_undone or reply.end is not :status(200)
+    expect snapshot(curator) == if is_undone { before } else { during }
+    expect_undone(retrying, merge)
+    expect snapshot(curator) == before
+  })
+}
+
+test "of two undos that race, one works, and no item keeps a term that goes" with scenarios {
+  with_languages(curator => {
+    change = split(curator)
+    planet = id_of(curator, "Planet")
+    (first, second, item) = simulate(
+      only: [],
+      () => tasks.all(
+        () => curator.post(change, "").status(),
+        () => curator.post(change, "").status(),
+        () => add_item(curator, "probe", [planet]),
+      ),
+    )
+
+    expect [first, second].sorted() == [200, 409]
+    expect labels(curator.get(item), "tags") == ["Mercury"]
   })
 }
