@@ -9,3 +9,7 @@ pub const restructuring = http.Options {
   memory: 1 << 30,
   max_body: 8 << 20,
 }
+
+// The most bytes that one change may save. An undo may remove every tag and rewrite every saved
+// search, and a merge saves what it takes to undo it too.
+pub const largest_change = 256 << 20

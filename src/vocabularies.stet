@@ -3,6 +3,7 @@ import error
 import json { Json }
 import server/http { Created, Reply, Request, Response }
 import server/verbs { Verbs }
+import ./budgets
 import ./history
 import ./paging { PageJson, Paging }
 import ./problems { refusal }
@@ -12,7 +13,9 @@ import ./state { database, Description, Slug, Vocabulary }
 pub fn add_routes(edit router: http.Router<Text>) {
   router.read("GET /vocabularies", list)
   router.write("POST /vocabularies", create)
-  router.write("DELETE /vocabularies/:vocabulary", delete)
+
+  // Its history goes with it, and that may be large.
+  router.with(budgets.restructuring, slow => slow.write("DELETE /vocabularies/:vocabulary", delete))
 }
 
 data VocabularyJson is Json { name: Slug, description: Description = "" }

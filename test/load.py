@@ -1,5 +1,5 @@
 #!/usr/bin/env python3
-"""Fills the built server, searches, splits and merges across every item, and kills it.
+"""Fills the built server, searches, splits, merges and undoes across every item, and kills it.
 
 The arguments are the number of items and of terms. slow/full.sh passes the largest allowed.
 """
@@ -14,27 +14,29 @@ from concurrent.futures import ThreadPoolExecutor
 
 ITEMS, TERMS = map(int, sys.argv[1:] or [2_000, 2_000])
 TOPICS = "/vocabularies/topics/terms"
+CHANGES = "/vocabularies/topics/changes"
+IS_FULL = (ITEMS, TERMS) == (100_000, 50_000)
 ADMIN = {"name": "root", "password": "a long password"}
 TITLES = ["An orbit", "A toxic metal", "The orbit of a metal", "A messenger"]
 DESCRIPTION = ("Some words, and ünusual ones. " * 70).encode()[:2_000].decode(errors="ignore")
 local, headers = threading.local(), {"content-type": "application/json"}
 
 
-def start():
-    env = dict(os.environ, ADMIN_NAME=ADMIN["name"], ADMIN_PASSWORD=ADMIN["password"])
+def start(**settings):
+    env = dict(os.environ, **settings, ADMIN_NAME=ADMIN["name"], ADMIN_PASSWORD=ADMIN["password"])
     with open("server.log", "a") as log:
         server = subprocess.Popen([env["PROGRAM"]], env=env, stdout=subprocess.PIPE, stderr=log)
     assert server.stdout.readline(), "the server didn't start"
     return server
 
 
-def call(method, path, body=None, headers=headers):
+def call(method, path, body=None, headers=headers, refusal=None):
     if not hasattr(local, "connection"):
         local.connection = http.client.HTTPConnection("127.0.0.1", int(os.environ["PORT"]))
     local.connection.request(method, path, body and json.dumps(body).encode(), headers)
     reply = local.connection.getresponse()
     text = reply.read()
-    assert reply.status < 300, (method, path, reply.status, text)
+    assert reply.status == refusal if refusal else reply.status < 300, (method, path, reply.status, text)
     return text and json.loads(text)
 
 
@@ -71,12 +73,32 @@ def add_item(i):
     call("POST", "/items", {"title": TITLES[i % 4], "description": DESCRIPTION, "tags": tags})
 
 
-def split():
+def split(action="split", refusal=None):
     """The most new terms that a split may have, and a full list of tests for each."""
     misses = [{"phrase": f"some words {i}"} for i in range(20)]
     words = ["orbit", "metal"] + [f"word{i}" for i in range(8)]
     into = [{"label": w, "when": {"all_of": [{"phrase": w}], "none_of": misses}} for w in words]
-    return call("POST", f"{TOPICS}/Mercury/split", {"into": into})
+    return call("POST", f"{TOPICS}/Mercury/{action}", {"into": into}, refusal=refusal)
+
+
+def merge(source, target):
+    call("POST", f"{TOPICS}/{source}/merge", {"into": target})
+
+
+def undo(refusal=None):
+    """Undoes the newest change."""
+    newest = call("GET", f"{CHANGES}?limit=1")["results"][0]
+    return call("POST", f"{CHANGES}/{newest['id']}/undo", refusal=refusal)
+
+
+def check_term_quota():
+    """Just after the merge, there's room for eleven more terms."""
+    for i in range(11):
+        add_term(f"filler {i}", [])
+    assert split("split-preview", 507) == split("split", 507)
+    undo(507)
+    for i in range(11):
+        call("DELETE", f"{TOPICS}/filler%20{i}")
 
 
 def move_split_term(parts):
@@ -103,6 +125,36 @@ def clear_searches():
     assert call("GET", "/searches", headers=theirs)["results"] == []
 
 
+def save_searches(member, names):
+    """The most that one member may save, each with the longest name and full lists."""
+    joined = call("POST", "/join", {"name": f"reader{member}", "password": "another long password"})
+    call("PUT", f"/members/{joined['id']}/role", {"role": "reader"})
+    theirs = {**headers, "authorization": "Bearer " + joined["token"]}
+    search = {"name": "🙂" * 100, "query": {"all_of": names, "any_of": names, "none_of": names}}
+    each(lambda _: call("POST", "/searches", search, theirs), range(200))
+
+
+def make_largest_changes():
+    """In an empty library, a split's terms get every tag, saved search and narrower term."""
+    for label in ["Mercury"] + [f"m{i}" for i in range(12)] + [f"s{i}" for i in range(10)]:
+        add_term(label, [])
+    parts = [part["id"] for part in split()["terms"]]
+    each(lambda _: call("POST", "/items", {"title": "Item", "tags": parts}), range(ITEMS))
+    others = [f"topics:s{i}" for i in range(10)]
+    for member in range(ITEMS // 1_000):
+        save_searches(member, parts + others)
+    timed("undo a split whose terms have every tag and search", undo)
+    assert total("/items?all_of=topics:Mercury") == ITEMS
+
+    each(lambda i: add_term(f"t{i}", ["Mercury"]), range(TERMS - 23))
+    timed("merge a term on every item and search, with every narrower term", merge, "Mercury", "m0")
+    timed("undo that", undo)
+    for i in range(12):
+        merge("Mercury", f"m{i}")
+    kept = timed("list the changes", call, "GET", CHANGES)["results"]
+    assert len(kept) == (10 if IS_FULL else 14), len(kept)
+
+
 def count_reviews():
     count, cursor = 0, ""
     while cursor is not None:
@@ -115,10 +167,16 @@ def total(path):
     return call("GET", path)["total"]
 
 
-server = start()
-try:
+def begin_library():
+    vars(local).clear()
+    headers.pop("authorization", None)
     headers["authorization"] = "Bearer " + call("POST", "/login", ADMIN)["token"]
     call("POST", "/vocabularies", {"name": "topics"})
+
+
+server = start()
+try:
+    begin_library()
     timed("add the terms", add_terms)
     timed("add the items", each, add_item, range(ITEMS))
     saved = call("POST", "/searches", {"name": "Mine", "query": {"all_of": ["topics:Mercury"]}})
@@ -131,7 +189,17 @@ try:
     timed("list terms", call, "GET", f"{TOPICS}?limit=200")
     timed("move a term", call, "PATCH", f"{TOPICS}/t1", {"broader": ["b2"]})
     timed("define a group", call, "PUT", "/vocabularies/topics/groups/kind", {"terms": ["Everything", "Other"]})
-    timed("merge a term on every item", call, "POST", f"{TOPICS}/Mercury/merge", {"into": "Planet"})
+    timed("merge a term on every item", merge, "Mercury", "Planet")
+    if IS_FULL:
+        check_term_quota()
+    assert timed("undo the merge", undo)["items"] == ITEMS
+    assert total("/items?all_of=topics:Planet") == 0
+    merge("Mercury", "Planet")
+    preview = timed("preview a split", split, "split-preview")
+    assert preview["moved"] == preview["queued"] == ITEMS // 2, preview
+    split()
+    timed("undo a split", undo)
+    assert count_reviews() == 0
     outcome = timed("split a term on every item", split)
     assert outcome["moved"] == outcome["queued"] == ITEMS // 2, outcome
     assert timed("page through the reviews", count_reviews) == ITEMS // 2
@@ -143,6 +211,12 @@ try:
     server = timed("start again", start)
     assert total(saved) == ITEMS
     assert total("/items?all_of=topics:orbit") == ITEMS // 4
+    server.terminate()
+    assert server.wait() == 0
+
+    server = start(DATA="second")
+    begin_library()
+    make_largest_changes()
     server.terminate()
     assert server.wait() == 0
 finally:
