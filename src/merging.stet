@@ -78,6 +78,7 @@ pub fn merge(edit state: State, source: TermId, target: TermId) {
 
   // An item's tag for the source becomes one for the target, and nothing else about it changes.
   claim if succeeds { tags_moved(before, state, source, target) }
+  claim if succeeds { searches_moved(before, state, source, target) }
   claim identical(state.items, before.items)
   claim if succeeds and (old state).is_consistent() { state.is_consistent() }
   claim if succeeds and (old state).is_valid() { state.obeys_groups() }
@@ -100,6 +101,28 @@ pub fn merge(edit state: State, source: TermId, target: TermId) {
 // Whatever refers to `source` refers to `target` instead. The caller has to check the groups.
 pub fn move_references(edit state: State, source: TermId, target: TermId) {
   require source != target
+  spec before = old state
+
+  claim if succeeds and not before.hierarchy.has_link(source, source) {
+    links_moved(before.hierarchy, state.hierarchy, source, target)
+  }
+
+  claim if before.hierarchy.is_acyclic() { state.hierarchy.is_acyclic() }
+  claim if succeeds {
+    tags_moved(before, state, source, target)
+      and memberships_moved(before, state, source, target)
+      and successions_moved(before, state, source, target)
+      and searches_moved(before, state, source, target)
+  }
+
+  claim every term: TermId { state.has_term(term) == before.has_term(term) }
+  claim every item: Text {
+    every term: TermId {
+      if state.is_queued(item, term) != before.is_queued(item, term) {
+        (term == source or term == target) and not state.is_queued(item, term)
+      }
+    }
+  }
 
   move_links(edit state, source, target)
   move_tags(edit state, source, target)

@@ -94,6 +94,10 @@ pub fn split(edit state: State, edit tx: Tx, source: TermId, new: NewParts) -> O
   // The new terms are in the request's order, as the conditions are.
   claim if succeeds { have_labels(state, result.parts, new) }
 
+  claim if succeeds {
+    every id in result.parts { not was.has_term(id) }
+  }
+
   // Each new term is on just the items that belong to it.
   claim if is_done {
     conditions_for(was, new) returns conditions

@@ -248,6 +248,8 @@ pub fn State.searches_for(self, id: TermId) -> List<(Text, Text)> {
     result.has(key) == (@searches.row(key) is some(search) and search.query.names(id))
   }
 
+  claim result.all_distinct(key => key)
+
   @searches.all_with_key(it => it.term, id).keys()
 }
 

@@ -1,12 +1,16 @@
 // Undoing a merge or a split from the history. It's a single change, so nobody sees half of one.
 import error
 import server/http { Request, Response }
+import server/saved_state { Tx }
 import server/verbs { Verbs }
 import ./budgets
+import ./hierarchy { TermId }
 import ./history
+import ./merging
 import ./problems { refusal }
 import ./roles { Curator }
-import ./state { database, Change, State, Trace }
+import ./splitting { NewParts }
+import ./state { database, Change, Query, Reversal, State, Trace }
 import ./unmerging
 import ./unsplitting
 
@@ -16,15 +20,59 @@ pub fn add_routes(edit router: http.Router<Text>) {
   })
 }
 
+spec fn terms_of(reversal: Reversal) -> [TermId] {
+  match reversal {
+    :merge(merger) => [merger.source, merger.target]
+    :split(source, parts) => [source] + parts
+  }
+}
+
+spec fn agree_on(was: Query, now: Query, term: TermId) -> Bool {
+  now.all_of.has(term) == was.all_of.has(term)
+    and now.any_of.has(term) == was.any_of.has(term)
+    and now.none_of.has(term) == was.none_of.has(term)
+}
+
+// The same searches are there, and no tag or search has gained or lost a term that isn't `excused`.
+spec fn has_same_uses(before: State, after: State, excused: [TermId]) -> Bool {
+  (every item: Text {
+    every term: TermId {
+      excused.has(term) or after.has_tag(item, term) == before.has_tag(item, term)
+    }
+  })
+    and every key: (Text, Text) {
+      if before.searches.row(key) is some(was) {
+        after.searches.row(key) is some(now)
+          and now.name == was.name
+          and every term: TermId { excused.has(term) or agree_on(was.query, now.query, term) }
+      } else {
+        after.searches.row(key) is none
+      }
+    }
+}
+
 // Returns the change, marked as undone `by` this curator.
 pub fn undo(edit state: State, by: Str, vocabulary: Str, id: Str) -> Change {
+  spec before = old state
+
+  // Only a change that's in force is undone, and it touches no tag or search except as to its
+  // terms.
+  claim if succeeds {
+    before.changes.row(id) is some(change)
+      and change.status is :in_force(trace)
+      and has_same_uses(before, state, terms_of(trace.reversal))
+  }
+
+  claim identical(state.items, before.items)
+  claim if succeeds and (old state).is_consistent() { state.is_consistent() }
+  claim if succeeds and (old state).is_valid() { state.obeys_groups() }
+
   change = error.found(state.changes.get(id))
   if change.vocabulary != vocabulary { fail error.not_found() }
   :in_force(trace) = change.status else fail refusal(:already_undone)
   check_unchanged(state, id, trace)
   match trace.reversal {
     :merge(merger) => unmerging.unmerge(edit state, merger)
-    // allow(slow-guard): a split has at most ten parts.
     :split(source, parts) => unsplitting.unsplit(edit state, source, parts)
   }
 
@@ -41,6 +89,23 @@ fn check_unchanged(state: State, id: Str, trace: Trace) {
       fail refusal(:changed_since, [("term", term.text)])
     }
   }
+}
+
+// Reversing a merge straight away gives back every tag and saved search. Only the claim is used.
+pub fn merge_and_back(edit state: State, source: TermId, target: TermId) {
+  claim if succeeds { has_same_uses(old state, state, []) }
+
+  merger = unmerging.merger_for(state, source, target)
+  merging.merge(edit state, source, target)
+  unmerging.unmerge(edit state, merger)
+}
+
+// So does reversing a split.
+pub fn split_and_back(edit state: State, edit tx: Tx, source: TermId, new: NewParts) {
+  claim if succeeds and (old state).is_consistent() { has_same_uses(old state, state, []) }
+
+  outcome = splitting.split(edit state, edit tx, source, new)
+  unsplitting.unsplit(edit state, source, outcome.parts)
 }
 
 fn post(curator: Curator, request: Request, vocabulary: Str, id: Str) -> Response {

@@ -50,7 +50,7 @@ pub proof fn others_stay_obeyed(before: State, after: State, changed: [TermId]) 
         if after.has_member(group, a)
             and after.has_member(group, b)
             and before.has_successor(a, b) {
-          after.has_successor(a, b)
+          after.has_successor(a, b) or is_affected(after, changed, group)
         }
       }
     }
@@ -72,4 +72,73 @@ pub proof fn others_stay_obeyed(before: State, after: State, changed: [TermId]) 
       prove before.obeys_group(item, group)
     }
   }
+}
+
+// Each link, tag or membership that's new is of one of the `changed` terms, and no other two terms
+// have stopped being akin.
+pub spec fn adds_only_to(before: State, after: State, changed: [TermId]) -> Bool {
+  (every low: TermId {
+    every high: TermId {
+      if after.hierarchy.has_link(low, high) {
+        before.hierarchy.has_link(low, high) or changed.has(low) or changed.has(high)
+      }
+    }
+  })
+    and (every item: Text {
+      every term: TermId {
+        if after.has_tag(item, term) { before.has_tag(item, term) or changed.has(term) }
+      }
+    })
+    and (every group: GroupKey {
+      every term: TermId {
+        if after.has_member(group, term) { before.has_member(group, term) or changed.has(term) }
+      }
+    })
+    and every a: TermId {
+      every b: TermId {
+        if before.has_successor(a, b) and after.has_term(a) and after.has_term(b) {
+          after.has_successor(a, b) or changed.has(a) or changed.has(b)
+        }
+      }
+    }
+}
+
+pub proof fn checked_groups_suffice(before: State, after: State, changed: [TermId]) {
+  require before.obeys_groups(), after.members_exist(), adds_only_to(before, after, changed)
+  require every group: GroupKey {
+    if is_affected(after, changed, group) { is_obeyed(after, group) }
+  }
+
+  claim after.obeys_groups()
+
+  hierarchy.under_follows_links(before.hierarchy)
+  hierarchy.under_follows_links(after.hierarchy)
+
+  // A path that's new passes through a changed term.
+  prove every tag: TermId {
+    every term: TermId {
+      if after.hierarchy.is_under(tag, term) {
+        (not changed.has(tag) and before.hierarchy.is_under(tag, term))
+          or is_above_any(after, changed, term)
+      }
+    }
+  } by {
+    hierarchy.holds_above(
+      after.hierarchy,
+      tag,
+      term,
+      each => (not changed.has(tag) and before.hierarchy.is_under(tag, each))
+        or is_above_any(after, changed, each),
+    )
+  }
+
+  prove every group: GroupKey {
+    every term: TermId {
+      if after.has_member(group, term) and changed.has(term) { is_affected(after, changed, group) }
+    }
+  } by {
+    prove reaches(after, changed, group, term)
+  }
+
+  others_stay_obeyed(before, after, changed)
 }

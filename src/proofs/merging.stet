@@ -5,7 +5,12 @@ spec fn heir(term: TermId, source: TermId, target: TermId) -> TermId {
   if term == source { target } else { term }
 }
 
-spec fn links_moved(before: Hierarchy, after: Hierarchy, source: TermId, target: TermId) -> Bool {
+pub spec fn links_moved(
+  before: Hierarchy,
+  after: Hierarchy,
+  source: TermId,
+  target: TermId,
+) -> Bool {
   every low: TermId {
     every high: TermId {
       after.has_link(low, high)
@@ -18,7 +23,7 @@ spec fn links_moved(before: Hierarchy, after: Hierarchy, source: TermId, target:
   }
 }
 
-spec fn tags_moved(before: State, after: State, source: TermId, target: TermId) -> Bool {
+pub spec fn tags_moved(before: State, after: State, source: TermId, target: TermId) -> Bool {
   every item: Text {
     every term: TermId {
       after.has_tag(item, term)
@@ -28,7 +33,7 @@ spec fn tags_moved(before: State, after: State, source: TermId, target: TermId) 
   }
 }
 
-spec fn memberships_moved(before: State, after: State, source: TermId, target: TermId) -> Bool {
+pub spec fn memberships_moved(before: State, after: State, source: TermId, target: TermId) -> Bool {
   every group: GroupKey {
     every term: TermId {
       after.has_member(group, term)
@@ -39,7 +44,7 @@ spec fn memberships_moved(before: State, after: State, source: TermId, target: T
   }
 }
 
-spec fn successions_moved(before: State, after: State, source: TermId, target: TermId) -> Bool {
+pub spec fn successions_moved(before: State, after: State, source: TermId, target: TermId) -> Bool {
   (every earlier: TermId { after.was_split(earlier) == before.was_split(earlier) })
     and every earlier: TermId {
       every term: TermId {
@@ -73,7 +78,7 @@ spec fn search_moved(was: SavedSearch?, now: SavedSearch?, source: TermId, targe
   }
 }
 
-spec fn searches_moved(before: State, after: State, source: TermId, target: TermId) -> Bool {
+pub spec fn searches_moved(before: State, after: State, source: TermId, target: TermId) -> Bool {
   every key: (Text, Text) {
     search_moved(before.searches.row(key), after.searches.row(key), source, target)
   }
