@@ -132,13 +132,5 @@ pub proof fn checked_groups_suffice(before: State, after: State, changed: [TermI
     )
   }
 
-  prove every group: GroupKey {
-    every term: TermId {
-      if after.has_member(group, term) and changed.has(term) { is_affected(after, changed, group) }
-    }
-  } by {
-    prove reaches(after, changed, group, term)
-  }
-
   others_stay_obeyed(before, after, changed)
 }
