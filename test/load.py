@@ -155,6 +155,19 @@ def make_largest_changes():
     assert len(kept) == (10 if IS_FULL else 14), len(kept)
 
 
+def overflow_history():
+    """A thousand changes push out all that came before them, even if they're undone."""
+    earlier = call("GET", CHANGES)["results"][0]["id"]
+    add_term("a", [])
+    add_term("b", [])
+    for _ in range(999):
+        merge("a", "b")
+        undo()
+    call("POST", f"{CHANGES}/{earlier}/undo")
+    merge("a", "b")
+    call("POST", f"{CHANGES}/{earlier}/undo", refusal=404)
+
+
 def count_reviews():
     count, cursor = 0, ""
     while cursor is not None:
@@ -217,6 +230,7 @@ try:
     server = start(DATA="second")
     begin_library()
     make_largest_changes()
+    timed("overflow the history", overflow_history)
     server.terminate()
     assert server.wait() == 0
 finally:
