@@ -72,6 +72,7 @@ pub fn undo(edit state: State, by: Str, vocabulary: Str, id: Str) -> Change {
   :in_force(trace) = change.status else fail refusal(:already_undone)
   check_unchanged(state, id, trace)
   match trace.reversal {
+    // allow(slow-guard): checking that the term is gone takes one lookup.
     :merge(merger) => unmerging.unmerge(edit state, merger)
     :split(source, parts) => unsplitting.unsplit(edit state, source, parts)
   }

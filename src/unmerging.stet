@@ -151,6 +151,8 @@ pub fn unmerge(edit state: State, merger: Merger) {
   claim if succeeds and (old state).is_valid() { state.obeys_groups() }
 
   terms.check_not_split(state, merger.target)
+
+  // allow(slow-guard): checking that the term is gone takes one lookup.
   restore_names(edit state, merger)
   restore_links(edit state, merger)
   restore_tags(edit state, merger)
