@@ -1,7 +1,8 @@
 # Notes
 
 ## Open questions
-- **Should undoing a merge give the returning term to reviews that were settled meanwhile?** If Planet is merged into Astronomy, and one of Mercury's reviews is then settled as Astronomy, the item keeps Astronomy when the merge is undone, as the ticket says of "all other items". But Astronomy is then no longer one of Mercury's choices, so a search for Mercury stops finding that item.
+- **Should the history be limited by the links and searches that merges rewrote, too?** The ticket limits it only by changes and items, so nothing else makes it forget. 1,000 merges of terms with 50,000 narrower terms and 20,000 saved searches would take about 9 GB, and a server that runs out of memory refuses every write that adds data, even a merge. A limit on searches would show that some were touched.
+- **Should undoing a merge take back the reviews that were settled meanwhile?** If Planet is merged into Astronomy, and one of Mercury's reviews is then settled as Astronomy, the item keeps Astronomy when the merge is undone, as the ticket says of "all other items". But Astronomy is then no longer one of Mercury's choices, so a search for Mercury stops finding that item.
 
 ## Rules that must always hold
 1. No term is ever its own ancestor.
@@ -55,7 +56,7 @@
 - An undo is refused while one of its terms is gone, has taken part in a later merge or split that isn't undone, or has a different label, synonyms, broader terms, narrower terms or groups than the change left it. Order doesn't matter, but a name's case does. Groups are compared by name, and links by id, so merging away a term's parent changes that term too.
 - Undoing a merge gives both terms back their names, ids, links, groups and places among split terms' choices. An item or a saved search's list that had the returning term, and has the remaining one now, gets it back, and keeps the remaining one only if it had both. All others keep the remaining term.
 - Undoing a split puts the old term back in use, with its narrower terms, and its reviews leave the queue. Whatever has one of the new terms gets the old one instead, so a search for "Planet but not Metal" then finds nothing. The new terms' names are freed, and their ids lead to the old term.
-- An undo that would break a group, take a name that's in use, give an item over 100 tags or pass a quota gets the usual refusal.
+- An undo that would break a group, take a name that's in use, give an item over 100 tags or pass a quota gets the usual refusal. Its `too_many_tags` names the item.
 - The library keeps its newest 1,000 changes, across all vocabularies, and forgets the oldest sooner only while the kept merges' `items` total over 1,000,000. Changes that were undone count toward both. Deleting a vocabulary deletes its history.
 - A preview shows each item as it is now, with its old tag.
 
