@@ -1,6 +1,8 @@
+import codec
 import time
 import server/scenarios { kill, start }
 import ./scenes { changes, column, member, merge_into, split_mercury, topics, with_languages }
+import ./state { Group }
 
 test "the history lists merges and splits, newest first, as they were then" with scenarios {
   with_languages(curator => {
@@ -99,4 +101,16 @@ test "the oldest changes go sooner only while the merges' items total over a mil
 
   made.push((:merge, 1))
   expect kept_of(made) == positions(4, 14)
+}
+
+// If this changed, no change that an earlier release saved could be undone.
+test "a term's fingerprint is the same in every release" {
+  var state = State {}
+  java = TermId { text: "java" }
+  terms.save_new(edit state, java, "v", "Java", ["JVM", "JDK"])
+  expect state.hierarchy.link(java, TermId { text: "backend" })
+  expect state.hierarchy.link(TermId { text: "spring" }, java)
+  state.groups.insert(("v", "kind"), Group { terms: [java] })
+  expect codec.hex(fingerprint(state, java))
+    == "0847acfee092d38f10fbd86a7d8e9f2a9085788a43df6f5130a2f1e0ea1c8475"
 }
