@@ -1,8 +1,7 @@
 # Notes
 
 ## Open questions
-- **Should the history be limited by the links and searches that merges rewrote, too?** The ticket limits it only by changes and items, so nothing else makes it forget. 1,000 merges of terms with 50,000 narrower terms and 20,000 saved searches would take about 9 GB, and a server that runs out of memory refuses every write that adds data, even a merge. A limit on searches would show that some were touched.
-- **Should undoing a merge take back the reviews that were settled meanwhile?** If Planet is merged into Astronomy, and one of Mercury's reviews is then settled as Astronomy, the item keeps Astronomy when the merge is undone, as the ticket says of "all other items". But Astronomy is then no longer one of Mercury's choices, so a search for Mercury stops finding that item.
+- **Should settling many at once skip the items that a group bars?** The ticket doesn't mention groups, but rule 4 outranks it. Like any other edit that would break a group, the whole request is refused, and the reply names one such item. So those items have to be settled one at a time first, unless a `reason` leaves them out. Leaving them to wait would settle the rest in one request.
 
 ## Rules that must always hold
 1. No term is ever its own ancestor.
@@ -20,6 +19,9 @@
 13. A preview changes nothing, and says just what the split would do at that moment.
 14. No reply from a preview, the history or an undo shows whether any saved search was touched.
 15. The history never blocks a merge, a split or a deletion.
+16. Settling many at once changes no other tag, no other review and no saved search.
+17. A search for the split term finds the same items just after settling many at once as just before.
+18. `settled` and `waiting` add up to the number that waited under the term.
 
 ## Other rules
 **Terms**
@@ -51,13 +53,18 @@
 - A field test matches the whole value, in any case.
 - Items are sorted once. Editing one that waits doesn't sort it again, and removing its old tag takes it off the queue.
 
+**Settling many at once**
+- A curator may give one of a split term's choices to all the items that wait under it, or to those that wait for one reason. It's a single write, which the history doesn't list, and the split can still be undone. Having none to settle is no error.
+- A bad body, including a null `reason`, or an unknown term is refused first. Next come `not_split` and `not_a_choice`, even if nothing waits. Last is `item_breaks_group`, if a group bars any of the items from the chosen term, and then none is settled.
+
 **History and undo**
 - Any curator may undo any change. A change's terms are the term that remained, or the split term and its new terms.
 - An undo is refused while one of its terms is gone, has taken part in a later merge or split that isn't undone, or has a different label, synonyms, broader terms, narrower terms or groups than the change left it. Order doesn't matter, but a name's case does. Groups are compared by name, and links by id, so merging away a term's parent changes that term too.
 - Undoing a merge gives both terms back their names, ids, links, groups and places among split terms' choices. An item or a saved search's list that had the returning term, and has the remaining one now, gets it back, and keeps the remaining one only if it had both. All others keep the remaining term.
+- So an item that was settled as a merge's remaining term keeps it when the merge is undone, even if a search for the split term then stops finding it. If it also had the returning term before the merge, the line above applies, as though it hadn't been settled.
 - Undoing a split puts the old term back in use, with its narrower terms, and its reviews leave the queue. Whatever has one of the new terms gets the old one instead, so a search for "Planet but not Metal" then finds nothing. The new terms' names are freed, and their ids lead to the old term.
 - An undo that would break a group, take a name that's in use, give an item over 100 tags or pass a quota gets the usual refusal. Its `too_many_tags` names the item.
-- The library keeps its newest 1,000 changes, across all vocabularies, and forgets the oldest sooner only while the kept merges' `items` total over 1,000,000. Changes that were undone count toward both. Deleting a vocabulary deletes its history.
+- The library keeps its newest 1,000 changes, across all vocabularies, and forgets the oldest sooner only while the kept merges' `items` total over 1,000,000. Changes that were undone count toward both. Nothing else limits it, however many links and saved searches its merges rewrote. Deleting a vocabulary deletes its history.
 - A preview shows each item as it is now, with its old tag.
 
 **Saved searches**
@@ -73,6 +80,6 @@
 - The library holds 100,000 items, 1,000,000 tags, 50,000 terms, 200,000 links between terms, 1,000 vocabularies, 1,000 groups and 20,000 saved searches. A write past one of those gets 507.
 - An item has at most 100 tags and 20 fields, a term 1,000 synonyms, and a member 200 saved searches.
 - A request may give a term 100 broader terms, a group 1,000 terms, and each list of a search or a condition 20 entries.
-- A request's body has at most 256 KB, or 8 MB to create, edit, merge or split a term, to preview a split or to define a group. A search whose names don't fit in a URL has to use ids, and so does a path to a term named "." or "..".
+- A request's body has at most 256 KB, or 8 MB to create, edit, merge or split a term, to preview a split, to settle many at once or to define a group. A search whose names don't fit in a URL has to use ids, and so does a path to a term named "." or "..".
 - A label, a synonym, a phrase or a field's value has at most 100 characters. A title has at most 500 bytes, and a description 2,000.
 - A curator's edit has no limit on its time but its request's budget, and other writes wait for it.
