@@ -18,6 +18,7 @@ pub table Problem     | status: u16 | message: Literal {
   split_left_behind   | 409         | "Each term that it was split into has to go beneath the new broader term first."
   narrower_not_placed | 409         | "Each narrower term has to go beneath at least one of the new terms."
   not_narrower        | 409         | "That term isn't directly beneath the one being split."
+  not_split           | 409         | "That term hasn't been split."
   not_a_choice        | 409         | "The old term wasn't split into that one."
   already_undone      | 409         | "That change has already been undone."
   changed_since       | 409         | "One of its terms has changed since. Put that right first."

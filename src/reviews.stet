@@ -4,17 +4,23 @@ import error
 import json { Json }
 import server/http { Request, Response, WithSlashes }
 import server/verbs { Verbs }
+import ./budgets
+import ./groups
 import ./hierarchy { TermId }
 import ./items { ItemJson }
+import ./matching
 import ./paging { PageJson, Paging }
 import ./problems { refusal }
-import ./roles { Contributor }
-import ./state { database, Doubt, State }
+import ./roles { Contributor, Curator }
+import ./state { database, Doubt, State, Tag }
 import ./terms { Reference, TermLink }
 
 pub fn add_routes(edit router: http.Router<Text>) {
   router.read("GET /reviews", list)
   router.write("POST /items/:id/reviews/:term*", post)
+  router.with(budgets.restructuring, slow => {
+    slow.write("POST /vocabularies/:vocabulary/terms/:term*/settle", post_many)
+  })
 }
 
 // Replaces an item's split term with the ones that a person chose from those it was split into.
@@ -44,13 +50,16 @@ pub fn settle(edit state: State, item: Str, term: TermId, chosen: [TermId]) {
   claim if succeeds and (old state).is_valid() { state.obeys_groups() }
 
   if state.tags.get((item, term))?.doubt is none { fail error.not_found() }
+  check_choices(state, term, chosen)
+  state.tags.remove((item, term))
+  items.tag(edit state, item, chosen)
+}
+
+fn check_choices(state: State, term: TermId, chosen: [TermId]) {
   choices = terms.split_into(state, term)
   if chosen.first_where(id => not choices.has(id)) is some(stranger) {
     fail refusal(:not_a_choice, [("term", terms.get(state, stranger).label)])
   }
-
-  state.tags.remove((item, term))
-  items.tag(edit state, item, chosen)
 }
 
 pub type Reason = none_fit | several_fit | barred_by_group
@@ -61,6 +70,30 @@ pub fn reason_for(doubt: Doubt) -> Reason {
     1 => :barred_by_group
     else => :several_fit
   }
+}
+
+// `waiting` is how many still wait under the term, for any reason.
+pub data Tally is Json { settled: Int, waiting: Int }
+
+// Settles the items that wait under a split term for this reason, or all of them if it's none.
+pub fn settle_many(edit state: State, term: TermId, chosen: TermId, reason: Reason?) -> Tally {
+  row = terms.get(state, term)
+  if not row.is_split() { fail refusal(:not_split, [("term", row.label)]) }
+  check_choices(state, term, [chosen])
+
+  picked = matching.items_tagged(state, term).filter(item => waits_for(state, item, term, reason))
+  for item in picked {
+    state.tags.remove((item, term))
+    state.tags.put((item, chosen), Tag {})
+  }
+
+  groups.check_above(state, [chosen])
+  Tally { settled: picked.size, waiting: state.tags.count_by(it => it.term, term) }
+}
+
+fn waits_for(state: State, item: Str, term: TermId, reason: Reason?) -> Bool {
+  state.tags.get((item, term))?.doubt is some(doubt)
+    and (reason is none or reason == reason_for(doubt))
 }
 
 data ReviewJson is Json {
@@ -112,5 +145,27 @@ fn post(
     chosen = terms.find_all_anywhere(state, decision.terms)
     settle(edit state, id, reviewed, chosen)
     http.json_of(200, items.view(state, id))
+  })
+}
+
+// A null reason is refused, so that a client's slip can't settle the whole queue.
+data Ruling { chosen: Reference, reason: Reason? = none }
+
+Ruling is Json {
+  chosen as "as"
+  null_is_none = false
+}
+
+fn post_many(
+  curator: Curator,
+  request: Request,
+  vocabulary: Str,
+  term: WithSlashes,
+  ruling: Ruling,
+) -> Response {
+  database.write(request, curator.caller, (state, _) => {
+    reviewed = terms.find(state, vocabulary, term.text)
+    chosen = terms.find(state, vocabulary, ruling.chosen)
+    http.json_of(200, settle_many(edit state, reviewed, chosen, ruling.reason))
   })
 }

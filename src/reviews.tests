@@ -1,8 +1,9 @@
 import tasks
-import server/scenarios { TestClient }
+import server/scenarios { Reply, TestClient, kill, start }
 import ./scenes {
-  add_group, add_item, add_term, column, labels, member, save_search, split_tomato, titles, topics,
-  with_topics,
+  add_group, add_item, add_term, anns_search, changes, column, item_count, item_path, labels,
+  log_in, member, merge_into, newest, save_search, snapshot, split_tomato, tags_of, titles, topics,
+  with_server, with_topics,
 }
 
 fn queue(client: TestClient) -> List<Text> {
@@ -70,5 +71,190 @@ test "a review keeps to groups, and only one of two people at once settles it" w
     statuses =
       simulate(only: [], () => tasks.map_index(2, i => curator.post(review, decisions[i]).status()))
     expect statuses.sorted() == [200, 404] and curator.get(item).int_at("tags.size") == 1
+  })
+}
+
+const all_five: List<Text> = ["orbit", "metal", "orbit metal", "probe", "flyby"]
+
+// Runs a scene as a curator. Mercury is beneath Science, and was on all five items. "flyby" has Sun
+// too, and Ann has saved a search for Mercury. It has since been split into Planet (or Hermes) and
+// Metal, so "orbit metal" waits since several fit, and "probe" and "flyby" since none does.
+fn with_queue(scene: fn(TestClient)) {
+  with_server(() => {
+    curator = member("cy", "curator")
+    expect curator.post("/vocabularies", `{"name":"topics"}`).status() == 201
+    for label in ["Science", "Sun"] { add_term(curator, label) }
+    add_term(curator, "Mercury", ["Science"])
+    for title in all_five { _ = add_item(curator, title, ["topics:Mercury"]) }
+    tag(curator, "flyby", "Sun")
+    _ = save_search(member("ann", "reader"), `{"all_of":["topics:Mercury"]}`)
+
+    planet = `{"label":"Planet","synonyms":["Hermes"],"when":{"all_of":[{"phrase":"orbit"}]}}`
+    split(curator, "Mercury", [planet, by_name("Metal")])
+    expect queue(curator) == ["orbit metal", "probe", "flyby"]
+    scene(curator)
+  })
+}
+
+fn tag(curator: TestClient, title: Text, term: Str) {
+  expect curator.put("{item_path(curator, title)}/tags/topics:{term}", "").status() == 200
+}
+
+// A new term, which fits the items that mention it.
+fn by_name(label: Str) -> Text {
+  `{"label":"NAME","when":{"all_of":[{"phrase":"NAME"}]}}`.replace("NAME", label)
+}
+
+fn split(curator: TestClient, term: Str, parts: [Text]) {
+  expect curator.post("{topics}/{term}/split", "\{\"into\":[{parts.join(",")}]}").status() == 200
+}
+
+fn post_settle(client: TestClient, body: Str, term: Str = "Mercury") -> Reply {
+  client.post("{topics}/{term}/settle", body)
+}
+
+// Returns the reply's `settled` and `waiting`.
+fn tally(curator: TestClient, body: Str) -> (Int, Int) {
+  reply = post_settle(curator, body)
+  expect reply.status() == 200
+  (reply.int_at("settled"), reply.int_at("waiting"))
+}
+
+// Returns the status and the error, and checks that nothing changed.
+fn refused(curator: TestClient, body: Str, term: Str = "Mercury") -> Text {
+  before = snapshot(curator)
+  reply = post_settle(curator, body, term)
+  expect snapshot(curator) == before
+  "{reply.status()} {reply.text_at("error")}"
+}
+
+fn anns_finds() -> List<Text> { titles(log_in("ann"), "{anns_search()}/items") }
+
+fn queued_under(curator: TestClient) -> List<Text> {
+  column(curator.get("/reviews"), "results", "term.label")
+}
+
+test "settling many takes just the items that wait for the reason" with scenarios {
+  with_queue(curator => {
+    body = `{"as":"Planet","reason":"none_fit"}`
+    expect tally(curator, body) == (2, 1) and queue(curator) == ["orbit metal"]
+    expect tags_of(curator, "probe") == ["Planet"]
+    expect tags_of(curator, "flyby") == ["Planet", "Sun"]
+    expect item_count(curator, "Planet") == 3 and item_count(curator, "Science") == 5
+    expect anns_finds() == all_five
+    expect tally(curator, body) == (0, 1)
+  })
+}
+
+test "settling many with no reason takes all, and gives no item a term twice" with scenarios {
+  with_queue(curator => {
+    tag(curator, "probe", "Planet")
+    expect tally(curator, `{"as":"hermes"}`) == (3, 0)
+    expect tags_of(curator, "probe") == ["Planet"]
+
+    kill()
+    start([])
+    expect queue(curator).is_empty()
+    expect item_count(curator, "Planet") == 4 and item_count(curator, "Metal") == 1
+  })
+}
+
+test "settling many refuses a bad body, then an unknown term, then a wrong one" with scenarios {
+  with_queue(curator => {
+    expect refused(curator, `{"as":"Sun"}`) == "409 not_a_choice"
+    expect refused(curator, `{"as":"Mercury"}`) == "409 not_a_choice"
+    expect refused(curator, `{"as":"Planet"}`, "Sun") == "409 not_split"
+    for term in ["Mercury", "Sun"] {
+      expect refused(curator, `{"as":"Venus"}`, term) == "404 unknown_term"
+    }
+
+    expect refused(curator, `{"as":"Planet"}`, "Venus") == "404 unknown_term"
+    for body in [`{"as":"Planet","reason":"other"}`, `{"as":"Planet","reason":null}`, `{}`] {
+      for term in ["Mercury", "Venus"] { expect refused(curator, body, term) == "400 bad_request" }
+    }
+
+    expect post_settle(member("bo", "contributor"), `{"as":"Planet"}`).status() == 403
+    expect queue(curator).size == 3
+
+    expect tally(curator, `{"as":"Planet"}`) == (3, 0)
+    expect refused(curator, `{"as":"Sun"}`) == "409 not_a_choice"
+  })
+}
+
+test "settling many follows a later split, and leaves that split's reviews" with scenarios {
+  with_queue(curator => {
+    split(curator, "Planet", [by_name("Inner"), by_name("Outer")])
+    expect refused(curator, `{"as":"Planet"}`) == "409 not_a_choice"
+    expect tally(curator, `{"as":"Inner"}`) == (3, 0) and item_count(curator, "Inner") == 3
+    expect queue(curator) == ["orbit"] and queued_under(curator) == ["Planet"]
+  })
+}
+
+test "settling many leaves an item's review of another term" with scenarios {
+  with_queue(curator => {
+    split(curator, "Sun", [by_name("Star"), by_name("Newspaper")])
+    expect tally(curator, `{"as":"Metal"}`) == (3, 0)
+    expect tags_of(curator, "flyby") == ["Metal", "Sun"]
+    expect queue(curator) == ["flyby"] and queued_under(curator) == ["Sun"]
+  })
+}
+
+test "settling many isn't in the history, and the split can still be undone" with scenarios {
+  with_queue(curator => {
+    expect tally(curator, `{"as":"Metal"}`) == (3, 0)
+    expect curator.get(changes).int_at("results.size") == 1
+    expect curator.post(newest(curator), "").status() == 200
+    for title in all_five[..4] { expect tags_of(curator, title) == ["Mercury"] }
+    expect tags_of(curator, "flyby") == ["Mercury", "Sun"]
+    expect refused(curator, `{"as":"Sun"}`) == "409 not_split"
+  })
+}
+
+test "items that were settled as a merge's remaining term keep it when it's undone" with scenarios {
+  with_queue(curator => {
+    expect merge_into(curator, "Planet", "Sun").status() == 200
+    expect tally(curator, `{"as":"Sun","reason":"none_fit"}`) == (2, 1)
+    expect curator.post(newest(curator), "").status() == 200
+    expect tags_of(curator, "orbit") == ["Planet"]
+    for title in ["probe", "flyby"] { expect tags_of(curator, title) == ["Sun"] }
+    expect anns_finds() == ["orbit", "metal", "orbit metal"]
+  })
+}
+
+test "a settled item that had a merge's returning term gets that one back instead" with scenarios {
+  with_queue(curator => {
+    tag(curator, "probe", "Planet")
+    expect merge_into(curator, "Planet", "Sun").status() == 200
+    expect tally(curator, `{"as":"Sun"}`) == (3, 0)
+    expect curator.post(newest(curator), "").status() == 200
+    expect tags_of(curator, "probe") == ["Planet"]
+  })
+}
+
+test "settling many settles none if a group bars one, and names that item" with scenarios {
+  with_queue(curator => {
+    add_group(curator, "body", ["Planet", "Sun"])
+    expect refused(curator, `{"as":"Planet"}`) == "409 item_breaks_group"
+    barred = post_settle(curator, `{"as":"Planet"}`).text_at("details.item")
+    expect "/items/{barred}" == item_path(curator, "flyby")
+
+    expect tally(curator, `{"as":"Planet","reason":"several_fit"}`) == (1, 2)
+    expect tally(curator, `{"as":"Metal"}`) == (2, 0)
+  })
+}
+
+test "settling many can take just the items that a group barred from a split" with scenarios {
+  with_topics(curator => {
+    add_term(curator, "Roma", ["Tomato"])
+    add_term(curator, "Rice")
+    add_group(curator, "base", ["Tomato", "Rice"])
+    _ = add_item(curator, "Cherry salad", ["topics:Tomato", "topics:Roma"])
+    _ = add_item(curator, "Soup", ["topics:Tomato"])
+    split(curator, "Tomato", [by_name("Cherry"), `{"label":"Plum","narrower":["Roma"]}`])
+    expect column(curator.get("/reviews"), "results", "reason") == ["barred_by_group", "none_fit"]
+
+    reply = post_settle(curator, `{"as":"Plum","reason":"barred_by_group"}`, "Tomato")
+    expect reply.body == `{"settled":1,"waiting":1}` and queue(curator) == ["Soup"]
+    expect tags_of(curator, "Cherry salad") == ["Plum", "Roma"]
   })
 }

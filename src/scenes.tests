@@ -172,3 +172,22 @@ pub fn snapshot(curator: TestClient) -> List<Text> {
   [topics, "/vocabularies/topics/groups", "/items", "/reviews"].map(path => curator.get(path).body)
     + [log_in("ann").get("/searches").body]
 }
+
+// Returns the path that undoes the newest change.
+pub fn newest(curator: TestClient) -> Text {
+  "{changes}/{curator.get(changes).text_at("results.0.id")}/undo"
+}
+
+pub fn item_path(curator: TestClient, title: Text) -> Text {
+  all = curator.get("/items")
+  at = column(all, "results", "title").find(title) else panic("the scene has that item")
+  "/items/{all.text_at("results.{at}.id")}"
+}
+
+pub fn tags_of(curator: TestClient, title: Text) -> List<Text> {
+  labels(curator.get(item_path(curator, title)), "tags")
+}
+
+pub fn anns_search() -> Text {
+  "/searches/{log_in("ann").get("/searches").text_at("results.0.id")}"
+}

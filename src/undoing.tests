@@ -2,13 +2,9 @@ import tasks
 import server/scenarios { Reply, TestClient, kill, start }
 import server/two_worlds
 import ./scenes {
-  add_group, add_item, add_term, changes, column, item_count, labels, log_in, member, merge_into,
-  save_search, snapshot, split_mercury, titles, topics, with_languages,
-}
-
-// Returns the path that undoes the newest change.
-fn newest(curator: TestClient) -> Text {
-  "{changes}/{curator.get(changes).text_at("results.0.id")}/undo"
+  add_group, add_item, add_term, anns_search, changes, item_count, item_path, labels, log_in,
+  member, merge_into, newest, save_search, snapshot, split_mercury, tags_of, titles, topics,
+  with_languages,
 }
 
 fn merged(curator: TestClient, source: Str = "Java", target: Str = "JavaScript") -> Text {
@@ -36,20 +32,6 @@ fn expect_changed(curator: TestClient, path: Str, id: Str) {
 }
 
 fn id_of(curator: TestClient, term: Str) -> Text { curator.get("{topics}/{term}").text_at("id") }
-
-fn item_path(curator: TestClient, title: Text) -> Text {
-  all = curator.get("/items")
-  at = column(all, "results", "title").find(title) else panic("the scene has that item")
-  "/items/{all.text_at("results.{at}.id")}"
-}
-
-fn tags_of(curator: TestClient, title: Text) -> List<Text> {
-  labels(curator.get(item_path(curator, title)), "tags")
-}
-
-fn anns_search() -> Text {
-  "/searches/{log_in("ann").get("/searches").text_at("results.0.id")}"
-}
 
 fn waiting(curator: TestClient) -> Int { curator.get("/reviews").int_at("results.size") }
 
