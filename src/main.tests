@@ -179,7 +179,7 @@ fn set_up_team(name: Str) -> Customer {
   _ = curator.post(terms, `{"label":"h","broader":["d","e"]}`)
   _ = reader.get("/items?any_of={name}:a&none_of={name}:c")
   _ = curator.put("{vocabulary}/groups/kind", `{"terms":["a","c"]}`)
-  items = ["Soup", "Stew"].map(title => add_item(contributor, title, ["{name}:b"]))
+  items = ["Soup", "Stew", "Tart"].map(title => add_item(contributor, title, ["{name}:b"]))
   for saver in [curator, reader] { _ = save_search(saver, "\{\"all_of\":[\"{name}:a\"]}") }
   _ = contributor.put("{items[0]}/tags/{name}:d", "")
   _ = contributor.delete("{items[0]}/tags/{name}:e")
@@ -187,12 +187,14 @@ fn set_up_team(name: Str) -> Customer {
   merge = curator.get("{vocabulary}/changes").text_at("results.0.id")
   expect curator.post("{vocabulary}/changes/{merge}/undo", "").status() == 200
   _ = curator.post("{terms}/d/merge", `{"into":"e"}`)
-  for action in ["split-preview", "split"] {
-    _ = curator.post("{terms}/b/{action}", `{"into":[{"label":"f"},{"label":"g"}]}`)
-  }
+  parts = `{"into":[{"label":"f","when":{"all_of":[{"phrase":"tart"}]}},`
+    + `{"label":"g","when":{"all_of":[{"phrase":"tart"}]}}]}`
+  for action in ["split-preview", "split"] { _ = curator.post("{terms}/b/{action}", parts) }
 
   settled = contributor.post("{items[0]}/reviews/{name}:b", "\{\"terms\":[\"{name}:f\"]}")
   expect settled.status() == 200
+  tally = curator.post("{terms}/b/settle", `{"as":"g","reason":"several_fit"}`)
+  expect tally.int_at("settled") == 1 and tally.int_at("waiting") == 1
 
   admin = scenes.log_in("root")
   _ = save_search(member("{name}-leaver", "reader"), "\{\"all_of\":[\"{name}:c\"]}")

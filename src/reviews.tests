@@ -258,3 +258,50 @@ test "settling many can take just the items that a group barred from a split" wi
     expect tags_of(curator, "Cherry salad") == ["Plum", "Roma"]
   })
 }
+
+test "whatever fails, many are settled or none, and a retry gets the first tally" with scenarios {
+  with_queue(curator => {
+    before = snapshot(curator)
+    retrying = curator.with_header("idempotency-key", "settle")
+    reply = simulate(() => post_settle(retrying, `{"as":"Planet"}`))
+
+    expect (queue(curator).is_empty() and item_count(curator, "Planet") == 4)
+      or (snapshot(curator) == before and reply.end is not :status(200))
+    expect tally(retrying, `{"as":"Planet"}`) == (3, 0)
+    expect queue(curator).is_empty() and anns_finds() == all_five
+  })
+}
+
+test "when two curators and a contributor race, each item is settled once" with scenarios {
+  with_queue(curator => {
+    (other, contributor) = (member("di", "curator"), member("bo", "contributor"))
+    review = "{item_path(curator, "probe")}/reviews/topics:Mercury"
+    (planets, metals, status) = simulate(
+      only: [],
+      () => tasks.all(
+        () => tally(curator, `{"as":"Planet","reason":"none_fit"}`).0,
+        () => tally(other, `{"as":"Metal"}`).0,
+        () => contributor.post(review, `{"terms":["topics:Metal"]}`).status(),
+      ),
+    )
+
+    by_hand = if status == 404 { 0 } else { 1 }
+    expect status is 200 | 404 and planets + metals + by_hand == 3 and queue(curator).is_empty()
+    expect item_count(curator, "Planet") == 1 + planets
+    expect item_count(curator, "Metal") == 1 + metals + by_hand
+  })
+}
+
+test "settling many comes wholly before an undo that it races, or is refused" with scenarios {
+  with_queue(curator => {
+    undo = newest(curator)
+    (reply, undone) = simulate(
+      only: [],
+      () => tasks.all(() => post_settle(curator, `{"as":"Planet"}`), () => curator.post(undo, "")),
+    )
+
+    expect reply.body == `{"settled":3,"waiting":0}` or reply.text_at("error") == "unknown_term"
+    expect undone.status() == 200 and queue(curator).is_empty()
+    for title in all_five[..4] { expect tags_of(curator, title) == ["Mercury"] }
+  })
+}

@@ -148,6 +148,7 @@ test "no reply tells an admin who clears a leaver's searches whether there were 
       // A write that saves something takes a moment longer, and later ids would show the time.
       scenarios.wait(1s - (Clock.now() - began))
       expect scenes.split_tomato(admin).status() == 200
+      expect admin.post("{topics}/Tomato/settle", `{"as":"Plum"}`).status() == 200
       _ = admin.post("/vocabularies", `{"name":"spare"}`)
       expect admin.delete("/vocabularies/spare").status() == 204
     },
