@@ -438,8 +438,7 @@ fn expect_agreement_from(seed: u64, favored: [Edit]) {
   for item in 0..6 { both.add_item(edit rng, edit tx, [item % 3]) }
 
   for _ in 0..70 {
-    kinds =
-      Edit.all[..] + [Edit.add_term, :add_item, :add_item, :tag, :tag, :split, :merge, :undo, :undo]
+    kinds = Edit.all[..] + favored
     kind = if both.model.terms().size < 3 { Edit.add_term } else { pick(edit rng, kinds) }
     var next = copy both, is_allowed = true, was_refused = false
     next.make(kind, edit rng, edit tx, edit is_allowed) catch _ { was_refused = true }
@@ -455,7 +454,17 @@ fn expect_agreement_from(seed: u64, favored: [Edit]) {
 }
 
 test "the server agrees with the model, and refuses just what breaks a rule" (seed: u64) {
-  expect_agreement_from(seed, [:add_term, :add_item, :add_item, :tag, :tag, :split])
+  expect_agreement_from(seed, [
+    :add_term,
+    :add_item,
+    :add_item,
+    :tag,
+    :tag,
+    :split,
+    :merge,
+    :undo,
+    :undo,
+  ])
 }
 
 test "the server agrees with the model when changes pile up and are undone" (seed: u64) {
