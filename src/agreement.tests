@@ -9,7 +9,7 @@ import ./items
 import ./merging
 import ./model { Clue, Content, Library, Part, Past, Wish }
 import ./paging { Paging }
-import ./reviews
+import ./reviews { Reason }
 import ./roles { Role }
 import ./saved_searches
 import ./searches { Wanted }
@@ -35,6 +35,7 @@ type Edit =
   | merge
   | split
   | settle
+  | settle_many
   | undo
 
 // `term_ids` and `item_ids` have the server's id for each of the model's numbers.
@@ -186,6 +187,37 @@ fn Both.split(edit self, edit rng: Rng, edit tx: Tx, source: Int, edit is_allowe
   @expect_undo_restores(before.state, outcome.parts)
 }
 
+// The chosen term is mostly one that `term` was split into, and now and then `stranger`.
+fn Both.settle_many(edit self, edit rng: Rng, term: Int, stranger: Int, edit is_allowed: Bool) {
+  successors = @model.terms().filter(each => @model.came_from(each, term))
+  chosen = pick(edit rng, successors + successors + [stranger])
+  reason: Reason? = Reason.all.get(rng.below(5))
+  is_allowed = @model.came_from(chosen, term) and not @model.is_split(chosen)
+
+  (found, waited) = (@found_by(term), @model.tags.count(tag => tag.1 == term))
+  settled = @model.settle_many(term, chosen, reason.map(each => "{each}"))
+  tally = reviews.settle_many(
+    edit @state,
+    @term_ids[term],
+    @term_ids[chosen],
+    reason,
+  ) catch refused {
+    expect refused.code
+      == if not @model.is_split(term) {
+        "not_split"
+      } else if not is_allowed {
+        "not_a_choice"
+      } else {
+        "item_breaks_group"
+      }
+
+    fail refused
+  }
+
+  expect tally.settled == settled and tally.settled + tally.waiting == waited
+  expect @found_by(term) == found
+}
+
 // Newer changes are likelier, since there has been less time for their terms to change.
 fn Both.undo(edit self, edit rng: Rng, edit is_allowed: Bool) {
   if @history.is_empty() { return }
@@ -322,6 +354,10 @@ fn Both.make(edit self, kind: Edit, edit rng: Rng, edit tx: Tx, edit is_allowed:
       @model.tags.swap_remove((item, term))
       @model.tags.add((item, chosen))
       reviews.settle(edit @state, @item_ids[item], @term_ids[term], [@term_ids[chosen]])
+    }
+    :settle_many => {
+      queues = @model.tags.map(tag => tag.1).filter(term => @model.is_split(term))
+      @settle_many(edit rng, pick(edit rng, queues + [b]), a, edit is_allowed)
     }
   }
 }
@@ -469,5 +505,20 @@ test "the server agrees with the model, and refuses just what breaks a rule" (se
 
 test "the server agrees with the model when changes pile up and are undone" (seed: u64) {
   kinds = [Edit.merge, :merge, :split, :undo, :undo, :undo, :save_search, :tag]
+  expect_agreement_from(seed, kinds[..] + kinds[..] + kinds[..])
+}
+
+test "the server agrees with the model when queues are settled many at once" (seed: u64) {
+  kinds = [
+    Edit.split,
+    :split,
+    :settle_many,
+    :settle_many,
+    :add_item,
+    :add_item,
+    :tag,
+    :group,
+    :relink,
+  ]
   expect_agreement_from(seed, kinds[..] + kinds[..] + kinds[..])
 }

@@ -11,7 +11,8 @@ pub data Library {
   groups: List<Set<Int>> = [Set(), Set()],
   contents: List<Content> = [],  // of every item that there has been
   removed_items: Set<Int> = Set(),
-  tags: Set<(Int, Int)> = Set(),  // item, term
+  tags: Set<(Int, Int)> = Set(),           // item, term
+  reasons: Map<(Int, Int), Text> = Map(),  // why the latest split of a term left each such tag
   searches: List<Wish<Int>> = [],
   cleared_searches: Int = 0,  // how many came before those
 }
@@ -202,17 +203,39 @@ pub fn Library.split(edit self, source: Int, parts: [Part]) -> Int {
 
   var moved_count = 0
   for item in @items().filter(item => before.tags.has((item, source))) {
-    [(term, _)] = new_terms.filter(((_, condition)) => before.fits(item, condition)) else continue
+    fitting = new_terms.filter(((_, condition)) => before.fits(item, condition))
+    [(term, _)] = fitting else {
+      @reasons[(item, source)] = if fitting.is_empty() { "none_fit" } else { "several_fit" }
+      continue
+    }
 
     var moved = copy self
     moved.tags.swap_remove((item, source))
     moved.tags.add((item, term))
-    if moved.breaks_group(item) { continue }
+    if moved.breaks_group(item) {
+      @reasons[(item, source)] = "barred_by_group"
+      continue
+    }
+
     self = moved
     moved_count += 1
   }
 
   moved_count
+}
+
+// Returns the number of items that it settled.
+pub fn Library.settle_many(edit self, term: Int, chosen: Int, reason: Text?) -> Int {
+  settled = @items().filter(item => {
+    @tags.has((item, term)) and (reason is none or @reasons.get((item, term)) == reason)
+  })
+
+  for item in settled {
+    @tags.swap_remove((item, term))
+    @tags.add((item, chosen))
+  }
+
+  settled.size
 }
 
 fn Library.has_same_term(self, other: Library, term: Int) -> Bool {
