@@ -1,5 +1,5 @@
 #!/usr/bin/env python3
-"""Fills the built server, searches, splits, merges and undoes across every item, and kills it.
+"""Fills the built server, searches, splits, settles, merges and undoes every item, and kills it.
 
 The arguments are the number of items and of terms. slow/full.sh passes the largest allowed.
 """
@@ -89,6 +89,24 @@ def undo(refusal=None):
     """Undoes the newest change."""
     newest = call("GET", f"{CHANGES}?limit=1")["results"][0]
     return call("POST", f"{CHANGES}/{newest['id']}/undo", refusal=refusal)
+
+
+def settle(body, refusal=None):
+    return call("POST", f"{TOPICS}/Mercury/settle", body, refusal=refusal)
+
+
+def settle_every_item():
+    """New terms with no conditions leave every item waiting. A group then bars some from one."""
+    outcome = call("POST", f"{TOPICS}/Mercury/split", {"into": [{"label": "x"}, {"label": "y"}]})
+    assert outcome["queued"] == ITEMS
+    rivals = "/vocabularies/topics/groups/rivals"
+    call("PUT", rivals, {"terms": ["y", "t2"]})
+    assert timed("refuse to settle every item", settle, {"as": "y"}, 409)["error"] == "item_breaks_group"
+    call("DELETE", rivals)
+    assert timed("settle every item", settle, {"as": "x"}) == {"settled": ITEMS, "waiting": 0}
+    assert total("/items?all_of=topics:x") == total("/items?all_of=topics:Mercury") == ITEMS
+    assert count_reviews() == 0
+    undo()
 
 
 def check_term_quota():
@@ -213,17 +231,21 @@ try:
     split()
     timed("undo a split", undo)
     assert count_reviews() == 0
+    settle_every_item()
     outcome = timed("split a term on every item", split)
     assert outcome["moved"] == outcome["queued"] == ITEMS // 2, outcome
     assert timed("page through the reviews", count_reviews) == ITEMS // 2
     move_split_term(outcome["terms"])
+    tally = timed("settle half of the queue", settle, {"as": "metal", "reason": "none_fit"})
+    assert tally["settled"] == tally["waiting"] == ITEMS // 4, tally
     clear_searches()
 
     server.kill()
     server.wait()
     server = timed("start again", start)
     assert total(saved) == ITEMS
-    assert total("/items?all_of=topics:orbit") == ITEMS // 4
+    assert total("/items?all_of=topics:orbit") == count_reviews() == ITEMS // 4
+    assert total("/items?all_of=topics:metal") == ITEMS // 2
     server.terminate()
     assert server.wait() == 0
 
