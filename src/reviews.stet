@@ -56,6 +56,8 @@ pub fn settle(edit state: State, item: Str, term: TermId, chosen: [TermId]) {
 }
 
 fn check_choices(state: State, term: TermId, chosen: [TermId]) {
+  claim succeeds == every id in chosen { state.has_successor(term, id) and not state.was_split(id) }
+
   choices = terms.split_into(state, term)
   if chosen.first_where(id => not choices.has(id)) is some(stranger) {
     fail refusal(:not_a_choice, [("term", terms.get(state, stranger).label)])
@@ -75,23 +77,92 @@ pub fn reason_for(doubt: Doubt) -> Reason {
 // `waiting` is how many still wait under the term, for any reason.
 pub data Tally is Json { settled: Int, waiting: Int }
 
+// Whether the queue shows the item under `term`, and with this reason if one is given.
+spec fn is_picked(state: State, item: Text, term: TermId, reason: Reason?) -> Bool {
+  state.tags.row((item, term)) is some(tag)
+    and tag.doubt is some(doubt)
+    and if reason is some(wanted) { reason_for(doubt) == wanted }
+}
+
+// The item has `chosen` in place of `term`, with no review of either.
+spec fn is_settled(state: State, item: Text, term: TermId, chosen: TermId) -> Bool {
+  not state.has_tag(item, term)
+    and state.has_tag(item, chosen)
+    and not state.is_queued(item, chosen)
+}
+
 // Settles the items that wait under a split term for this reason, or all of them if it's none.
 pub fn settle_many(edit state: State, term: TermId, chosen: TermId, reason: Reason?) -> Tally {
+  spec before = old state
+
+  claim if succeeds {
+    before.has_successor(term, chosen) and not before.was_split(chosen)
+  }
+
+  // Just the items that were asked for are settled, and no other tag or review changes.
+  claim if succeeds {
+    every item: Text {
+      every id: TermId {
+        if is_picked(before, item, term, reason) and (id == term or id == chosen) {
+          is_settled(state, item, term, chosen)
+        } else {
+          identical(state.tags.row((item, id)), before.tags.row((item, id)))
+        }
+      }
+    }
+  }
+
+  // Nor does anything else, such as a saved search or the history.
+  claim identical(state, State { ..before, tags: state.tags })
+
+  // A search for the split term finds just what it did.
+  claim if succeeds {
+    every item: Text {
+      matching.counts_under(state, item, term) == matching.counts_under(before, item, term)
+    }
+  }
+
+  // Each item that waited is counted once, as settled or as still waiting.
+  claim if succeeds {
+    waited = matching.items_tagged(before, term)
+    result.settled + result.waiting == waited.size
+      and result.waiting == waited.count(item => state.has_tag(item, term))
+  }
+
+  claim if succeeds and (old state).is_consistent() { state.is_consistent() }
+  claim if succeeds and (old state).is_valid() { state.obeys_groups() }
+
   row = terms.get(state, term)
   if not row.is_split() { fail refusal(:not_split, [("term", row.label)]) }
   check_choices(state, term, [chosen])
 
-  picked = matching.items_tagged(state, term).filter(item => waits_for(state, item, term, reason))
-  for item in picked {
+  queue = matching.items_tagged(state, term)
+  picked = queue.filter(item => waits_for(state, item, term, reason))
+  for done, item in picked {
+    invariant every each: Text {
+      every id: TermId {
+        if picked[..done].has(each) and (id == term or id == chosen) {
+          is_settled(state, each, term, chosen)
+        } else {
+          identical(state.tags.row((each, id)), before.tags.row((each, id)))
+        }
+      }
+    }
+
     state.tags.remove((item, term))
     state.tags.put((item, chosen), Tag {})
   }
 
   groups.check_above(state, [chosen])
-  Tally { settled: picked.size, waiting: state.tags.count_by(it => it.term, term) }
+  proof hierarchy.under_is_reflexive(before.hierarchy)
+  proof if before.is_valid() { groups.checked_groups_suffice(before, state, [chosen]) }
+
+  Tally { settled: picked.size, waiting: queue.size - picked.size }
 }
 
 fn waits_for(state: State, item: Str, term: TermId, reason: Reason?) -> Bool {
+  claim result == is_picked(state, item, term, reason)
+
   state.tags.get((item, term))?.doubt is some(doubt)
     and (reason is none or reason == reason_for(doubt))
 }

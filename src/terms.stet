@@ -128,6 +128,10 @@ pub fn save_new(edit state: State, id: TermId, vocabulary: Str, label: Name, nam
 
 // The terms in use that a split term has become.
 pub fn split_into(state: State, id: TermId) -> List<TermId> {
+  claim every term: TermId {
+    result.has(term) == (state.has_successor(id, term) and not state.was_split(term))
+  }
+
   state.successors(id).filter(successor => not get(state, successor).is_split())
 }
 
