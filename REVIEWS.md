@@ -39,6 +39,6 @@ The documents give or allow each of these, but they could hurt a user. Mercury i
 6. **A search by name can change at a split.** In README.md's example, `/items?all_of=topics:Hg` finds two items before and none after, since Quicksilver takes that name. Saved searches are safe, but a bookmarked URL isn't.
 7. **A misspelled search parameter is ignored.** `/items?allof=t:Planet` answers 200 with the whole library, though the same slip in a saved search gets 400.
 8. **Any reader can keep a term from being deleted,** by saving a search for it, and the curator can't learn whom to ask.
-9. **An admin can never be removed,** nor a leaked password changed. Demoting an admin gets 403, even for the first admin.
+9. **An admin can never be removed,** nor a leaked password changed. Even the first admin gets 403 for demoting another.
 10. **Large edits hold up every write.** Moving an empty term beneath 100 groups that each covered 20,000 items took 1.1 s. A preview with 200 `under` tests on a term with 45,000 narrower terms ran for 7 s, and then got 413. README.md mentions only 600.
-11. **The history can take gigabytes.** Twenty merges of that term left 180 MB in the data folder, and the history keeps 1,000.
+11. **The history can take gigabytes.** README.md estimates 9 GB for 1,000 of the largest merges. Only twenty merges of that term were tried, after which the server restarted in 2 s and used 117 MB in all.
