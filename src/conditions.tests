@@ -17,6 +17,10 @@ test "a phrase matches whole words, whatever their case and spacing" {
   expect mentions("水星の軌道", "軌道")
 }
 
+test "half-width katakana has the words that ordinary katakana has" {
+  expect mentions("USBｶﾒﾗ", "USB") and mentions("ｶﾞｽ", "ガス") and not mentions("ｶﾞｽ", "カ")
+}
+
 test "an invisible character isn't a word, and only a zero-width space ends one" {
   expect mentions("\u{feff}Orbit\u{200e}", "orbit") and mentions("Orbit", "\u{200b} orbit \u{ad}")
   expect mentions("An\u{200b}orbit", "orbit") and not mentions("St\u{ad}art", "art")

@@ -1,6 +1,8 @@
+import json
 import server/scenarios { Reply, TestClient }
 import ./scenes {
-  add_group, add_item, add_term, labels, save_search, split_tomato, titles, topics, with_topics,
+  add_group, add_item, add_term, column, labels, save_search, split_tomato, titles, topics,
+  with_topics,
 }
 
 fn split_into(curator: TestClient, source: Str, parts: Str) -> Reply {
@@ -40,6 +42,54 @@ test "an invisible character doesn't hide that two conditions fit" with scenario
   with_topics(curator => {
     _ = add_item(curator, "Cher\u{ad}ry and plum tart", ["topics:Tomato"])  // a soft hyphen
     expect split_tomato(curator).int_at("queued") == 1
+  })
+}
+
+// A new term for the items that have any of these phrases.
+fn part_for(label: Str, phrases: [Text]) -> Text {
+  tests = phrases.map(phrase => json.object().put("phrase", phrase).finish()).join(",")
+  "\{\"label\":\"{label}\",\"when\":\{\"any_of\":[{tests}]}}"
+}
+
+test "a phrase is found in half-width and in ordinary katakana, typed either way" with scenarios {
+  camera = each("カメラ", "ｶﾒﾗ")
+  with_topics(curator => {
+    add_term(curator, "Gear")
+    for title in ["ﾃﾞｼﾞﾀﾙｶﾒﾗ 三脚", "デジタルカメラ 三脚", "USBｶﾒﾗ"] {
+      _ = add_item(curator, title, ["topics:Gear"])
+    }
+
+    parts = "[{part_for("Cameras", [camera])},{part_for("Tripods", ["三脚"])}]"
+    preview = curator.post("{topics}/Gear/split-preview", "\{\"into\":{parts}}")
+    expect column(preview, "terms.0.sample", "title") == ["USBｶﾒﾗ"]
+    expect column(preview, "waiting", "reason") == ["several_fit", "several_fit"]
+    for reply in [preview, split_into(curator, "Gear", parts)] {
+      expect reply.int_at("moved") == 1 and reply.int_at("queued") == 2
+    }
+
+    expect titles(curator, "/items?all_of=topics:Cameras") == ["USBｶﾒﾗ"]
+    expect column(curator.get("/reviews"), "results", "reason") == ["several_fit", "several_fit"]
+  })
+}
+
+test "pasted punctuation doesn't hide that two conditions fit" with scenarios {
+  with_topics(curator => {
+    pasted: List<Text> = [
+      "Kepler’s metal",
+      "solar\u{2011}wind metal",
+      "ＵＳＢ metal",
+      "“hot” metal",
+      "Keplers metal",
+    ]
+
+    add_term(curator, "Mercury")
+    for title in pasted { _ = add_item(curator, title, ["topics:Mercury"]) }
+    planet = part_for("Planet", ["Kepler's", "solar-wind", "USB", `"hot"`])
+    outcome = split_into(curator, "Mercury", "[{planet},{part_for("Metal", ["metal"])}]")
+    expect outcome.int_at("moved") == 1 and outcome.int_at("queued") == 4
+    expect titles(curator, "/items?all_of=topics:Metal") == ["Keplers metal"]
+    expect column(curator.get("/reviews"), "results", "reason") == List.filled(4, "several_fit")
+    expect titles(curator, "/items") == pasted
   })
 }
 
