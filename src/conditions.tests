@@ -91,6 +91,78 @@ test "a text has a phrase just when it has the same words, signs and gaps in a r
   }
 }
 
+// Each character on the left counts as the one in its place on the right. All but the last row are
+// Unicode's <wide> and <narrow> forms.
+const twin_rows: List<(Text, Text)> = [
+  ("！\u{ff02}＃＄％＆＇（）＊＋，－．\u{ff0f}０１２３４５６７８", "!\"#$%&'()*+,-./012345678"),
+  ("９：；＜＝＞？＠ＡＢＣＤＥＦＧＨＩＪＫＬＭＮＯＰ", "9:;<=>?@ABCDEFGHIJKLMNOP"),
+  ("ＱＲＳＴＵＶＷＸＹＺ［\u{ff3c}］＾＿\u{ff40}ａｂｃｄｅｆｇｈ", "QRSTUVWXYZ[\\]^_`abcdefgh"),
+  ("ｉｊｋｌｍｎｏｐｑｒｓｔｕｖｗｘｙｚ\u{ff5b}｜\u{ff5d}～｟｠", "ijklmnopqrstuvwxyz\{|}~⦅⦆"),
+  ("｡｢｣､･ｦｧｨｩｪｫｬｭｮｯｰｱｲｳｴｵ", "。「」、・ヲァィゥェォャュョッーアイウエオ"),
+  ("ｶｷｸｹｺｻｼｽｾｿﾀﾁﾂﾃﾄﾅﾆﾇﾈﾉﾊ", "カキクケコサシスセソタチツテトナニヌネノハ"),
+  ("ﾋﾌﾍﾎﾏﾐﾑﾒﾓﾔﾕﾖﾗﾘﾙﾚﾛﾜﾝ", "ヒフヘホマミムメモヤユヨラリルレロワン"),
+  ("ﾞﾟ\u{ffa0}\u{3000}", "\u{3099}\u{309a}\u{3164} "),
+  ("ﾡﾢﾣﾤﾥﾦﾧﾨﾩﾪﾫﾬﾭﾮﾯﾰﾱ", "ㄱㄲㄳㄴㄵㄶㄷㄸㄹㄺㄻㄼㄽㄾㄿㅀㅁ"),
+  ("ﾲﾳﾴﾵﾶﾷﾸﾹﾺﾻﾼﾽﾾￂￃￄￅ", "ㅂㅃㅄㅅㅆㅇㅈㅉㅊㅋㅌㅍㅎㅏㅐㅑㅒ"),
+  ("ￆￇￊￋￌￍￎￏￒￓￔￕￖￗￚￛￜ", "ㅓㅔㅕㅖㅗㅘㅙㅚㅛㅜㅝㅞㅟㅠㅡㅢㅣ"),
+  ("￠￡￢￣￤￥￦￨￩￪￫￬￭￮", "¢£¬¯¦¥₩│←↑→↓■○"),
+  ("‘’“”\u{2010}\u{2011}", "''\"\"--"),
+]
+
+// Each is another way to type something, and then its ordinary form.
+const twins: List<(Text, Text)> = twin_rows.flat_map(((others, ordinary)) => {
+  (left, right) = (others.char_list(), ordinary.char_list())
+  List.filled_by(left.size, i => ("{left[i]}", "{right[i]}"))
+}) + [("ｶﾞ", "ガ"), ("ﾊﾟ", "パ"), ("ｳﾞ", "ヴ"), ("ｶ\u{3099}", "ガ"), ("カﾞ", "ガ")]
+
+fn typed_either_way(edit rng: Rng, pieces: [(Text, Text)]) -> Text {
+  var text = ""
+  for (other, ordinary) in pieces {
+    text.add(if rng.below(2) == 0 { other } else { ordinary })
+  }
+
+  text
+}
+
+// Whether it's found in a title, and in a description. It's none if the phrase would be refused.
+fn is_found(phrase: Str, text: Str) -> (Bool, Bool)? {
+  rule = Test.for_phrase(try Name.of(phrase))
+  (rule.holds(facts(text)), rule.holds(facts("b", text)))
+}
+
+test "swapping characters that count as the same never changes what's found" (seed: u64) {
+  var rng = random.new(seed)
+  for twin in twins {
+    neighbor = pick(edit rng, letters + signs + invisibles + [" "])
+    alphabet = [twin, twin, twins[rng.below(twins.size)], (neighbor, neighbor)]
+    text = List.filled_by(1 + rng.below(6), _ => alphabet[rng.below(alphabet.size)])
+    start = rng.below(text.size)
+    phrase = copy text[start..].first_items(1 + rng.below(3))
+    (plain_text, plain_phrase) =
+      (text.map(each => each.1).join(""), phrase.map(each => each.1).join(""))
+    expect is_found(typed_either_way(edit rng, phrase), typed_either_way(edit rng, text))
+      == is_found(plain_phrase, plain_text)
+  }
+}
+
+test "characters that only look alike stay apart" {
+  for (one, other) in [
+    ("¹", "1"),
+    ("①", "1"),
+    ("㎏", "kg"),
+    ("…", "..."),
+    ("–", "-"),
+    ("ｰ", "-"),
+    ("′", "'"),
+    ("„", "\""),
+    ("’", "”"),
+    ("ｶ", "か"),
+    ("ｧ", "ア"),
+  ] {
+    expect not mentions(one, other) and not mentions(other, one)
+  }
+}
+
 test "a phrase is in the title or the description, and not across them" {
   expect Test.for_phrase("system design").holds(facts("Solar", "System design"))
   expect not Test.for_phrase("solar system").holds(facts("Solar", "System design"))
@@ -100,6 +172,10 @@ test "a field's whole value has to match" {
   expect Test.for_field("department", "space science").holds(facts("Orbits"))
   expect not Test.for_field("department", "Science").holds(facts("Orbits"))
   expect not Test.for_field("author", "Space Science").holds(facts("Orbits"))
+}
+
+test "a field test tells widths apart" {
+  expect not Test.for_field("department", "Ｓpace Science").holds(facts("Orbits"))
 }
 
 test "a condition needs all of one list, one of the next and none of the last" {
