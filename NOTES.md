@@ -22,6 +22,7 @@
 16. Settling many at once changes no other tag, no other review and no saved search.
 17. A search for the split term finds the same items just after settling many at once as just before.
 18. `settled` and `waiting` add up to the number that waited under the term.
+19. Swapping characters that count as the same, in a phrase or in an item's title or description, never changes where a split sends the item. README.md lists them.
 
 ## Other rules
 **Terms**
@@ -49,7 +50,7 @@
 - In a group, a split term doesn't clash with the terms that it was split into. Naming it in a group adds those too.
 - A new term with no condition fits no item.
 - A phrase matches whole words of the title or the description, in any case. Punctuation has to match too, and so does where the spaces are, so ".NET" isn't in "fell. Net income". Each punctuation mark, and each Chinese or Japanese character, is a word by itself, so "C" is in "C#". Invisible characters, such as soft hyphens, are ignored.
-- A phrase is found anywhere in Chinese or Japanese, even inside a longer word. In Thai, Lao and Khmer it has to be all that's between two spaces or marks, and in Korean it has to include the word's particle.
+- A phrase is found anywhere in Chinese or Japanese, even inside a longer word. In Thai, Lao, Khmer and Burmese it has to be all that's between two spaces or marks, and in Korean it has to include the word's particle.
 - A field test matches the whole value, in any case.
 - Items are sorted once. Editing one that waits doesn't sort it again, and removing its old tag takes it off the queue.
 

@@ -23,15 +23,46 @@ pub fn Facts.of(item: Item, take tags: List<TermId>) -> Facts {
   Facts { words, field_keys, tags }
 }
 
+// The ordinary form of each character in Unicode's block of half-width and full-width forms.
+const first_width_form = 0xff00
+const width_forms: List<Char> = chars_from(first_width_form, 0xf0).map(without_width)
+
+// NFKC gives the ordinary form, except that it goes on to decompose the Korean letters and ¯.
+const overfolded: List<Char> = chars_from(0x3131, 52) + ['¯']
+
+fn chars_from(first: u32, count: u32) -> List<Char> {
+  List.filled_by(count, i => Char.of(first + u32(i)) else panic("these aren't surrogates"))
+}
+
+fn without_width(char: Char) -> Char {
+  folded = unicode.nfkc("{char}")
+  overfolded.first_where(each => unicode.nfkc("{each}") == folded) else folded.char_list()[0]
+}
+
+// NFKC on a whole text would fold too much, such as "¹" to "1".
+fn ordinary_form(char: Char) -> Char {
+  match char {
+    '‘' | '’' => '\''
+    '“' | '”' => '"'
+    '\u{2010}' | '\u{2011}' => '-'
+    else => width_forms.get(Int(char) - first_width_form) else char
+  }
+}
+
 const zero_width_space: Char = '\u{200b}'
 
 // Folds the text's case, and puts a space on each side of every word, so that a search for a phrase
 // finds only whole words. Words that were apart have two spaces between them, so ".NET" isn't found
 // in "fell. Net income". Invisible characters, such as soft hyphens, are left out.
 fn spaced_words(text: Str) -> Text {
-  var spaced = " "
   trimmed = unicode.trim_where(text, char => char.is_space() or unicode.is_default_ignorable(char))
-  for char in unicode.name_key(trimmed).chars {
+
+  // This comes before `name_key`, which then joins the two characters of "ｶﾞ" into "ガ".
+  var ordinary = ""
+  for char in trimmed.chars { ordinary.push_char(ordinary_form(char)) }
+
+  var spaced = " "
+  for char in unicode.name_key(ordinary).chars {
     if char.is_space() {
       end_word(edit spaced)
       if not spaced.ends_with("  ") { spaced.push(' ') }
@@ -51,13 +82,10 @@ fn spaced_words(text: Str) -> Text {
 }
 
 // A punctuation mark counts as a word, so "C++" isn't found in "C#". So does a wide character,
-// since Chinese and Japanese are written without spaces. Korean and full-width Latin are written
-// with them.
+// since Chinese and Japanese are written without spaces. Korean is written with them.
 fn stands_alone(char: Char) -> Bool {
   unicode.is_punctuation_or_symbol(char)
-    or (unicode.char_width(char) == 2
-      and unicode.script(char) is not :hangul | :latin
-      and not unicode.is_digit(char))
+    or (unicode.char_width(char) == 2 and unicode.script(char) is not :hangul)
 }
 
 fn end_word(edit spaced: Text) {

@@ -163,6 +163,12 @@ test "characters that only look alike stay apart" {
   }
 }
 
+test "a phrase is missed in the cases that README.md lists" {
+  expect not mentions("İstanbul", "istanbul")
+  expect not mentions("ノートPC2台", "PC") and not mentions("Orbit¹", "orbit")
+  expect not mentions("ဗုဒ္ဓဟူးဂြိုဟ်", "ဂြိုဟ်") and mentions("ဗုဒ္ဓဟူး ဂြိုဟ်", "ဂြိုဟ်")
+}
+
 test "a phrase is in the title or the description, and not across them" {
   expect Test.for_phrase("system design").holds(facts("Solar", "System design"))
   expect not Test.for_phrase("solar system").holds(facts("Solar", "System design"))
