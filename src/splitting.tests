@@ -1,8 +1,8 @@
 import json
 import server/scenarios { Reply, TestClient }
 import ./scenes {
-  add_group, add_item, add_term, column, labels, save_search, split_tomato, titles, topics,
-  with_topics,
+  add_group, add_item, add_term, column, item_count, labels, tags_of, save_search, split_tomato,
+  titles, topics, with_topics,
 }
 
 fn split_into(curator: TestClient, source: Str, parts: Str) -> Reply {
@@ -90,6 +90,56 @@ test "pasted punctuation doesn't hide that two conditions fit" with scenarios {
     expect titles(curator, "/items?all_of=topics:Metal") == ["Keplers metal"]
     expect column(curator.get("/reviews"), "results", "reason") == List.filled(4, "several_fit")
     expect titles(curator, "/items") == pasted
+  })
+}
+
+// The title of each item that waits, and why it does.
+fn waiting(curator: TestClient) -> List<(Text, Text)> {
+  queue = curator.get("/reviews")
+  List.filled_by(queue.int_at("results.size"), i => {
+    (queue.text_at("results.{i}.item.title"), queue.text_at("results.{i}.reason"))
+  })
+}
+
+// Runs a scene in which three items have Mercury, and "flyby" has Sun too. Both are beneath
+// Science.
+fn with_flyby(scene: fn(TestClient)) {
+  with_topics(curator => {
+    add_term(curator, "Science")
+    for label in ["Mercury", "Sun"] { add_term(curator, label, ["Science"]) }
+    for title in ["thermometers", "metal"] { _ = add_item(curator, title, ["topics:Mercury"]) }
+    _ = add_item(curator, "flyby", ["topics:Mercury", "topics:Sun"])
+    scene(curator)
+  })
+}
+
+test "an `under` test doesn't count the tag that's being split" with scenarios {
+  with_flyby(curator => {
+    planet = `{"label":"Planet","when":{"any_of":[{"under":"topics:Science"}]}}`
+    body = "\{\"into\":[{planet},{part_for("Metal", ["metal"])}]}"
+    for action in ["split-preview", "split"] {
+      reply = curator.post("{topics}/Mercury/{action}", body)
+      expect reply.int_at("moved") == 2 and reply.int_at("queued") == 1
+    }
+
+    expect tags_of(curator, "flyby") == ["Planet", "Sun"] and tags_of(curator, "metal") == ["Metal"]
+    expect waiting(curator) == [("thermometers", "none_fit")]
+    expect item_count(curator, "Science") == 3
+  })
+}
+
+test "an `under` test sees the item's other tags, even beneath the split term" with scenarios {
+  with_flyby(curator => {
+    add_term(curator, "Craters", ["Mercury"])
+    _ = add_item(curator, "Caloris", ["topics:Mercury", "topics:Craters"])
+    planet =
+      `{"label":"Planet","narrower":["Craters"],"when":{"all_of":[{"under":"topics:Mercury"}]}}`
+    metal = `{"label":"Metal","when":{"none_of":[{"under":"topics:Science"}]}}`
+    outcome = split_into(curator, "Mercury", "[{planet},{metal}]")
+    expect outcome.int_at("moved") == 3 and outcome.int_at("queued") == 1
+    expect tags_of(curator, "Caloris") == ["Craters", "Planet"]
+    for title in ["thermometers", "metal"] { expect tags_of(curator, title) == ["Metal"] }
+    expect waiting(curator) == [("flyby", "none_fit")]
   })
 }
 
