@@ -100,13 +100,16 @@ pub fn Library.found(self, search: Wish<Int>) -> List<Int> {
   @items().filter(item => search.is_met(term => @found_by(term).has(item)))
 }
 
-fn Library.fits(self, item: Int, condition: Wish<Clue>) -> Bool {
+// The item's tag for `source` is what's in doubt, so it's no clue.
+fn Library.fits(self, item: Int, source: Int, condition: Wish<Clue>) -> Bool {
   Content { title, description, color } = @contents[item]
+  var without = copy self
+  without.tags.swap_remove((item, source))
   clues = condition.all_of + condition.any_of + condition.none_of
   not clues.is_empty() and condition.is_met(clue => match clue {
     :word(word) => title.words().has(word) or description.words().has(word)
     :color(wanted) => color == wanted
-    :under(term) => @found_by(term).has(item)
+    :under(term) => without.found_by(term).has(item)
   })
 }
 
@@ -203,7 +206,7 @@ pub fn Library.split(edit self, source: Int, parts: [Part]) -> Int {
 
   var moved_count = 0
   for item in @items().filter(item => before.tags.has((item, source))) {
-    fitting = new_terms.filter(((_, condition)) => before.fits(item, condition))
+    fitting = new_terms.filter(((_, condition)) => before.fits(item, source, condition))
     [(term, _)] = fitting else {
       @reasons[(item, source)] = if fitting.is_empty() { "none_fit" } else { "several_fit" }
       continue
