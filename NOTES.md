@@ -23,6 +23,7 @@
 17. A search for the split term finds the same items just after settling many at once as just before.
 18. `settled` and `waiting` add up to the number that waited under the term.
 19. Swapping characters that count as the same, in a phrase or in an item's title or description, never changes where a split sends the item. README.md lists them.
+20. An `under` test never fits an item whose only tag is the term that's being split.
 
 ## Other rules
 **Terms**

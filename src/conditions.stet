@@ -92,7 +92,7 @@ fn end_word(edit spaced: Text) {
   if not spaced.ends_with(" ") { spaced.push(' ') }
 }
 
-fn Test.holds(self, facts: Facts) -> Bool {
+pub fn Test.holds(self, facts: Facts) -> Bool {
   match self {
     :phrase(words) => not words.is_blank() and facts.words.contains(words)
     :field(name, key) => facts.field_keys.get(name) == key

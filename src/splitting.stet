@@ -100,7 +100,7 @@ pub fn split(edit state: State, edit tx: Tx, source: TermId, new: NewParts) -> O
 
   // Each new term is on just the items that belong to it.
   claim if is_done {
-    conditions_for(was, new) returns conditions
+    conditions_for(was, source, new) returns conditions
       and result.parts.size == conditions.size
       and every item: Text {
         every i, id in result.parts {
@@ -154,7 +154,7 @@ pub fn split(edit state: State, edit tx: Tx, source: TermId, new: NewParts) -> O
   // Names are looked up first, since a new term may take over one of the old term's.
   before = copy state
   vocabulary = terms.get(state, source).vocabulary
-  conditions = conditions_for(state, new)
+  conditions = conditions_for(state, source, new)
   children = new.map(part => terms.find_all(state, vocabulary, part.narrower))
   check_placement(state, source, children)
 
@@ -209,31 +209,58 @@ fn rivals_of(links: Hierarchy, ids: [TermId], id: TermId, is_grouped: Bool) -> S
   links.beneath(ids.filter(other => is_grouped and other != id))
 }
 
-fn conditions_for(state: State, new: NewParts) -> List<Condition> {
+fn conditions_for(state: State, source: TermId, new: NewParts) -> List<Condition> {
   claim if succeeds { result.size == new.size }
   claim if succeeds {
     every i, part in new {
-      condition_for(state, part.when) returns condition and identical(result[i], condition)
+      condition_for(state, source, part.when) returns condition and identical(result[i], condition)
     }
   }
 
-  new.map(part => condition_for(state, part.when))
+  new.map(part => condition_for(state, source, part.when))
 }
 
-fn condition_for(state: State, when: ConditionJson) -> Condition {
-  Condition {
-    all_of: when.all_of.map(rule => test_for(state, rule)),
-    any_of: when.any_of.map(rule => test_for(state, rule)),
-    none_of: when.none_of.map(rule => test_for(state, rule)),
+// Whether the tests that were `asked` for as `under` all fail an item whose only tag is `source`.
+spec fn ignore_source(asked: [TestJson], tests: [Test], source: TermId) -> Bool {
+  tests.size == asked.size and every i, rule in asked {
+    every facts: Facts {
+      if rule is :under(_) and facts.tags.all(tag => tag == source) { not tests[i].holds(facts) }
+    }
   }
 }
 
-fn test_for(state: State, rule: TestJson) -> Test {
+fn condition_for(state: State, source: TermId, when: ConditionJson) -> Condition {
+  claim if succeeds {
+    ignore_source(when.all_of, result.all_of, source)
+      and ignore_source(when.any_of, result.any_of, source)
+      and ignore_source(when.none_of, result.none_of, source)
+  }
+
+  Condition {
+    all_of: when.all_of.map(rule => test_for(state, source, rule)),
+    any_of: when.any_of.map(rule => test_for(state, source, rule)),
+    none_of: when.none_of.map(rule => test_for(state, source, rule)),
+  }
+}
+
+fn test_for(state: State, source: TermId, rule: TestJson) -> Test {
+  // `under` takes the tags that a search would, except for `source`, which is what's in doubt.
+  claim if succeeds and rule is :under(reference) {
+    terms.find_anywhere(state, reference) returns term
+      and result is :tagged(tags)
+      and every tag: TermId {
+        tags.has(tag) == (tag != source and matching.is_covered(state, tag, term))
+      }
+  }
+
   match rule {
     :phrase(phrase) => Test.for_phrase(phrase)
     :field(field) => Test.for_field(field.name, field.value)
-    :under(reference) =>
-      :tagged(matching.tags_under(state, [terms.find_anywhere(state, reference)]))
+    :under(reference) => {
+      var tags = matching.tags_under(state, [terms.find_anywhere(state, reference)])
+      tags.swap_remove(source)
+      :tagged(tags)
+    }
   }
 }
 
