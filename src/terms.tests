@@ -52,6 +52,51 @@ test "a term can't be named by another term's id" with scenarios {
   })
 }
 
+test "a split term can't be given another term's name or id" with scenarios {
+  with_split_mercury(curator => {
+    sun = curator.post(topics, `{"label":"Sun","synonyms":["Sol"]}`).text_at("id")
+    path = "{topics}/Mercury"
+    before = curator.get(path).body
+    for body in [
+      `{"label":"Sun"}`,
+      `{"label":"planet"}`,
+      `{"synonyms":["sol"]}`,
+      "\{\"synonyms\":[\"{sun}\"]}",
+    ] {
+      refused = curator.patch(path, body)
+      expect refused.status() == 409 and refused.text_at("error") == "name_taken"
+    }
+
+    expect curator.get(path).body == before
+    expect curator.patch("{topics}/Metal", `{"synonyms":["Mercury"]}`).status() == 200
+  })
+}
+
+test "a split term can't be given another split term's name" with scenarios {
+  with_split_mercury(curator => {
+    _ = curator.post("{topics}/Nature/split", `{"into":[{"label":"Flora"},{"label":"Fauna"}]}`)
+    nature = curator.get("{topics}/Nature").text_at("id")
+    refused = curator.patch("{topics}/Mercury", `{"synonyms":["nature"]}`)
+    expect refused.text_at("error") == "name_taken" and refused.text_at("details.term") == nature
+  })
+}
+
+test "a split term may keep a name that another term took" with scenarios {
+  with_topics(curator => {
+    id = curator.post(topics, `{"label":"Gear"}`).text_at("id")
+    outcome = curator.post("{topics}/Gear/split", `{"into":[{"label":"Gear"},{"label":"Tripods"}]}`)
+    renamed = curator.patch("{topics}/{id}", `{"label":"Old gear"}`)
+    expect renamed.status() == 200 and renamed.json_at("synonyms") == `["Gear"]`
+    expect curator.get("{topics}/Gear").text_at("id") == outcome.text_at("terms.0.id")
+    expect curator.get("{topics}/Old%20gear").text_at("id") == id
+
+    // It has the name in any case, but can't get it back once it has let it go.
+    expect curator.patch("{topics}/{id}", `{"synonyms":["GEAR"]}`).status() == 200
+    expect curator.patch("{topics}/{id}", `{"synonyms":[]}`).status() == 200
+    expect curator.patch("{topics}/{id}", `{"synonyms":["Gear"]}`).text_at("error") == "name_taken"
+  })
+}
+
 test "a new term can have 1,000 long synonyms" with scenarios {
   with_topics(curator => {
     names = List.filled_by(1_000, i => "{i}{"水".repeat(97)}")
