@@ -275,7 +275,12 @@ fn Both.make(edit self, kind: Edit, edit rng: Rng, edit tx: Tx, edit is_allowed:
       if not keeps_synonyms and rng.below(3) == 0 {
         other = rng.below(@term_ids.size)
         synonyms.push(@term_ids[other].text)
-        is_allowed = @model.is_split(a) or (@model.heir_of(other) else a) == a
+        is_allowed = (@model.heir_of(other) else a) == a
+      }
+
+      given = if keeps_synonyms { [label] } else { synonyms + [label] }
+      if @model.is_split(a) and given.any(name => @model.is_only_anothers(name, a)) {
+        is_allowed = false
       }
 
       @model.rename(a, label, if keeps_synonyms { none } else { synonyms })
@@ -454,6 +459,15 @@ fn expect_no_harm(kind: Edit, owner: Str, before: Both, after: Both) {
   if kind is :relink | :relink_split {
     for (term, parent) in after.model.links.difference(before.model.links) {
       expect after.found_by(term).all(item => after.found_by(parent).has(item))
+    }
+  }
+
+  // A name that a split term is given leads to it, and led to no other term before.
+  for term in before.model.terms().filter(each => after.model.is_split(each)) {
+    had = terms.get(before.state, before.term_ids[term]).names()
+    for name in terms.get(after.state, after.term_ids[term]).names() {
+      if had.has(name) { continue }
+      expect after.looked_up(name) == term and (before.looked_up(name) else term) == term
     }
   }
 

@@ -73,6 +73,11 @@ pub fn Library.named(self, name: Str) -> Int? {
   holders.filter(term => not @is_split(term)).max() else holders.max()
 }
 
+// Whether some term has this name, and `term` doesn't.
+pub fn Library.is_only_anothers(self, name: Text, term: Int) -> Bool {
+  @names.any(pair => pair.1 == name) and not @names.has((term, name))
+}
+
 // The term that this one's id leads to, after any merges.
 pub fn Library.heir_of(self, term: Int) -> Int? {
   @terms().filter(each => each == term or leads(@merges, term, each)).max()
