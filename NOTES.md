@@ -48,6 +48,7 @@
 - A PATCH may give it a broader term that it isn't directly beneath yet only if every term that it was split into is that term or lies beneath it. That follows later merges and splits, and includes terms that have since been split themselves. Otherwise the PATCH gets `split_left_behind`, unless it has earned any other refusal, even a quota's.
 - Splitting a broader term may part a split term from its new terms, since Planet belongs under Astronomy and Metal under Chemistry. The term that the old Mercury is placed beneath then finds only those of its items that wait, or whose new term is placed there too.
 - A split term's names still lead to it, except for those that another term takes. A name that only split terms have leads to the newest of them.
+- A split term may keep the names that it has, in any case, even those that another term took. A PATCH that gives it any other name or id of another term, split or not, gets `name_taken`. So it can't get back a name that it has dropped while another term has it.
 - In a group, a split term doesn't clash with the terms that it was split into. Naming it in a group adds those too.
 - A new term with no condition fits no item.
 - A phrase matches whole words of the title or the description, in any case. Punctuation has to match too, and so does where the spaces are, so ".NET" isn't in "fell. Net income". Each punctuation mark, and each Chinese or Japanese character, is a word by itself, so "C" is in "C#". Invisible characters, such as soft hyphens, are ignored.

@@ -53,16 +53,20 @@ fn with_id_or_name(state: State, vocabulary: Str, reference: Str) -> TermId? {
   (try state.terms.find(it => it.name, (vocabulary, key))).0
 }
 
+// Oldest first.
+fn split_terms_named(state: State, vocabulary: Str, name: Str) -> List<TermId> {
+  claim every id in result { state.has_term(id) }
+
+  state.terms.all_with_key(it => it.split_name, (vocabulary, unicode.name_key(name))).keys()
+}
+
 pub fn find(state: State, vocabulary: Str, reference: Str) -> TermId {
   claim if succeeds { state.has_term(result) }
 
   if with_id_or_name(state, vocabulary, reference) is some(id) { return id }
 
   // Several split terms may have had the name, and then it means the newest.
-  state.terms
-      .all_with_key(it => it.split_name, (vocabulary, unicode.name_key(reference)))
-      .keys()
-      .last()
+  split_terms_named(state, vocabulary, reference).last()
     else fail refusal(:unknown_term, [("vocabulary", vocabulary), ("term", reference)])
 }
 
@@ -101,6 +105,18 @@ pub fn synonyms_for(label: Str, names: [Name]) -> Synonyms {
   Synonyms.of(distinct) else fail refusal(:too_many_synonyms)
 }
 
+// Returns a term that keeps `id` from having this name. A term in use may take a split term's names,
+// and the split term may keep them, but it can't gain one that any other term has.
+fn rival_for(state: State, id: TermId, term: Term, name: Str) -> TermId? {
+  split = if term.is_split() { split_terms_named(state, term.vocabulary, name) } else { [] }
+  if split.has(id) { return none }
+  if with_id_or_name(state, term.vocabulary, name) is some(holder) and holder != id {
+    return holder
+  }
+
+  split.last()
+}
+
 pub fn save(edit state: State, id: TermId, take term: Term) {
   claim state.terms.differs_only_at(old state.terms, id)
   claim if succeeds {
@@ -108,9 +124,7 @@ pub fn save(edit state: State, id: TermId, take term: Term) {
   }
 
   for name in term.names() {
-    if not term.is_split()
-        and with_id_or_name(state, term.vocabulary, name) is some(holder)
-        and holder != id {
+    if rival_for(state, id, term, name) is some(holder) {
       fail refusal(:name_taken, [("name", name), ("term", holder.text)])
     }
   }
