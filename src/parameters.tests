@@ -1,4 +1,4 @@
-import server/scenarios { Reply }
+import server/scenarios { Reply, anonymous, fill_in_path, served_routes, stored_rows }
 import ./scenes { add_item, add_term, planet_or_metal, split_mercury, titles, topics, with_topics }
 
 fn expect_unknown(reply: Reply, name: Str) {
@@ -24,5 +24,69 @@ test "a slip in a URL is refused, and doesn't split, settle or list everything" 
     expect curator.get("/reviews").int_at("results.size") == 3
     expect titles(curator, "/items?all_of=topics:Science&all_of=topics:Mercury&limit=50&from=")
       == all
+  })
+}
+
+const lists: List<Text> = [
+  "/vocabularies",
+  "/vocabularies/:vocabulary/terms",
+  "/vocabularies/:vocabulary/groups",
+  "/vocabularies/:vocabulary/changes",
+  "/items",
+  "/reviews",
+  "/searches",
+  "/searches/:id/items",
+]
+
+// Each is a name, and how it's sent.
+const parameters: List<(Text, Text)> = [
+  ("from", "from="),
+  ("limit", "limit=5"),
+  ("limit", "%6cimit=5"),
+  ("all_of", "all_of=topics:Food"),
+  ("any_of", "any_of=topics:Food"),
+  ("none_of", "none_of=topics:Food"),
+  ("Limit", "Limit=5"),
+  ("all_of[]", "all_of%5B%5D=topics:Food"),
+  ("dry_run", "dry_run"),
+  ("水", "&%E6%B0%B4=&"),
+  ("", "=5"),
+]
+
+test "each route of the library takes just its own parameters" with scenarios {
+  with_topics(curator => {
+    routes = served_routes().filter(((_, pattern)) => {
+      ["/vocabularies", "/items", "/reviews", "/searches"].any(top => pattern.starts_with(top))
+    })
+
+    expect lists.all(list => routes.has(("GET", list)))
+    before = stored_rows()
+    for (method, pattern) in routes {
+      path = fill_in_path(pattern, ["topics"])[0]
+      for (name, query) in parameters {
+        reply = curator.call(method, "{path}?{query}", "")
+        is_taken = method == "GET" and match name {
+          "from" | "limit" => lists.has(pattern)
+          "all_of" | "any_of" | "none_of" => pattern == "/items"
+          else => false
+        }
+
+        if is_taken { expect reply.status() != 400 } else { expect_unknown(reply, name) }
+      }
+    }
+
+    expect stored_rows() == before
+  })
+}
+
+test "an unknown parameter is refused beside known ones, but only after the role is checked"
+    with scenarios {
+  with_topics(curator => {
+    expect_unknown(curator.get("/items?limit=5&sort=title&from="), "sort")
+    expect curator.call("HEAD", "/items?limit=5", "").status() == 200
+    expect curator.get("/items?").status() == 200
+    expect anonymous().get("/items?sort=title").status() == 401
+    expect scenes.member("ann", "reader").get("/reviews?sort=title").status() == 403
+    expect scenes.log_in("root").get("/members?sort=name").status() == 200
   })
 }
