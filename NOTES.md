@@ -24,6 +24,7 @@
 18. `settled` and `waiting` add up to the number that waited under the term.
 19. Swapping characters that count as the same, in a phrase or in an item's title or description, never changes where a split sends the item. README.md lists them.
 20. An `under` test never fits an item whose only tag is the term that's being split.
+21. A request that's refused changes nothing.
 
 ## Other rules
 **Terms**
@@ -78,6 +79,9 @@
 - Any contributor may edit or delete any item. Searches list items oldest first.
 - An admin can't change another admin's role, or their own.
 - No account is removed, no password changed and no admin demoted.
+
+**Requests**
+- `unknown_name` for a query parameter comes after 401 and 403, and before any refusal of the path's names or the body. It names the first such parameter, even one with no value. The routes for accounts and members ignore their queries.
 
 **Quotas**
 - The library holds 100,000 items, 1,000,000 tags, 50,000 terms, 200,000 links between terms, 1,000 vocabularies, 1,000 groups and 20,000 saved searches. A write past one of those gets 507.

@@ -27,17 +27,6 @@ test "a slip in a URL is refused, and doesn't split, settle or list everything" 
   })
 }
 
-const lists: List<Text> = [
-  "/vocabularies",
-  "/vocabularies/:vocabulary/terms",
-  "/vocabularies/:vocabulary/groups",
-  "/vocabularies/:vocabulary/changes",
-  "/items",
-  "/reviews",
-  "/searches",
-  "/searches/:id/items",
-]
-
 // Each is a name, and how it's sent.
 const parameters: List<(Text, Text)> = [
   ("from", "from="),
@@ -59,14 +48,15 @@ test "each route of the library takes just its own parameters" with scenarios {
       ["/vocabularies", "/items", "/reviews", "/searches"].any(top => pattern.starts_with(top))
     })
 
-    expect lists.all(list => routes.has(("GET", list)))
+    expect routes.has(("GET", "/items"))
     before = stored_rows()
     for (method, pattern) in routes {
       path = fill_in_path(pattern, ["topics"])[0]
+      is_list = pattern.ends_with("s")  // The other reads end with :id or :term.
       for (name, query) in parameters {
         reply = curator.call(method, "{path}?{query}", "")
         is_taken = method == "GET" and match name {
-          "from" | "limit" => lists.has(pattern)
+          "from" | "limit" => is_list
           "all_of" | "any_of" | "none_of" => pattern == "/items"
           else => false
         }

@@ -105,8 +105,8 @@ pub fn synonyms_for(label: Str, names: [Name]) -> Synonyms {
   Synonyms.of(distinct) else fail refusal(:too_many_synonyms)
 }
 
-// Returns a term that keeps `id` from having this name. A term in use may take a split term's names,
-// and the split term may keep them, but it can't gain one that any other term has.
+// Returns a term that keeps `id` from having this name. A term in use may take a split term's
+// names, and the split term may keep them, but it can't gain one that any other term has.
 fn rival_for(state: State, id: TermId, term: Term, name: Str) -> TermId? {
   split = if term.is_split() { split_terms_named(state, term.vocabulary, name) } else { [] }
   if split.has(id) { return none }
