@@ -53,6 +53,25 @@ def each(action, numbers):
         list(pool.map(action, numbers))
 
 
+def beside(write, edit, *args):
+    """Makes a long edit, with another write sent while it runs. Both have to succeed."""
+    with ThreadPoolExecutor(1) as pool:
+        other = pool.submit(lambda: (time.sleep(1 if IS_FULL else 0.01), write()))
+        result = edit(*args)
+        other.result()
+    return result
+
+
+def retitle():
+    oldest = call("GET", "/items?limit=1")["results"][0]
+    call("PATCH", f"/items/{oldest['id']}", {"title": "orbit"})
+
+
+def join():
+    stranger = {"name": "stranger", "password": "another long password"}
+    call("POST", "/join", stranger, {"content-type": "application/json"})
+
+
 def add_term(label, broader):
     call("POST", TOPICS, {"label": label, "broader": broader})
 
@@ -161,8 +180,9 @@ def make_largest_changes():
     others = [f"topics:s{i}" for i in range(10)]
     for member in range(ITEMS // 1_000):
         save_searches(member, parts + others)
-    timed("undo a split whose terms have every tag and search", undo)
+    timed("undo a split whose terms have every tag and search", beside, retitle, undo)
     assert total("/items?all_of=topics:Mercury") == ITEMS
+    assert {tuple(tag["label"] for tag in item["tags"]) for item in every("/items")} == {("Mercury",)}
 
     each(lambda i: add_term(f"t{i}", ["Mercury"]), range(TERMS - 23))
     timed("merge a term on every item and search, with every narrower term", merge, "Mercury", "m0")
@@ -186,12 +206,31 @@ def overflow_history():
     call("POST", f"{CHANGES}/{earlier}/undo", refusal=404)
 
 
-def count_reviews():
-    count, cursor = 0, ""
+def split_long_texts():
+    """At full size, each split takes longer than the store lets a change keep another waiting."""
+    words = "Sao Thủy là hành tinh gần Mặt Trời nhất. "
+    fields = {f"f{i}": (words * 2).strip() for i in range(20)}
+    item = {"title": "orbit", "description": words * 36, "fields": fields, "tags": ["topics:Mercury"]}
+    add_term("Mercury", [])
+    each(lambda _: call("POST", "/items", item), range(ITEMS))
+    parts = [("Planet", "orbit"), ("Metal", "metal")]
+    body = {"into": [{"label": label, "when": {"any_of": [{"phrase": word}]}} for label, word in parts]}
+    for write in [retitle, join]:
+        name = f"split long texts, and {write.__name__}"
+        assert timed(name, beside, write, call, "POST", f"{TOPICS}/Mercury/split", body)["moved"] == ITEMS
+        undo()
+
+
+def every(path):
+    cursor = ""
     while cursor is not None:
-        page = call("GET", f"/reviews?limit=200&from={cursor}")
-        count, cursor = count + len(page["results"]), page["next"]
-    return count
+        page = call("GET", f"{path}?limit=200&from={cursor}")
+        yield from page["results"]
+        cursor = page["next"]
+
+
+def count_reviews():
+    return sum(1 for _ in every("/reviews"))
 
 
 def total(path):
@@ -253,6 +292,12 @@ try:
     begin_library()
     make_largest_changes()
     timed("overflow the history", overflow_history)
+    server.terminate()
+    assert server.wait() == 0
+
+    server = start(DATA="third")
+    begin_library()
+    split_long_texts()
     server.terminate()
     assert server.wait() == 0
 finally:
