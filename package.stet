@@ -6,4 +6,6 @@ limits src/main.stet
   may read $BACKUP_SENT
   // `including` lets an operator link a subfolder to another disk, which they name in MORE_DATA.
   may edit ($DATA or data) including $MORE_DATA
+  // Any other way to the store could make a long edit fail.
+  only src/turns may use saved_state.Database.write, saved_state.Database.change
   nobody may use saved_state.Tx.skip_proof
