@@ -89,4 +89,4 @@
 - A request may give a term 100 broader terms, a group 1,000 terms, and each list of a search or a condition 20 entries.
 - A request's body has at most 256 KB, or 8 MB to create, edit, merge or split a term, to preview a split, to settle many at once or to define a group. A search whose names don't fit in a URL has to use ids, and so does a path to a term named "." or "..".
 - A label, a synonym, a phrase or a field's value has at most 100 characters. A title has at most 500 bytes, and a description 2,000.
-- A curator's edit has no limit on its time but its request's budget, and other writes wait for it.
+- A request has 120 s, and a join or a login 60 s, including any wait for a curator's edit. A write that's sent during a merge, a split, an undo, a move or settling many at once comes wholly after it. One that runs out of time gets 503 and changes nothing.

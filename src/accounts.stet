@@ -7,6 +7,7 @@ import server/verbs { Verbs }
 import ./paging { PageJson, Paging }
 import ./roles { Role }
 import ./state { database }
+import ./turns
 
 pub fn add_routes(edit router: http.Router<Text>) {
   router.write("POST /logout", log_out)
@@ -22,14 +23,17 @@ pub fn add_routes(edit router: http.Router<Text>) {
 
 // server/members limits these two itself.
 fn join(_: Anyone<NoLimit>, request: Request) -> Response {
+  turns.wait()
   members.sign_up_by_name(request, database)
 }
 
 fn log_in(_: Anyone<NoLimit>, request: Request) -> Response {
+  turns.wait()
   members.log_in_by_name(request, database)
 }
 
 fn log_out(caller: SignedIn<Text>, request: Request) -> Response {
+  turns.wait()
   members.log_out(request, caller, database)
 }
 
@@ -47,7 +51,7 @@ fn list(_: Staff<Text>, paging: Paging) -> PageJson<MemberJson> {
 data NewRole is Json { role: Role }
 
 fn set_role(admin: Staff<Text>, request: Request, id: Str, new: NewRole) -> Response {
-  database.write(request, admin, (_, tx) => {
+  turns.write(request, admin, (_, tx) => {
     _ = error.found(tx.members.get(id))
     members.set_role(edit tx, id, new.role.level, members.as_staff(admin), database)
     http.empty(204)

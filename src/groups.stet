@@ -13,6 +13,7 @@ import ./problems { refusal, Problem }
 import ./roles { Curator, Reader }
 import ./state { database, Group, GroupKey, Slug, State }
 import ./terms { Reference, TermLink }
+import ./turns
 
 part proofs/groups
 
@@ -345,14 +346,14 @@ fn put(
   group: Slug,
   new: NewGroup,
 ) -> Response {
-  database.write(request, curator.caller, (state, _) => {
+  turns.write_alone(request, curator.caller, (state, _) => {
     define(edit state, (vocabulary, group), new.terms)
     http.json_of(200, view(state, (vocabulary, group)))
   })
 }
 
 fn delete(curator: Curator, request: Request, vocabulary: Str, group: Str) -> Response {
-  database.write(request, curator.caller, (state, _) => {
+  turns.write(request, curator.caller, (state, _) => {
     if not state.groups.has((vocabulary, group)) { fail error.not_found() }
     state.groups.remove((vocabulary, group))
     http.empty(204)

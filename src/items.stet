@@ -10,6 +10,7 @@ import ./problems { refusal }
 import ./roles { Contributor, Reader }
 import ./state { database, Description, Fields, Item, State, Tag, Title }
 import ./terms { References, TermLink }
+import ./turns
 
 pub fn add_routes(edit router: http.Router<Text>) {
   router.write("POST /items", create)
@@ -113,7 +114,7 @@ pub fn view(state: State, id: Str) -> ItemJson {
 }
 
 fn create(contributor: Contributor, request: Request, new: NewItem) -> Response {
-  database.write(request, contributor.caller, (state, tx) => {
+  turns.write(request, contributor.caller, (state, tx) => {
     id = add(edit state, edit tx, new)
     Created(view(state, id)).respond()
   })
@@ -126,7 +127,7 @@ data ItemChanges { title: Title? = none, description: Description? = none, field
 ItemChanges is Json { null_is_none = false }
 
 fn update(contributor: Contributor, request: Request, id: Str, changes: ItemChanges) -> Response {
-  database.write(request, contributor.caller, (state, _) => {
+  turns.write(request, contributor.caller, (state, _) => {
     var item = get(state, id)
     if changes.title is some(title) { item.title = title }
     if changes.description is some(description) { item.description = description }
@@ -137,21 +138,21 @@ fn update(contributor: Contributor, request: Request, id: Str, changes: ItemChan
 }
 
 fn delete(contributor: Contributor, request: Request, id: Str) -> Response {
-  database.write(request, contributor.caller, (state, _) => {
+  turns.write(request, contributor.caller, (state, _) => {
     remove(edit state, id)
     http.empty(204)
   })
 }
 
 fn put_tag(contributor: Contributor, request: Request, id: Str, term: WithSlashes) -> Response {
-  database.write(request, contributor.caller, (state, _) => {
+  turns.write(request, contributor.caller, (state, _) => {
     tag(edit state, id, [terms.find_anywhere(state, term.text)])
     http.json_of(200, view(state, id))
   })
 }
 
 fn delete_tag(contributor: Contributor, request: Request, id: Str, term: WithSlashes) -> Response {
-  database.write(request, contributor.caller, (state, _) => {
+  turns.write(request, contributor.caller, (state, _) => {
     untag(edit state, id, terms.find_anywhere(state, term.text))
     http.json_of(200, view(state, id))
   })

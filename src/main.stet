@@ -2,6 +2,7 @@
 // README.md says how each is checked.
 
 import cores
+import semaphore
 import settings
 import system
 import server/auth
@@ -24,6 +25,7 @@ import ./searches
 import ./splitting
 import ./state { database }
 import ./terms
+import ./turns
 import ./undoing
 import ./vocabularies
 
@@ -57,6 +59,7 @@ fn main() {
 
   http_config = http.Config {
     max_body: 262_144,
+    time_limit: budgets.time_limit,
     staff_role: Role.admin.level,
     logged_params: ["id"],  // The log shows each write's :id, so it mustn't be a secret.
   }
@@ -64,7 +67,8 @@ fn main() {
   // Check the settings first, since opening the data may upgrade it, and that can't be undone.
   http_config.validate(host)
   with saved_state.Store =
-      database.open(saved_state.Options { max_change_bytes: budgets.largest_change }) {
+        database.open(saved_state.Options { max_change_bytes: budgets.largest_change }),
+      turns.Door = semaphore.Semaphore.new(1) {
     members.add_admin_from_env("ADMIN_NAME", "ADMIN_PASSWORD", database, role: Role.admin.level)
     cores.each(config.core_count(port), _ => {
       http.serve(

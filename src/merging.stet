@@ -9,8 +9,9 @@ import ./history
 import ./matching
 import ./problems { refusal }
 import ./roles { Curator }
-import ./state { database, GroupKey, Query, SavedSearch, State, Tag, Term }
+import ./state { GroupKey, Query, SavedSearch, State, Tag, Term }
 import ./terms { Reference }
+import ./turns
 import ./unmerging
 
 part proofs/merging
@@ -305,7 +306,7 @@ fn post(
   term: WithSlashes,
   body: MergeJson,
 ) -> Response {
-  database.write(request, curator.caller, (state, tx) => {
+  turns.write_alone(request, curator.caller, (state, tx) => {
     before = copy state
     source = terms.find(state, vocabulary, term.text)
     target = terms.find(state, vocabulary, body.into)

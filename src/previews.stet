@@ -9,8 +9,9 @@ import ./items { ItemJson }
 import ./reviews { Reason }
 import ./roles { Curator }
 import ./splitting { Outcome, SplitJson }
-import ./state { database, State }
+import ./state { State }
 import ./terms
+import ./turns
 
 pub fn add_routes(edit router: http.Router<Text>) {
   router.with(budgets.restructuring, slow => {
@@ -57,7 +58,7 @@ fn post(
   term: WithSlashes,
   body: SplitJson,
 ) -> Response {
-  database.write(request, curator.caller, (state, tx) => {
+  turns.write(request, curator.caller, (state, tx) => {
     tx.dry_run()
     before = copy state
     source = terms.find(state, vocabulary, term.text)

@@ -14,6 +14,7 @@ import ./problems { refusal }
 import ./roles { Contributor, Curator }
 import ./state { database, Doubt, State, Tag }
 import ./terms { Reference, TermLink }
+import ./turns
 
 pub fn add_routes(edit router: http.Router<Text>) {
   router.read("GET /reviews", list)
@@ -211,7 +212,7 @@ fn post(
   term: WithSlashes,
   decision: Decision,
 ) -> Response {
-  database.write(request, contributor.caller, (state, _) => {
+  turns.write(request, contributor.caller, (state, _) => {
     reviewed = terms.find_anywhere(state, term.text)
     chosen = terms.find_all_anywhere(state, decision.terms)
     settle(edit state, id, reviewed, chosen)
@@ -234,7 +235,7 @@ fn post_many(
   term: WithSlashes,
   ruling: Ruling,
 ) -> Response {
-  database.write(request, curator.caller, (state, _) => {
+  turns.write_alone(request, curator.caller, (state, _) => {
     reviewed = terms.find(state, vocabulary, term.text)
     chosen = terms.find(state, vocabulary, ruling.chosen)
     http.json_of(200, settle_many(edit state, reviewed, chosen, ruling.reason))

@@ -11,6 +11,7 @@ import ./roles { Reader, Role }
 import ./searches { ResultsJson, Wanted }
 import ./state { database, Name, SavedSearch, State }
 import ./terms { TermLink }
+import ./turns
 
 pub fn add_routes(edit router: http.Router<Text>) {
   router.read("GET /searches", list)
@@ -76,7 +77,7 @@ fn list(reader: Reader, request: Request, paging: Paging) -> PageJson<SearchJson
 data NewSearch is Json { name: Name, query: Wanted }
 
 fn create(reader: Reader, request: Request, new: NewSearch) -> Response {
-  database.write(request, reader.caller, (state, tx) => {
+  turns.write(request, reader.caller, (state, tx) => {
     if state.searches.count_under(tx.user_id) >= max_per_member { fail refusal(:too_many_searches) }
     id = tx.new_id()
     search = SavedSearch { name: new.name, query: searches.query_for(state, new.query) }
@@ -91,7 +92,7 @@ fn show(reader: Reader, id: Str) -> SearchJson {
 }
 
 fn delete(reader: Reader, request: Request, id: Str) -> Response {
-  database.write(request, reader.caller, (state, tx) => {
+  turns.write(request, reader.caller, (state, tx) => {
     _ = get(state, reader, id)
     state.searches.remove((tx.user_id, id))
     http.empty(204)
@@ -116,7 +117,7 @@ pub fn clear(edit state: State, member: Member) {
 }
 
 fn delete_all(admin: Staff<Text>, request: Request, id: Str) -> Response {
-  database.write(request, admin, (state, tx) => {
+  turns.write(request, admin, (state, tx) => {
     clear(edit state, error.found(tx.members.get(id)))
     http.empty(204)
   })

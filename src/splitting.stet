@@ -13,8 +13,9 @@ import ./items
 import ./matching
 import ./problems { refusal }
 import ./roles { Curator }
-import ./state { database, Doubt, GroupKey, Name, Query, Slug, State, Synonyms, Tag }
+import ./state { Doubt, GroupKey, Name, Query, Slug, State, Synonyms, Tag }
 import ./terms { Reference, TermJson }
+import ./turns
 
 part proofs/splitting
 
@@ -492,7 +493,7 @@ fn post(
   term: WithSlashes,
   body: SplitJson,
 ) -> Response {
-  database.write(request, curator.caller, (state, tx) => {
+  turns.write_alone(request, curator.caller, (state, tx) => {
     before = copy state
     source = terms.find(state, vocabulary, term.text)
     Outcome { parts, moved, queued } = split(edit state, edit tx, source, body.into)

@@ -14,6 +14,7 @@ import ./paging { PageJson, Paging }
 import ./problems { refusal }
 import ./roles { Curator, Reader }
 import ./state { database, Name, State, Synonyms, Term }
+import ./turns
 
 pub fn add_routes(edit router: http.Router<Text>) {
   router.read("GET /vocabularies/:vocabulary/terms", list)
@@ -366,7 +367,7 @@ fn list(_: Reader, request: Request, vocabulary: Str, paging: Paging) -> PageJso
 }
 
 fn create(curator: Curator, request: Request, vocabulary: Str, new: NewTerm) -> Response {
-  database.write(request, curator.caller, (state, tx) => {
+  turns.write(request, curator.caller, (state, tx) => {
     id = add(edit state, edit tx, vocabulary, new)
     Created(view(state, id)).respond()
   })
@@ -392,7 +393,7 @@ fn update(
   term: WithSlashes,
   changes: TermChanges,
 ) -> Response {
-  database.write(request, curator.caller, (state, _) => {
+  turns.write_alone(request, curator.caller, (state, _) => {
     id = find(state, vocabulary, term.text)
     change(edit state, id, changes)
     http.json_of(200, view(state, id))
@@ -400,7 +401,7 @@ fn update(
 }
 
 fn delete(curator: Curator, request: Request, vocabulary: Str, term: WithSlashes) -> Response {
-  database.write(request, curator.caller, (state, _) => {
+  turns.write(request, curator.caller, (state, _) => {
     id = find(state, vocabulary, term.text)
     remove(edit state, id)
     http.empty(204)

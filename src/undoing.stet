@@ -10,7 +10,8 @@ import ./merging
 import ./problems { refusal }
 import ./roles { Curator }
 import ./splitting { NewParts }
-import ./state { database, Change, Query, Reversal, State, Trace }
+import ./state { Change, Query, Reversal, State, Trace }
+import ./turns
 import ./unmerging
 import ./unsplitting
 
@@ -110,7 +111,7 @@ pub fn split_and_back(edit state: State, edit tx: Tx, source: TermId, new: NewPa
 }
 
 fn post(curator: Curator, request: Request, vocabulary: Str, id: Str) -> Response {
-  database.write(request, curator.caller, (state, tx) => {
+  turns.write_alone(request, curator.caller, (state, tx) => {
     change = undo(edit state, history.caller_name(tx), vocabulary, id)
     http.json_of(200, history.view(id, change))
   })

@@ -9,6 +9,7 @@ import ./paging { PageJson, Paging }
 import ./problems { refusal }
 import ./roles { Curator, Reader }
 import ./state { database, Description, Slug, Vocabulary }
+import ./turns
 
 pub fn add_routes(edit router: http.Router<Text>) {
   router.read("GET /vocabularies", list)
@@ -31,7 +32,7 @@ fn list(_: Reader, request: Request, paging: Paging) -> PageJson<VocabularyJson>
 }
 
 fn create(curator: Curator, request: Request, new: VocabularyJson) -> Response {
-  database.write(request, curator.caller, (state, _) => {
+  turns.write(request, curator.caller, (state, _) => {
     if state.vocabularies.has(new.name) { fail refusal(:name_taken, [("name", new.name)]) }
     state.vocabularies.insert(new.name, Vocabulary { description: new.description })
     Created(new).respond()
@@ -39,7 +40,7 @@ fn create(curator: Curator, request: Request, new: VocabularyJson) -> Response {
 }
 
 fn delete(curator: Curator, request: Request, vocabulary: Str) -> Response {
-  database.write(request, curator.caller, (state, _) => {
+  turns.write_alone(request, curator.caller, (state, _) => {
     if not state.vocabularies.has(vocabulary) { fail error.not_found() }
     if state.terms.all_by(it => it.label).under(vocabulary).limit(1).count() > 0 {
       fail refusal(:in_use, [("used_by", "a term")])
