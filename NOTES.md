@@ -1,7 +1,7 @@
 # Notes
 
 ## Open questions
-- **Should settling many at once skip the items that a group bars?** The ticket doesn't mention groups, but rule 4 outranks it. Like any other edit that would break a group, the whole request is refused, and the reply names one such item. So those items have to be settled one at a time first, unless a `reason` leaves them out. Leaving them to wait would settle the rest in one request.
+None.
 
 ## Rules that must always hold
 1. No term is ever its own ancestor.
@@ -25,6 +25,7 @@
 19. Swapping characters that count as the same, in a phrase or in an item's title or description, never changes where a split sends the item. README.md lists them.
 20. An `under` test never fits an item whose only tag is the term that's being split.
 21. A request that's refused changes nothing.
+22. Settling many at once is refused whole if a group bars any of the items.
 
 ## Other rules
 **Terms**
