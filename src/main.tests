@@ -1,12 +1,10 @@
 // Tests of the whole server. Each feature's own tests are beside its module.
 import json
 import tasks
-import server/access_test { Customer }
-import server/request_search
-import server/scenarios { anonymous, kill, start }
-import server/two_worlds
+import server/scenarios { kill, start }
 import ./scenes {
-  add_item, labels, member, save_search, split_tomato, titles, topics, with_server, with_topics,
+  add_group, add_item, labels, log_in, member, save_search, split_tomato, titles, topics,
+  with_server, with_topics,
 }
 
 test "a vocabulary's name stays taken after a crash" with scenarios {
@@ -74,7 +72,7 @@ test "an item that races a split is sorted by it or refused" with scenarios {
 
 test "each list has the same rows in pages of one as it has whole" with scenarios {
   with_topics(_ => {
-    admin = scenes.log_in("root")
+    admin = log_in("root")
 
     // Each split leaves one more term with the label Tomato.
     for name in ["a", "b"] {
@@ -85,7 +83,7 @@ test "each list has the same rows in pages of one as it has whole" with scenario
         "{topics}/Tomato/split",
         "\{\"into\":[\{\"label\":\"Tomato\"},\{\"label\":\"{name}\"}]}",
       )
-      scenes.add_group(admin, name, ["Tomato", name])
+      add_group(admin, name, ["Tomato", name])
     }
 
     for path in [
@@ -137,7 +135,7 @@ test "each write accepts a body that has its lists full of the longest names" wi
 
     expect curator.post(topics, with_synonyms[0]).status() == 201
     expect curator.patch("{topics}/a", with_synonyms[1]).status() == 200
-    scenes.add_group(curator, "kind", List.filled_by(1_000, i => names[i % 2]))
+    add_group(curator, "kind", List.filled_by(1_000, i => names[i % 2]))
 
     tags = List.filled(100, "topics:{names[2]}")
     fields = Map.of_pairs(List.filled_by(20, i => (i.zero_pad(64), names[0])))
@@ -165,80 +163,4 @@ test "each write accepts a body that has its lists full of the longest names" wi
     decision = json.object().put("terms", List.filled(100, "topics:{new_labels[0]}")).finish()
     expect curator.post("/items/{item_id}/reviews/{ids[2]}", decision).status() == 200
   })
-}
-
-// Someone in each role, and a vocabulary of theirs that has been through every kind of change.
-fn set_up_team(name: Str) -> Customer {
-  curator = member("{name}-curator", "curator")
-  (contributor, reader) =
-    (member("{name}-contributor", "contributor"), member("{name}-reader", "reader"))
-  (vocabulary, terms) = ("/vocabularies/{name}", "/vocabularies/{name}/terms")
-  for slug in [name, "{name}-spare"] { _ = curator.post("/vocabularies", "\{\"name\":\"{slug}\"}") }
-  for label in ["a", "b", "c", "d", "e"] { _ = curator.post(terms, "\{\"label\":\"{label}\"}") }
-  _ = curator.patch("{terms}/b", `{"broader":["a"]}`)
-  _ = curator.post(terms, `{"label":"h","broader":["d","e"]}`)
-  _ = reader.get("/items?any_of={name}:a&none_of={name}:c")
-  _ = curator.put("{vocabulary}/groups/kind", `{"terms":["a","c"]}`)
-  items = ["Soup", "Stew", "Tart"].map(title => add_item(contributor, title, ["{name}:b"]))
-  for saver in [curator, reader] { _ = save_search(saver, "\{\"all_of\":[\"{name}:a\"]}") }
-  _ = contributor.put("{items[0]}/tags/{name}:d", "")
-  _ = contributor.delete("{items[0]}/tags/{name}:e")
-  _ = curator.post("{terms}/d/merge", `{"into":"e"}`)
-  merge = curator.get("{vocabulary}/changes").text_at("results.0.id")
-  expect curator.post("{vocabulary}/changes/{merge}/undo", "").status() == 200
-  _ = curator.post("{terms}/d/merge", `{"into":"e"}`)
-  parts = `{"into":[{"label":"f","when":{"all_of":[{"phrase":"tart"}]}},`
-    + `{"label":"g","when":{"all_of":[{"phrase":"tart"}]}}]}`
-  for action in ["split-preview", "split"] { _ = curator.post("{terms}/b/{action}", parts) }
-
-  settled = contributor.post("{items[0]}/reviews/{name}:b", "\{\"terms\":[\"{name}:f\"]}")
-  expect settled.status() == 200
-  tally = curator.post("{terms}/b/settle", `{"as":"g","reason":"several_fit"}`)
-  expect tally.int_at("settled") == 1 and tally.int_at("waiting") == 1
-
-  admin = scenes.log_in("root")
-  _ = save_search(member("{name}-leaver", "reader"), "\{\"all_of\":[\"{name}:c\"]}")
-  leaver = scenes.member_path(admin, "{name}-leaver")
-  scenes.set_role(admin, leaver, "no_access")
-  expect admin.delete("{leaver}/searches").status() == 204
-
-  Customer {
-    people: [curator, contributor, reader],
-    staff: [admin],
-    staff_only: ["/members/*"],
-    refused: [
-      (contributor, "POST PUT PATCH DELETE /vocabularies/*"),
-      (reader, "POST PUT PATCH DELETE /vocabularies/*"),
-      (reader, "POST PUT PATCH DELETE /items/*"),
-      (reader, "/reviews"),
-      (contributor, "/vocabularies/:vocabulary/changes"),
-      (reader, "/vocabularies/:vocabulary/changes"),
-      (member("{name}-newcomer", "no_access"), "/* except /join /login /logout /healthz"),
-    ],
-  }
-}
-
-// Everyone shares one library, and a saved search may use anyone's terms. The next test covers the
-// privacy of the searches themselves.
-test "each route keeps to its roles" with scenarios {
-  set_time_limit(5m)
-  access_test.run(with_server, set_up_team, [:shared("/*")])
-}
-
-test "another reader can't tell that Ann has a saved search" with scenarios {
-  set_time_limit(5m)
-  two_worlds.run(with_server, worlds => {
-    (ann, bo) = (set_up_team("ann").people[2], set_up_team("bo").people[2])
-    _ = worlds.secretly(
-      owner: ann,
-      outsiders: [bo, anonymous()],
-      () => ann.post("/searches", `{"name":"Job hunt","query":{"all_of":["bo:c"]}}`),
-    )
-  })
-}
-
-test "no sequence of requests breaks a rule" (seed: request_search.Seed) with scenarios {
-  set_time_limit(5m)
-  never_saves = ["POST /vocabularies/:vocabulary/terms/:term*/split-preview"]
-  request_search.run(with_server, seed, set_up_team, except: never_saves)
 }

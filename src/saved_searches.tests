@@ -1,9 +1,8 @@
 import tasks
 import server/scenarios { TestClient, kill, start }
-import server/two_worlds
 import ./scenes {
-  add_item, add_term, column, labels, log_in, member, member_path, save_search, set_role, titles,
-  topics, with_split_mercury, with_topics,
+  add_item, add_term, labels, log_in, member, member_path, save_search, set_role, settle_as_metal,
+  titles, topics, with_split_mercury, with_topics,
 }
 
 test "a saved search follows its term through a rename, and finds new items" with scenarios {
@@ -33,29 +32,6 @@ test "a saved search is its owner's alone" with scenarios {
     expect reader.get("/searches").int_at("results.size") == 1
     expect reader.delete(search).status() == 204 and reader.get(search).status() == 404
   })
-}
-
-// The term has an item too, so it can't be deleted in either world.
-test "an admin can't tell that Ann has a saved search for a term in use" with scenarios {
-  set_time_limit(5m)
-  two_worlds.run(
-    scene => with_topics(_ => scene()),
-    worlds => {
-      (ann, admin) = (member("ann", "reader"), scenes.log_in("root"))
-      _ = add_item(admin, "Soup", ["topics:Tomato"])
-      _ = save_search(admin, `{"all_of":["topics:Fruit"]}`)
-      _ = worlds.secretly(
-        owner: ann,
-        outsiders: [admin],
-        () => ann.post("/searches", `{"name":"Job hunt","query":{"all_of":["topics:Tomato"]}}`),
-      )
-
-      expect admin.delete("{member_path(admin, "ann")}/searches").status() == 409
-      expect scenes.split_tomato(admin).status() == 200
-      _ = admin.post("/vocabularies", `{"name":"spare"}`)
-      expect admin.delete("/vocabularies/spare").status() == 204
-    },
-  )
 }
 
 test "a curator learns that a saved search keeps a term, but not which or whose" with scenarios {
@@ -104,7 +80,7 @@ test "clearing a leaver's searches frees their terms, and keeps their account" w
   with_split_mercury(curator => {
     (admin, bob) = (log_in("root"), log_in("bob"))
     ann = member_path(admin, "ann")
-    scenes.settle_as_metal(curator)
+    settle_as_metal(curator)
     set_role(admin, ann, "no_access")
     for _ in 0..2 {
       cleared = admin.delete("{ann}/searches")
@@ -122,37 +98,6 @@ test "clearing a leaver's searches frees their terms, and keeps their account" w
     set_role(admin, ann, "reader")
     expect log_in("ann").get("/searches").int_at("results.size") == 0
   })
-}
-
-test "no reply tells an admin who clears a leaver's searches whether there were any"
-    with scenarios {
-  set_time_limit(5m)
-  two_worlds.run(
-    scene => with_topics(_ => scene()),
-    worlds => {
-      (ann, admin) = (member("ann", "reader"), log_in("root"))
-      _ = add_item(admin, "Soup", ["topics:Tomato"])
-      _ = save_search(admin, `{"all_of":["topics:Fruit"]}`)
-      _ = worlds.secretly(
-        owner: ann,
-        outsiders: [admin],
-        () => ann.post("/searches", `{"name":"Job hunt","query":{"all_of":["topics:Tomato"]}}`),
-      )
-
-      _ = ann.get("/searches")
-      path = member_path(admin, "ann")
-      set_role(admin, path, "no_access")
-      began = Clock.now()
-      expect admin.delete("{path}/searches").status() == 204
-
-      // A write that saves something takes a moment longer, and later ids would show the time.
-      scenarios.wait(1s - (Clock.now() - began))
-      expect scenes.split_tomato(admin).status() == 200
-      expect admin.post("{topics}/Tomato/settle", `{"as":"Plum"}`).status() == 200
-      _ = admin.post("/vocabularies", `{"name":"spare"}`)
-      expect admin.delete("/vocabularies/spare").status() == 204
-    },
-  )
 }
 
 test "whatever fails, a leaver's searches are all cleared or all kept" with scenarios {

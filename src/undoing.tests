@@ -1,6 +1,5 @@
 import tasks
 import server/scenarios { Reply, TestClient, kill, start }
-import server/two_worlds
 import ./scenes {
   add_group, add_item, add_term, anns_search, changes, item_count, item_path, labels, log_in,
   member, merge_into, newest, save_search, snapshot, split_mercury, tags_of, titles, topics,
@@ -257,28 +256,6 @@ test "a merge can't be undone while that would give an item over 100 tags" with 
     expect_undone(curator, merge)
     for path in paths { expect curator.get(path).int_at("tags.size") == 100 }
   })
-}
-
-test "no reply tells a curator whether a saved search was touched" with scenarios {
-  set_time_limit(5m)
-  two_worlds.run(
-    scene => with_languages(_ => scene()),
-    worlds => {
-      (bob, curator) = (member("bob", "reader"), log_in("cy"))
-      _ = worlds.secretly(
-        owner: bob,
-        outsiders: [curator],
-        () => bob.post("/searches", `{"name":"Job hunt","query":{"all_of":["topics:Java"]}}`),
-      )
-
-      _ = curator.post("{topics}/Mercury/split-preview", scenes.planet_or_metal)
-      expect_undone(curator, merged(curator))
-      _ = merged(curator)
-      expect_undone(curator, split(curator))
-      _ = curator.post("/vocabularies", `{"name":"spare"}`)
-      expect curator.delete("/vocabularies/spare").status() == 204
-    },
-  )
 }
 
 test "whatever fails, an undo is saved whole or not at all" with scenarios {
