@@ -4,8 +4,9 @@ import server/access_test { Customer }
 import server/scenarios { anonymous }
 import server/two_worlds
 import ./scenes {
-  add_item, log_in, member, member_path, merge_into, newest, planet_or_metal, save_search, set_role,
-  split_mercury, split_tomato, topics, with_languages, with_server, with_topics,
+  add_item, log_in, member, member_path, merge_into, new_term, newest, planet_or_metal,
+  preview_split, save_search, set_role, split_body, split_mercury, split_tomato, topics,
+  with_languages, with_server, with_topics,
 }
 
 // Someone in each role, and a vocabulary of theirs that has been through every kind of change.
@@ -28,8 +29,7 @@ pub fn set_up_team(name: Str) -> Customer {
   merge = curator.get("{vocabulary}/changes").text_at("results.0.id")
   expect curator.post("{vocabulary}/changes/{merge}/undo", "").status() == 200
   _ = curator.post("{terms}/d/merge", `{"into":"e"}`)
-  parts = `{"into":[{"label":"f","when":{"all_of":[{"phrase":"tart"}]}},`
-    + `{"label":"g","when":{"all_of":[{"phrase":"tart"}]}}]}`
+  parts = split_body(["f", "g"].map(label => new_term(label, `{"all_of":[{"phrase":"tart"}]}`)))
   for action in ["split-preview", "split"] { _ = curator.post("{terms}/b/{action}", parts) }
 
   settled = contributor.post("{items[0]}/reviews/{name}:b", "\{\"terms\":[\"{name}:f\"]}")
@@ -144,7 +144,7 @@ test "no reply tells a curator whether a saved search was touched" with scenario
         () => bob.post("/searches", `{"name":"Job hunt","query":{"all_of":["topics:Java"]}}`),
       )
 
-      _ = curator.post("{topics}/Mercury/split-preview", planet_or_metal)
+      _ = preview_split(curator, "Mercury", planet_or_metal)
       expect merge_into(curator, "Java", "JavaScript").status() == 200
       expect curator.post(newest(curator), "").status() == 200
       expect merge_into(curator, "Java", "JavaScript").status() == 200

@@ -1,12 +1,15 @@
 import codec
 import time
 import server/scenarios { kill, start }
-import ./scenes { changes, column, member, merge_into, split_mercury, topics, with_languages }
+import ./scenes {
+  changes, column, member, merge_into, planet_or_metal, preview_split, split_mercury, topics,
+  with_languages,
+}
 import ./state { Group }
 
 test "the history lists merges and splits, newest first, as they were then" with scenarios {
   with_languages(curator => {
-    _ = curator.post("{topics}/Mercury/split-preview", scenes.planet_or_metal)
+    _ = preview_split(curator, "Mercury", planet_or_metal)
     expect merge_into(curator, "Java", "JDK").status() == 409
     expect curator.get(changes).body == `{"results":[],"next":null}`
 

@@ -3,8 +3,8 @@ import json
 import tasks
 import server/scenarios { kill, start }
 import ./scenes {
-  add_group, add_item, labels, log_in, member, save_search, split_tomato, titles, topics,
-  with_server, with_topics,
+  add_group, add_item, labels, log_in, member, merge_into, new_term, preview_split, save_search,
+  split_term, split_tomato, titles, topics, with_server, with_topics,
 }
 
 test "a vocabulary's name stays taken after a crash" with scenarios {
@@ -42,7 +42,7 @@ test "a tag and a search that race a merge end up with the merged term" with sce
       only: [],
       () => tasks.all(
         () => save_search(curator, `{"all_of":["topics:Fruit"]}`),
-        () => curator.post("{topics}/Fruit/merge", `{"into":"Vegetable"}`),
+        () => merge_into(curator, "Fruit", "Vegetable"),
         () => add_item(curator, "Tart", ["topics:Fruit"]),
       ),
     )
@@ -79,10 +79,7 @@ test "each list has the same rows in pages of one as it has whole" with scenario
       _ = admin.post("/vocabularies", "\{\"name\":\"{name}\"}")
       _ = add_item(admin, name, ["topics:Tomato"])
       _ = save_search(admin, `{}`)
-      _ = admin.post(
-        "{topics}/Tomato/split",
-        "\{\"into\":[\{\"label\":\"Tomato\"},\{\"label\":\"{name}\"}]}",
-      )
+      _ = split_term(admin, "Tomato", [new_term("Tomato"), new_term(name)])
       add_group(admin, name, ["Tomato", name])
     }
 
@@ -151,14 +148,9 @@ test "each write accepts a body that has its lists full of the longest names" wi
     _ = save_search(curator, query.finish())
 
     new_labels = long_names("p", 10)
-    parts = List.filled_by(10, i => {
-      json.object().put("label", new_labels[i]).put("synonyms", long_names("{i}", 1_000)).finish()
-    })
-
-    for action in ["split-preview", "split"] {
-      body = "\{\"into\":[{parts.join(",")}]}"
-      expect curator.post("{topics}/{ids[2]}/{action}", body).status() == 200
-    }
+    into = List.filled_by(10, i => new_term(new_labels[i], synonyms: long_names("{i}", 1_000)))
+    expect preview_split(curator, ids[2], into).status() == 200
+    expect split_term(curator, ids[2], into).status() == 200
 
     decision = json.object().put("terms", List.filled(100, "topics:{new_labels[0]}")).finish()
     expect curator.post("/items/{item_id}/reviews/{ids[2]}", decision).status() == 200

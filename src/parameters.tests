@@ -1,5 +1,8 @@
 import server/scenarios { Reply, anonymous, fill_in_path, served_routes, stored_rows }
-import ./scenes { add_item, add_term, planet_or_metal, split_mercury, titles, topics, with_topics }
+import ./scenes {
+  add_item, add_term, log_in, member, planet_or_metal, split_body, split_mercury, titles, topics,
+  with_topics,
+}
 
 fn expect_unknown(reply: Reply, name: Str) {
   expect reply.status() == 400 and reply.text_at("error") == "unknown_name"
@@ -13,7 +16,8 @@ test "a slip in a URL is refused, and doesn't split, settle or list everything" 
     all: List<Text> = ["orbit metal", "probe", "flyby"]
     for title in all { _ = add_item(curator, title, ["topics:Mercury"]) }
 
-    expect_unknown(curator.post("{topics}/Mercury/split?dry_run=true", planet_or_metal), "dry_run")
+    dry_run = "{topics}/Mercury/split?dry_run=true"
+    expect_unknown(curator.post(dry_run, split_body(planet_or_metal)), "dry_run")
     expect curator.get("{topics}/Mercury").int_at("split_into.size") == 0
     expect split_mercury(curator).int_at("queued") == 3
 
@@ -76,7 +80,7 @@ test "an unknown parameter is refused beside known ones, but only after the role
     expect curator.call("HEAD", "/items?limit=5", "").status() == 200
     expect curator.get("/items?").status() == 200
     expect anonymous().get("/items?sort=title").status() == 401
-    expect scenes.member("ann", "reader").get("/reviews?sort=title").status() == 403
-    expect scenes.log_in("root").get("/members?sort=name").status() == 200
+    expect member("ann", "reader").get("/reviews?sort=title").status() == 403
+    expect log_in("root").get("/members?sort=name").status() == 200
   })
 }

@@ -1,17 +1,17 @@
 import server/scenarios { Reply, TestClient, kill, start }
 import ./scenes {
-  add_group, add_item, add_term, column, labels, member, planet_or_metal, snapshot, split_mercury,
-  titles, topics, with_languages,
+  add_group, add_item, add_term, column, labels, member, mentions, new_term, planet_or_metal,
+  preview_split, snapshot, split_mercury, split_term, titles, topics, with_languages,
 }
 
-fn preview(curator: TestClient, body: Str = planet_or_metal, term: Str = "Mercury") -> Reply {
-  curator.post("{topics}/{term}/split-preview", body)
+fn preview_mercury(client: TestClient) -> Reply {
+  preview_split(client, "Mercury", planet_or_metal)
 }
 
 test "a preview says what a split would do, and changes nothing" with scenarios {
   with_languages(curator => {
     before = snapshot(curator)
-    reply = preview(curator)
+    reply = preview_mercury(curator)
     expect reply.status() == 200 and reply.int_at("moved") == 2 and reply.int_at("queued") == 2
     expect labels(reply, "terms") == ["Planet", "Metal"]
     for i, title in ["orbit", "metal"] {
@@ -28,27 +28,27 @@ test "a preview says what a split would do, and changes nothing" with scenarios 
     kill()
     start([])
     expect snapshot(curator) == before
-    expect preview(member("bo", "contributor")).status() == 403
+    expect preview_mercury(member("bo", "contributor")).status() == 403
   })
 }
 
 test "a preview gives the refusal that the split would" with scenarios {
   with_languages(curator => {
     add_group(curator, "side", ["Frontend", "Mercury"])
-    _ = curator.post("{topics}/React/split", `{"into":[{"label":"Web"},{"label":"Native"}]}`)
-    under_both = `{"label":"A","narrower":["JavaScript"]},{"label":"B","narrower":["JavaScript"]}`
-    cases: List<(Text, Text, Text)> = [
-      ("Mercury", planet_or_metal.replace("Metal", "Spring"), "name_taken"),
+    _ = split_term(curator, "React", [new_term("Web"), new_term("Native")])
+    under_both = ["A", "B"].map(label => new_term(label, narrower: ["JavaScript"]))
+    cases: List<(Text, List<Text>, Text)> = [
+      ("Mercury", [planet_or_metal[0], new_term("Spring", mentions(["metal"]))], "name_taken"),
       ("React", planet_or_metal, "term_was_split"),
       ("Venus", planet_or_metal, "unknown_term"),
       ("Java", planet_or_metal, "narrower_not_placed"),
-      ("Frontend", "\{\"into\":[{under_both}]}", "term_breaks_group"),
-      ("Mercury", `{"into":[{"label":"A"}]}`, "bad_request"),
+      ("Frontend", under_both, "term_breaks_group"),
+      ("Mercury", [new_term("A")], "bad_request"),
     ]
 
-    for (term, body, problem) in cases {
-      previewed = preview(curator, body, term)
-      refused = curator.post("{topics}/{term}/split", body)
+    for (term, into, problem) in cases {
+      previewed = preview_split(curator, term, into)
+      refused = split_term(curator, term, into)
       expect previewed.text_at("error") == problem
       expect previewed.status() == refused.status() and previewed.body == refused.body
     }
@@ -61,7 +61,7 @@ test "a preview counts every item, and shows the ten oldest of each kind" with s
       for word in ["orbit", "other"] { _ = add_item(curator, "{word} {i}", ["topics:Mercury"]) }
     }
 
-    reply = preview(curator)
+    reply = preview_mercury(curator)
     expect column(reply, "terms", "moved") == ["12", "1"] and reply.int_at("queued") == 13
 
     outcome = split_mercury(curator)
@@ -80,7 +80,8 @@ test "a preview shows an item that a group would hold back" with scenarios {
     add_term(curator, "Amalgam", ["Mercury"])
     add_group(curator, "kind", ["Mercury", "Backend"])
     _ = add_item(curator, "orbit again", ["topics:Mercury", "topics:Amalgam"])
-    reply = preview(curator, planet_or_metal.replace(`"Metal"`, `"Metal","narrower":["Amalgam"]`))
+    metal = new_term("Metal", mentions(["metal"]), narrower: ["Amalgam"])
+    reply = preview_split(curator, "Mercury", [planet_or_metal[0], metal])
     expect column(reply, "waiting", "reason") == ["several_fit", "none_fit", "barred_by_group"]
   })
 }
@@ -88,9 +89,9 @@ test "a preview shows an item that a group would hold back" with scenarios {
 test "a preview is never replayed, and leaves its idempotency key for the split" with scenarios {
   with_languages(curator => {
     retrying = curator.with_header("idempotency-key", "mercury")
-    expect preview(retrying).int_at("moved") == 2
+    expect preview_mercury(retrying).int_at("moved") == 2
     _ = add_item(curator, "Heavy metal", ["topics:Mercury"])
-    expect preview(retrying).int_at("moved") == 3
+    expect preview_mercury(retrying).int_at("moved") == 3
     expect split_mercury(retrying).int_at("moved") == 3
   })
 }

@@ -2,8 +2,8 @@ import tasks
 import server/scenarios { Reply, TestClient, kill, start }
 import ./scenes {
   add_group, add_item, add_term, anns_search, changes, column, item_count, item_path, labels,
-  log_in, member, merge_into, newest, save_search, snapshot, split_tomato, tags_of, titles, topics,
-  with_server, with_topics,
+  log_in, member, mentions, merge_into, new_term, newest, planet_or_metal, save_search, snapshot,
+  split_term, split_tomato, tags_of, titles, topics, with_server, with_topics,
 }
 
 fn queue(client: TestClient) -> List<Text> {
@@ -48,8 +48,8 @@ test "a review and a saved search follow later merges and splits" with scenarios
     tart = add_item(curator, "Cherry and plum tart", ["topics:Tomato"])
     search = save_search(curator, `{"all_of":["topics:Tomato"]}`)
     _ = split_tomato(curator)
-    _ = curator.post("{topics}/Plum/merge", `{"into":"Roma"}`)
-    _ = curator.post("{topics}/Cherry/split", `{"into":[{"label":"Red"},{"label":"Yellow"}]}`)
+    _ = merge_into(curator, "Plum", "Roma")
+    _ = split_term(curator, "Cherry", [new_term("Red"), new_term("Yellow")])
 
     expect labels(curator.get("/reviews"), "results.0.choices") == ["Red", "Roma", "Yellow"]
     expect labels(curator.get("/reviews"), "results.0.fitting") == ["Cherry", "Roma"]
@@ -89,8 +89,8 @@ fn with_queue(scene: fn(TestClient)) {
     tag(curator, "flyby", "Sun")
     _ = save_search(member("ann", "reader"), `{"all_of":["topics:Mercury"]}`)
 
-    planet = `{"label":"Planet","synonyms":["Hermes"],"when":{"all_of":[{"phrase":"orbit"}]}}`
-    split(curator, "Mercury", [planet, by_name("Metal")])
+    planet = new_term("Planet", mentions(["orbit"]), synonyms: ["Hermes"])
+    expect split_term(curator, "Mercury", [planet, planet_or_metal[1]]).status() == 200
     expect queue(curator) == ["orbit metal", "probe", "flyby"]
     scene(curator)
   })
@@ -98,15 +98,6 @@ fn with_queue(scene: fn(TestClient)) {
 
 fn tag(curator: TestClient, title: Text, term: Str) {
   expect curator.put("{item_path(curator, title)}/tags/topics:{term}", "").status() == 200
-}
-
-// A new term, which fits the items that mention it.
-fn by_name(label: Str) -> Text {
-  `{"label":"NAME","when":{"all_of":[{"phrase":"NAME"}]}}`.replace("NAME", label)
-}
-
-fn split(curator: TestClient, term: Str, parts: [Text]) {
-  expect curator.post("{topics}/{term}/split", "\{\"into\":[{parts.join(",")}]}").status() == 200
 }
 
 fn post_settle(client: TestClient, body: Str, term: Str = "Mercury") -> Reply {
@@ -183,7 +174,8 @@ test "settling many refuses a bad body, then an unknown term, then a wrong one" 
 
 test "settling many follows a later split, and leaves that split's reviews" with scenarios {
   with_queue(curator => {
-    split(curator, "Planet", [by_name("Inner"), by_name("Outer")])
+    into = ["Inner", "Outer"].map(label => new_term(label, mentions([label])))
+    expect split_term(curator, "Planet", into).status() == 200
     expect refused(curator, `{"as":"Planet"}`) == "409 not_a_choice"
     expect tally(curator, `{"as":"Inner"}`) == (3, 0) and item_count(curator, "Inner") == 3
     expect queue(curator) == ["orbit"] and queued_under(curator) == ["Planet"]
@@ -192,7 +184,8 @@ test "settling many follows a later split, and leaves that split's reviews" with
 
 test "settling many leaves an item's review of another term" with scenarios {
   with_queue(curator => {
-    split(curator, "Sun", [by_name("Star"), by_name("Newspaper")])
+    into = ["Star", "Newspaper"].map(label => new_term(label, mentions([label])))
+    expect split_term(curator, "Sun", into).status() == 200
     expect tally(curator, `{"as":"Metal"}`) == (3, 0)
     expect tags_of(curator, "flyby") == ["Metal", "Sun"]
     expect queue(curator) == ["flyby"] and queued_under(curator) == ["Sun"]
@@ -250,7 +243,8 @@ test "settling many can take just the items that a group barred from a split" wi
     add_group(curator, "base", ["Tomato", "Rice"])
     _ = add_item(curator, "Cherry salad", ["topics:Tomato", "topics:Roma"])
     _ = add_item(curator, "Soup", ["topics:Tomato"])
-    split(curator, "Tomato", [by_name("Cherry"), `{"label":"Plum","narrower":["Roma"]}`])
+    into = [new_term("Cherry", mentions(["Cherry"])), new_term("Plum", narrower: ["Roma"])]
+    expect split_term(curator, "Tomato", into).status() == 200
     expect column(curator.get("/reviews"), "results", "reason") == ["barred_by_group", "none_fit"]
 
     reply = post_settle(curator, `{"as":"Plum","reason":"barred_by_group"}`, "Tomato")

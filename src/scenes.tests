@@ -84,11 +84,44 @@ pub fn merge_into(curator: TestClient, source: Str, target: Str) -> Reply {
   curator.post("{topics}/{source}/merge", "\{\"into\":\"{target}\"}")
 }
 
+// The condition that fits the items which have any of these phrases.
+pub fn mentions(phrases: [Text]) -> Text {
+  tests = phrases.map(phrase => json.object().put("phrase", phrase).finish())
+  "\{\"any_of\":[{tests.join(",")}]}"
+}
+
+// One of a split's new terms. What isn't given is left out, so the server's defaults are tested.
+pub fn new_term(label: Str, when: Str = "", narrower: [Text] = [], synonyms: [Text] = []) -> Text {
+  var members: List<Text> = ["\"label\":{json.quote(label)}"]
+  if when != "" { members.push("\"when\":{when}") }
+  if not narrower.is_empty() { members.push("\"narrower\":{json.encode(narrower)}") }
+  if not synonyms.is_empty() { members.push("\"synonyms\":{json.encode(synonyms)}") }
+  "\{{members.join(",")}}"
+}
+
+pub fn split_body(into: [Text]) -> Text { "\{\"into\":[{into.join(",")}]}" }
+
+pub fn split_term(curator: TestClient, term: Str, into: [Text]) -> Reply {
+  curator.post("{topics}/{term}/split", split_body(into))
+}
+
+pub fn preview_split(curator: TestClient, term: Str, into: [Text]) -> Reply {
+  curator.post("{topics}/{term}/split-preview", split_body(into))
+}
+
 // Splits Tomato into Cherry and Plum, by whether an item mentions those words.
 pub fn split_tomato(curator: TestClient) -> Reply {
-  cherry = `{"label":"Cherry","when":{"all_of":[{"phrase":"cherry"}]}}`
-  plum = `{"label":"Plum","when":{"all_of":[{"phrase":"plum"}]}}`
-  curator.post("{topics}/Tomato/split", "\{\"into\":[{cherry},{plum}]}")
+  into = [new_term("Cherry", mentions(["cherry"])), new_term("Plum", mentions(["plum"]))]
+  split_term(curator, "Tomato", into)
+}
+
+pub const planet_or_metal: List<Text> = [
+  new_term("Planet", mentions(["orbit"])),
+  new_term("Metal", mentions(["metal"])),
+]
+
+pub fn split_mercury(curator: TestClient) -> Reply {
+  split_term(curator, "Mercury", planet_or_metal)
 }
 
 pub fn item_count(reader: TestClient, term: Str) -> Int {
@@ -113,9 +146,7 @@ pub fn with_split_mercury(scene: fn(TestClient)) {
       _ = save_search(member(name, "reader"), `{"all_of":["topics:Mercury"]}`)
     }
 
-    planet = `{"label":"Planet","when":{"all_of":[{"phrase":"orbit"}]}}`
-    metal = `{"label":"Metal","when":{"all_of":[{"phrase":"metal"}]}}`
-    outcome = curator.post("{topics}/Mercury/split", "\{\"into\":[{planet},{metal}]}")
+    outcome = split_mercury(curator)
     expect outcome.int_at("moved") == 2 and outcome.int_at("queued") == 1
     scene(curator)
   })
@@ -158,13 +189,6 @@ pub fn with_languages(scene: fn(TestClient)) {
     _ = save_search(member("ann", "reader"), query)
     scene(curator)
   })
-}
-
-pub const planet_or_metal = `{"into":[{"label":"Planet","when":{"all_of":[{"phrase":"orbit"}]}},`
-  + `{"label":"Metal","when":{"all_of":[{"phrase":"metal"}]}}]}`
-
-pub fn split_mercury(curator: TestClient) -> Reply {
-  curator.post("{topics}/Mercury/split", planet_or_metal)
 }
 
 // All that Ann and a curator can read of the terms, groups, items, reviews and her searches.

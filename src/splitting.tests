@@ -1,12 +1,8 @@
-import json
-import server/scenarios { Reply, TestClient }
+import server/scenarios { TestClient }
 import ./scenes {
-  add_group, add_item, add_term, column, item_count, labels, tags_of, save_search, split_tomato,
-  titles, topics, with_topics,
-}
-
-fn split_into(curator: TestClient, source: Str, parts: Str) -> Reply {
-  curator.post("{topics}/{source}/split", "\{\"into\":{parts}}")
+  add_group, add_item, add_term, column, item_count, labels, mentions, merge_into, new_term,
+  planet_or_metal, preview_split, save_search, split_term, split_tomato, tags_of, titles, topics,
+  with_split_mercury, with_topics,
 }
 
 test "a split moves only the items that exactly one condition fits" with scenarios {
@@ -32,8 +28,8 @@ test "an item isn't moved by a phrase that it only seems to have" with scenarios
   (phrase, title) = each((".NET", "Sales fell. Net income rose"), ("수성", "특수성 연구"))
   with_topics(curator => {
     for text in [title, phrase] { _ = add_item(curator, text, ["topics:Tomato"]) }
-    part = "\{\"label\":\"A\",\"when\":\{\"all_of\":[\{\"phrase\":\"{phrase}\"}]}}"
-    expect split_into(curator, "Tomato", "[{part},{`{"label":"B"}`}]").int_at("queued") == 1
+    into = [new_term("A", mentions([phrase])), new_term("B")]
+    expect split_term(curator, "Tomato", into).int_at("queued") == 1
     expect titles(curator, "/items?all_of=topics:A") == [phrase]
   })
 }
@@ -45,12 +41,6 @@ test "an invisible character doesn't hide that two conditions fit" with scenario
   })
 }
 
-// A new term for the items that have any of these phrases.
-fn part_for(label: Str, phrases: [Text]) -> Text {
-  tests = phrases.map(phrase => json.object().put("phrase", phrase).finish()).join(",")
-  "\{\"label\":\"{label}\",\"when\":\{\"any_of\":[{tests}]}}"
-}
-
 test "a phrase is found in half-width and in ordinary katakana, typed either way" with scenarios {
   camera = each("カメラ", "ｶﾒﾗ")
   with_topics(curator => {
@@ -59,11 +49,11 @@ test "a phrase is found in half-width and in ordinary katakana, typed either way
       _ = add_item(curator, title, ["topics:Gear"])
     }
 
-    parts = "[{part_for("Cameras", [camera])},{part_for("Tripods", ["三脚"])}]"
-    preview = curator.post("{topics}/Gear/split-preview", "\{\"into\":{parts}}")
+    into = [new_term("Cameras", mentions([camera])), new_term("Tripods", mentions(["三脚"]))]
+    preview = preview_split(curator, "Gear", into)
     expect column(preview, "terms.0.sample", "title") == ["USBｶﾒﾗ"]
     expect column(preview, "waiting", "reason") == ["several_fit", "several_fit"]
-    for reply in [preview, split_into(curator, "Gear", parts)] {
+    for reply in [preview, split_term(curator, "Gear", into)] {
       expect reply.int_at("moved") == 1 and reply.int_at("queued") == 2
     }
 
@@ -84,8 +74,8 @@ test "pasted punctuation doesn't hide that two conditions fit" with scenarios {
 
     add_term(curator, "Mercury")
     for title in pasted { _ = add_item(curator, title, ["topics:Mercury"]) }
-    planet = part_for("Planet", ["Kepler's", "solar-wind", "USB", `"hot"`])
-    outcome = split_into(curator, "Mercury", "[{planet},{part_for("Metal", ["metal"])}]")
+    planet = new_term("Planet", mentions(["Kepler's", "solar-wind", "USB", `"hot"`]))
+    outcome = split_term(curator, "Mercury", [planet, planet_or_metal[1]])
     expect outcome.int_at("moved") == 1 and outcome.int_at("queued") == 4
     expect titles(curator, "/items?all_of=topics:Metal") == ["Keplers metal"]
     expect column(curator.get("/reviews"), "results", "reason") == List.filled(4, "several_fit")
@@ -115,10 +105,8 @@ fn with_flyby(scene: fn(TestClient)) {
 
 test "an `under` test doesn't count the tag that's being split" with scenarios {
   with_flyby(curator => {
-    planet = `{"label":"Planet","when":{"any_of":[{"under":"topics:Science"}]}}`
-    body = "\{\"into\":[{planet},{part_for("Metal", ["metal"])}]}"
-    for action in ["split-preview", "split"] {
-      reply = curator.post("{topics}/Mercury/{action}", body)
+    into = [new_term("Planet", `{"any_of":[{"under":"topics:Science"}]}`), planet_or_metal[1]]
+    for reply in [preview_split(curator, "Mercury", into), split_term(curator, "Mercury", into)] {
       expect reply.int_at("moved") == 2 and reply.int_at("queued") == 1
     }
 
@@ -132,10 +120,9 @@ test "an `under` test sees the item's other tags, even beneath the split term" w
   with_flyby(curator => {
     add_term(curator, "Craters", ["Mercury"])
     _ = add_item(curator, "Caloris", ["topics:Mercury", "topics:Craters"])
-    planet =
-      `{"label":"Planet","narrower":["Craters"],"when":{"all_of":[{"under":"topics:Mercury"}]}}`
-    metal = `{"label":"Metal","when":{"none_of":[{"under":"topics:Science"}]}}`
-    outcome = split_into(curator, "Mercury", "[{planet},{metal}]")
+    planet = new_term("Planet", `{"all_of":[{"under":"topics:Mercury"}]}`, narrower: ["Craters"])
+    metal = new_term("Metal", `{"none_of":[{"under":"topics:Science"}]}`)
+    outcome = split_term(curator, "Mercury", [planet, metal])
     expect outcome.int_at("moved") == 3 and outcome.int_at("queued") == 1
     expect tags_of(curator, "Caloris") == ["Craters", "Planet"]
     for title in ["thermometers", "metal"] { expect tags_of(curator, title) == ["Metal"] }
@@ -145,15 +132,15 @@ test "an `under` test sees the item's other tags, even beneath the split term" w
 
 test "a split term can't be used again, and a new term may take its name" with scenarios {
   with_topics(curator => {
-    _ = split_into(curator, "Tomato", `[{"label":"Tomato"},{"label":"Tomatillo"}]`)
+    _ = split_term(curator, "Tomato", [new_term("Tomato"), new_term("Tomatillo")])
     item = add_item(curator, "Soup", ["topics:Tomato"])
     expect curator.get(item).json_at("tags.0.is_split") == "false"
     for refused in [
       curator.put("{item}/tags/topics:love%20apple", ""),
       curator.post(topics, `{"label":"Roma","broader":["Love apple"]}`),
-      curator.post("{topics}/Love%20apple/merge", `{"into":"Fruit"}`),
-      curator.post("{topics}/Fruit/merge", `{"into":"Love apple"}`),
-      split_into(curator, "Love%20apple", `[{"label":"A"},{"label":"B"}]`),
+      merge_into(curator, "Love%20apple", "Fruit"),
+      merge_into(curator, "Fruit", "Love apple"),
+      split_term(curator, "Love%20apple", [new_term("A"), new_term("B")]),
     ] {
       expect refused.text_at("error") == "term_was_split"
     }
@@ -164,8 +151,8 @@ test "a split term can't be used again, and a new term may take its name" with s
 
 test "each new term gets its own synonyms, which may be the old term's" with scenarios {
   with_topics(curator => {
-    parts = `[{"label":"Cherry","synonyms":["Love apple"]},{"label":"Plum","synonyms":["Roma"]}]`
-    _ = split_into(curator, "Tomato", parts)
+    into = [new_term("Cherry", synonyms: ["Love apple"]), new_term("Plum", synonyms: ["Roma"])]
+    _ = split_term(curator, "Tomato", into)
     for (name, label) in [("love apple", "Cherry"), ("roma", "Plum")] {
       expect labels(curator.get(add_item(curator, "Soup", ["topics:{name}"])), "tags") == [label]
     }
@@ -174,22 +161,25 @@ test "each new term gets its own synonyms, which may be the old term's" with sce
 
 test "a split has to place each narrower term, and no other" with scenarios {
   with_topics(curator => {
-    for (parts, problem) in [
-      (`[{"label":"A","narrower":["Fruit"]},{"label":"B"}]`, "narrower_not_placed"),
-      (`[{"label":"A","narrower":["Fruit","Vegetable","Tomato"]},{"label":"B"}]`, "not_narrower"),
-      (`[{"label":"A","narrower":["Fruit","Vegetable"]},{"label":"a"}]`, "name_taken"),
-      (`[{"label":"A","narrower":["Fruit","Vegetable"]}]`, "bad_request"),
-    ] {
-      expect split_into(curator, "Food", parts).text_at("error") == problem
+    (both, childless) = (new_term("A", narrower: ["Fruit", "Vegetable"]), new_term("B"))
+    cases: List<(List<Text>, Text)> = [
+      ([new_term("A", narrower: ["Fruit"]), childless], "narrower_not_placed"),
+      ([new_term("A", narrower: ["Fruit", "Vegetable", "Tomato"]), childless], "not_narrower"),
+      ([both, new_term("a")], "name_taken"),
+      ([both], "bad_request"),
+    ]
+
+    for (into, problem) in cases {
+      expect split_term(curator, "Food", into).text_at("error") == problem
     }
 
     _ = add_item(curator, "Tart", ["topics:Food", "topics:Fruit"])
     lunch = add_item(curator, "Lunch", ["topics:Food"])
     _ = curator.patch(lunch, `{"fields":{"course":"Main"}}`)
-    sweet = `{"label":"Sweet","narrower":["Fruit"],"when":{"all_of":[{"under":"topics:Fruit"}]}}`
+    sweet = new_term("Sweet", `{"all_of":[{"under":"topics:Fruit"}]}`, narrower: ["Fruit"])
     main_course = `{"all_of":[{"field":{"name":"course","value":"main"}}]}`
-    savory = "\{\"label\":\"Savory\",\"narrower\":[\"Vegetable\"],\"when\":{main_course}}"
-    expect split_into(curator, "Food", "[{sweet},{savory}]").int_at("moved") == 2
+    savory = new_term("Savory", main_course, narrower: ["Vegetable"])
+    expect split_term(curator, "Food", [sweet, savory]).int_at("moved") == 2
     expect titles(curator, "/items?all_of=topics:Savory") == ["Lunch"]
     expect titles(curator, "/items?all_of=topics:Food") == ["Tart", "Lunch"]
   })
@@ -201,9 +191,8 @@ test "the new terms join the old one's group, and no move breaks it" with scenar
     add_term(curator, "Roma", ["Tomato"])
     add_group(curator, "base", ["Tomato", "Rice"])
     item = add_item(curator, "Cherry salad", ["topics:Tomato", "topics:Roma"])
-    cherry = `{"label":"Cherry","when":{"all_of":[{"phrase":"cherry"}]}}`
-    outcome = split_into(curator, "Tomato", "[{cherry},{`{"label":"Plum","narrower":["Roma"]}`}]")
-    expect outcome.int_at("queued") == 1
+    into = [new_term("Cherry", mentions(["cherry"])), new_term("Plum", narrower: ["Roma"])]
+    expect split_term(curator, "Tomato", into).int_at("queued") == 1
     expect curator.get("{topics}/Cherry").json_at("groups") == `["base"]`
     expect curator.get("/reviews").text_at("results.0.reason") == "barred_by_group"
 
@@ -216,10 +205,10 @@ test "the new terms join the old one's group, and no move breaks it" with scenar
 }
 
 test "splitting a broader term may part a split term from its new terms" with scenarios {
-  scenes.with_split_mercury(curator => {
-    astronomy = `{"label":"Astronomy","narrower":["Mercury","Planet"]}`
-    chemistry = `{"label":"Chemistry","narrower":["Metal"]}`
-    expect split_into(curator, "Science", "[{astronomy},{chemistry}]").status() == 200
+  with_split_mercury(curator => {
+    astronomy = new_term("Astronomy", narrower: ["Mercury", "Planet"])
+    chemistry = new_term("Chemistry", narrower: ["Metal"])
+    expect split_term(curator, "Science", [astronomy, chemistry]).status() == 200
     expect titles(curator, "/items?all_of=topics:Astronomy") == ["orbit", "other"]
     expect titles(curator, "/items?all_of=topics:Chemistry") == ["metal"]
     for term in ["Mercury", "Science"] {

@@ -2,8 +2,8 @@ import json
 import tasks
 import server/scenarios { TestClient }
 import ./scenes {
-  add_group, add_item, add_term, item_count, labels, move_term, save_search, split_tomato, topics,
-  with_split_mercury, with_topics,
+  add_group, add_item, add_term, item_count, labels, merge_into, move_term, new_term, save_search,
+  settle_as_metal, split_term, split_tomato, topics, with_split_mercury, with_topics,
 }
 
 test "a term is found by its id, its label or a synonym, in any case" with scenarios {
@@ -74,7 +74,7 @@ test "a split term can't be given another term's name or id" with scenarios {
 
 test "a split term can't be given another split term's name" with scenarios {
   with_split_mercury(curator => {
-    _ = curator.post("{topics}/Nature/split", `{"into":[{"label":"Flora"},{"label":"Fauna"}]}`)
+    _ = split_term(curator, "Nature", [new_term("Flora"), new_term("Fauna")])
     nature = curator.get("{topics}/Nature").text_at("id")
     refused = curator.patch("{topics}/Mercury", `{"synonyms":["nature"]}`)
     expect refused.text_at("error") == "name_taken" and refused.text_at("details.term") == nature
@@ -84,7 +84,7 @@ test "a split term can't be given another split term's name" with scenarios {
 test "a split term may keep a name that another term took" with scenarios {
   with_topics(curator => {
     id = curator.post(topics, `{"label":"Gear"}`).text_at("id")
-    outcome = curator.post("{topics}/Gear/split", `{"into":[{"label":"Gear"},{"label":"Tripods"}]}`)
+    outcome = split_term(curator, "Gear", [new_term("Gear"), new_term("Tripods")])
     renamed = curator.patch("{topics}/{id}", `{"label":"Old gear"}`)
     expect renamed.status() == 200 and renamed.json_at("synonyms") == `["Gear"]`
     expect curator.get("{topics}/Gear").text_at("id") == outcome.text_at("terms.0.id")
@@ -163,15 +163,15 @@ test "a split term may follow once all of its new terms have moved" with scenari
     expect move_term(curator, "Mercury", ["Nature"]).status() == 200
     expect item_count(curator, "Nature") == 3 and item_count(curator, "Science") == 0
 
-    scenes.settle_as_metal(curator)
+    settle_as_metal(curator)
     expect item_count(curator, "Nature") == 3
   })
 }
 
 test "a new term that has been split itself has to move first too" with scenarios {
   with_split_mercury(curator => {
-    parts = `{"into":[{"label":"Liquid"},{"label":"Vapor"}]}`
-    expect curator.post("{topics}/Metal/split", parts).int_at("queued") == 1
+    into = [new_term("Liquid"), new_term("Vapor")]
+    expect split_term(curator, "Metal", into).int_at("queued") == 1
     for term in ["Planet", "Liquid", "Vapor"] {
       expect move_term(curator, term, ["Nature"]).status() == 200
     }
@@ -195,7 +195,7 @@ test "a split term may keep or lose a broader term that a new term has left" wit
 
 test "a split term's move follows merges, and may be to one of its new terms" with scenarios {
   with_split_mercury(curator => {
-    expect curator.post("{topics}/Planet/merge", `{"into":"Nature"}`).status() == 200
+    expect merge_into(curator, "Planet", "Nature").status() == 200
     expect left_behind(curator, move_term(curator, "Mercury", ["Science", "Nature"])) == "Metal"
     expect move_term(curator, "Metal", ["Nature"]).status() == 200
     expect left_behind(curator, move_term(curator, "Mercury", ["Nature", "Metal"])) == "Nature"

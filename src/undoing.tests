@@ -2,8 +2,8 @@ import tasks
 import server/scenarios { Reply, TestClient, kill, start }
 import ./scenes {
   add_group, add_item, add_term, anns_search, changes, item_count, item_path, labels, log_in,
-  member, merge_into, newest, save_search, snapshot, split_mercury, tags_of, titles, topics,
-  with_languages,
+  member, merge_into, new_term, newest, save_search, snapshot, split_mercury, split_term, tags_of,
+  titles, topics, with_languages,
 }
 
 fn merged(curator: TestClient, source: Str = "Java", target: Str = "JavaScript") -> Text {
@@ -207,7 +207,7 @@ test "changes unwind in turn, and each id goes back to the term that it came fro
     merge = merged(curator, "Spring", "Mercury")
     outer = split(curator)
     (planet, metal) = (id_of(curator, "Planet"), id_of(curator, "Metal"))
-    _ = curator.post("{topics}/Planet/split", `{"into":[{"label":"Mercury"},{"label":"Rock"}]}`)
+    _ = split_term(curator, "Planet", [new_term("Mercury"), new_term("Rock")])
     (inner, rock) = (newest(curator), id_of(curator, "Rock"))
     away = merged(curator, "Metal", "React")
 
