@@ -4,8 +4,8 @@ import server/access_test { Customer }
 import server/scenarios { anonymous }
 import server/two_worlds
 import ./scenes {
-  add_item, log_in, member, member_path, merge_into, new_term, newest, planet_or_metal,
-  preview_split, save_search, set_role, split_body, split_mercury, split_tomato, topics,
+  add_item, expect_undone, log_in, member, member_path, merge_into, new_term, planet_or_metal,
+  preview_split, save_search, set_role, split_body, split_mercury, split_tomato, topics, undo_path,
   with_languages, with_server, with_topics,
 }
 
@@ -146,10 +146,10 @@ test "no reply tells a curator whether a saved search was touched" with scenario
 
       _ = preview_split(curator, "Mercury", planet_or_metal)
       expect merge_into(curator, "Java", "JavaScript").status() == 200
-      expect curator.post(newest(curator), "").status() == 200
+      expect_undone(curator, undo_path(curator))
       expect merge_into(curator, "Java", "JavaScript").status() == 200
       expect split_mercury(curator).status() == 200
-      expect curator.post(newest(curator), "").status() == 200
+      expect_undone(curator, undo_path(curator))
       _ = curator.post("/vocabularies", `{"name":"spare"}`)
       expect curator.delete("/vocabularies/spare").status() == 204
     },

@@ -1,5 +1,5 @@
 import server/scenarios { stored_rows }
-import ./scenes { add_item, add_term, labels, member, topics, with_topics }
+import ./scenes { add_item, add_term, id_of, labels, member, with_topics }
 
 test "tagging by any synonym gives the item the term, once" with scenarios {
   with_topics(curator => {
@@ -7,7 +7,7 @@ test "tagging by any synonym gives the item the term, once" with scenarios {
     item = add_item(contributor, "Soup", ["topics:love apple", "topics:Tomato"])
     expect labels(contributor.get(item), "tags") == ["Tomato"]
 
-    food = curator.get("{topics}/Food").text_at("id")
+    food = id_of(curator, "Food")
     for _ in 0..2 {
       expect labels(contributor.put("{item}/tags/{food}", ""), "tags") == ["Food", "Tomato"]
     }

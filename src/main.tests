@@ -3,8 +3,8 @@ import json
 import tasks
 import server/scenarios { kill, start }
 import ./scenes {
-  add_group, add_item, labels, log_in, member, merge_into, new_term, preview_split, save_search,
-  split_term, split_tomato, titles, topics, with_server, with_topics,
+  add_group, add_item, labels, log_in, member, merge_into, new_term, preview_split, queue,
+  save_search, split_term, split_tomato, titles, topics, with_server, with_topics,
 }
 
 test "a vocabulary's name stays taken after a crash" with scenarios {
@@ -32,7 +32,7 @@ test "whatever fails, a split is saved whole or not at all, and a retry makes it
     expect tags == ["Cherry", "Plum", "Tomato"]
       or (tags == ["Tomato", "Tomato", "Tomato"] and reply.end is not :status(200))
     expect split_tomato(retrying).int_at("moved") == 2
-    expect curator.get("/reviews").int_at("results.size") == 1
+    expect queue(curator).size == 1
   })
 }
 

@@ -1,7 +1,7 @@
 import json
 import server/scenarios
 import ./scenes {
-  add_group, add_item, add_term, labels, member, merge_into, save_search, titles, topics,
+  add_group, add_item, add_term, id_of, labels, member, merge_into, save_search, titles, topics,
   with_topics,
 }
 
@@ -30,7 +30,7 @@ test "a merge updates items, links and other people's saved searches" with scena
 
 test "a merged term's names and id still work, even after a second merge" with scenarios {
   with_topics(curator => {
-    id = curator.get("{topics}/Tomato").text_at("id")
+    id = id_of(curator, "Tomato")
     expect merge_into(curator, "Tomato", "Fruit").json_at("synonyms") == `["Tomato","Love apple"]`
     expect merge_into(curator, "Fruit", "Vegetable").status() == 200
     expect curator.get("{topics}/{id}").text_at("label") == "Vegetable"

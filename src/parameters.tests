@@ -1,7 +1,7 @@
 import server/scenarios { Reply, anonymous, fill_in_path, served_routes, stored_rows }
 import ./scenes {
-  add_item, add_term, log_in, member, planet_or_metal, split_body, split_mercury, titles, topics,
-  with_topics,
+  add_mercury, log_in, member, planet_or_metal, queue, split_body, split_mercury, titles, topics,
+  with_topics, with_vocabulary,
 }
 
 fn expect_unknown(reply: Reply, name: Str) {
@@ -10,11 +10,9 @@ fn expect_unknown(reply: Reply, name: Str) {
 }
 
 test "a slip in a URL is refused, and doesn't split, settle or list everything" with scenarios {
-  with_topics(curator => {
-    add_term(curator, "Science")
-    add_term(curator, "Mercury", ["Science"])
+  with_vocabulary(curator => {
     all: List<Text> = ["orbit metal", "probe", "flyby"]
-    for title in all { _ = add_item(curator, title, ["topics:Mercury"]) }
+    add_mercury(curator, all)
 
     dry_run = "{topics}/Mercury/split?dry_run=true"
     expect_unknown(curator.post(dry_run, split_body(planet_or_metal)), "dry_run")
@@ -25,7 +23,7 @@ test "a slip in a URL is refused, and doesn't split, settle or list everything" 
     expect_unknown(curator.post(settle, `{"as":"Planet"}`), "reason")
     expect_unknown(curator.get("/items?allof=topics:Planet"), "allof")
     expect_unknown(curator.get("/reviews?reason=none_fit"), "reason")
-    expect curator.get("/reviews").int_at("results.size") == 3
+    expect queue(curator).size == 3
     expect titles(curator, "/items?all_of=topics:Science&all_of=topics:Mercury&limit=50&from=")
       == all
   })

@@ -1,13 +1,10 @@
 import tasks
-import server/scenarios { Reply, TestClient, kill, start }
+import server/scenarios { TestClient, kill, start }
 import ./scenes {
-  add_group, add_item, add_term, anns_search, changes, column, item_count, item_path, labels,
-  log_in, member, mentions, merge_into, new_term, newest, planet_or_metal, save_search, snapshot,
-  split_term, split_tomato, tags_of, titles, topics, with_server, with_topics,
-}
-
-fn queue(client: TestClient) -> List<Text> {
-  column(client.get("/reviews"), "results", "item.title")
+  add_group, add_item, add_mercury, add_term, changes, column, expect_refusal, expect_undone,
+  first_search_finds, item_count, item_path, labels, member, mentions, merge_into, new_term,
+  planet_or_metal, queue, save_search, snapshot, split_term, split_tomato, tags_of, titles, topics,
+  undo_path, with_topics, with_vocabulary,
 }
 
 test "a person settles what a split couldn't, and is told why it couldn't" with scenarios {
@@ -76,16 +73,13 @@ test "a review keeps to groups, and only one of two people at once settles it" w
 
 const all_five: List<Text> = ["orbit", "metal", "orbit metal", "probe", "flyby"]
 
-// Runs a scene as a curator. Mercury is beneath Science, and was on all five items. "flyby" has Sun
-// too, and Ann has saved a search for Mercury. It has since been split into Planet (or Hermes) and
-// Metal, so "orbit metal" waits since several fit, and "probe" and "flyby" since none does.
+// Runs a scene in which Mercury was on all five items. "flyby" has Sun too, and Ann has saved a
+// search for Mercury. It has since been split into Planet (or Hermes) and Metal, so "orbit metal"
+// waits since several fit, and "probe" and "flyby" since none does.
 fn with_queue(scene: fn(TestClient)) {
-  with_server(() => {
-    curator = member("cy", "curator")
-    expect curator.post("/vocabularies", `{"name":"topics"}`).status() == 201
-    for label in ["Science", "Sun"] { add_term(curator, label) }
-    add_term(curator, "Mercury", ["Science"])
-    for title in all_five { _ = add_item(curator, title, ["topics:Mercury"]) }
+  with_vocabulary(curator => {
+    add_mercury(curator, all_five)
+    add_term(curator, "Sun")
     tag(curator, "flyby", "Sun")
     _ = save_search(member("ann", "reader"), `{"all_of":["topics:Mercury"]}`)
 
@@ -100,29 +94,13 @@ fn tag(curator: TestClient, title: Text, term: Str) {
   expect curator.put("{item_path(curator, title)}/tags/topics:{term}", "").status() == 200
 }
 
-fn post_settle(client: TestClient, body: Str, term: Str = "Mercury") -> Reply {
-  client.post("{topics}/{term}/settle", body)
-}
+fn settle_path(term: Str = "Mercury") -> Text { "{topics}/{term}/settle" }
 
 // Returns the reply's `settled` and `waiting`.
 fn tally(curator: TestClient, body: Str) -> (Int, Int) {
-  reply = post_settle(curator, body)
+  reply = curator.post(settle_path(), body)
   expect reply.status() == 200
   (reply.int_at("settled"), reply.int_at("waiting"))
-}
-
-// Returns the status and the error, and checks that nothing changed.
-fn refused(curator: TestClient, body: Str, term: Str = "Mercury") -> Text {
-  before = snapshot(curator)
-  reply = post_settle(curator, body, term)
-  expect snapshot(curator) == before
-  "{reply.status()} {reply.text_at("error")}"
-}
-
-fn anns_finds() -> List<Text> { titles(log_in("ann"), "{anns_search()}/items") }
-
-fn queued_under(curator: TestClient) -> List<Text> {
-  column(curator.get("/reviews"), "results", "term.label")
 }
 
 test "settling many takes just the items that wait for the reason" with scenarios {
@@ -132,7 +110,7 @@ test "settling many takes just the items that wait for the reason" with scenario
     expect tags_of(curator, "probe") == ["Planet"]
     expect tags_of(curator, "flyby") == ["Planet", "Sun"]
     expect item_count(curator, "Planet") == 3 and item_count(curator, "Science") == 5
-    expect anns_finds() == all_five
+    expect first_search_finds("ann") == all_five
     expect tally(curator, body) == (0, 1)
   })
 }
@@ -152,23 +130,25 @@ test "settling many with no reason takes all, and gives no item a term twice" wi
 
 test "settling many refuses a bad body, then an unknown term, then a wrong one" with scenarios {
   with_queue(curator => {
-    expect refused(curator, `{"as":"Sun"}`) == "409 not_a_choice"
-    expect refused(curator, `{"as":"Mercury"}`) == "409 not_a_choice"
-    expect refused(curator, `{"as":"Planet"}`, "Sun") == "409 not_split"
+    _ = expect_refusal(curator, settle_path(), `{"as":"Sun"}`, 409, "not_a_choice")
+    _ = expect_refusal(curator, settle_path(), `{"as":"Mercury"}`, 409, "not_a_choice")
+    _ = expect_refusal(curator, settle_path("Sun"), `{"as":"Planet"}`, 409, "not_split")
     for term in ["Mercury", "Sun"] {
-      expect refused(curator, `{"as":"Venus"}`, term) == "404 unknown_term"
+      _ = expect_refusal(curator, settle_path(term), `{"as":"Venus"}`, 404, "unknown_term")
     }
 
-    expect refused(curator, `{"as":"Planet"}`, "Venus") == "404 unknown_term"
+    _ = expect_refusal(curator, settle_path("Venus"), `{"as":"Planet"}`, 404, "unknown_term")
     for body in [`{"as":"Planet","reason":"other"}`, `{"as":"Planet","reason":null}`, `{}`] {
-      for term in ["Mercury", "Venus"] { expect refused(curator, body, term) == "400 bad_request" }
+      for term in ["Mercury", "Venus"] {
+        _ = expect_refusal(curator, settle_path(term), body, 400, "bad_request")
+      }
     }
 
-    expect post_settle(member("bo", "contributor"), `{"as":"Planet"}`).status() == 403
+    expect member("bo", "contributor").post(settle_path(), `{"as":"Planet"}`).status() == 403
     expect queue(curator).size == 3
 
     expect tally(curator, `{"as":"Planet"}`) == (3, 0)
-    expect refused(curator, `{"as":"Sun"}`) == "409 not_a_choice"
+    _ = expect_refusal(curator, settle_path(), `{"as":"Sun"}`, 409, "not_a_choice")
   })
 }
 
@@ -176,9 +156,9 @@ test "settling many follows a later split, and leaves that split's reviews" with
   with_queue(curator => {
     into = ["Inner", "Outer"].map(label => new_term(label, mentions([label])))
     expect split_term(curator, "Planet", into).status() == 200
-    expect refused(curator, `{"as":"Planet"}`) == "409 not_a_choice"
+    _ = expect_refusal(curator, settle_path(), `{"as":"Planet"}`, 409, "not_a_choice")
     expect tally(curator, `{"as":"Inner"}`) == (3, 0) and item_count(curator, "Inner") == 3
-    expect queue(curator) == ["orbit"] and queued_under(curator) == ["Planet"]
+    expect queue(curator) == ["orbit"] and queue(curator, "term.label") == ["Planet"]
   })
 }
 
@@ -188,7 +168,7 @@ test "settling many leaves an item's review of another term" with scenarios {
     expect split_term(curator, "Sun", into).status() == 200
     expect tally(curator, `{"as":"Metal"}`) == (3, 0)
     expect tags_of(curator, "flyby") == ["Metal", "Sun"]
-    expect queue(curator) == ["flyby"] and queued_under(curator) == ["Sun"]
+    expect queue(curator) == ["flyby"] and queue(curator, "term.label") == ["Sun"]
   })
 }
 
@@ -196,10 +176,10 @@ test "settling many isn't in the history, and the split can still be undone" wit
   with_queue(curator => {
     expect tally(curator, `{"as":"Metal"}`) == (3, 0)
     expect curator.get(changes).int_at("results.size") == 1
-    expect curator.post(newest(curator), "").status() == 200
+    expect_undone(curator, undo_path(curator))
     for title in all_five[..4] { expect tags_of(curator, title) == ["Mercury"] }
     expect tags_of(curator, "flyby") == ["Mercury", "Sun"]
-    expect refused(curator, `{"as":"Sun"}`) == "409 not_split"
+    _ = expect_refusal(curator, settle_path(), `{"as":"Sun"}`, 409, "not_split")
   })
 }
 
@@ -207,10 +187,10 @@ test "items that were settled as a merge's remaining term keep it when it's undo
   with_queue(curator => {
     expect merge_into(curator, "Planet", "Sun").status() == 200
     expect tally(curator, `{"as":"Sun","reason":"none_fit"}`) == (2, 1)
-    expect curator.post(newest(curator), "").status() == 200
+    expect_undone(curator, undo_path(curator))
     expect tags_of(curator, "orbit") == ["Planet"]
     for title in ["probe", "flyby"] { expect tags_of(curator, title) == ["Sun"] }
-    expect anns_finds() == ["orbit", "metal", "orbit metal"]
+    expect first_search_finds("ann") == ["orbit", "metal", "orbit metal"]
   })
 }
 
@@ -219,7 +199,7 @@ test "a settled item that had a merge's returning term gets that one back instea
     tag(curator, "probe", "Planet")
     expect merge_into(curator, "Planet", "Sun").status() == 200
     expect tally(curator, `{"as":"Sun"}`) == (3, 0)
-    expect curator.post(newest(curator), "").status() == 200
+    expect_undone(curator, undo_path(curator))
     expect tags_of(curator, "probe") == ["Planet"]
   })
 }
@@ -227,9 +207,8 @@ test "a settled item that had a merge's returning term gets that one back instea
 test "settling many settles none if a group bars one, and names that item" with scenarios {
   with_queue(curator => {
     add_group(curator, "body", ["Planet", "Sun"])
-    expect refused(curator, `{"as":"Planet"}`) == "409 item_breaks_group"
-    barred = post_settle(curator, `{"as":"Planet"}`).text_at("details.item")
-    expect "/items/{barred}" == item_path(curator, "flyby")
+    refused = expect_refusal(curator, settle_path(), `{"as":"Planet"}`, 409, "item_breaks_group")
+    expect "/items/{refused.text_at("details.item")}" == item_path(curator, "flyby")
 
     expect tally(curator, `{"as":"Planet","reason":"several_fit"}`) == (1, 2)
     expect tally(curator, `{"as":"Metal"}`) == (2, 0)
@@ -245,9 +224,9 @@ test "settling many can take just the items that a group barred from a split" wi
     _ = add_item(curator, "Soup", ["topics:Tomato"])
     into = [new_term("Cherry", mentions(["Cherry"])), new_term("Plum", narrower: ["Roma"])]
     expect split_term(curator, "Tomato", into).status() == 200
-    expect column(curator.get("/reviews"), "results", "reason") == ["barred_by_group", "none_fit"]
+    expect queue(curator, "reason") == ["barred_by_group", "none_fit"]
 
-    reply = post_settle(curator, `{"as":"Plum","reason":"barred_by_group"}`, "Tomato")
+    reply = curator.post(settle_path("Tomato"), `{"as":"Plum","reason":"barred_by_group"}`)
     expect reply.body == `{"settled":1,"waiting":1}` and queue(curator) == ["Soup"]
     expect tags_of(curator, "Cherry salad") == ["Plum", "Roma"]
   })
@@ -257,12 +236,12 @@ test "whatever fails, many are settled or none, and a retry gets the first tally
   with_queue(curator => {
     before = snapshot(curator)
     retrying = curator.with_header("idempotency-key", "settle")
-    reply = simulate(() => post_settle(retrying, `{"as":"Planet"}`))
+    reply = simulate(() => retrying.post(settle_path(), `{"as":"Planet"}`))
 
     expect (queue(curator).is_empty() and item_count(curator, "Planet") == 4)
       or (snapshot(curator) == before and reply.end is not :status(200))
     expect tally(retrying, `{"as":"Planet"}`) == (3, 0)
-    expect queue(curator).is_empty() and anns_finds() == all_five
+    expect queue(curator).is_empty() and first_search_finds("ann") == all_five
   })
 }
 
@@ -288,10 +267,13 @@ test "when two curators and a contributor race, each item is settled once" with 
 
 test "settling many comes wholly before an undo that it races, or is refused" with scenarios {
   with_queue(curator => {
-    undo = newest(curator)
+    undo = undo_path(curator)
     (reply, undone) = simulate(
       only: [],
-      () => tasks.all(() => post_settle(curator, `{"as":"Planet"}`), () => curator.post(undo, "")),
+      () => tasks.all(
+        () => curator.post(settle_path(), `{"as":"Planet"}`),
+        () => curator.post(undo, ""),
+      ),
     )
 
     expect reply.body == `{"settled":3,"waiting":0}` or reply.text_at("error") == "unknown_term"

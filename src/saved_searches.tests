@@ -1,8 +1,8 @@
 import tasks
-import server/scenarios { TestClient, kill, start }
+import server/scenarios { kill, start }
 import ./scenes {
-  add_item, add_term, labels, log_in, member, member_path, save_search, set_role, settle_as_metal,
-  titles, topics, with_split_mercury, with_topics,
+  add_item, add_term, first_search, first_search_finds, labels, log_in, member, member_path,
+  save_search, set_role, settle_as_metal, titles, topics, with_split_mercury, with_topics,
 }
 
 test "a saved search follows its term through a rename, and finds new items" with scenarios {
@@ -50,11 +50,6 @@ test "a member has at most 200 saved searches" with scenarios {
   })
 }
 
-fn first_search_finds(name: Str) -> List<Text> {
-  reader = log_in(name)
-  titles(reader, "/searches/{reader.get("/searches").text_at("results.0.id")}/items")
-}
-
 test "only an admin clears searches, and only those of a member with no access" with scenarios {
   with_split_mercury(curator => {
     admin = log_in("root")
@@ -90,7 +85,7 @@ test "clearing a leaver's searches frees their terms, and keeps their account" w
     expect first_search_finds("bob") == ["orbit", "metal", "other"]
     refused = curator.delete("{topics}/Mercury")
     expect refused.status() == 409 and refused.text_at("error") == "in_use"
-    expect bob.delete("/searches/{bob.get("/searches").text_at("results.0.id")}").status() == 204
+    expect bob.delete(first_search("bob")).status() == 204
     expect curator.delete("{topics}/Mercury").status() == 204
 
     kill()

@@ -37,11 +37,18 @@ pub fn add_term(curator: TestClient, label: Str, broader: [Text] = []) {
   expect curator.post(topics, body).status() == 201
 }
 
-// Runs a scene as a curator, with a vocabulary in which Tomato has two paths to Food.
-pub fn with_topics(scene: fn(TestClient)) {
+// Runs a scene as the curator cy, with an empty vocabulary.
+pub fn with_vocabulary(scene: fn(TestClient)) {
   with_server(() => {
     curator = member("cy", "curator")
     expect curator.post("/vocabularies", `{"name":"topics"}`).status() == 201
+    scene(curator)
+  })
+}
+
+// Runs a scene in which Tomato has two paths to Food.
+pub fn with_topics(scene: fn(TestClient)) {
+  with_vocabulary(curator => {
     add_term(curator, "Food")
     for kind in ["Fruit", "Vegetable"] { add_term(curator, kind, ["Food"]) }
     tomato = `{"label":"Tomato","synonyms":["Love apple"],"broader":["Fruit","Vegetable"]}`
@@ -115,6 +122,21 @@ pub fn split_tomato(curator: TestClient) -> Reply {
   split_term(curator, "Tomato", into)
 }
 
+pub fn item_count(reader: TestClient, term: Str) -> Int {
+  reader.get("{topics}/{term}").int_at("item_count")
+}
+
+pub fn move_term(curator: TestClient, term: Str, broader: [Text]) -> Reply {
+  curator.patch("{topics}/{term}", json.object().put("broader", broader).finish())
+}
+
+// Adds Science, Mercury beneath it, and an item tagged Mercury for each title.
+pub fn add_mercury(curator: TestClient, item_titles: [Text]) {
+  add_term(curator, "Science")
+  add_term(curator, "Mercury", ["Science"])
+  for title in item_titles { _ = add_item(curator, title, ["topics:Mercury"]) }
+}
+
 pub const planet_or_metal: List<Text> = [
   new_term("Planet", mentions(["orbit"])),
   new_term("Metal", mentions(["metal"])),
@@ -124,24 +146,13 @@ pub fn split_mercury(curator: TestClient) -> Reply {
   split_term(curator, "Mercury", planet_or_metal)
 }
 
-pub fn item_count(reader: TestClient, term: Str) -> Int {
-  reader.get("{topics}/{term}").int_at("item_count")
-}
-
-pub fn move_term(curator: TestClient, term: Str, broader: [Text]) -> Reply {
-  curator.patch("{topics}/{term}", json.object().put("broader", broader).finish())
-}
-
-// Runs a scene as a curator. Mercury is beneath Science, and the readers Ann and Bob have each
-// saved a search for it. It has since been split, so "orbit" is tagged Planet, "metal" is tagged
-// Metal, and "other" waits.
+// Runs a scene in which the readers Ann and Bob have each saved a search for Mercury. It has since
+// been split, so "orbit" is tagged Planet, "metal" is tagged Metal, and "other" waits. Nature is a
+// spare term.
 pub fn with_split_mercury(scene: fn(TestClient)) {
-  with_server(() => {
-    curator = member("cy", "curator")
-    expect curator.post("/vocabularies", `{"name":"topics"}`).status() == 201
-    for label in ["Science", "Nature"] { add_term(curator, label) }
-    add_term(curator, "Mercury", ["Science"])
-    for title in ["orbit", "metal", "other"] { _ = add_item(curator, title, ["topics:Mercury"]) }
+  with_vocabulary(curator => {
+    add_mercury(curator, ["orbit", "metal", "other"])
+    add_term(curator, "Nature")
     for name in ["ann", "bob"] {
       _ = save_search(member(name, "reader"), `{"all_of":["topics:Mercury"]}`)
     }
@@ -152,21 +163,24 @@ pub fn with_split_mercury(scene: fn(TestClient)) {
   })
 }
 
+// One field of each review that waits.
+pub fn queue(contributor: TestClient, field: Str = "item.title") -> List<Text> {
+  column(contributor.get("/reviews"), "results", field)
+}
+
 // Settles the one review that the split of Mercury left.
 pub fn settle_as_metal(contributor: TestClient) {
-  item = contributor.get("/reviews").text_at("results.0.item.id")
+  item = queue(contributor, "item.id")[0]
   path = "/items/{item}/reviews/topics:Mercury"
   expect contributor.post(path, `{"terms":["topics:Metal"]}`).status() == 200
 }
 
-// Runs a scene as the curator cy. Java (or JDK) is beneath Backend and above Spring, and JavaScript
-// is beneath Frontend and above React. Item "a" has Java, "b" JavaScript, "c" both and "d" Spring,
-// and four more have Mercury. The reader Ann has saved a search for Java but not JavaScript.
+// Runs a scene in which Java (or JDK) is beneath Backend and above Spring, and JavaScript is
+// beneath Frontend and above React. Item "a" has Java, "b" JavaScript, "c" both and "d" Spring, and
+// four more have Mercury. The reader Ann has saved a search for Java but not JavaScript.
 pub fn with_languages(scene: fn(TestClient)) {
-  with_server(() => {
-    curator = member("cy", "curator")
-    expect curator.post("/vocabularies", `{"name":"topics"}`).status() == 201
-    for label in ["Backend", "Frontend", "Mercury"] { add_term(curator, label) }
+  with_vocabulary(curator => {
+    for label in ["Backend", "Frontend"] { add_term(curator, label) }
     java = `{"label":"Java","synonyms":["JDK"],"broader":["Backend"]}`
     expect curator.post(topics, java).status() == 201
     for (label, parent) in [
@@ -181,9 +195,7 @@ pub fn with_languages(scene: fn(TestClient)) {
     _ = add_item(curator, "b", ["topics:JavaScript"])
     _ = add_item(curator, "c", ["topics:Java", "topics:JavaScript"])
     _ = add_item(curator, "d", ["topics:Spring"])
-    for title in ["orbit", "metal", "orbit metal", "other"] {
-      _ = add_item(curator, title, ["topics:Mercury"])
-    }
+    add_mercury(curator, ["orbit", "metal", "orbit metal", "other"])
 
     query = `{"all_of":["topics:Java"],"none_of":["topics:JavaScript"]}`
     _ = save_search(member("ann", "reader"), query)
@@ -197,10 +209,31 @@ pub fn snapshot(curator: TestClient) -> List<Text> {
     + [log_in("ann").get("/searches").body]
 }
 
-// Returns the path that undoes the newest change.
-pub fn newest(curator: TestClient) -> Text {
+// Posts a request, and checks that it gets this status and error, and changes nothing.
+pub fn expect_refusal(
+  curator: TestClient,
+  path: Str,
+  body: Str,
+  status: Int,
+  problem: Str,
+) -> Reply {
+  before = snapshot(curator) + [curator.get(changes).body]
+  refused = curator.post(path, body)
+  expect refused.status() == status and refused.text_at("error") == problem
+  expect snapshot(curator) + [curator.get(changes).body] == before
+  refused
+}
+
+// The path that undoes the newest change.
+pub fn undo_path(curator: TestClient) -> Text {
   "{changes}/{curator.get(changes).text_at("results.0.id")}/undo"
 }
+
+pub fn expect_undone(curator: TestClient, path: Str) {
+  expect curator.post(path, "").status() == 200
+}
+
+pub fn id_of(reader: TestClient, term: Str) -> Text { reader.get("{topics}/{term}").text_at("id") }
 
 pub fn item_path(curator: TestClient, title: Text) -> Text {
   all = curator.get("/items")
@@ -212,6 +245,11 @@ pub fn tags_of(curator: TestClient, title: Text) -> List<Text> {
   labels(curator.get(item_path(curator, title)), "tags")
 }
 
-pub fn anns_search() -> Text {
-  "/searches/{log_in("ann").get("/searches").text_at("results.0.id")}"
+// The path of this member's oldest saved search.
+pub fn first_search(name: Str) -> Text {
+  "/searches/{log_in(name).get("/searches").text_at("results.0.id")}"
+}
+
+pub fn first_search_finds(name: Str) -> List<Text> {
+  titles(log_in(name), "{first_search(name)}/items")
 }

@@ -1,8 +1,8 @@
 import server/scenarios { TestClient }
 import ./scenes {
-  add_group, add_item, add_term, column, item_count, labels, mentions, merge_into, new_term,
-  planet_or_metal, preview_split, save_search, split_term, split_tomato, tags_of, titles, topics,
-  with_split_mercury, with_topics,
+  add_group, add_item, add_mercury, add_term, column, item_count, labels, mentions, merge_into,
+  new_term, planet_or_metal, preview_split, queue, save_search, split_term, split_tomato, tags_of,
+  titles, topics, with_split_mercury, with_topics, with_vocabulary,
 }
 
 test "a split moves only the items that exactly one condition fits" with scenarios {
@@ -58,12 +58,12 @@ test "a phrase is found in half-width and in ordinary katakana, typed either way
     }
 
     expect titles(curator, "/items?all_of=topics:Cameras") == ["USBｶﾒﾗ"]
-    expect column(curator.get("/reviews"), "results", "reason") == ["several_fit", "several_fit"]
+    expect queue(curator, "reason") == ["several_fit", "several_fit"]
   })
 }
 
 test "pasted punctuation doesn't hide that two conditions fit" with scenarios {
-  with_topics(curator => {
+  with_vocabulary(curator => {
     pasted: List<Text> = [
       "Kepler’s metal",
       "solar\u{2011}wind metal",
@@ -72,32 +72,22 @@ test "pasted punctuation doesn't hide that two conditions fit" with scenarios {
       "Keplers metal",
     ]
 
-    add_term(curator, "Mercury")
-    for title in pasted { _ = add_item(curator, title, ["topics:Mercury"]) }
+    add_mercury(curator, pasted)
     planet = new_term("Planet", mentions(["Kepler's", "solar-wind", "USB", `"hot"`]))
     outcome = split_term(curator, "Mercury", [planet, planet_or_metal[1]])
     expect outcome.int_at("moved") == 1 and outcome.int_at("queued") == 4
     expect titles(curator, "/items?all_of=topics:Metal") == ["Keplers metal"]
-    expect column(curator.get("/reviews"), "results", "reason") == List.filled(4, "several_fit")
+    expect queue(curator, "reason") == List.filled(4, "several_fit")
     expect titles(curator, "/items") == pasted
-  })
-}
-
-// The title of each item that waits, and why it does.
-fn waiting(curator: TestClient) -> List<(Text, Text)> {
-  queue = curator.get("/reviews")
-  List.filled_by(queue.int_at("results.size"), i => {
-    (queue.text_at("results.{i}.item.title"), queue.text_at("results.{i}.reason"))
   })
 }
 
 // Runs a scene in which three items have Mercury, and "flyby" has Sun too. Both are beneath
 // Science.
 fn with_flyby(scene: fn(TestClient)) {
-  with_topics(curator => {
-    add_term(curator, "Science")
-    for label in ["Mercury", "Sun"] { add_term(curator, label, ["Science"]) }
-    for title in ["thermometers", "metal"] { _ = add_item(curator, title, ["topics:Mercury"]) }
+  with_vocabulary(curator => {
+    add_mercury(curator, ["thermometers", "metal"])
+    add_term(curator, "Sun", ["Science"])
     _ = add_item(curator, "flyby", ["topics:Mercury", "topics:Sun"])
     scene(curator)
   })
@@ -111,7 +101,7 @@ test "an `under` test doesn't count the tag that's being split" with scenarios {
     }
 
     expect tags_of(curator, "flyby") == ["Planet", "Sun"] and tags_of(curator, "metal") == ["Metal"]
-    expect waiting(curator) == [("thermometers", "none_fit")]
+    expect queue(curator) == ["thermometers"] and queue(curator, "reason") == ["none_fit"]
     expect item_count(curator, "Science") == 3
   })
 }
@@ -126,7 +116,7 @@ test "an `under` test sees the item's other tags, even beneath the split term" w
     expect outcome.int_at("moved") == 3 and outcome.int_at("queued") == 1
     expect tags_of(curator, "Caloris") == ["Craters", "Planet"]
     for title in ["thermometers", "metal"] { expect tags_of(curator, title) == ["Metal"] }
-    expect waiting(curator) == [("flyby", "none_fit")]
+    expect queue(curator) == ["flyby"] and queue(curator, "reason") == ["none_fit"]
   })
 }
 
@@ -194,7 +184,7 @@ test "the new terms join the old one's group, and no move breaks it" with scenar
     into = [new_term("Cherry", mentions(["cherry"])), new_term("Plum", narrower: ["Roma"])]
     expect split_term(curator, "Tomato", into).int_at("queued") == 1
     expect curator.get("{topics}/Cherry").json_at("groups") == `["base"]`
-    expect curator.get("/reviews").text_at("results.0.reason") == "barred_by_group"
+    expect queue(curator, "reason") == ["barred_by_group"]
 
     // An item that waits can still be tagged, within the group's rule.
     expect curator.put("{item}/tags/topics:Food", "").status() == 200

@@ -2,8 +2,8 @@ import json
 import tasks
 import server/scenarios { TestClient }
 import ./scenes {
-  add_group, add_item, add_term, item_count, labels, merge_into, move_term, new_term, save_search,
-  settle_as_metal, split_term, split_tomato, topics, with_split_mercury, with_topics,
+  add_group, add_item, add_term, id_of, item_count, labels, merge_into, move_term, new_term,
+  save_search, settle_as_metal, split_term, split_tomato, topics, with_split_mercury, with_topics,
 }
 
 test "a term is found by its id, its label or a synonym, in any case" with scenarios {
@@ -46,7 +46,7 @@ test "a name means one term in its vocabulary, and links stay within it" with sc
 
 test "a term can't be named by another term's id" with scenarios {
   with_topics(curator => {
-    id = curator.get("{topics}/Tomato").text_at("id")
+    id = id_of(curator, "Tomato")
     refused = curator.patch("{topics}/Fruit", "\{\"synonyms\":[\"{id}\"]}")
     expect refused.status() == 409 and refused.text_at("details.term") == id
   })
@@ -75,7 +75,7 @@ test "a split term can't be given another term's name or id" with scenarios {
 test "a split term can't be given another split term's name" with scenarios {
   with_split_mercury(curator => {
     _ = split_term(curator, "Nature", [new_term("Flora"), new_term("Fauna")])
-    nature = curator.get("{topics}/Nature").text_at("id")
+    nature = id_of(curator, "Nature")
     refused = curator.patch("{topics}/Mercury", `{"synonyms":["nature"]}`)
     expect refused.text_at("error") == "name_taken" and refused.text_at("details.term") == nature
   })
@@ -87,7 +87,7 @@ test "a split term may keep a name that another term took" with scenarios {
     outcome = split_term(curator, "Gear", [new_term("Gear"), new_term("Tripods")])
     renamed = curator.patch("{topics}/{id}", `{"label":"Old gear"}`)
     expect renamed.status() == 200 and renamed.json_at("synonyms") == `["Gear"]`
-    expect curator.get("{topics}/Gear").text_at("id") == outcome.text_at("terms.0.id")
+    expect id_of(curator, "Gear") == outcome.text_at("terms.0.id")
     expect curator.get("{topics}/Old%20gear").text_at("id") == id
 
     // It has the name in any case, but can't get it back once it has let it go.

@@ -1,44 +1,32 @@
 import tasks
-import server/scenarios { Reply, TestClient, kill, start }
+import server/scenarios { TestClient, kill, start }
 import ./scenes {
-  add_group, add_item, add_term, anns_search, changes, item_count, item_path, labels, log_in,
-  member, merge_into, new_term, newest, save_search, snapshot, split_mercury, split_term, tags_of,
-  titles, topics, with_languages,
+  add_group, add_item, add_term, changes, expect_refusal, expect_undone, first_search,
+  first_search_finds, id_of, item_count, item_path, labels, log_in, member, merge_into, new_term,
+  queue, save_search, snapshot, split_mercury, split_term, tags_of, titles, topics, undo_path,
+  with_languages,
 }
 
-fn merged(curator: TestClient, source: Str = "Java", target: Str = "JavaScript") -> Text {
+// These two make a change, and return the path that undoes it.
+fn merge_to_undo(curator: TestClient, source: Str = "Java", target: Str = "JavaScript") -> Text {
   expect merge_into(curator, source, target).status() == 200
-  newest(curator)
+  undo_path(curator)
 }
 
-fn split(curator: TestClient) -> Text {
+fn split_to_undo(curator: TestClient) -> Text {
   expect split_mercury(curator).status() == 200
-  newest(curator)
-}
-
-fn expect_undone(curator: TestClient, path: Str) { expect curator.post(path, "").status() == 200 }
-
-fn expect_refusal(curator: TestClient, path: Str, problem: Str) -> Reply {
-  before = snapshot(curator) + [curator.get(changes).body]
-  refused = curator.post(path, "")
-  expect refused.status() == 409 and refused.text_at("error") == problem
-  expect snapshot(curator) + [curator.get(changes).body] == before
-  refused
+  undo_path(curator)
 }
 
 fn expect_changed(curator: TestClient, path: Str, id: Str) {
-  expect expect_refusal(curator, path, "changed_since").text_at("details.term") == id
+  expect expect_refusal(curator, path, "", 409, "changed_since").text_at("details.term") == id
 }
-
-fn id_of(curator: TestClient, term: Str) -> Text { curator.get("{topics}/{term}").text_at("id") }
-
-fn waiting(curator: TestClient) -> Int { curator.get("/reviews").int_at("results.size") }
 
 test "a merge is undone once, even after a restart" with scenarios {
   with_languages(curator => {
     (before, java) = (snapshot(curator), id_of(curator, "Java"))
-    merge = merged(curator)
-    expect titles(log_in("ann"), "{anns_search()}/items").is_empty()
+    merge = merge_to_undo(curator)
+    expect first_search_finds("ann").is_empty()
     listed = curator.get(changes).json_at("results.0")
     expect member("bo", "contributor").post(merge, "").status() == 403
 
@@ -52,10 +40,10 @@ test "a merge is undone once, even after a restart" with scenarios {
     expect curator.get("{topics}/JavaScript").json_at("synonyms") == `[]`
     expect tags_of(curator, "c") == ["Java", "JavaScript"]
     expect item_count(curator, "Backend") == 3 and item_count(curator, "Frontend") == 2
-    expect titles(log_in("ann"), "{anns_search()}/items") == ["a", "d"]
+    expect first_search_finds("ann") == ["a", "d"]
     expect snapshot(curator) == before
 
-    _ = expect_refusal(curator, merge, "already_undone")
+    _ = expect_refusal(curator, merge, "", 409, "already_undone")
     expect curator.get(changes).json_at("results") == "[{reply.body}]"
   })
 }
@@ -63,10 +51,10 @@ test "a merge is undone once, even after a restart" with scenarios {
 test "undoing a merge leaves later items and searches with the remaining term" with scenarios {
   with_languages(curator => {
     (ann, bob) = (log_in("ann"), member("bob", "reader"))
-    merge = merged(curator)
+    merge = merge_to_undo(curator)
     _ = add_item(curator, "e", ["topics:JDK"])
     _ = curator.delete("{item_path(curator, "c")}/tags/topics:JavaScript")
-    expect ann.delete(anns_search()).status() == 204
+    expect ann.delete(first_search("ann")).status() == 204
     search = save_search(bob, `{"all_of":["topics:Java"]}`)
 
     expect_undone(curator, merge)
@@ -81,7 +69,7 @@ test "undoing a merge leaves later items and searches with the remaining term" w
 test "undoing a split gives the old term to all that has a new one" with scenarios {
   with_languages(curator => {
     bob = member("bob", "reader")
-    change = split(curator)
+    change = split_to_undo(curator)
     planet = id_of(curator, "Planet")
     review = "{item_path(curator, "other")}/reviews/topics:Mercury"
     expect curator.post(review, `{"terms":["topics:Metal"]}`).status() == 200
@@ -91,7 +79,7 @@ test "undoing a split gives the old term to all that has a new one" with scenari
     expect member("di", "curator").post(change, "").text_at("undone_by") == "di"
     five: List<Text> = ["orbit", "metal", "orbit metal", "other", "probe"]
     for title in five { expect tags_of(curator, title) == ["Mercury"] }
-    expect waiting(curator) == 0 and titles(bob, "{search}/items") == five
+    expect queue(curator).is_empty() and titles(bob, "{search}/items") == five
     expect curator.get("{topics}/{planet}").text_at("label") == "Mercury"
     expect curator.get("{topics}/Planet").text_at("error") == "unknown_term"
 
@@ -103,7 +91,7 @@ test "undoing a split gives the old term to all that has a new one" with scenari
 test "a later merge has to be undone first, even if it's covered up" with scenarios {
   with_languages(curator => {
     (before, javascript) = (snapshot(curator), id_of(curator, "JavaScript"))
-    (first, second) = (merged(curator), merged(curator, "Mercury"))
+    (first, second) = (merge_to_undo(curator), merge_to_undo(curator, "Mercury"))
     expect_changed(curator, first, javascript)
     _ = curator.patch("{topics}/JavaScript", `{"synonyms":["Java","JDK"]}`)
     expect_changed(curator, first, javascript)
@@ -116,15 +104,15 @@ test "a later merge has to be undone first, even if it's covered up" with scenar
 
 test "an undo works once its term is put right, whatever happened to others" with scenarios {
   with_languages(curator => {
-    merge = merged(curator)
-    _ = split(curator)
+    merge = merge_to_undo(curator)
+    _ = split_to_undo(curator)
     add_term(curator, "Vue", ["JavaScript"])
     expect_changed(curator, merge, id_of(curator, "JavaScript"))
     _ = curator.delete("{topics}/Vue")
     expect_undone(curator, merge)
 
     expect labels(curator.get("{topics}/Mercury"), "split_into") == ["Metal", "Planet"]
-    expect waiting(curator) == 2
+    expect queue(curator).size == 2
     listed = curator.get(changes)
     expect listed.text_at("results.0.kind") == "split" and listed.int_at("results.0.items") == 4
     expect listed.json_at("results.0.undone_by") == "null"
@@ -133,10 +121,10 @@ test "an undo works once its term is put right, whatever happened to others" wit
 
 test "a split can't be undone while another term has the old one's name" with scenarios {
   with_languages(curator => {
-    change = split(curator)
+    change = split_to_undo(curator)
     add_term(curator, "Mercury")
-    _ = expect_refusal(curator, change, "name_taken")
-    expect waiting(curator) == 2
+    _ = expect_refusal(curator, change, "", 409, "name_taken")
+    expect queue(curator).size == 2
     expect curator.delete("{topics}/Mercury").status() == 204
     expect_undone(curator, change)
   })
@@ -146,10 +134,10 @@ test "a merge can't be undone while that would break a group" with scenarios {
   with_languages(curator => {
     _ = curator.delete("{item_path(curator, "c")}/tags/topics:Java")
     add_group(curator, "language", ["Java", "JavaScript"])
-    merge = merged(curator)
+    merge = merge_to_undo(curator)
     react = "{item_path(curator, "a")}/tags/topics:React"
     expect curator.put(react, "").status() == 200
-    _ = expect_refusal(curator, merge, "item_breaks_group")
+    _ = expect_refusal(curator, merge, "", 409, "item_breaks_group")
     expect id_of(curator, "Java") == id_of(curator, "JavaScript")
 
     _ = curator.delete(react)
@@ -161,7 +149,7 @@ test "a merge can't be undone while that would break a group" with scenarios {
 
 test "a change is only found in its own vocabulary" with scenarios {
   with_languages(curator => {
-    merge = merged(curator)
+    merge = merge_to_undo(curator)
     _ = curator.post("/vocabularies", `{"name":"spare"}`)
     for path in [
       merge.replace("topics", "spare"),
@@ -185,7 +173,7 @@ test "each way in which a term differs blocks an undo until it's put right" with
 
   with_languages(curator => {
     (before, javascript) = (snapshot(curator), id_of(curator, "JavaScript"))
-    merge = merged(curator)
+    merge = merge_to_undo(curator)
     expect curator.patch("{topics}/{javascript}", edit_json).status() == 200
     expect_changed(curator, merge, javascript)
     expect curator.patch("{topics}/{javascript}", mend_json).status() == 200
@@ -204,12 +192,12 @@ test "each way in which a term differs blocks an undo until it's put right" with
 test "changes unwind in turn, and each id goes back to the term that it came from" with scenarios {
   with_languages(curator => {
     mercury = id_of(curator, "Mercury")
-    merge = merged(curator, "Spring", "Mercury")
-    outer = split(curator)
+    merge = merge_to_undo(curator, "Spring", "Mercury")
+    outer = split_to_undo(curator)
     (planet, metal) = (id_of(curator, "Planet"), id_of(curator, "Metal"))
     _ = split_term(curator, "Planet", [new_term("Mercury"), new_term("Rock")])
-    (inner, rock) = (newest(curator), id_of(curator, "Rock"))
-    away = merged(curator, "Metal", "React")
+    (inner, rock) = (undo_path(curator), id_of(curator, "Rock"))
+    away = merge_to_undo(curator, "Metal", "React")
 
     expect_changed(curator, merge, mercury)
     expect_changed(curator, outer, planet)
@@ -226,9 +214,9 @@ test "changes unwind in turn, and each id goes back to the term that it came fro
 
 test "an undo brings back nothing that was deleted" with scenarios {
   with_languages(curator => {
-    change = split(curator)
+    change = split_to_undo(curator)
     mercury = id_of(curator, "Mercury")
-    merge = merged(curator, "Planet", "React")
+    merge = merge_to_undo(curator, "Planet", "React")
     for title in ["orbit", "orbit metal", "other"] { _ = curator.delete(item_path(curator, title)) }
     expect curator.delete("{topics}/Mercury").status() == 204
 
@@ -241,7 +229,7 @@ test "an undo brings back nothing that was deleted" with scenarios {
 
 test "a merge can't be undone while that would give an item over 100 tags" with scenarios {
   with_languages(curator => {
-    merge = merged(curator)
+    merge = merge_to_undo(curator)
     paths = [item_path(curator, "a"), item_path(curator, "c")]
     for i in 0..99 {
       add_term(curator, "t{i}")
@@ -250,7 +238,7 @@ test "a merge can't be undone while that would give an item over 100 tags" with 
       }
     }
 
-    refused = expect_refusal(curator, merge, "too_many_tags")
+    refused = expect_refusal(curator, merge, "", 409, "too_many_tags")
     expect "/items/{refused.text_at("details.item")}" == paths[1]
     _ = curator.delete("{paths[1]}/tags/topics:t0")
     expect_undone(curator, merge)
@@ -261,7 +249,7 @@ test "a merge can't be undone while that would give an item over 100 tags" with 
 test "whatever fails, an undo is saved whole or not at all" with scenarios {
   with_languages(curator => {
     before = snapshot(curator)
-    merge = merged(curator)
+    merge = merge_to_undo(curator)
     during = snapshot(curator)
     retrying = curator.with_header("idempotency-key", "undo")
     reply = simulate(() => retrying.post(merge, ""))
@@ -276,7 +264,7 @@ test "whatever fails, an undo is saved whole or not at all" with scenarios {
 
 test "of two undos that race, one works, and no item keeps a term that goes" with scenarios {
   with_languages(curator => {
-    change = split(curator)
+    change = split_to_undo(curator)
     planet = id_of(curator, "Planet")
     (first, second, item) = simulate(
       only: [],
