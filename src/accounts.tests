@@ -1,5 +1,5 @@
 import server/scenarios { anonymous, as_user }
-import ./scenes { member, with_server }
+import ./scenes { column, member, member_path, with_server }
 
 test "someone who joins sees nothing until an admin gives them a role" with scenarios {
   with_server(() => {
@@ -26,5 +26,19 @@ test "only a curator adds a vocabulary, and only an admin lists members" with sc
     expect curator.post("/vocabularies", `{"name":"topics"}`).status() == 201
     expect contributor.get("/vocabularies").text_at("results.0.name") == "topics"
     expect curator.get("/members").status() == 403
+  })
+}
+
+test "an admin can't demote another admin or themselves, and a logout ends a token" with scenarios {
+  with_server(() => {
+    (ann, admin) = (member("ann", "admin"), scenes.log_in("root"))
+    for name in ["ann", "root"] {
+      refused = admin.put("{member_path(admin, name)}/role", `{"role":"reader"}`)
+      expect refused.status() == 403 and refused.text_at("error") == "outranked"
+    }
+
+    expect column(admin.get("/members"), "results", "role") == ["admin", "admin"]
+    expect ann.post("/logout", "").status() == 204
+    expect ann.get("/items").status() == 401
   })
 }

@@ -1,5 +1,6 @@
+import json
 import server/scenarios { stored_rows }
-import ./scenes { add_item, add_term, id_of, labels, member, with_topics }
+import ./scenes { add_item, add_term, id_of, labels, member, with_topics, with_vocabulary }
 
 test "tagging by any synonym gives the item the term, once" with scenarios {
   with_topics(curator => {
@@ -37,6 +38,30 @@ test "an edit keeps an item's tags, and a deletion takes them too" with scenario
 
     expect curator.delete(item).status() == 204
     expect curator.get(item).status() == 404 and stored_rows("tags").is_empty()
+  })
+}
+
+test "an edit replaces all of an item's fields, and is refused whole past a limit" with scenarios {
+  with_vocabulary(curator => {
+    new = `{"title":"Soup","description":"Hot","fields":{"a":"1","b":"2"}}`
+    item = "/items/{curator.post("/items", new).text_at("id")}"
+    edited = curator.patch(item, `{"fields":{"b":"3"}}`)
+    expect edited.json_at("fields") == `{"b":"3"}`
+    expect edited.text_at("title") == "Soup" and edited.text_at("description") == "Hot"
+
+    too_many = Map.of_pairs(List.filled_by(21, i => ("f{i}", "1")))
+    for body in [
+      `{"title":null}`,
+      json.object().put("title", "é".repeat(251)).finish(),
+      json.object().put("description", "a".repeat(2_001)).finish(),
+      json.object().put("fields", too_many).finish(),
+    ] {
+      refused = curator.patch(item, body)
+      expect refused.status() == 400 and refused.text_at("error") == "bad_request"
+      expect curator.get(item).body == edited.body
+    }
+
+    expect curator.patch(item, json.object().put("title", "é".repeat(250)).finish()).status() == 200
   })
 }
 

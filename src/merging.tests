@@ -1,8 +1,8 @@
 import json
 import server/scenarios
 import ./scenes {
-  add_group, add_item, add_term, id_of, labels, member, merge_into, save_search, titles, topics,
-  with_topics,
+  add_group, add_item, add_term, expect_undone, first_search_finds, id_of, labels, member,
+  merge_into, save_search, split_mercury, titles, topics, undo_path, with_science, with_topics,
 }
 
 test "a merge updates items, links and other people's saved searches" with scenarios {
@@ -62,6 +62,31 @@ test "a merge that would give an item two terms of a group changes nothing" with
     expect labels(curator.delete("{item}/tags/topics:Draft"), "tags") == ["Done"]
     expect merge_into(curator, "Final", "Done").status() == 200
     expect curator.put("{item}/tags/topics:Draft", "").text_at("error") == "item_breaks_group"
+  })
+}
+
+test "merging a split's new term into a broader one widens a search for the split term"
+    with scenarios {
+  with_science(["orbit", "metal"], curator => {
+    _ = add_item(curator, "survey", ["topics:Science"])
+    _ = save_search(curator, `{"all_of":["topics:Mercury"]}`)
+    expect split_mercury(curator).status() == 200
+    expect first_search_finds("cy") == ["orbit", "metal"]
+
+    expect merge_into(curator, "Planet", "Science").status() == 200
+    expect first_search_finds("cy") == ["orbit", "metal", "survey"]
+    expect_undone(curator, undo_path(curator))
+    expect first_search_finds("cy") == ["orbit", "metal"]
+  })
+}
+
+test "a merge can't put a split term beneath a new term that shares its group" with scenarios {
+  with_science([], curator => {
+    add_group(curator, "kind", ["Mercury", "Gear"])
+    expect split_mercury(curator).status() == 200
+    refused = merge_into(curator, "Planet", "Science")
+    expect refused.status() == 409 and refused.text_at("error") == "term_breaks_group"
+    expect refused.text_at("details.term") == "Mercury"
   })
 }
 

@@ -1,7 +1,8 @@
 import server/scenarios { Reply, TestClient, kill, start }
 import ./scenes {
-  add_group, add_item, add_term, column, labels, member, mentions, new_term, planet_or_metal,
-  preview_split, snapshot, split_mercury, split_term, titles, topics, with_languages,
+  add_group, add_item, add_term, column, id_of, item_path, labels, member, mentions, new_term,
+  planet_or_metal, preview_split, snapshot, split_mercury, split_term, titles, topics,
+  with_languages, with_science,
 }
 
 fn preview_mercury(client: TestClient) -> Reply {
@@ -83,6 +84,22 @@ test "a preview shows an item that a group would hold back" with scenarios {
     metal = new_term("Metal", mentions(["metal"]), narrower: ["Amalgam"])
     reply = preview_split(curator, "Mercury", [planet_or_metal[0], metal])
     expect column(reply, "waiting", "reason") == ["several_fit", "none_fit", "barred_by_group"]
+  })
+}
+
+test "names and field tests tell apostrophes apart" with scenarios {
+  with_science(["probe"], curator => {
+    for label in ["Kepler's", "Kepler’s"] { add_term(curator, label) }
+    expect id_of(curator, "Kepler's") != id_of(curator, "Kepler%E2%80%99s")
+
+    _ = curator.patch(item_path(curator, "probe"), `{"fields":{"law":"Kepler’s"}}`)
+    previews = ["Kepler's", "KEPLER’S"].map(value => {
+      when = `{"all_of":[{"field":{"name":"law","value":"VALUE"}}]}`.replace("VALUE", value)
+      preview_split(curator, "Mercury", [new_term("Planet", when), new_term("Metal")])
+    })
+
+    expect column(previews[0], "waiting", "reason") == ["none_fit"]
+    expect column(previews[1], "terms.0.sample", "title") == ["probe"]
   })
 }
 

@@ -2,9 +2,9 @@ import tasks
 import server/scenarios { TestClient, kill, start }
 import ./scenes {
   add_group, add_item, add_mercury, add_term, changes, column, expect_refusal, expect_undone,
-  first_search_finds, item_count, item_path, labels, member, mentions, merge_into, new_term,
+  first_search_finds, id_of, item_count, item_path, labels, member, mentions, merge_into, new_term,
   planet_or_metal, queue, save_search, snapshot, split_term, split_tomato, tags_of, titles, topics,
-  undo_path, with_topics, with_vocabulary,
+  undo_path, with_science, with_topics, with_vocabulary,
 }
 
 test "a person settles what a split couldn't, and is told why it couldn't" with scenarios {
@@ -149,6 +149,18 @@ test "settling many refuses a bad body, then an unknown term, then a wrong one" 
 
     expect tally(curator, `{"as":"Planet"}`) == (3, 0)
     _ = expect_refusal(curator, settle_path(), `{"as":"Sun"}`, 409, "not_a_choice")
+  })
+}
+
+test "a split term whose name a new term took is settled by its id" with scenarios {
+  with_science(["probe"], curator => {
+    mercury = id_of(curator, "Mercury")
+    expect split_term(curator, "Mercury", [new_term("Mercury"), new_term("Metal")]).status() == 200
+    refused = curator.post(settle_path("Mercury"), `{"as":"Metal"}`)
+    expect refused.status() == 409 and refused.text_at("error") == "not_split"
+    expect curator.delete("{item_path(curator, "probe")}/tags/topics:Mercury").status() == 200
+    expect queue(curator) == ["probe"]
+    expect curator.post(settle_path(mercury), `{"as":"Metal"}`).body == `{"settled":1,"waiting":0}`
   })
 }
 

@@ -137,6 +137,17 @@ pub fn add_mercury(curator: TestClient, item_titles: [Text]) {
   for title in item_titles { _ = add_item(curator, title, ["topics:Mercury"]) }
 }
 
+// Runs a scene with Gear and Science, and Mercury and Sun beneath Science. These items have
+// Mercury.
+pub fn with_science(item_titles: [Text], scene: fn(TestClient)) {
+  with_vocabulary(curator => {
+    add_term(curator, "Gear")
+    add_mercury(curator, item_titles)
+    add_term(curator, "Sun", ["Science"])
+    scene(curator)
+  })
+}
+
 pub const planet_or_metal: List<Text> = [
   new_term("Planet", mentions(["orbit"])),
   new_term("Metal", mentions(["metal"])),

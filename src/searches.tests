@@ -1,5 +1,5 @@
 import server/scenarios { TestClient }
-import ./scenes { add_item, column, titles, topics, with_topics }
+import ./scenes { add_item, column, titles, topics, with_topics, with_vocabulary }
 
 fn add_dishes(contributor: TestClient) {
   _ = add_item(contributor, "Soup", ["topics:Tomato"])
@@ -44,5 +44,12 @@ test "pages have each item once, even if the last one shown is deleted" with sce
     second = curator.get("/items?all_of=topics:Food&limit=2&from={first.text_at("next")}")
     expect column(second, "results", "title") == ["Tart", "Bread"]
       and second.json_at("next") == "null"
+  })
+}
+
+test "a page's limit is from 1 to 200" with scenarios {
+  with_vocabulary(curator => {
+    expect [0, 1, 200, 201].map(limit => curator.get("/items?limit={limit}").status())
+      == [400, 200, 200, 400]
   })
 }

@@ -2,7 +2,7 @@ import server/scenarios { TestClient }
 import ./scenes {
   add_group, add_item, add_mercury, add_term, column, item_count, labels, mentions, merge_into,
   new_term, planet_or_metal, preview_split, queue, save_search, split_term, split_tomato, tags_of,
-  titles, topics, with_split_mercury, with_topics, with_vocabulary,
+  titles, topics, with_science, with_split_mercury, with_topics, with_vocabulary,
 }
 
 test "a split moves only the items that exactly one condition fits" with scenarios {
@@ -85,9 +85,7 @@ test "pasted punctuation doesn't hide that two conditions fit" with scenarios {
 // Runs a scene in which three items have Mercury, and "flyby" has Sun too. Both are beneath
 // Science.
 fn with_flyby(scene: fn(TestClient)) {
-  with_vocabulary(curator => {
-    add_mercury(curator, ["thermometers", "metal"])
-    add_term(curator, "Sun", ["Science"])
+  with_science(["thermometers", "metal"], curator => {
     _ = add_item(curator, "flyby", ["topics:Mercury", "topics:Sun"])
     scene(curator)
   })

@@ -3,7 +3,8 @@ import tasks
 import server/scenarios { TestClient }
 import ./scenes {
   add_group, add_item, add_term, id_of, item_count, labels, merge_into, move_term, new_term,
-  save_search, settle_as_metal, split_term, split_tomato, topics, with_split_mercury, with_topics,
+  save_search, settle_as_metal, split_term, split_tomato, titles, topics, with_science,
+  with_split_mercury, with_topics,
 }
 
 test "a term is found by its id, its label or a synonym, in any case" with scenarios {
@@ -17,6 +18,19 @@ test "a term is found by its id, its label or a synonym, in any case" with scena
 
     add_term(curator, "Sweet/Sour: Café")
     expect curator.get("{topics}/sweet%2Fsour:%20CAFE%CC%81").status() == 200
+  })
+}
+
+test "a name with a dot between slashes needs its id in a path, and only there" with scenarios {
+  with_science([], curator => {
+    added = curator.post(topics, `{"label":"./configure"}`)
+    by_name = curator.get("{topics}/.%2Fconfigure")
+    expect added.status() == 201
+    expect by_name.status() == 400 and by_name.text_at("error") == "odd_path"
+    expect curator.get("{topics}/{added.text_at("id")}").status() == 200
+
+    _ = add_item(curator, "Build notes", ["topics:./configure"])
+    expect titles(curator, "/items?all_of=topics:.%2Fconfigure") == ["Build notes"]
   })
 }
 

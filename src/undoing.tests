@@ -4,7 +4,7 @@ import ./scenes {
   add_group, add_item, add_term, changes, expect_refusal, expect_undone, first_search,
   first_search_finds, id_of, item_count, item_path, labels, log_in, member, merge_into, new_term,
   queue, save_search, snapshot, split_mercury, split_term, tags_of, titles, topics, undo_path,
-  with_languages,
+  with_languages, with_science,
 }
 
 // These two make a change, and return the path that undoes it.
@@ -209,6 +209,23 @@ test "changes unwind in turn, and each id goes back to the term that it came fro
     for change in [outer, merge] { expect_undone(curator, change) }
     for id in [planet, metal, rock] { expect id_of(curator, id) == mercury }
     expect tags_of(curator, "d") == ["Spring"] and tags_of(curator, "orbit") == ["Mercury"]
+  })
+}
+
+test "undoing an older change first can block a newer one's undo" with scenarios {
+  is_newest_first = each(false, true)
+  with_science([], curator => {
+    _ = member("ann", "reader")  // A refusal is checked against her searches too.
+    into = [new_term("Astronomy", narrower: ["Mercury", "Sun"]), new_term("Chemistry")]
+    expect split_term(curator, "Science", into).status() == 200
+    split = undo_path(curator)
+    merge = merge_to_undo(curator, "Gear", "Mercury")
+    if is_newest_first {
+      for change in [merge, split] { expect_undone(curator, change) }
+    } else {
+      expect_undone(curator, split)
+      expect_changed(curator, merge, id_of(curator, "Mercury"))
+    }
   })
 }
 
