@@ -2,28 +2,25 @@
 // beneath it too, so a change to tags, links or a group has to end with one of these checks.
 import error
 import json { Json }
-import server/http { Request, Response }
+import server/http { Request }
+import server/saved_state { Tx }
 import server/verbs { Verbs }
-import ./budgets
 import ./hierarchy { TermId }
 import ./items
 import ./matching
 import ./paging { PageJson, Paging }
 import ./problems { refusal, Problem }
 import ./roles { Curator, Reader }
+import ./routes
 import ./state { database, Group, GroupKey, Slug, State }
 import ./terms { Reference, TermLink }
-import ./turns
 
 part proofs/groups
 
 pub fn add_routes(edit router: http.Router<Text>) {
   router.read("GET /vocabularies/:vocabulary/groups", list)
-  router.with(budgets.restructuring, slow => {
-    slow.write("PUT /vocabularies/:vocabulary/groups/:group", put)
-  })
-
-  router.write("DELETE /vocabularies/:vocabulary/groups/:group", delete)
+  routes.long_edit(edit router, "PUT /vocabularies/:vocabulary/groups/:group", put)
+  routes.write(edit router, "DELETE /vocabularies/:vocabulary/groups/:group", delete)
 }
 
 pub fn with_member(state: State, term: TermId) -> List<GroupKey> {
@@ -340,22 +337,18 @@ fn list(_: Reader, request: Request, vocabulary: Str, paging: Paging) -> PageJso
 data NewGroup is Json { terms: Members }
 
 fn put(
-  curator: Curator,
-  request: Request,
+  _: Curator,
+  edit state: State,
+  edit _tx: Tx,
   vocabulary: Str,
   group: Slug,
   new: NewGroup,
-) -> Response {
-  turns.write_alone(request, curator.caller, (state, _) => {
-    define(edit state, (vocabulary, group), new.terms)
-    http.json_of(200, view(state, (vocabulary, group)))
-  })
+) -> GroupJson {
+  define(edit state, (vocabulary, group), new.terms)
+  view(state, (vocabulary, group))
 }
 
-fn delete(curator: Curator, request: Request, vocabulary: Str, group: Str) -> Response {
-  turns.write(request, curator.caller, (state, _) => {
-    if not state.groups.has((vocabulary, group)) { fail error.not_found() }
-    state.groups.remove((vocabulary, group))
-    http.empty(204)
-  })
+fn delete(_: Curator, edit state: State, edit _tx: Tx, vocabulary: Str, group: Str) {
+  if not state.groups.has((vocabulary, group)) { fail error.not_found() }
+  state.groups.remove((vocabulary, group))
 }

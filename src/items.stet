@@ -1,24 +1,24 @@
 // The library's items, and the tags that contributors give them.
 import error
 import json { Json }
-import server/http { Created, Reply, Request, Response, WithSlashes }
+import server/http { Created, WithSlashes }
 import server/saved_state { Tx }
 import server/verbs { Verbs }
 import ./groups
 import ./hierarchy { TermId }
 import ./problems { refusal }
 import ./roles { Contributor, Reader }
+import ./routes
 import ./state { database, Description, Fields, Item, State, Tag, Title }
 import ./terms { References, TermLink }
-import ./turns
 
 pub fn add_routes(edit router: http.Router<Text>) {
-  router.write("POST /items", create)
+  routes.write(edit router, "POST /items", create)
   router.read("GET /items/:id", show)
-  router.write("PATCH /items/:id", update)
-  router.write("DELETE /items/:id", delete)
-  router.write("PUT /items/:id/tags/:term*", put_tag)
-  router.write("DELETE /items/:id/tags/:term*", delete_tag)
+  routes.write(edit router, "PATCH /items/:id", update)
+  routes.write(edit router, "DELETE /items/:id", delete)
+  routes.write(edit router, "PUT /items/:id/tags/:term*", put_tag)
+  routes.write(edit router, "DELETE /items/:id/tags/:term*", delete_tag)
 }
 
 // A merge or a split never adds to an item's tags, so neither has to check this. An undo may.
@@ -113,11 +113,9 @@ pub fn view(state: State, id: Str) -> ItemJson {
   ItemJson { id, title, description, fields, tags: terms.links_to(state, tags(state, id)) }
 }
 
-fn create(contributor: Contributor, request: Request, new: NewItem) -> Response {
-  turns.write(request, contributor.caller, (state, tx) => {
-    id = add(edit state, edit tx, new)
-    Created(view(state, id)).respond()
-  })
+fn create(_: Contributor, edit state: State, edit tx: Tx, new: NewItem) -> Created<ItemJson> {
+  id = add(edit state, edit tx, new)
+  Created(view(state, id))
 }
 
 fn show(_: Reader, id: Str) -> ItemJson { view(database.state(), id) }
@@ -126,34 +124,41 @@ fn show(_: Reader, id: Str) -> ItemJson { view(database.state(), id) }
 data ItemChanges { title: Title? = none, description: Description? = none, fields: Fields? = none }
 ItemChanges is Json { null_is_none = false }
 
-fn update(contributor: Contributor, request: Request, id: Str, changes: ItemChanges) -> Response {
-  turns.write(request, contributor.caller, (state, _) => {
-    var item = get(state, id)
-    if changes.title is some(title) { item.title = title }
-    if changes.description is some(description) { item.description = description }
-    if changes.fields is some(fields) { item.fields = fields }
-    state.items.put(id, item)
-    http.json_of(200, view(state, id))
-  })
+fn update(
+  _: Contributor,
+  edit state: State,
+  edit _tx: Tx,
+  id: Str,
+  changes: ItemChanges,
+) -> ItemJson {
+  var item = get(state, id)
+  if changes.title is some(title) { item.title = title }
+  if changes.description is some(description) { item.description = description }
+  if changes.fields is some(fields) { item.fields = fields }
+  state.items.put(id, item)
+  view(state, id)
 }
 
-fn delete(contributor: Contributor, request: Request, id: Str) -> Response {
-  turns.write(request, contributor.caller, (state, _) => {
-    remove(edit state, id)
-    http.empty(204)
-  })
+fn delete(_: Contributor, edit state: State, edit _tx: Tx, id: Str) { remove(edit state, id) }
+
+fn put_tag(
+  _: Contributor,
+  edit state: State,
+  edit _tx: Tx,
+  id: Str,
+  term: WithSlashes,
+) -> ItemJson {
+  tag(edit state, id, [terms.find_anywhere(state, term.text)])
+  view(state, id)
 }
 
-fn put_tag(contributor: Contributor, request: Request, id: Str, term: WithSlashes) -> Response {
-  turns.write(request, contributor.caller, (state, _) => {
-    tag(edit state, id, [terms.find_anywhere(state, term.text)])
-    http.json_of(200, view(state, id))
-  })
-}
-
-fn delete_tag(contributor: Contributor, request: Request, id: Str, term: WithSlashes) -> Response {
-  turns.write(request, contributor.caller, (state, _) => {
-    untag(edit state, id, terms.find_anywhere(state, term.text))
-    http.json_of(200, view(state, id))
-  })
+fn delete_tag(
+  _: Contributor,
+  edit state: State,
+  edit _tx: Tx,
+  id: Str,
+  term: WithSlashes,
+) -> ItemJson {
+  untag(edit state, id, terms.find_anywhere(state, term.text))
+  view(state, id)
 }

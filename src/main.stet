@@ -58,7 +58,7 @@ fn main() {
   port = settings.port("PORT") else 8080
 
   http_config = http.Config {
-    max_body: 262_144,
+    max_body: budgets.max_body,
     time_limit: budgets.time_limit,
     staff_role: Role.admin.level,
     logged_params: ["id"],  // The log shows each write's :id, so it mustn't be a secret.

@@ -1,25 +1,22 @@
 // Merging one term into another. It's a single change, so nobody ever sees half of one.
 import json { Json }
-import server/http { Request, Response, WithSlashes }
-import server/verbs { Verbs }
-import ./budgets
+import server/http { WithSlashes }
+import server/saved_state { Tx }
 import ./groups
 import ./hierarchy { Hierarchy, TermId }
 import ./history
 import ./matching
 import ./problems { refusal }
 import ./roles { Curator }
+import ./routes
 import ./state { GroupKey, Query, SavedSearch, State, Tag, Term }
-import ./terms { Reference }
-import ./turns
+import ./terms { Reference, TermJson }
 import ./unmerging
 
 part proofs/merging
 
 pub fn add_routes(edit router: http.Router<Text>) {
-  router.with(budgets.restructuring, slow => {
-    slow.write("POST /vocabularies/:vocabulary/terms/:term*/merge", post)
-  })
+  routes.long_edit(edit router, "POST /vocabularies/:vocabulary/terms/:term*/merge", post)
 }
 
 // Whether an item would count under `term` if `a` and `b` were one term.
@@ -300,19 +297,18 @@ fn replaced(ids: [TermId], source: TermId, target: TermId) -> List<TermId> {
 data MergeJson is Json { into: Reference }
 
 fn post(
-  curator: Curator,
-  request: Request,
+  _: Curator,
+  edit state: State,
+  edit tx: Tx,
   vocabulary: Str,
   term: WithSlashes,
   body: MergeJson,
-) -> Response {
-  turns.write_alone(request, curator.caller, (state, tx) => {
-    before = copy state
-    source = terms.find(state, vocabulary, term.text)
-    target = terms.find(state, vocabulary, body.into)
-    merge(edit state, source, target)
-    merger = unmerging.merger_for(before, source, target)
-    history.record(edit state, edit tx, history.caller_name(tx), before, :merge(merger))
-    http.json_of(200, terms.view(state, target))
-  })
+) -> TermJson {
+  before = copy state
+  source = terms.find(state, vocabulary, term.text)
+  target = terms.find(state, vocabulary, body.into)
+  merge(edit state, source, target)
+  merger = unmerging.merger_for(before, source, target)
+  history.record(edit state, edit tx, history.caller_name(tx), before, :merge(merger))
+  terms.view(state, target)
 }

@@ -1,22 +1,20 @@
 // What a split would do. A preview makes the real split and then discards it, so that the two can't
 // disagree, even about a quota.
 import json { Json }
-import server/http { Request, Response, WithSlashes }
-import server/verbs { Verbs }
-import ./budgets
+import server/http { WithSlashes }
+import server/saved_state { Tx }
 import ./hierarchy { TermId }
 import ./items { ItemJson }
 import ./reviews { Reason }
 import ./roles { Curator }
+import ./routes
 import ./splitting { Outcome, SplitJson }
 import ./state { State }
 import ./terms
-import ./turns
 
 pub fn add_routes(edit router: http.Router<Text>) {
-  router.with(budgets.restructuring, slow => {
-    slow.write("POST /vocabularies/:vocabulary/terms/:term*/split-preview", post)
-  })
+  // It's a split's work, but it saves nothing, so other writes needn't wait for it to end.
+  routes.large_write(edit router, "POST /vocabularies/:vocabulary/terms/:term*/split-preview", post)
 }
 
 const sample_size = 10
@@ -52,17 +50,16 @@ fn view(before: State, after: State, source: TermId, outcome: Outcome) -> Previe
 }
 
 fn post(
-  curator: Curator,
-  request: Request,
+  _: Curator,
+  edit state: State,
+  edit tx: Tx,
   vocabulary: Str,
   term: WithSlashes,
   body: SplitJson,
-) -> Response {
-  turns.write(request, curator.caller, (state, tx) => {
-    tx.dry_run()
-    before = copy state
-    source = terms.find(state, vocabulary, term.text)
-    outcome = splitting.split(edit state, edit tx, source, body.into)
-    http.json_of(200, view(before, state, source, outcome))
-  })
+) -> PreviewJson {
+  tx.dry_run()
+  before = copy state
+  source = terms.find(state, vocabulary, term.text)
+  outcome = splitting.split(edit state, edit tx, source, body.into)
+  view(before, state, source, outcome)
 }

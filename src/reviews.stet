@@ -2,9 +2,9 @@
 // term, so removing that tag or the item removes the entry.
 import error
 import json { Json }
-import server/http { Request, Response, WithSlashes }
+import server/http { Request, WithSlashes }
+import server/saved_state { Tx }
 import server/verbs { Verbs }
-import ./budgets
 import ./groups
 import ./hierarchy { TermId }
 import ./items { ItemJson }
@@ -12,16 +12,14 @@ import ./matching
 import ./paging { PageJson, Paging }
 import ./problems { refusal }
 import ./roles { Contributor, Curator }
+import ./routes
 import ./state { database, Doubt, State, Tag }
 import ./terms { Reference, TermLink }
-import ./turns
 
 pub fn add_routes(edit router: http.Router<Text>) {
   router.read("GET /reviews", list)
-  router.write("POST /items/:id/reviews/:term*", post)
-  router.with(budgets.restructuring, slow => {
-    slow.write("POST /vocabularies/:vocabulary/terms/:term*/settle", post_many)
-  })
+  routes.write(edit router, "POST /items/:id/reviews/:term*", post)
+  routes.long_edit(edit router, "POST /vocabularies/:vocabulary/terms/:term*/settle", post_many)
 }
 
 // Replaces an item's split term with the ones that a person chose from those it was split into.
@@ -206,18 +204,17 @@ type Chosen = List<Reference> where 1 <= it.size <= 100
 data Decision is Json { terms: Chosen }
 
 fn post(
-  contributor: Contributor,
-  request: Request,
+  _: Contributor,
+  edit state: State,
+  edit _tx: Tx,
   id: Str,
   term: WithSlashes,
   decision: Decision,
-) -> Response {
-  turns.write(request, contributor.caller, (state, _) => {
-    reviewed = terms.find_anywhere(state, term.text)
-    chosen = terms.find_all_anywhere(state, decision.terms)
-    settle(edit state, id, reviewed, chosen)
-    http.json_of(200, items.view(state, id))
-  })
+) -> ItemJson {
+  reviewed = terms.find_anywhere(state, term.text)
+  chosen = terms.find_all_anywhere(state, decision.terms)
+  settle(edit state, id, reviewed, chosen)
+  items.view(state, id)
 }
 
 // A null reason is refused, so that a client's slip can't settle the whole queue.
@@ -229,15 +226,14 @@ Ruling is Json {
 }
 
 fn post_many(
-  curator: Curator,
-  request: Request,
+  _: Curator,
+  edit state: State,
+  edit _tx: Tx,
   vocabulary: Str,
   term: WithSlashes,
   ruling: Ruling,
-) -> Response {
-  turns.write_alone(request, curator.caller, (state, _) => {
-    reviewed = terms.find(state, vocabulary, term.text)
-    chosen = terms.find(state, vocabulary, ruling.chosen)
-    http.json_of(200, settle_many(edit state, reviewed, chosen, ruling.reason))
-  })
+) -> Tally {
+  reviewed = terms.find(state, vocabulary, term.text)
+  chosen = terms.find(state, vocabulary, ruling.chosen)
+  settle_many(edit state, reviewed, chosen, ruling.reason)
 }

@@ -36,6 +36,12 @@ pub HasRole<least> is verbs.Caller<Text> {
   }
 }
 
+pub fn HasRole.of(take caller: SignedIn<Text>) -> HasRole<least> {
+  require caller.role >= least
+
+  HasRole { caller }
+}
+
 pub type Reader = HasRole<reader_level>
 pub type Contributor = HasRole<contributor_level>
 pub type Curator = HasRole<curator_level>

@@ -2,12 +2,14 @@
 // that were typed, so renaming a term or reusing its name doesn't change them.
 import error
 import json { Json }
-import server/http { Created, Reply, Request, Response, Staff }
+import server/http { Created, Request, Response, Staff }
 import server/members { Member }
+import server/saved_state { Tx }
 import server/verbs { Verbs }
 import ./paging { PageJson, Paging }
 import ./problems { refusal }
 import ./roles { Reader, Role }
+import ./routes
 import ./searches { ResultsJson, Wanted }
 import ./state { database, Name, SavedSearch, State }
 import ./terms { TermLink }
@@ -15,9 +17,9 @@ import ./turns
 
 pub fn add_routes(edit router: http.Router<Text>) {
   router.read("GET /searches", list)
-  router.write("POST /searches", create)
+  routes.write(edit router, "POST /searches", create)
   router.read("GET /searches/:id", show)
-  router.write("DELETE /searches/:id", delete)
+  routes.write(edit router, "DELETE /searches/:id", delete)
   router.read("GET /searches/:id/items", run)
   router.write("DELETE /members/:id/searches", delete_all)
 }
@@ -76,14 +78,12 @@ fn list(reader: Reader, request: Request, paging: Paging) -> PageJson<SearchJson
 
 data NewSearch is Json { name: Name, query: Wanted }
 
-fn create(reader: Reader, request: Request, new: NewSearch) -> Response {
-  turns.write(request, reader.caller, (state, tx) => {
-    if state.searches.count_under(tx.user_id) >= max_per_member { fail refusal(:too_many_searches) }
-    id = tx.new_id()
-    search = SavedSearch { name: new.name, query: searches.query_for(state, new.query) }
-    state.searches.insert((tx.user_id, id), search)
-    Created(view(state, id, search)).respond()
-  })
+fn create(_: Reader, edit state: State, edit tx: Tx, new: NewSearch) -> Created<SearchJson> {
+  if state.searches.count_under(tx.user_id) >= max_per_member { fail refusal(:too_many_searches) }
+  id = tx.new_id()
+  search = SavedSearch { name: new.name, query: searches.query_for(state, new.query) }
+  state.searches.insert((tx.user_id, id), search)
+  Created(view(state, id, search))
 }
 
 fn show(reader: Reader, id: Str) -> SearchJson {
@@ -91,12 +91,9 @@ fn show(reader: Reader, id: Str) -> SearchJson {
   view(state, id, get(state, reader, id))
 }
 
-fn delete(reader: Reader, request: Request, id: Str) -> Response {
-  turns.write(request, reader.caller, (state, tx) => {
-    _ = get(state, reader, id)
-    state.searches.remove((tx.user_id, id))
-    http.empty(204)
-  })
+fn delete(reader: Reader, edit state: State, edit tx: Tx, id: Str) {
+  _ = get(state, reader, id)
+  state.searches.remove((tx.user_id, id))
 }
 
 // Deletes the searches of a member who has left, which would otherwise hold their terms for good.

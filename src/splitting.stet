@@ -1,10 +1,8 @@
 // Splitting a term into new ones. The old term stays behind, closed to new tags. It holds the items
 // that wait for a person, and a search for it covers the new terms, so no search's results change.
 import json { Json }
-import server/http { Request, Response, WithSlashes }
+import server/http { WithSlashes }
 import server/saved_state { Tx }
-import server/verbs { Verbs }
-import ./budgets
 import ./conditions { Condition, Facts, Test }
 import ./groups
 import ./hierarchy { Hierarchy, TermId }
@@ -13,16 +11,14 @@ import ./items
 import ./matching
 import ./problems { refusal }
 import ./roles { Curator }
+import ./routes
 import ./state { Doubt, GroupKey, Name, Query, Slug, State, Synonyms, Tag }
 import ./terms { Reference, TermJson }
-import ./turns
 
 part proofs/splitting
 
 pub fn add_routes(edit router: http.Router<Text>) {
-  router.with(budgets.restructuring, slow => {
-    slow.write("POST /vocabularies/:vocabulary/terms/:term*/split", post)
-  })
+  routes.long_edit(edit router, "POST /vocabularies/:vocabulary/terms/:term*/split", post)
 }
 
 pub data FieldJson { name: Slug, value: Name }
@@ -487,17 +483,16 @@ pub data SplitJson is Json { into: NewParts }
 data OutcomeJson is Json { terms: List<TermJson>, moved: Int, queued: Int }
 
 fn post(
-  curator: Curator,
-  request: Request,
+  _: Curator,
+  edit state: State,
+  edit tx: Tx,
   vocabulary: Str,
   term: WithSlashes,
   body: SplitJson,
-) -> Response {
-  turns.write_alone(request, curator.caller, (state, tx) => {
-    before = copy state
-    source = terms.find(state, vocabulary, term.text)
-    Outcome { parts, moved, queued } = split(edit state, edit tx, source, body.into)
-    history.record(edit state, edit tx, history.caller_name(tx), before, :split(source, parts))
-    http.json_of(200, OutcomeJson { terms: parts.map(id => terms.view(state, id)), moved, queued })
-  })
+) -> OutcomeJson {
+  before = copy state
+  source = terms.find(state, vocabulary, term.text)
+  Outcome { parts, moved, queued } = split(edit state, edit tx, source, body.into)
+  history.record(edit state, edit tx, history.caller_name(tx), before, :split(source, parts))
+  OutcomeJson { terms: parts.map(id => terms.view(state, id)), moved, queued }
 }

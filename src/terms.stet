@@ -3,28 +3,26 @@ import error
 import format
 import json { Json }
 import unicode
-import server/http { Created, Reply, Request, Response, WithSlashes }
+import server/http { Created, Request, WithSlashes }
 import server/saved_state { Tx }
 import server/verbs { Verbs }
-import ./budgets
 import ./groups
 import ./hierarchy { TermId }
 import ./matching
 import ./paging { PageJson, Paging }
 import ./problems { refusal }
 import ./roles { Curator, Reader }
+import ./routes
 import ./state { database, Name, State, Synonyms, Term }
-import ./turns
 
 pub fn add_routes(edit router: http.Router<Text>) {
   router.read("GET /vocabularies/:vocabulary/terms", list)
   router.read("GET /vocabularies/:vocabulary/terms/:term*", show)
-  router.with(budgets.restructuring, slow => {
-    slow.write("POST /vocabularies/:vocabulary/terms", create)
-    slow.write("PATCH /vocabularies/:vocabulary/terms/:term*", update)
-  })
+  routes.long_edit(edit router, "PATCH /vocabularies/:vocabulary/terms/:term*", update)
+  routes.write(edit router, "DELETE /vocabularies/:vocabulary/terms/:term*", delete)
 
-  router.write("DELETE /vocabularies/:vocabulary/terms/:term*", delete)
+  // Its body may be large, but no item counts under a new term, so none has to be checked.
+  routes.large_write(edit router, "POST /vocabularies/:vocabulary/terms", create)
 }
 
 // How a request refers to a term: by its id, its label or any synonym.
@@ -366,11 +364,15 @@ fn list(_: Reader, request: Request, vocabulary: Str, paging: Paging) -> PageJso
   })
 }
 
-fn create(curator: Curator, request: Request, vocabulary: Str, new: NewTerm) -> Response {
-  turns.write(request, curator.caller, (state, tx) => {
-    id = add(edit state, edit tx, vocabulary, new)
-    Created(view(state, id)).respond()
-  })
+fn create(
+  _: Curator,
+  edit state: State,
+  edit tx: Tx,
+  vocabulary: Str,
+  new: NewTerm,
+) -> Created<TermJson> {
+  id = add(edit state, edit tx, vocabulary, new)
+  Created(view(state, id))
 }
 
 data DetailsJson is Json { term: format.Flat<TermJson>, groups: List<Text>, item_count: Int }
@@ -387,23 +389,19 @@ fn show(_: Reader, request: Request, vocabulary: Str, term: WithSlashes) -> Deta
 }
 
 fn update(
-  curator: Curator,
-  request: Request,
+  _: Curator,
+  edit state: State,
+  edit _tx: Tx,
   vocabulary: Str,
   term: WithSlashes,
   changes: TermChanges,
-) -> Response {
-  turns.write_alone(request, curator.caller, (state, _) => {
-    id = find(state, vocabulary, term.text)
-    change(edit state, id, changes)
-    http.json_of(200, view(state, id))
-  })
+) -> TermJson {
+  id = find(state, vocabulary, term.text)
+  change(edit state, id, changes)
+  view(state, id)
 }
 
-fn delete(curator: Curator, request: Request, vocabulary: Str, term: WithSlashes) -> Response {
-  turns.write(request, curator.caller, (state, _) => {
-    id = find(state, vocabulary, term.text)
-    remove(edit state, id)
-    http.empty(204)
-  })
+fn delete(_: Curator, edit state: State, edit _tx: Tx, vocabulary: Str, term: WithSlashes) {
+  id = find(state, vocabulary, term.text)
+  remove(edit state, id)
 }

@@ -1,24 +1,20 @@
 // Undoing a merge or a split from the history. It's a single change, so nobody sees half of one.
 import error
-import server/http { Request, Response }
+import server/http
 import server/saved_state { Tx }
-import server/verbs { Verbs }
-import ./budgets
 import ./hierarchy { TermId }
-import ./history
+import ./history { ChangeJson }
 import ./merging
 import ./problems { refusal }
 import ./roles { Curator }
+import ./routes
 import ./splitting { NewParts }
 import ./state { Change, Query, Reversal, State, Trace }
-import ./turns
 import ./unmerging
 import ./unsplitting
 
 pub fn add_routes(edit router: http.Router<Text>) {
-  router.with(budgets.restructuring, slow => {
-    slow.write("POST /vocabularies/:vocabulary/changes/:id/undo", post)
-  })
+  routes.long_edit(edit router, "POST /vocabularies/:vocabulary/changes/:id/undo", post)
 }
 
 spec fn terms_of(reversal: Reversal) -> [TermId] {
@@ -110,9 +106,7 @@ pub fn split_and_back(edit state: State, edit tx: Tx, source: TermId, new: NewPa
   unsplitting.unsplit(edit state, source, outcome.parts)
 }
 
-fn post(curator: Curator, request: Request, vocabulary: Str, id: Str) -> Response {
-  turns.write_alone(request, curator.caller, (state, tx) => {
-    change = undo(edit state, history.caller_name(tx), vocabulary, id)
-    http.json_of(200, history.view(id, change))
-  })
+fn post(_: Curator, edit state: State, edit tx: Tx, vocabulary: Str, id: Str) -> ChangeJson {
+  change = undo(edit state, history.caller_name(tx), vocabulary, id)
+  history.view(id, change)
 }

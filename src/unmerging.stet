@@ -5,7 +5,7 @@ import ./hierarchy { Hierarchy, TermId }
 import ./items
 import ./matching
 import ./problems { refusal }
-import ./state { GroupKey, Merger, Place, Places, Query, SavedSearch, State, Tag, Term }
+import ./state { GroupKey, Merger, Place, Places, Query, State, Tag, Term }
 import ./terms
 
 part proofs/unmerging

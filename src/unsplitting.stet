@@ -3,7 +3,7 @@ import ./groups
 import ./hierarchy { TermId }
 import ./matching
 import ./merging
-import ./state { GroupKey, SavedSearch, State, Tag, Term }
+import ./state { SavedSearch, State, Tag, Term }
 import ./terms
 
 // An item has `source` in place of any of `parts`, and no other tag changes.
