@@ -8,6 +8,6 @@ limits src/main.stet
   may edit ($DATA or data) including $MORE_DATA
   // Any other way to the store could make a long edit fail.
   only src/turns may use saved_state.Database.write, saved_state.Database.change
-  // A long edit needs the budget that its kind of route gives it.
-  only src/routes may use src/turns.write_alone
+  // Each route of the library is one of the kinds in src/routes, with its budget and its checks.
+  only src/routes may use src/turns.write_alone, src/roles.HasRole.of
   nobody may use saved_state.Tx.skip_proof

@@ -4,7 +4,6 @@ import error
 import json { Json }
 import server/http { Request }
 import server/saved_state { Tx }
-import server/verbs { Verbs }
 import ./hierarchy { TermId }
 import ./items
 import ./matching
@@ -18,7 +17,7 @@ import ./terms { Reference, TermLink }
 part proofs/groups
 
 pub fn add_routes(edit router: http.Router<Text>) {
-  router.read("GET /vocabularies/:vocabulary/groups", list)
+  routes.read(edit router, "GET /vocabularies/:vocabulary/groups", list)
   routes.long_edit(edit router, "PUT /vocabularies/:vocabulary/groups/:group", put)
   routes.write(edit router, "DELETE /vocabularies/:vocabulary/groups/:group", delete)
 }

@@ -4,16 +4,16 @@ import json { Json }
 import sha256
 import server/http { Request }
 import server/saved_state { Tx }
-import server/verbs { Verbs }
 import ./groups
 import ./hierarchy { TermId }
 import ./paging { PageJson, Paging }
 import ./roles { Curator }
+import ./routes
 import ./state { database, Change, ChangeKind, Fingerprint, Reversal, State, Trace }
 import ./terms
 
 pub fn add_routes(edit router: http.Router<Text>) {
-  router.read("GET /vocabularies/:vocabulary/changes", list)
+  routes.read(edit router, "GET /vocabularies/:vocabulary/changes", list)
 }
 
 // These are for the whole library.

@@ -3,7 +3,6 @@ import error
 import json { Json }
 import server/http { Created, WithSlashes }
 import server/saved_state { Tx }
-import server/verbs { Verbs }
 import ./groups
 import ./hierarchy { TermId }
 import ./problems { refusal }
@@ -14,7 +13,7 @@ import ./terms { References, TermLink }
 
 pub fn add_routes(edit router: http.Router<Text>) {
   routes.write(edit router, "POST /items", create)
-  router.read("GET /items/:id", show)
+  routes.read(edit router, "GET /items/:id", show)
   routes.write(edit router, "PATCH /items/:id", update)
   routes.write(edit router, "DELETE /items/:id", delete)
   routes.write(edit router, "PUT /items/:id/tags/:term*", put_tag)

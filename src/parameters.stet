@@ -1,34 +1,31 @@
-// Which query parameters each of the library's routes takes. The server would ignore any other, so
-// a slip such as `?dry_run=true` would go ahead and do more than was meant.
+// A route of the library takes just the query parameters that its handler reads. The server would
+// ignore any other, so a slip such as `?dry_run=true` would go ahead and do more than was meant.
 import error
+import format
 import url
-import server/http { Request }
+import server/http { Input, Request }
 
-const lists: List<Text> = [
-  "/vocabularies",
-  "/vocabularies/:vocabulary/terms",
-  "/vocabularies/:vocabulary/groups",
-  "/vocabularies/:vocabulary/changes",
-  "/items",
-  "/reviews",
-  "/searches",
-  "/searches/:id/items",
-]
+// The query parameters that one of a handler's inputs is read from.
+pub trait Named { const names: List<Str> }
 
-// The names are the fields of `paging.Paging` and `searches.Wanted`.
-fn is_taken(request: Request, name: Str) -> Bool {
-  not request.may_write() and match name {
-    "from" | "limit" => lists.has(request.route())
-    "all_of" | "any_of" | "none_of" => request.route() == "/items"
-    else => false
-  }
+every http.Query is Named {
+  names = format.names_of<Self, http.InQuery>()
 }
 
-// The refusal has the same form as that of an unknown name in a body.
-pub fn check(request: Request) {
+every other type is Named {
+  names = []
+}
+
+const taken_by<A: record of Input + Named>: List<Str> = {
+  var names = List<Str>()
+  for _<F> in A { names.extend(F.names) }
+  names
+}
+
+// A is the handler's inputs. The refusal has the same form as that of an unknown name in a body.
+pub fn check<A: record of Input + Named>(request: Request) {
   (_, some(query)) = request.target().cut('?') else return
-  if url.parse_query(query).first_where(param => not is_taken(request, param.name))
-      is some(unknown) {
+  if url.parse_query(query).first_where(param => not taken_by<A>.has(param.name)) is some(unknown) {
     refused = error.new(400, "isn't a parameter of this route", code: "unknown_name")
     fail error.with_field(refused, unknown.name)
   }

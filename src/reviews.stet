@@ -4,7 +4,6 @@ import error
 import json { Json }
 import server/http { Request, WithSlashes }
 import server/saved_state { Tx }
-import server/verbs { Verbs }
 import ./groups
 import ./hierarchy { TermId }
 import ./items { ItemJson }
@@ -17,7 +16,7 @@ import ./state { database, Doubt, State, Tag }
 import ./terms { Reference, TermLink }
 
 pub fn add_routes(edit router: http.Router<Text>) {
-  router.read("GET /reviews", list)
+  routes.read(edit router, "GET /reviews", list)
   routes.write(edit router, "POST /items/:id/reviews/:term*", post)
   routes.long_edit(edit router, "POST /vocabularies/:vocabulary/terms/:term*/settle", post_many)
 }

@@ -1,8 +1,6 @@
 // Who may do what. A handler takes one of these callers as its first parameter.
 import json { Json }
-import server/http { Request, SignedIn }
-import server/verbs
-import ./parameters
+import server/http { SignedIn }
 
 // The levels are saved with the accounts, so they can't be renumbered.
 const reader_level = 1
@@ -21,20 +19,8 @@ pub table Role | level: Int {
 
 pub Role is Json
 
-// Someone whose role is at least `least`. Every route of the library takes one, so this is also
-// where their query parameters are checked, after the role and before the handler's inputs.
+// Someone whose role is at least `least`. Only the kinds of route in routes.stet can supply one.
 pub check HasRole<least> { pub caller: SignedIn<Text> }
-
-pub HasRole<least> is verbs.Caller<Text> {
-  checks = []
-  role = least
-
-  fn enter(_by: SignedIn<Text>, request: Request) { parameters.check(request) }
-
-  fn admit(take by: SignedIn<Text>, _given: (), edit _tx: verbs.NoDatabase) -> HasRole<least> {
-    HasRole { caller: by }
-  }
-}
 
 pub fn HasRole.of(take caller: SignedIn<Text>) -> HasRole<least> {
   require caller.role >= least

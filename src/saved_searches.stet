@@ -16,11 +16,13 @@ import ./terms { TermLink }
 import ./turns
 
 pub fn add_routes(edit router: http.Router<Text>) {
-  router.read("GET /searches", list)
+  routes.read(edit router, "GET /searches", list)
   routes.write(edit router, "POST /searches", create)
-  router.read("GET /searches/:id", show)
+  routes.read(edit router, "GET /searches/:id", show)
   routes.write(edit router, "DELETE /searches/:id", delete)
-  router.read("GET /searches/:id/items", run)
+  routes.read(edit router, "GET /searches/:id/items", run)
+
+  // This is an admin's route, so it ignores its query, as those in accounts.stet do.
   router.write("DELETE /members/:id/searches", delete_all)
 }
 

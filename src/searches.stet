@@ -1,15 +1,15 @@
 // Searching for items by terms and everything beneath them.
 import json { Json }
 import server/http { Request }
-import server/verbs { Verbs }
 import ./items { ItemJson }
 import ./matching
 import ./paging { PageSize, Paging }
 import ./roles { Reader }
+import ./routes
 import ./state { database, Query, State }
 import ./terms { Reference }
 
-pub fn add_routes(edit router: http.Router<Text>) { router.read("GET /items", search) }
+pub fn add_routes(edit router: http.Router<Text>) { routes.read(edit router, "GET /items", search) }
 
 pub type SearchTerms = List<Reference> where it.size <= 20
 

@@ -5,7 +5,6 @@ import json { Json }
 import unicode
 import server/http { Created, Request, WithSlashes }
 import server/saved_state { Tx }
-import server/verbs { Verbs }
 import ./groups
 import ./hierarchy { TermId }
 import ./matching
@@ -16,8 +15,8 @@ import ./routes
 import ./state { database, Name, State, Synonyms, Term }
 
 pub fn add_routes(edit router: http.Router<Text>) {
-  router.read("GET /vocabularies/:vocabulary/terms", list)
-  router.read("GET /vocabularies/:vocabulary/terms/:term*", show)
+  routes.read(edit router, "GET /vocabularies/:vocabulary/terms", list)
+  routes.read(edit router, "GET /vocabularies/:vocabulary/terms/:term*", show)
   routes.long_edit(edit router, "PATCH /vocabularies/:vocabulary/terms/:term*", update)
   routes.write(edit router, "DELETE /vocabularies/:vocabulary/terms/:term*", delete)
 

@@ -3,7 +3,6 @@ import error
 import json { Json }
 import server/http { Created, Request }
 import server/saved_state { Tx }
-import server/verbs { Verbs }
 import ./history
 import ./paging { PageJson, Paging }
 import ./problems { refusal }
@@ -12,7 +11,7 @@ import ./routes
 import ./state { database, Description, Slug, State, Vocabulary }
 
 pub fn add_routes(edit router: http.Router<Text>) {
-  router.read("GET /vocabularies", list)
+  routes.read(edit router, "GET /vocabularies", list)
   routes.write(edit router, "POST /vocabularies", create)
 
   // Its history goes with it, and that may be large.
