@@ -6,6 +6,7 @@ import ./groups
 import ./hierarchy { TermId }
 import ./history
 import ./items
+import ./lookups
 import ./merging
 import ./model { Clue, Content, Library, Part, Past, Wish }
 import ./paging { Paging }
@@ -55,7 +56,7 @@ const all_names: List<Text> = List.filled_by(40, n => "t{n}")
 fn random_name(edit rng: Rng) -> Name { pick(edit rng, all_names) }
 
 // How a request names a term: by its label, or by its id if another term has taken that.
-fn Both.reference(self, term: Int) -> terms.Reference {
+fn Both.reference(self, term: Int) -> lookups.Reference {
   label = @model.labels[term]
   if @model.named(label) == term { label } else { @term_ids[term].text }
 }
@@ -387,7 +388,7 @@ fn Both.found_by(self, term: Int) -> List<Int> {
 }
 
 fn Both.looked_up(self, reference: Str) -> Int? {
-  id = terms.find(@state, "v", reference) catch _ { return none }
+  id = lookups.find(@state, "v", reference) catch _ { return none }
   Int(@term_ids.find(id) else panic("a term that nobody added"))
 }
 

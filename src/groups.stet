@@ -6,13 +6,15 @@ import server/http { Request }
 import server/saved_state { Tx }
 import ./hierarchy { TermId }
 import ./items
+import ./lookups { Reference }
 import ./matching
 import ./paging { PageJson, Paging }
 import ./problems { refusal, Problem }
 import ./roles { Curator, Reader }
 import ./routes
 import ./state { database, Group, GroupKey, Slug, State }
-import ./terms { Reference, TermLink }
+import ./term_views { Mention }
+import ./terms
 
 part proofs/groups
 
@@ -293,7 +295,7 @@ pub fn define(edit state: State, group: GroupKey, references: Members) {
   claim if succeeds and (old state).is_consistent() { state.is_consistent() }
   claim if succeeds and (old state).is_valid() { state.obeys_groups() }
 
-  named = terms.find_all(state, group.0, references)
+  named = lookups.find_all(state, group.0, references)
   state.groups.put(group, Group { terms: state.with_successors(named).into_list() })
   check_group(state, group)
 }
@@ -318,10 +320,10 @@ pub fn leave_all(edit state: State, id: TermId) {
   }
 }
 
-data GroupJson is Json { name: Text, terms: List<TermLink> }
+data GroupJson is Json { name: Text, terms: List<Mention> }
 
 fn view(state: State, group: GroupKey) -> GroupJson {
-  GroupJson { name: group.1, terms: terms.links_to(state, members(state, group)) }
+  GroupJson { name: group.1, terms: term_views.mention_all(state, members(state, group)) }
 }
 
 fn list(_: Reader, request: Request, vocabulary: Str, paging: Paging) -> PageJson<GroupJson> {

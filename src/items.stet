@@ -5,11 +5,13 @@ import server/http { Created, WithSlashes }
 import server/saved_state { Tx }
 import ./groups
 import ./hierarchy { TermId }
+import ./lookups { References }
 import ./problems { refusal }
 import ./roles { Contributor, Reader }
 import ./routes
 import ./state { database, Description, Fields, Item, State, Tag, Title }
-import ./terms { References, TermLink }
+import ./term_views { Mention }
+import ./terms
 
 pub fn add_routes(edit router: http.Router<Text>) {
   routes.write(edit router, "POST /items", create)
@@ -83,7 +85,7 @@ pub fn add(edit state: State, edit tx: Tx, new: NewItem) -> Text {
     fields: new.fields,
   })
 
-  tag(edit state, id, terms.find_all_anywhere(state, new.tags))
+  tag(edit state, id, lookups.find_all_anywhere(state, new.tags))
   id
 }
 
@@ -101,7 +103,7 @@ pub data ItemJson is Json {
   title: Text,
   description: Text,
   fields: Fields,
-  tags: List<TermLink>,
+  tags: List<Mention>,
 }
 
 pub fn view(state: State, id: Str) -> ItemJson {
@@ -109,7 +111,7 @@ pub fn view(state: State, id: Str) -> ItemJson {
   claim succeeds == (state.items.row(id) is not none)
 
   Item { title, description, fields } = get(state, id)
-  ItemJson { id, title, description, fields, tags: terms.links_to(state, tags(state, id)) }
+  ItemJson { id, title, description, fields, tags: term_views.mention_all(state, tags(state, id)) }
 }
 
 fn create(_: Contributor, edit state: State, edit tx: Tx, new: NewItem) -> Created<ItemJson> {
@@ -147,7 +149,7 @@ fn put_tag(
   id: Str,
   term: WithSlashes,
 ) -> ItemJson {
-  tag(edit state, id, [terms.find_anywhere(state, term.text)])
+  tag(edit state, id, [lookups.find_anywhere(state, term.text)])
   view(state, id)
 }
 
@@ -158,6 +160,6 @@ fn delete_tag(
   id: Str,
   term: WithSlashes,
 ) -> ItemJson {
-  untag(edit state, id, terms.find_anywhere(state, term.text))
+  untag(edit state, id, lookups.find_anywhere(state, term.text))
   view(state, id)
 }

@@ -5,12 +5,14 @@ import server/saved_state { Tx }
 import ./groups
 import ./hierarchy { Hierarchy, TermId }
 import ./history
+import ./lookups { Reference }
 import ./matching
 import ./problems { refusal }
 import ./roles { Curator }
 import ./routes
 import ./state { GroupKey, Query, SavedSearch, State, Tag, Term }
-import ./terms { Reference, TermJson }
+import ./term_views { TermJson }
+import ./terms
 import ./unmerging
 
 part proofs/merging
@@ -305,10 +307,10 @@ fn post(
   body: MergeJson,
 ) -> TermJson {
   before = copy state
-  source = terms.find(state, vocabulary, term.text)
-  target = terms.find(state, vocabulary, body.into)
+  source = lookups.find(state, vocabulary, term.text)
+  target = lookups.find(state, vocabulary, body.into)
   merge(edit state, source, target)
   merger = unmerging.merger_for(before, source, target)
   history.record(edit state, edit tx, history.caller_name(tx), before, :merge(merger))
-  terms.view(state, target)
+  term_views.view(state, target)
 }

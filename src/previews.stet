@@ -5,6 +5,7 @@ import server/http { WithSlashes }
 import server/saved_state { Tx }
 import ./hierarchy { TermId }
 import ./items { ItemJson }
+import ./lookups
 import ./reviews { Reason }
 import ./roles { Curator }
 import ./routes
@@ -59,7 +60,7 @@ fn post(
 ) -> PreviewJson {
   tx.dry_run()
   before = copy state
-  source = terms.find(state, vocabulary, term.text)
+  source = lookups.find(state, vocabulary, term.text)
   outcome = splitting.split(edit state, edit tx, source, body.into)
   view(before, state, source, outcome)
 }

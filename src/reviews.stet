@@ -7,13 +7,15 @@ import server/saved_state { Tx }
 import ./groups
 import ./hierarchy { TermId }
 import ./items { ItemJson }
+import ./lookups { Reference }
 import ./matching
 import ./paging { PageJson, Paging }
 import ./problems { refusal }
 import ./roles { Contributor, Curator }
 import ./routes
 import ./state { database, Doubt, State, Tag }
-import ./terms { Reference, TermLink }
+import ./term_views { Mention }
+import ./terms
 
 pub fn add_routes(edit router: http.Router<Text>) {
   routes.read(edit router, "GET /reviews", list)
@@ -167,24 +169,24 @@ fn waits_for(state: State, item: Str, term: TermId, reason: Reason?) -> Bool {
 
 data ReviewJson is Json {
   item: ItemJson,
-  term: TermLink,
+  term: Mention,
   reason: Reason,
-  fitting: List<TermLink>,
-  choices: List<TermLink>,
+  fitting: List<Mention>,
+  choices: List<Mention>,
 }
 
 fn view(state: State, item: Str, term: TermId, doubt: Doubt) -> ReviewJson {
   // These may have been merged since, but can't be deleted while the split term is there.
-  fitting = terms.find_all_anywhere(state, doubt.fitting.map(id => id.text)) catch _ {
-    panic("each term that fit, or its heir, is still there")
-  }
+  fitting = Set.of(doubt.fitting.map(id => {
+    lookups.heir_of(state, id) else panic("each term that fit, or its heir, is still there")
+  }))
 
   ReviewJson {
     item: items.view(state, item),
-    term: terms.link_to(state, term),
+    term: term_views.mention(state, term),
     reason: reason_for(doubt),
-    fitting: terms.links_to(state, fitting),
-    choices: terms.links_to(state, terms.split_into(state, term)),
+    fitting: term_views.mention_all(state, fitting.into_list()),
+    choices: term_views.mention_all(state, terms.split_into(state, term)),
   }
 }
 
@@ -210,8 +212,8 @@ fn post(
   term: WithSlashes,
   decision: Decision,
 ) -> ItemJson {
-  reviewed = terms.find_anywhere(state, term.text)
-  chosen = terms.find_all_anywhere(state, decision.terms)
+  reviewed = lookups.find_anywhere(state, term.text)
+  chosen = lookups.find_all_anywhere(state, decision.terms)
   settle(edit state, id, reviewed, chosen)
   items.view(state, id)
 }
@@ -232,7 +234,7 @@ fn post_many(
   term: WithSlashes,
   ruling: Ruling,
 ) -> Tally {
-  reviewed = terms.find(state, vocabulary, term.text)
-  chosen = terms.find(state, vocabulary, ruling.chosen)
+  reviewed = lookups.find(state, vocabulary, term.text)
+  chosen = lookups.find(state, vocabulary, ruling.chosen)
   settle_many(edit state, reviewed, chosen, ruling.reason)
 }

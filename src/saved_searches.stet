@@ -12,7 +12,7 @@ import ./roles { Reader, Role }
 import ./routes
 import ./searches { ResultsJson, Wanted }
 import ./state { database, Name, SavedSearch, State }
-import ./terms { TermLink }
+import ./term_views { Mention }
 import ./turns
 
 pub fn add_routes(edit router: http.Router<Text>) {
@@ -57,14 +57,15 @@ pub fn keeps_others_secret(
   proof_only(identical(before, after))
 }
 
-data QueryJson { all_of: List<TermLink>, any_of: List<TermLink>, none_of: List<TermLink> }
+data QueryJson { all_of: List<Mention>, any_of: List<Mention>, none_of: List<Mention> }
+
 data SearchJson is Json { id: Text, name: Text, query: QueryJson }
 
 fn view(state: State, id: Str, search: SavedSearch) -> SearchJson {
   query = QueryJson {
-    all_of: terms.links_to(state, search.query.all_of),
-    any_of: terms.links_to(state, search.query.any_of),
-    none_of: terms.links_to(state, search.query.none_of),
+    all_of: term_views.mention_all(state, search.query.all_of),
+    any_of: term_views.mention_all(state, search.query.any_of),
+    none_of: term_views.mention_all(state, search.query.none_of),
   }
 
   SearchJson { id, name: search.name, query }

@@ -2,12 +2,12 @@
 import json { Json }
 import server/http { Request }
 import ./items { ItemJson }
+import ./lookups { Reference }
 import ./matching
 import ./paging { PageSize, Paging }
 import ./roles { Reader }
 import ./routes
 import ./state { database, Query, State }
-import ./terms { Reference }
 
 pub fn add_routes(edit router: http.Router<Text>) { routes.read(edit router, "GET /items", search) }
 
@@ -24,9 +24,9 @@ pub fn query_for(state: State, wanted: Wanted) -> Query {
   claim if succeeds { state.has_terms_of(result) }
 
   Query {
-    all_of: terms.find_all_anywhere(state, wanted.all_of),
-    any_of: terms.find_all_anywhere(state, wanted.any_of),
-    none_of: terms.find_all_anywhere(state, wanted.none_of),
+    all_of: lookups.find_all_anywhere(state, wanted.all_of),
+    any_of: lookups.find_all_anywhere(state, wanted.any_of),
+    none_of: lookups.find_all_anywhere(state, wanted.none_of),
   }
 }
 

@@ -8,12 +8,14 @@ import ./groups
 import ./hierarchy { Hierarchy, TermId }
 import ./history
 import ./items
+import ./lookups { Reference }
 import ./matching
 import ./problems { refusal }
 import ./roles { Curator }
 import ./routes
 import ./state { Doubt, GroupKey, Name, Query, Slug, State, Synonyms, Tag }
-import ./terms { Reference, TermJson }
+import ./term_views { TermJson }
+import ./terms
 
 part proofs/splitting
 
@@ -152,7 +154,7 @@ pub fn split(edit state: State, edit tx: Tx, source: TermId, new: NewParts) -> O
   before = copy state
   vocabulary = terms.get(state, source).vocabulary
   conditions = conditions_for(state, source, new)
-  children = new.map(part => terms.find_all(state, vocabulary, part.narrower))
+  children = new.map(part => lookups.find_all(state, vocabulary, part.narrower))
   check_placement(state, source, children)
 
   ids = new.map(_ => TermId { text: tx.new_id() })
@@ -243,7 +245,7 @@ fn condition_for(state: State, source: TermId, when: ConditionJson) -> Condition
 fn test_for(state: State, source: TermId, rule: TestJson) -> Test {
   // `under` takes the tags that a search would, except for `source`, which is what's in doubt.
   claim if succeeds and rule is :under(reference) {
-    terms.find_anywhere(state, reference) returns term
+    lookups.find_anywhere(state, reference) returns term
       and result is :tagged(tags)
       and every tag: TermId {
         tags.has(tag) == (tag != source and matching.is_covered(state, tag, term))
@@ -254,7 +256,7 @@ fn test_for(state: State, source: TermId, rule: TestJson) -> Test {
     :phrase(phrase) => Test.for_phrase(phrase)
     :field(field) => Test.for_field(field.name, field.value)
     :under(reference) => {
-      var tags = matching.tags_under(state, [terms.find_anywhere(state, reference)])
+      var tags = matching.tags_under(state, [lookups.find_anywhere(state, reference)])
       tags.swap_remove(source)
       :tagged(tags)
     }
@@ -491,8 +493,8 @@ fn post(
   body: SplitJson,
 ) -> OutcomeJson {
   before = copy state
-  source = terms.find(state, vocabulary, term.text)
+  source = lookups.find(state, vocabulary, term.text)
   Outcome { parts, moved, queued } = split(edit state, edit tx, source, body.into)
   history.record(edit state, edit tx, history.caller_name(tx), before, :split(source, parts))
-  OutcomeJson { terms: parts.map(id => terms.view(state, id)), moved, queued }
+  OutcomeJson { terms: parts.map(id => term_views.view(state, id)), moved, queued }
 }

@@ -1,18 +1,20 @@
-// Terms, each with a preferred label, its synonyms and any number of broader terms.
+// Adding, editing and deleting terms. Each has a preferred label, its synonyms and any number of
+// broader terms.
 import error
-import format
 import json { Json }
 import unicode
 import server/http { Created, Request, WithSlashes }
 import server/saved_state { Tx }
 import ./groups
 import ./hierarchy { TermId }
+import ./lookups { References }
 import ./matching
 import ./paging { PageJson, Paging }
 import ./problems { refusal }
 import ./roles { Curator, Reader }
 import ./routes
 import ./state { database, Name, State, Synonyms, Term }
+import ./term_views { DetailsJson, TermJson }
 
 pub fn add_routes(edit router: http.Router<Text>) {
   routes.read(edit router, "GET /vocabularies/:vocabulary/terms", list)
@@ -24,73 +26,10 @@ pub fn add_routes(edit router: http.Router<Text>) {
   routes.large_write(edit router, "POST /vocabularies/:vocabulary/terms", create)
 }
 
-// How a request refers to a term: by its id, its label or any synonym.
-pub type Reference = Text where 1 <= it.size <= 500
-pub type References = List<Reference> where it.size <= 100
-
 pub fn get(state: State, id: TermId) -> Term {
   claim state.terms.row(id) is some(row) and identical(result, row)
 
   state.terms.get(id) else panic("nothing refers to a term that's gone")
-}
-
-// The id of a term that was merged away leads to the term that it became part of.
-fn with_id(state: State, text: Str) -> TermId? {
-  claim if result is some(id) { state.has_term(id) }
-
-  id = TermId { text }
-  if state.terms.has(id) { id } else { (try state.terms.find(it => it.merged_id, id)).0 }
-}
-
-// Ids and names are looked up together, so a name can't be another term's id.
-fn with_id_or_name(state: State, vocabulary: Str, reference: Str) -> TermId? {
-  claim if result is some(id) { state.has_term(id) }
-
-  key = unicode.name_key(reference)
-  if with_id(state, key) is some(id) and get(state, id).vocabulary == vocabulary { return id }
-  (try state.terms.find(it => it.name, (vocabulary, key))).0
-}
-
-// Oldest first.
-fn split_terms_named(state: State, vocabulary: Str, name: Str) -> List<TermId> {
-  claim every id in result { state.has_term(id) }
-
-  state.terms.all_with_key(it => it.split_name, (vocabulary, unicode.name_key(name))).keys()
-}
-
-pub fn find(state: State, vocabulary: Str, reference: Str) -> TermId {
-  claim if succeeds { state.has_term(result) }
-
-  if with_id_or_name(state, vocabulary, reference) is some(id) { return id }
-
-  // Several split terms may have had the name, and then it means the newest.
-  split_terms_named(state, vocabulary, reference).last()
-    else fail refusal(:unknown_term, [("vocabulary", vocabulary), ("term", reference)])
-}
-
-// A term that's named twice, as by two of its synonyms, is returned once.
-pub fn find_all(state: State, vocabulary: Str, references: [Reference]) -> List<TermId> {
-  claim if succeeds {
-    every id in result { state.has_term(id) }
-  }
-
-  Set.of(references.map(reference => find(state, vocabulary, reference))).into_list()
-}
-
-// Outside a vocabulary, a name is written after its vocabulary's, as in "topics:Mercury".
-pub fn find_anywhere(state: State, reference: Str) -> TermId {
-  claim if succeeds { state.has_term(result) }
-
-  if reference.cut(':') is (vocabulary, some(name)) { return find(state, vocabulary, name) }
-  with_id(state, reference) else fail refusal(:unknown_term, [("term", reference)])
-}
-
-pub fn find_all_anywhere(state: State, references: [Reference]) -> List<TermId> {
-  claim if succeeds {
-    every id in result { state.has_term(id) }
-  }
-
-  Set.of(references.map(reference => find_anywhere(state, reference))).into_list()
 }
 
 // Leaves out the names that only repeat the label or an earlier name.
@@ -103,18 +42,6 @@ pub fn synonyms_for(label: Str, names: [Name]) -> Synonyms {
   Synonyms.of(distinct) else fail refusal(:too_many_synonyms)
 }
 
-// Returns a term that keeps `id` from having this name. A term in use may take a split term's
-// names, and the split term may keep them, but it can't gain one that any other term has.
-fn rival_for(state: State, id: TermId, term: Term, name: Str) -> TermId? {
-  split = if term.is_split() { split_terms_named(state, term.vocabulary, name) } else { [] }
-  if split.has(id) { return none }
-  if with_id_or_name(state, term.vocabulary, name) is some(holder) and holder != id {
-    return holder
-  }
-
-  split.last()
-}
-
 pub fn save(edit state: State, id: TermId, take term: Term) {
   claim state.terms.differs_only_at(old state.terms, id)
   claim if succeeds {
@@ -122,7 +49,7 @@ pub fn save(edit state: State, id: TermId, take term: Term) {
   }
 
   for name in term.names() {
-    if rival_for(state, id, term, name) is some(holder) {
+    if lookups.rival_for(state, id, term, name) is some(holder) {
       fail refusal(:name_taken, [("name", name), ("term", holder.text)])
     }
   }
@@ -219,7 +146,7 @@ pub fn add(edit state: State, edit tx: Tx, vocabulary: Str, new: NewTerm) -> Ter
   claim if succeeds and (old state).is_valid() { state.obeys_groups() }
 
   if not state.vocabularies.has(vocabulary) { fail error.not_found() }
-  broader = find_all(state, vocabulary, new.broader)
+  broader = lookups.find_all(state, vocabulary, new.broader)
   id = TermId { text: tx.new_id() }
 
   // allow(slow-guard): checking that the id is new takes one lookup.
@@ -262,7 +189,7 @@ pub fn change(edit state: State, id: TermId, changes: TermChanges) {
   term = get(state, id)
   old_parents = Set.of(state.hierarchy.broader(id))
   if changes.broader is some(references) {
-    broader = find_all(state, term.vocabulary, references)
+    broader = lookups.find_all(state, term.vocabulary, references)
     state.hierarchy.detach(id)
     link_all(edit state, id, broader)
     groups.check_above(state, [id])
@@ -315,50 +242,11 @@ pub fn remove(edit state: State, id: TermId) {
   }
 }
 
-// How a reply mentions a term.
-pub data TermLink is Json { id: Text, vocabulary: Text, label: Text, is_split: Bool }
-
-pub fn link_to(state: State, id: TermId) -> TermLink {
-  state.terms.read(id, term => {
-    TermLink {
-      id: id.text,
-      vocabulary: term.vocabulary,
-      label: term.label,
-      is_split: term.is_split(),
-    }
-  }) else panic("nothing refers to a term that's gone")
-}
-
-pub fn links_to(state: State, ids: [TermId]) -> List<TermLink> {
-  ids.map(id => link_to(state, id)).sorted_by(link => (link.vocabulary[..], link.label[..]))
-}
-
-pub data TermJson is Json {
-  id: Text,
-  label: Text,
-  synonyms: List<Text>,
-  broader: List<TermLink>,
-  narrower: List<TermLink>,
-  split_into: List<TermLink>,
-}
-
-pub fn view(state: State, id: TermId) -> TermJson {
-  term = get(state, id)
-  TermJson {
-    id: id.text,
-    label: term.label,
-    synonyms: term.synonyms,
-    broader: links_to(state, state.hierarchy.broader(id)),
-    narrower: links_to(state, state.hierarchy.narrower(id)),
-    split_into: links_to(state, split_into(state, id)),
-  }
-}
-
 fn list(_: Reader, request: Request, vocabulary: Str, paging: Paging) -> PageJson<TermJson> {
   database.read(request, state => {
     if not state.vocabularies.has(vocabulary) { fail error.not_found() }
     by_label = state.terms.all_by(it => it.label).under(vocabulary)
-    page = by_label.page(paging.from, paging.limit, (id, _) => view(state, id))
+    page = by_label.page(paging.from, paging.limit, (id, _) => term_views.view(state, id))
     PageJson { results: page.items, next: page.next }
   })
 }
@@ -371,19 +259,12 @@ fn create(
   new: NewTerm,
 ) -> Created<TermJson> {
   id = add(edit state, edit tx, vocabulary, new)
-  Created(view(state, id))
+  Created(term_views.view(state, id))
 }
-
-data DetailsJson is Json { term: format.Flat<TermJson>, groups: List<Text>, item_count: Int }
 
 fn show(_: Reader, request: Request, vocabulary: Str, term: WithSlashes) -> DetailsJson {
   database.read(request, state => {
-    id = find(state, vocabulary, term.text)
-    DetailsJson {
-      term: format.Flat { value: view(state, id) },
-      groups: groups.with_member(state, id).map(key => key.1),
-      item_count: matching.items_under(state, [id]).size,
-    }
+    term_views.details(state, lookups.find(state, vocabulary, term.text))
   })
 }
 
@@ -395,12 +276,12 @@ fn update(
   term: WithSlashes,
   changes: TermChanges,
 ) -> TermJson {
-  id = find(state, vocabulary, term.text)
+  id = lookups.find(state, vocabulary, term.text)
   change(edit state, id, changes)
-  view(state, id)
+  term_views.view(state, id)
 }
 
 fn delete(_: Curator, edit state: State, edit _tx: Tx, vocabulary: Str, term: WithSlashes) {
-  id = find(state, vocabulary, term.text)
+  id = lookups.find(state, vocabulary, term.text)
   remove(edit state, id)
 }

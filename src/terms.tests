@@ -6,6 +6,7 @@ import ./scenes {
   save_search, settle_as_metal, split_term, split_tomato, titles, topics, with_science,
   with_split_mercury, with_topics,
 }
+import ./lookups
 
 test "a term is found by its id, its label or a synonym, in any case" with scenarios {
   with_topics(curator => {
@@ -261,7 +262,7 @@ test "a move that leaves a new term behind gets 507 if it's past the quota of li
     save_new(edit state, TermId { text: name }, "v", name, [])
   }
 
-  (split, part) = (find(state, "v", "split"), find(state, "v", "part"))
+  (split, part) = (lookups.find(state, "v", "split"), lookups.find(state, "v", "part"))
   _ = state.terms.update(split, term => term.successors.push(part))
 
   for i in 0..199_999 { _ = state.hierarchy.link(TermId { text: "{i}" }, part) }
