@@ -15,6 +15,7 @@ import ./routes
 import ./state { database, Group, GroupKey, Slug, State }
 import ./term_views { Mention }
 import ./terms
+import ./vocabularies
 
 part proofs/groups
 
@@ -328,7 +329,7 @@ fn view(state: State, group: GroupKey) -> GroupJson {
 
 fn list(_: Reader, request: Request, vocabulary: Str, paging: Paging) -> PageJson<GroupJson> {
   database.read(request, state => {
-    if not state.vocabularies.has(vocabulary) { fail error.not_found() }
+    vocabularies.check_exists(state, vocabulary)
     groups = state.groups.all().under(vocabulary)
     page = groups.page(paging.from, paging.limit, (group, _) => view(state, group))
     PageJson { results: page.items, next: page.next }

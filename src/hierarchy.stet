@@ -160,7 +160,7 @@ pub fn Hierarchy.unlink(edit self, narrower: TermId, broader: TermId) {
 }
 
 // Removes the links from this term to its broader ones.
-pub fn Hierarchy.detach(edit self, term: TermId) {
+pub fn Hierarchy.unlink_broader(edit self, term: TermId) {
   claim every low: TermId {
     every high: TermId {
       @has_link(low, high) == ((old self).has_link(low, high) and low != term)
@@ -183,7 +183,7 @@ pub fn Hierarchy.detach(edit self, term: TermId) {
 }
 
 // Removes the links to this term from its narrower ones.
-pub fn Hierarchy.release(edit self, term: TermId) {
+pub fn Hierarchy.unlink_narrower(edit self, term: TermId) {
   claim every low: TermId {
     every high: TermId {
       @has_link(low, high) == ((old self).has_link(low, high) and high != term)

@@ -1,5 +1,4 @@
 // The merges and splits that curators have made, each with what it takes to undo it.
-import error
 import json { Json }
 import sha256
 import server/http { Request }
@@ -11,6 +10,7 @@ import ./roles { Curator }
 import ./routes
 import ./state { database, Change, ChangeKind, Fingerprint, Reversal, State, Trace }
 import ./terms
+import ./vocabularies
 
 pub fn add_routes(edit router: http.Router<Text>) {
   routes.read(edit router, "GET /vocabularies/:vocabulary/changes", list)
@@ -102,7 +102,7 @@ pub fn view(id: Str, change: Change) -> ChangeJson {
 
 fn list(_: Curator, request: Request, vocabulary: Str, paging: Paging) -> PageJson<ChangeJson> {
   database.read(request, state => {
-    if not state.vocabularies.has(vocabulary) { fail error.not_found() }
+    vocabularies.check_exists(state, vocabulary)
     newest_first = state.changes.all_with_key(it => it.vocabulary, vocabulary).reversed()
     page = newest_first.page(paging.from, paging.limit, (id, change) => view(id, change))
     PageJson { results: page.items, next: page.next }

@@ -142,10 +142,10 @@ fn move_links(edit state: State, source: TermId, target: TermId) {
   claim if (old state).hierarchy.is_acyclic() { state.hierarchy.is_acyclic() }
 
   (parents, children) = (state.hierarchy.broader(source), state.hierarchy.narrower(source))
-  state.hierarchy.detach(source)
-  state.hierarchy.release(source)
-  terms.link_all(edit state, target, parents.filter(parent => parent != target))
-  terms.adopt(edit state, target, children.filter(child => child != target))
+  state.hierarchy.unlink_broader(source)
+  state.hierarchy.unlink_narrower(source)
+  terms.add_broader(edit state, target, parents.filter(parent => parent != target))
+  terms.add_narrower(edit state, target, children.filter(child => child != target))
 }
 
 fn move_memberships(edit state: State, source: TermId, target: TermId) {

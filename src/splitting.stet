@@ -361,7 +361,7 @@ fn link_parts(edit state: State, source: TermId, ids: [TermId], children: [List<
   claim if (old state).hierarchy.is_acyclic() { state.hierarchy.is_acyclic() }
 
   parents = state.hierarchy.broader(source)
-  state.hierarchy.release(source)
+  state.hierarchy.unlink_narrower(source)
   for i, id in ids {
     invariant every low: TermId {
       every high: TermId {
@@ -372,8 +372,8 @@ fn link_parts(edit state: State, source: TermId, ids: [TermId], children: [List<
       }
     }
 
-    terms.link_all(edit state, id, parents)
-    terms.adopt(edit state, id, children[i])
+    terms.add_broader(edit state, id, parents)
+    terms.add_narrower(edit state, id, children[i])
   }
 }
 

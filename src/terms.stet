@@ -15,6 +15,7 @@ import ./roles { Curator, Reader }
 import ./routes
 import ./state { database, Name, State, Synonyms, Term }
 import ./term_views { DetailsJson, TermJson }
+import ./vocabularies
 
 pub fn add_routes(edit router: http.Router<Text>) {
   routes.read(edit router, "GET /vocabularies/:vocabulary/terms", list)
@@ -105,7 +106,7 @@ pub fn link(edit state: State, narrower: TermId, broader: TermId) {
   }
 }
 
-pub fn link_all(edit state: State, narrower: TermId, parents: [TermId]) {
+pub fn add_broader(edit state: State, narrower: TermId, parents: [TermId]) {
   claim if succeeds {
     every parent in parents { state.has_term(parent) and not state.was_split(parent) }
   }
@@ -124,7 +125,7 @@ pub fn link_all(edit state: State, narrower: TermId, parents: [TermId]) {
   for parent in parents { link(edit state, narrower, parent) }
 }
 
-pub fn adopt(edit state: State, broader: TermId, children: [TermId]) {
+pub fn add_narrower(edit state: State, broader: TermId, children: [TermId]) {
   claim if succeeds {
     every low: TermId {
       every high: TermId {
@@ -145,13 +146,13 @@ pub fn add(edit state: State, edit tx: Tx, vocabulary: Str, new: NewTerm) -> Ter
   claim if succeeds and (old state).is_consistent() { state.is_consistent() }
   claim if succeeds and (old state).is_valid() { state.obeys_groups() }
 
-  if not state.vocabularies.has(vocabulary) { fail error.not_found() }
+  vocabularies.check_exists(state, vocabulary)
   broader = lookups.find_all(state, vocabulary, new.broader)
   id = TermId { text: tx.new_id() }
 
   // allow(slow-guard): checking that the id is new takes one lookup.
   save_new(edit state, id, vocabulary, new.label, new.synonyms)
-  link_all(edit state, id, broader)
+  add_broader(edit state, id, broader)
   groups.check_new_term(state, id)
 
   // No item counts under the new term, so its links can't break a group.
@@ -190,8 +191,8 @@ pub fn change(edit state: State, id: TermId, changes: TermChanges) {
   old_parents = Set.of(state.hierarchy.broader(id))
   if changes.broader is some(references) {
     broader = lookups.find_all(state, term.vocabulary, references)
-    state.hierarchy.detach(id)
-    link_all(edit state, id, broader)
+    state.hierarchy.unlink_broader(id)
+    add_broader(edit state, id, broader)
     groups.check_above(state, [id])
     proof if (old state).is_valid() {
       hierarchy.new_paths_pass_through(old state.hierarchy, state.hierarchy, id)
@@ -233,7 +234,7 @@ pub fn remove(edit state: State, id: TermId) {
   claim if succeeds and (old state).is_consistent() { state.is_consistent() }
   claim if succeeds and (old state).is_valid() { state.obeys_groups() }
 
-  state.hierarchy.detach(id)
+  state.hierarchy.unlink_broader(id)
   groups.leave_all(edit state, id)
   if state.user_of(id) is some(user) { fail refusal(:in_use, [("used_by", user)]) }
   state.terms.remove(id)
@@ -244,7 +245,7 @@ pub fn remove(edit state: State, id: TermId) {
 
 fn list(_: Reader, request: Request, vocabulary: Str, paging: Paging) -> PageJson<TermJson> {
   database.read(request, state => {
-    if not state.vocabularies.has(vocabulary) { fail error.not_found() }
+    vocabularies.check_exists(state, vocabulary)
     by_label = state.terms.all_by(it => it.label).under(vocabulary)
     page = by_label.page(paging.from, paging.limit, (id, _) => term_views.view(state, id))
     PageJson { results: page.items, next: page.next }

@@ -18,6 +18,10 @@ pub fn add_routes(edit router: http.Router<Text>) {
   routes.long_edit(edit router, "DELETE /vocabularies/:vocabulary", delete)
 }
 
+pub fn check_exists(state: State, vocabulary: Str) {
+  if not state.vocabularies.has(vocabulary) { fail error.not_found() }
+}
+
 data VocabularyJson is Json { name: Slug, description: Description = "" }
 
 fn list(_: Reader, request: Request, paging: Paging) -> PageJson<VocabularyJson> {
@@ -42,7 +46,7 @@ fn create(
 }
 
 fn delete(_: Curator, edit state: State, edit _tx: Tx, vocabulary: Str) {
-  if not state.vocabularies.has(vocabulary) { fail error.not_found() }
+  check_exists(state, vocabulary)
   if state.terms.all_by(it => it.label).under(vocabulary).limit(1).count() > 0 {
     fail refusal(:in_use, [("used_by", "a term")])
   }
