@@ -4,12 +4,11 @@ import server/members { Member }
 import server/saved_state { Tx }
 import ./groups
 import ./hierarchy { TermId }
-import ./history
 import ./items
 import ./lookups
-import ./merging
 import ./model { Clue, Content, Library, Part, Past, Wish }
 import ./paging { Paging }
+import ./restructuring
 import ./reviews { Reason }
 import ./roles { Role }
 import ./saved_searches
@@ -18,7 +17,6 @@ import ./splitting { ConditionJson, FieldJson, NewPart, TestJson }
 import ./state { Name, Query, SavedSearch, State, Vocabulary }
 import ./terms
 import ./undoing
-import ./unmerging
 
 type Edit =
   | add_term
@@ -179,10 +177,9 @@ fn Both.split(edit self, edit rng: Rng, edit tx: Tx, source: Int, edit is_allowe
 
   before = copy self
   moved = @model.split(source, parts)
-  outcome = splitting.split(edit @state, edit tx, @term_ids[source], new)
+  outcome = restructuring.split_and_record(edit @state, edit tx, "cy", @term_ids[source], new)
   expect outcome.moved == moved and outcome.queued == @model.tags.count(tag => tag.1 == source)
   @term_ids.extend(outcome.parts)
-  history.record(edit @state, edit tx, "cy", before.state, :split(@term_ids[source], outcome.parts))
   into = @model.terms().filter(term => term >= before.model.labels.size)
   @history.push(Past { source, into, before: before.model, after: @model })
   @expect_undo_restores(before.state, outcome.parts)
@@ -339,9 +336,7 @@ fn Both.make(edit self, kind: Edit, edit rng: Rng, edit tx: Tx, edit is_allowed:
       is_allowed = a != b and not @model.is_split(a) and not @model.is_split(b)
       before = copy self
       if is_allowed { @model.merge(a, b) }
-      merging.merge(edit @state, a_id, b_id)
-      merger = unmerging.merger_for(before.state, a_id, b_id)
-      history.record(edit @state, edit tx, "cy", before.state, :merge(merger))
+      restructuring.merge_and_record(edit @state, edit tx, "cy", a_id, b_id)
       @history.push(Past { source: a, into: [b], before: before.model, after: @model })
       @expect_undo_restores(before.state, [])
     }

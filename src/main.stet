@@ -15,14 +15,13 @@ import ./budgets
 import ./groups
 import ./history
 import ./items
-import ./merging
 import ./previews
 import ./problems
+import ./restructuring
 import ./reviews
 import ./roles { Role }
 import ./saved_searches
 import ./searches
-import ./splitting
 import ./state { database }
 import ./terms
 import ./turns
@@ -37,8 +36,7 @@ fn add_routes(edit router: http.Router<Text>) {
   searches.add_routes(edit router)
   groups.add_routes(edit router)
   saved_searches.add_routes(edit router)
-  merging.add_routes(edit router)
-  splitting.add_routes(edit router)
+  restructuring.add_routes(edit router)
   previews.add_routes(edit router)
   history.add_routes(edit router)
   undoing.add_routes(edit router)

@@ -1,25 +1,12 @@
 // Merging one term into another. It's a single change, so nobody ever sees half of one.
-import json { Json }
-import server/http { WithSlashes }
-import server/saved_state { Tx }
 import ./groups
 import ./hierarchy { Hierarchy, TermId }
-import ./history
-import ./lookups { Reference }
 import ./matching
 import ./problems { refusal }
-import ./roles { Curator }
-import ./routes
 import ./state { GroupKey, Query, SavedSearch, State, Tag, Term }
-import ./term_views { TermJson }
 import ./terms
-import ./unmerging
 
 part proofs/merging
-
-pub fn add_routes(edit router: http.Router<Text>) {
-  routes.long_edit(edit router, "POST /vocabularies/:vocabulary/terms/:term*/merge", post)
-}
 
 // Whether an item would count under `term` if `a` and `b` were one term.
 spec fn counts_if_same(state: State, a: TermId, b: TermId, item: Text, term: TermId) -> Bool {
@@ -294,23 +281,4 @@ fn replaced(ids: [TermId], source: TermId, target: TermId) -> List<TermId> {
   var kept = ids.filter(id => id != source)
   if ids.has(source) { _ = kept.push_unique(target) }
   kept
-}
-
-data MergeJson is Json { into: Reference }
-
-fn post(
-  _: Curator,
-  edit state: State,
-  edit tx: Tx,
-  vocabulary: Str,
-  term: WithSlashes,
-  body: MergeJson,
-) -> TermJson {
-  before = copy state
-  source = lookups.find(state, vocabulary, term.text)
-  target = lookups.find(state, vocabulary, body.into)
-  merge(edit state, source, target)
-  merger = unmerging.merger_for(before, source, target)
-  history.record(edit state, edit tx, history.caller_name(tx), before, :merge(merger))
-  term_views.view(state, target)
 }

@@ -6,10 +6,11 @@ import server/saved_state { Tx }
 import ./hierarchy { TermId }
 import ./items { ItemJson }
 import ./lookups
+import ./restructuring { SplitJson }
 import ./reviews { Reason }
 import ./roles { Curator }
 import ./routes
-import ./splitting { Outcome, SplitJson }
+import ./splitting { Outcome }
 import ./state { State }
 import ./terms
 

@@ -1,27 +1,17 @@
 // Splitting a term into new ones. The old term stays behind, closed to new tags. It holds the items
 // that wait for a person, and a search for it covers the new terms, so no search's results change.
-import json { Json }
-import server/http { WithSlashes }
 import server/saved_state { Tx }
 import ./conditions { Condition, Facts, Test }
 import ./groups
 import ./hierarchy { Hierarchy, TermId }
-import ./history
 import ./items
 import ./lookups { Reference }
 import ./matching
 import ./problems { refusal }
-import ./roles { Curator }
-import ./routes
 import ./state { Doubt, GroupKey, Name, Query, Slug, State, Synonyms, Tag }
-import ./term_views { TermJson }
 import ./terms
 
 part proofs/splitting
-
-pub fn add_routes(edit router: http.Router<Text>) {
-  routes.long_edit(edit router, "POST /vocabularies/:vocabulary/terms/:term*/split", post)
-}
 
 pub data FieldJson { name: Slug, value: Name }
 pub type TestJson = phrase(Name) | field(FieldJson) | under(Reference)
@@ -479,22 +469,4 @@ fn sort_item(edit state: State, item: Text, facts: Facts, source: TermId, parts:
     }
     :ask(doubt) => state.tags.put((item, source), Tag { doubt })
   }
-}
-
-pub data SplitJson is Json { into: NewParts }
-data OutcomeJson is Json { terms: List<TermJson>, moved: Int, queued: Int }
-
-fn post(
-  _: Curator,
-  edit state: State,
-  edit tx: Tx,
-  vocabulary: Str,
-  term: WithSlashes,
-  body: SplitJson,
-) -> OutcomeJson {
-  before = copy state
-  source = lookups.find(state, vocabulary, term.text)
-  Outcome { parts, moved, queued } = split(edit state, edit tx, source, body.into)
-  history.record(edit state, edit tx, history.caller_name(tx), before, :split(source, parts))
-  OutcomeJson { terms: parts.map(id => term_views.view(state, id)), moved, queued }
 }
