@@ -2,6 +2,7 @@
 import random { Rng }
 import server/members { Member }
 import server/saved_state { Tx }
+import ./conditions { ConditionJson, FieldJson, TestJson }
 import ./groups
 import ./hierarchy { TermId }
 import ./items
@@ -13,7 +14,7 @@ import ./reviews { Reason }
 import ./roles { Role }
 import ./saved_searches
 import ./searches { Wanted }
-import ./splitting { ConditionJson, FieldJson, NewPart, TestJson }
+import ./splitting { NewPart }
 import ./state { Name, Query, SavedSearch, State, Vocabulary }
 import ./terms
 import ./undoing

@@ -1,7 +1,59 @@
-// The conditions by which a split sorts items.
+// The conditions by which a split sorts items: how a request gives them, and which items they fit.
 import unicode
 import ./hierarchy { TermId }
-import ./state { Item, Name }
+import ./lookups { Reference }
+import ./matching
+import ./state { Item, Name, Slug, State }
+
+pub data FieldJson { name: Slug, value: Name }
+pub type TestJson = phrase(Name) | field(FieldJson) | under(Reference)
+pub type Tests = List<TestJson> where it.size <= 20
+pub data ConditionJson { all_of: Tests = [], any_of: Tests = [], none_of: Tests = [] }
+
+// Whether the tests that were `asked` for as `under` all fail an item whose only tag is `source`.
+spec fn ignore_source(asked: [TestJson], tests: [Test], source: TermId) -> Bool {
+  tests.size == asked.size and every i, rule in asked {
+    every facts: Facts {
+      if rule is :under(_) and facts.tags.all(tag => tag == source) { not tests[i].holds(facts) }
+    }
+  }
+}
+
+// Reads a condition for a split of `source`.
+pub fn condition_for(state: State, source: TermId, when: ConditionJson) -> Condition {
+  claim if succeeds {
+    ignore_source(when.all_of, result.all_of, source)
+      and ignore_source(when.any_of, result.any_of, source)
+      and ignore_source(when.none_of, result.none_of, source)
+  }
+
+  Condition {
+    all_of: when.all_of.map(rule => test_for(state, source, rule)),
+    any_of: when.any_of.map(rule => test_for(state, source, rule)),
+    none_of: when.none_of.map(rule => test_for(state, source, rule)),
+  }
+}
+
+fn test_for(state: State, source: TermId, rule: TestJson) -> Test {
+  // `under` takes the tags that a search would, except for `source`, which is what's in doubt.
+  claim if succeeds and rule is :under(reference) {
+    lookups.find_anywhere(state, reference) returns term
+      and result is :tagged(tags)
+      and every tag: TermId {
+        tags.has(tag) == (tag != source and matching.is_covered(state, tag, term))
+      }
+  }
+
+  match rule {
+    :phrase(phrase) => Test.for_phrase(phrase)
+    :field(field) => Test.for_field(field.name, field.value)
+    :under(reference) => {
+      var tags = matching.tags_under(state, [lookups.find_anywhere(state, reference)])
+      tags.swap_remove(source)
+      :tagged(tags)
+    }
+  }
+}
 
 pub type Test =
   | phrase(Text)         // as `spaced_words` gives it

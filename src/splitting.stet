@@ -1,22 +1,17 @@
 // Splitting a term into new ones. The old term stays behind, closed to new tags. It holds the items
 // that wait for a person, and a search for it covers the new terms, so no search's results change.
 import server/saved_state { Tx }
-import ./conditions { Condition, Facts, Test }
+import ./conditions { Condition, ConditionJson, Facts }
 import ./groups
 import ./hierarchy { Hierarchy, TermId }
 import ./items
 import ./lookups { Reference }
 import ./matching
 import ./problems { refusal }
-import ./state { Doubt, GroupKey, Name, Query, Slug, State, Synonyms, Tag }
+import ./state { Doubt, GroupKey, Name, Query, State, Synonyms, Tag }
 import ./terms
 
 part proofs/splitting
-
-pub data FieldJson { name: Slug, value: Name }
-pub type TestJson = phrase(Name) | field(FieldJson) | under(Reference)
-pub type Tests = List<TestJson> where it.size <= 20
-pub data ConditionJson { all_of: Tests = [], any_of: Tests = [], none_of: Tests = [] }
 
 pub data NewPart {
   label: Name,
@@ -202,55 +197,12 @@ fn conditions_for(state: State, source: TermId, new: NewParts) -> List<Condition
   claim if succeeds { result.size == new.size }
   claim if succeeds {
     every i, part in new {
-      condition_for(state, source, part.when) returns condition and identical(result[i], condition)
+      conditions.condition_for(state, source, part.when) returns condition
+        and identical(result[i], condition)
     }
   }
 
-  new.map(part => condition_for(state, source, part.when))
-}
-
-// Whether the tests that were `asked` for as `under` all fail an item whose only tag is `source`.
-spec fn ignore_source(asked: [TestJson], tests: [Test], source: TermId) -> Bool {
-  tests.size == asked.size and every i, rule in asked {
-    every facts: Facts {
-      if rule is :under(_) and facts.tags.all(tag => tag == source) { not tests[i].holds(facts) }
-    }
-  }
-}
-
-fn condition_for(state: State, source: TermId, when: ConditionJson) -> Condition {
-  claim if succeeds {
-    ignore_source(when.all_of, result.all_of, source)
-      and ignore_source(when.any_of, result.any_of, source)
-      and ignore_source(when.none_of, result.none_of, source)
-  }
-
-  Condition {
-    all_of: when.all_of.map(rule => test_for(state, source, rule)),
-    any_of: when.any_of.map(rule => test_for(state, source, rule)),
-    none_of: when.none_of.map(rule => test_for(state, source, rule)),
-  }
-}
-
-fn test_for(state: State, source: TermId, rule: TestJson) -> Test {
-  // `under` takes the tags that a search would, except for `source`, which is what's in doubt.
-  claim if succeeds and rule is :under(reference) {
-    lookups.find_anywhere(state, reference) returns term
-      and result is :tagged(tags)
-      and every tag: TermId {
-        tags.has(tag) == (tag != source and matching.is_covered(state, tag, term))
-      }
-  }
-
-  match rule {
-    :phrase(phrase) => Test.for_phrase(phrase)
-    :field(field) => Test.for_field(field.name, field.value)
-    :under(reference) => {
-      var tags = matching.tags_under(state, [lookups.find_anywhere(state, reference)])
-      tags.swap_remove(source)
-      :tagged(tags)
-    }
-  }
+  new.map(part => conditions.condition_for(state, source, part.when))
 }
 
 // Each narrower term needs a new home, and no other term may be brought in. Either would change
