@@ -232,27 +232,6 @@ spec fn has_verdict(
 
 fn sort_item(edit state: State, item: Text, facts: Facts, source: TermId, parts: [Part]) {
   require parts.all(part => part.id != source)
-
-  // It waits only if it can't be moved.
-  claim state.has_tag(item, source) == (decide(parts, facts) is :ask(_))
-
-  // The item isn't lost: it waits for a person, or has the one term whose condition fits.
-  claim if state.tags.row((item, source)) is some(tag) {
-    tag.doubt is not none
-  } else {
-    any i, part in parts {
-      is_only_fit(parts, i, facts) and state.has_tag(item, part.id)
-    }
-  }
-
-  // It never loses another tag, or gains any but that one.
-  claim every term: TermId {
-    term == source
-      or state.has_tag(item, term) == (old state).has_tag(item, term)
-      or (state.has_tag(item, term)
-        and any i, part in parts { part.id == term and is_only_fit(parts, i, facts) })
-  }
-
   claim has_verdict(old state, state, source, parts, item, facts)
   claim every other: Text { other == item or has_same_tags(old state, state, other) }
 
