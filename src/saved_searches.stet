@@ -118,6 +118,8 @@ pub fn clear(edit state: State, member: Member) {
 
 fn delete_all(admin: Staff<Text>, request: Request, id: Str) -> Response {
   turns.write(request, admin, (state, tx) => {
+    // The route has checked this, but the proof of the store's rule only sees the change.
+    if tx.role < Role.admin.level { fail error.forbidden() }
     clear(edit state, error.found(tx.members.get(id)))
     http.empty(204)
   })
