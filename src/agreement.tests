@@ -84,6 +84,49 @@ fn Both.relink(edit self, term: Int, parents: [Int], edit is_allowed: Bool) {
   terms.change(edit @state, @term_ids[term], terms.TermChanges { broader })
 }
 
+fn Both.relink_split(edit self, edit rng: Rng, edit is_allowed: Bool) {
+  // These are over one of its new terms, and so have a chance of being over them all.
+  (term, successor) = rng.choice(@model.splits.keys()) else return
+  homes = @model.terms().filter(each => @model.is_under(successor, each))
+  @relink(term, List.filled_by(1 + rng.below(2), _ => pick(edit rng, homes)), edit is_allowed)
+}
+
+fn Both.rename(edit self, edit rng: Rng, term: Int, edit is_allowed: Bool) {
+  label = random_name(edit rng)
+  var synonyms = List.filled_by(rng.below(3), _ => random_name(edit rng))
+  keeps_synonyms = rng.below(2) == 0
+  if not keeps_synonyms and rng.below(3) == 0 {
+    other = rng.below(@term_ids.size)
+    synonyms.push(@term_ids[other].text)
+    is_allowed = (@model.heir_of(other) else term) == term
+  }
+
+  given = if keeps_synonyms { [label] } else { synonyms + [label] }
+  if @model.is_split(term) and given.any(name => @model.is_only_anothers(name, term)) {
+    is_allowed = false
+  }
+
+  @model.rename(term, label, if keeps_synonyms { none } else { synonyms })
+  var changes = terms.TermChanges { label }
+  if not keeps_synonyms { changes.synonyms = synonyms }
+  terms.change(edit @state, @term_ids[term], changes)
+}
+
+fn Both.delete_term(edit self, term: Int) {
+  @model.delete_term(term)
+  terms.remove(edit @state, @term_ids[term])
+}
+
+fn Both.define_group(edit self, edit rng: Rng, candidates: [Int]) {
+  group = rng.below(2)
+  members = copy candidates[..2 + rng.below(2)]
+  @model.groups[group] = Set.of(
+    @model.terms()
+      .filter(term => members.any(named => term == named or @model.came_from(term, named)))
+  )
+  groups.define(edit @state, ("v", "g{group}"), members.map(term => @reference(term)))
+}
+
 fn random_wish<T>(edit rng: Rng, draw: fn(edit Rng) -> T) -> Wish<T> {
   sizes = [0, 0, 0, 1, 1, 2]
   Wish {
@@ -131,6 +174,36 @@ fn Both.add_item(edit self, edit rng: Rng, edit tx: Tx, tags: [Int]) {
   @item_ids.push(items.add(edit @state, edit tx, new))
 }
 
+// The item has this term, and up to two of its narrower terms.
+fn Both.add_item_under(edit self, edit rng: Rng, edit tx: Tx, term: Int, edit is_allowed: Bool) {
+  children = @model.links.keys().filter(link => link.1 == term).map(link => link.0)
+  tags = [term] + children.first_items(rng.below(3))
+  is_allowed = not tags.any(tag => @model.is_split(tag))
+  @add_item(edit rng, edit tx, tags)
+}
+
+fn Both.delete_item(edit self, edit rng: Rng, edit is_allowed: Bool) {
+  if @item_ids.is_empty() { return }
+  item = rng.below(@item_ids.size)
+  is_allowed = @model.removed_items.add(item)
+  @model.tags.retain(tag => tag.0 != item)
+  items.remove(edit @state, @item_ids[item])
+}
+
+fn Both.tag(edit self, edit rng: Rng, term: Int, edit is_allowed: Bool) {
+  if @item_ids.is_empty() { return }
+  item = rng.below(@item_ids.size)
+  is_allowed = not @model.is_split(term)
+  @model.tags.add((item, term))
+  items.tag(edit @state, @item_ids[item], [@term_ids[term]])
+}
+
+fn Both.untag(edit self, edit rng: Rng) {
+  (item, term) = rng.choice(@model.tags.keys()) else return
+  @model.tags.swap_remove((item, term))
+  items.untag(edit @state, @item_ids[item], @term_ids[term])
+}
+
 fn Both.search_key(self, owner: Str, number: Int) -> (Text, Text) {
   (owner, "{@model.cleared_searches + number}")
 }
@@ -151,8 +224,28 @@ fn Both.save_search(edit self, edit rng: Rng, owner: Str) {
   @model.searches.push(search)
 }
 
-// Each narrower term goes beneath one or two of the new terms, and now and then beneath none.
-fn Both.split(edit self, edit rng: Rng, edit tx: Tx, source: Int, edit is_allowed: Bool) {
+fn Both.clear_searches(edit self, edit rng: Rng, owner: Str, edit is_allowed: Bool) {
+  role = pick(edit rng, Role.all)
+  is_allowed = role is :no_access
+  @model.cleared_searches += @model.searches.size
+  @model.searches.clear()
+  saved_searches.clear(edit @state, Member { id: owner, name: "cy", role: role.level })
+}
+
+fn Both.merge(edit self, edit tx: Tx, source: Int, target: Int, edit is_allowed: Bool) {
+  is_allowed = source != target and not @model.is_split(source) and not @model.is_split(target)
+  before = copy self
+  if is_allowed { @model.merge(source, target) }
+  restructuring.merge_and_record(edit @state, edit tx, "cy", @term_ids[source], @term_ids[target])
+  @history.push(Past { source, into: [target], before: before.model, after: @model })
+  @expect_undo_restores(before.state, [])
+}
+
+// Mostly splits a term that's on an item, and otherwise `fallback`. Each narrower term goes beneath
+// one or two of the new terms, and now and then beneath none.
+fn Both.split(edit self, edit rng: Rng, edit tx: Tx, fallback: Int, edit is_allowed: Bool) {
+  in_use = @model.tags.map(tag => tag.1).filter(term => not @model.is_split(term))
+  source = if rng.below(3) == 0 { fallback } else { rng.choice(in_use) else fallback }
   var parts = List.filled_by(pick(edit rng, [2, 2, 3, 4]), _ => Part {
     label: if rng.below(8) == 0 { @model.labels[source] } else { random_name(edit rng) },
     children: [],
@@ -186,8 +279,22 @@ fn Both.split(edit self, edit rng: Rng, edit tx: Tx, source: Int, edit is_allowe
   @expect_undo_restores(before.state, outcome.parts)
 }
 
-// The chosen term is mostly one that `term` was split into, and now and then `stranger`.
-fn Both.settle_many(edit self, edit rng: Rng, term: Int, stranger: Int, edit is_allowed: Bool) {
+// The chosen term is mostly one that the item's was split into, and now and then `stranger`.
+fn Both.settle(edit self, edit rng: Rng, stranger: Int, edit is_allowed: Bool) {
+  (item, term) = rng.choice(@model.tags.keys().filter(tag => @model.is_split(tag.1))) else return
+  chosen =
+    pick(edit rng, @model.terms().filter(each => each == stranger or @model.came_from(each, term)))
+  is_allowed = @model.came_from(chosen, term) and not @model.is_split(chosen)
+  @model.tags.swap_remove((item, term))
+  @model.tags.add((item, chosen))
+  reviews.settle(edit @state, @item_ids[item], @term_ids[term], [@term_ids[chosen]])
+}
+
+// Mostly settles a term that has a queue, and otherwise `fallback`. The chosen term is mostly one
+// that it was split into, and now and then `stranger`.
+fn Both.settle_many(edit self, edit rng: Rng, fallback: Int, stranger: Int, edit is_allowed: Bool) {
+  queues = @model.tags.map(tag => tag.1).filter(each => @model.is_split(each))
+  term = pick(edit rng, queues + [fallback])
   successors = @model.terms().filter(each => @model.came_from(each, term))
   chosen = pick(edit rng, successors + successors + [stranger])
   reason: Reason? = Reason.all.get(rng.below(5))
@@ -256,111 +363,25 @@ fn Both.expect_undo_restores(self, before: State, gone: [TermId]) {
 fn Both.make(edit self, kind: Edit, edit rng: Rng, edit tx: Tx, edit is_allowed: Bool) {
   (a, b, c) =
     (@favored_term(edit rng), pick(edit rng, @model.terms()), pick(edit rng, @model.terms()))
-  (a_id, b_id) = (@term_ids[a], @term_ids[b])
   some_terms = copy [b, c][..rng.below(3)]
   match kind {
     :add_term => @add_term(edit tx, random_name(edit rng), some_terms)
     :relink => @relink(a, some_terms, edit is_allowed)
-    :relink_split => {
-      // These are over one of its new terms, and so have a chance of being over them all.
-      (term, successor) = rng.choice(@model.splits.keys()) else return
-      homes = @model.terms().filter(each => @model.is_under(successor, each))
-      @relink(term, List.filled_by(1 + rng.below(2), _ => pick(edit rng, homes)), edit is_allowed)
-    }
-    :rename => {
-      label = random_name(edit rng)
-      var synonyms = List.filled_by(rng.below(3), _ => random_name(edit rng))
-      keeps_synonyms = rng.below(2) == 0
-      if not keeps_synonyms and rng.below(3) == 0 {
-        other = rng.below(@term_ids.size)
-        synonyms.push(@term_ids[other].text)
-        is_allowed = (@model.heir_of(other) else a) == a
-      }
-
-      given = if keeps_synonyms { [label] } else { synonyms + [label] }
-      if @model.is_split(a) and given.any(name => @model.is_only_anothers(name, a)) {
-        is_allowed = false
-      }
-
-      @model.rename(a, label, if keeps_synonyms { none } else { synonyms })
-      var changes = terms.TermChanges { label }
-      if not keeps_synonyms { changes.synonyms = synonyms }
-      terms.change(edit @state, a_id, changes)
-    }
-    :delete_term => {
-      @model.delete_term(b)
-      terms.remove(edit @state, b_id)
-    }
-    :group => {
-      group = rng.below(2)
-      members = copy [a, b, c][..2 + rng.below(2)]
-      @model.groups[group] = Set.of(
-        @model.terms()
-          .filter(term => members.any(named => term == named or @model.came_from(term, named)))
-      )
-      groups.define(edit @state, ("v", "g{group}"), members.map(term => @reference(term)))
-    }
-    :add_item => {
-      children = @model.links.keys().filter(link => link.1 == a).map(link => link.0)
-      tags = [a] + children.first_items(rng.below(3))
-      is_allowed = not tags.any(tag => @model.is_split(tag))
-      @add_item(edit rng, edit tx, tags)
-    }
-    :delete_item => {
-      if @item_ids.is_empty() { return }
-      item = rng.below(@item_ids.size)
-      is_allowed = @model.removed_items.add(item)
-      @model.tags.retain(tag => tag.0 != item)
-      items.remove(edit @state, @item_ids[item])
-    }
-    :tag => {
-      if @item_ids.is_empty() { return }
-      item = rng.below(@item_ids.size)
-      is_allowed = not @model.is_split(a)
-      @model.tags.add((item, a))
-      items.tag(edit @state, @item_ids[item], [a_id])
-    }
-    :untag => {
-      (item, term) = rng.choice(@model.tags.keys()) else return
-      @model.tags.swap_remove((item, term))
-      items.untag(edit @state, @item_ids[item], @term_ids[term])
-    }
+    :relink_split => @relink_split(edit rng, edit is_allowed)
+    :rename => @rename(edit rng, a, edit is_allowed)
+    :delete_term => @delete_term(b)
+    :group => @define_group(edit rng, [a, b, c])
+    :add_item => @add_item_under(edit rng, edit tx, a, edit is_allowed)
+    :delete_item => @delete_item(edit rng, edit is_allowed)
+    :tag => @tag(edit rng, a, edit is_allowed)
+    :untag => @untag(edit rng)
     :save_search => @save_search(edit rng, tx.user_id)
-    :clear_searches => {
-      role = pick(edit rng, Role.all)
-      is_allowed = role is :no_access
-      @model.cleared_searches += @model.searches.size
-      @model.searches.clear()
-      saved_searches.clear(edit @state, Member { id: tx.user_id, name: "cy", role: role.level })
-    }
-    :merge => {
-      is_allowed = a != b and not @model.is_split(a) and not @model.is_split(b)
-      before = copy self
-      if is_allowed { @model.merge(a, b) }
-      restructuring.merge_and_record(edit @state, edit tx, "cy", a_id, b_id)
-      @history.push(Past { source: a, into: [b], before: before.model, after: @model })
-      @expect_undo_restores(before.state, [])
-    }
+    :clear_searches => @clear_searches(edit rng, tx.user_id, edit is_allowed)
+    :merge => @merge(edit tx, a, b, edit is_allowed)
+    :split => @split(edit rng, edit tx, a, edit is_allowed)
+    :settle => @settle(edit rng, a, edit is_allowed)
+    :settle_many => @settle_many(edit rng, b, a, edit is_allowed)
     :undo => @undo(edit rng, edit is_allowed)
-    :split => {
-      in_use = @model.tags.map(tag => tag.1).filter(term => not @model.is_split(term))
-      source = if rng.below(3) == 0 { a } else { rng.choice(in_use) else a }
-      @split(edit rng, edit tx, source, edit is_allowed)
-    }
-    :settle => {
-      (item, term) =
-        rng.choice(@model.tags.keys().filter(tag => @model.is_split(tag.1))) else return
-      chosen =
-        pick(edit rng, @model.terms().filter(each => each == a or @model.came_from(each, term)))
-      is_allowed = @model.came_from(chosen, term) and not @model.is_split(chosen)
-      @model.tags.swap_remove((item, term))
-      @model.tags.add((item, chosen))
-      reviews.settle(edit @state, @item_ids[item], @term_ids[term], [@term_ids[chosen]])
-    }
-    :settle_many => {
-      queues = @model.tags.map(tag => tag.1).filter(term => @model.is_split(term))
-      @settle_many(edit rng, pick(edit rng, queues + [b]), a, edit is_allowed)
-    }
   }
 }
 
