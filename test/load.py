@@ -1,5 +1,9 @@
 #!/usr/bin/env python3
-"""Fills the built server, searches, splits, settles, merges and undoes every item, and kills it.
+"""Runs the built server on three large libraries, and prints how long each step takes.
+
+- A full library is searched, has every item merged, split, settled and undone, and outlasts a kill.
+- A second has the largest changes that can be made, and then more than its history keeps.
+- A third has long texts, which are split while someone else writes.
 
 The arguments are the number of items and of terms. slow/full.sh passes the largest allowed.
 """
@@ -11,6 +15,7 @@ import sys
 import threading
 import time
 from concurrent.futures import ThreadPoolExecutor
+from contextlib import contextmanager
 
 ITEMS, TERMS = map(int, sys.argv[1:] or [2_000, 2_000])
 TOPICS = "/vocabularies/topics/terms"
@@ -22,12 +27,36 @@ DESCRIPTION = ("Some words, and ünusual ones. " * 70).encode()[:2_000].decode(e
 local, headers = threading.local(), {"content-type": "application/json"}
 
 
-def start(**settings):
-    env = dict(os.environ, **settings, ADMIN_NAME=ADMIN["name"], ADMIN_PASSWORD=ADMIN["password"])
-    with open("server.log", "a") as log:
-        server = subprocess.Popen([env["PROGRAM"]], env=env, stdout=subprocess.PIPE, stderr=log)
-    assert server.stdout.readline(), "the server didn't start"
-    return server
+class Server:
+    def __init__(self, folder):
+        self.folder = folder
+        self.start()
+
+    def start(self):
+        env = dict(os.environ, DATA=self.folder, ADMIN_NAME=ADMIN["name"], ADMIN_PASSWORD=ADMIN["password"])
+        with open("server.log", "a") as log:
+            self.process = subprocess.Popen([env["PROGRAM"]], env=env, stdout=subprocess.PIPE, stderr=log)
+        assert self.process.stdout.readline(), "the server didn't start"
+
+    def kill(self):
+        self.process.kill()
+        self.process.wait()
+
+
+@contextmanager
+def new_library(folder):
+    """Runs a server with an empty vocabulary and the admin logged in. It has to stop cleanly."""
+    server = Server(folder)
+    try:
+        vars(local).clear()
+        headers.pop("authorization", None)
+        headers["authorization"] = "Bearer " + call("POST", "/login", ADMIN)["token"]
+        call("POST", "/vocabularies", {"name": "topics"})
+        yield server
+        server.process.terminate()
+        assert server.process.wait() == 0
+    finally:
+        server.kill()
 
 
 def call(method, path, body=None, headers=headers, refusal=None):
@@ -237,26 +266,16 @@ def total(path):
     return call("GET", path)["total"]
 
 
-def begin_library():
-    vars(local).clear()
-    headers.pop("authorization", None)
-    headers["authorization"] = "Bearer " + call("POST", "/login", ADMIN)["token"]
-    call("POST", "/vocabularies", {"name": "topics"})
-
-
-server = start()
-try:
-    begin_library()
-    timed("add the terms", add_terms)
-    timed("add the items", each, add_item, range(ITEMS))
-    saved = call("POST", "/searches", {"name": "Mine", "query": {"all_of": ["topics:Mercury"]}})
-    saved = f"/searches/{saved['id']}/items"
-
+def search_and_list():
     assert timed("search by a narrow term", total, "/items?all_of=topics:t1") > 0
     assert timed("search by the top term", total, "/items?all_of=topics:Everything") == ITEMS
     timed("search by 20 broad terms", total, "/items?" + "&".join(f"all_of=topics:b{i}" for i in range(20)))
     assert timed("count", call, "GET", f"{TOPICS}/Everything")["item_count"] == ITEMS
     timed("list terms", call, "GET", f"{TOPICS}?limit=200")
+
+
+def move_and_merge():
+    """Leaves Mercury merged into Planet."""
     timed("move a term", call, "PATCH", f"{TOPICS}/t1", {"broader": ["b2"]})
     timed("define a group", call, "PUT", "/vocabularies/topics/groups/kind", {"terms": ["Everything", "Other"]})
     timed("merge a term on every item", merge, "Mercury", "Planet")
@@ -265,6 +284,10 @@ try:
     assert timed("undo the merge", undo)["items"] == ITEMS
     assert total("/items?all_of=topics:Planet") == 0
     merge("Mercury", "Planet")
+
+
+def split_and_settle():
+    """Leaves a quarter of the items with "orbit", half with "metal", and the rest waiting."""
     preview = timed("preview a split", split, "split-preview")
     assert preview["moved"] == preview["queued"] == ITEMS // 2, preview
     split()
@@ -277,28 +300,36 @@ try:
     move_split_term(outcome["terms"])
     tally = timed("settle half of the queue", settle, {"as": "metal", "reason": "none_fit"})
     assert tally["settled"] == tally["waiting"] == ITEMS // 4, tally
-    clear_searches()
 
-    server.kill()
-    server.wait()
-    server = timed("start again", start)
-    assert total(saved) == ITEMS
-    assert total("/items?all_of=topics:orbit") == count_reviews() == ITEMS // 4
-    assert total("/items?all_of=topics:metal") == ITEMS // 2
-    server.terminate()
-    assert server.wait() == 0
 
-    server = start(DATA="second")
-    begin_library()
-    make_largest_changes()
-    timed("overflow the history", overflow_history)
-    server.terminate()
-    assert server.wait() == 0
+def run_full_library():
+    with new_library("data") as server:
+        timed("add the terms", add_terms)
+        timed("add the items", each, add_item, range(ITEMS))
+        saved = call("POST", "/searches", {"name": "Mine", "query": {"all_of": ["topics:Mercury"]}})
+        search_and_list()
+        move_and_merge()
+        split_and_settle()
+        clear_searches()
 
-    server = start(DATA="third")
-    begin_library()
-    split_long_texts()
-    server.terminate()
-    assert server.wait() == 0
-finally:
-    server.kill()
+        server.kill()
+        timed("start again", server.start)
+        assert total(f"/searches/{saved['id']}/items") == ITEMS
+        assert total("/items?all_of=topics:orbit") == count_reviews() == ITEMS // 4
+        assert total("/items?all_of=topics:metal") == ITEMS // 2
+
+
+def run_largest_changes():
+    with new_library("second"):
+        make_largest_changes()
+        timed("overflow the history", overflow_history)
+
+
+def run_long_texts():
+    with new_library("third"):
+        split_long_texts()
+
+
+run_full_library()
+run_largest_changes()
+run_long_texts()
