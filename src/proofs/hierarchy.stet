@@ -2,9 +2,7 @@
 part of hierarchy
 
 pub proof fn under_is_reflexive(h: Hierarchy) {
-  claim every term: TermId { h.is_under(term, term) }
-
-  prove every term: TermId { h.is_under(term, term) } by {
+  claim every term: TermId { h.is_under(term, term) } by {
     prove h.leads_up(Chain { terms: [term] }, term, term)
   }
 }
@@ -31,178 +29,8 @@ proof fn link_at_bottom(h: Hierarchy, low: TermId, middle: TermId, high: TermId)
   }
 }
 
-proof fn steps_extend_reach(h: Hierarchy, direction: Direction, term: TermId) {
-  claim every start: TermId {
-    every next: TermId {
-      if h.reaches(direction, start, term) and h.is_step(direction, term, next) {
-        h.reaches(direction, start, next)
-      }
-    }
-  }
-
-  prove every start: TermId {
-    every next: TermId {
-      if h.reaches(direction, start, term) and h.is_step(direction, term, next) {
-        h.reaches(direction, start, next)
-      }
-    }
-  } by {
-    if direction is :up {
-      link_at_top(h, start, term, next)
-    } else {
-      link_at_bottom(h, next, term, start)
-    }
-  }
-}
-
-spec fn is_closed(h: Hierarchy, direction: Direction, set: Set<TermId>) -> Bool {
-  every from: TermId {
-    every to: TermId {
-      if set.has(from) and h.is_step(direction, from, to) { set.has(to) }
-    }
-  }
-}
-
-proof fn chain_stays_in_closed_set(
-  h: Hierarchy,
-  direction: Direction,
-  set: Set<TermId>,
-  chain: Chain,
-  low: TermId,
-  high: TermId,
-  at: Int,
-) {
-  require is_closed(h, direction, set), h.leads_up(chain, low, high), 0 <= at < chain.terms.size
-  claim if direction is :up {
-    if set.has(low) { set.has(chain.terms[at]) }
-  } else {
-    if set.has(chain.terms[at]) { set.has(low) }
-  }
-
-  if at > 0 {
-    chain_stays_in_closed_set(h, direction, set, chain, low, high, at - 1)
-  }
-}
-
-proof fn closed_set_has_all_reached(h: Hierarchy, direction: Direction, set: Set<TermId>) {
-  require is_closed(h, direction, set)
-  claim every from: TermId {
-    every to: TermId {
-      if set.has(from) and h.reaches(direction, from, to) { set.has(to) }
-    }
-  }
-
-  prove every low: TermId {
-    every high: TermId {
-      every chain: Chain {
-        if h.leads_up(chain, low, high) {
-          if direction is :up {
-            if set.has(low) { set.has(high) }
-          } else {
-            if set.has(high) { set.has(low) }
-          }
-        }
-      }
-    }
-  } by {
-    chain_stays_in_closed_set(h, direction, set, chain, low, high, chain.terms.size - 1)
-  }
-}
-
-spec fn adds_link(before: Hierarchy, after: Hierarchy, narrower: TermId, broader: TermId) -> Bool {
-  every low: TermId {
-    every high: TermId {
-      if after.has_link(low, high) {
-        before.has_link(low, high) or (low == narrower and high == broader)
-      }
-    }
-  }
-}
-
-// A chain either keeps to the old links, or takes the new one on its way.
-proof fn chain_with_new_link(
-  before: Hierarchy,
-  after: Hierarchy,
-  narrower: TermId,
-  broader: TermId,
-  chain: Chain,
-  low: TermId,
-  high: TermId,
-  at: Int,
-) {
-  require adds_link(before, after, narrower, broader),
-    after.leads_up(chain, low, high),
-    0 <= at < chain.terms.size
-  claim before.is_under(low, chain.terms[at])
-    or (before.is_under(low, narrower) and before.is_under(broader, chain.terms[at]))
-
-  under_is_reflexive(before)
-  if at > 0 {
-    chain_with_new_link(before, after, narrower, broader, chain, low, high, at - 1)
-    prove after.has_link(chain.terms[at - 1], chain.terms[at])
-    steps_extend_reach(before, :up, chain.terms[at - 1])
-  }
-}
-
-pub proof fn under_is_transitive(h: Hierarchy, low: TermId, middle: TermId, high: TermId) {
-  require h.is_under(low, middle), h.is_under(middle, high)
-  claim h.is_under(low, high)
-
-  prove every chain: Chain {
-    if h.leads_up(chain, middle, high) { h.is_under(low, high) }
-  } by {
-    under_follows_chain(h, low, chain, middle, high, chain.terms.size - 1)
-  }
-}
-
-proof fn under_follows_chain(
-  h: Hierarchy,
-  low: TermId,
-  chain: Chain,
-  middle: TermId,
-  high: TermId,
-  at: Int,
-) {
-  require h.is_under(low, middle), h.leads_up(chain, middle, high), 0 <= at < chain.terms.size
-  claim h.is_under(low, chain.terms[at])
-
-  if at > 0 {
-    under_follows_chain(h, low, chain, middle, high, at - 1)
-    link_at_top(h, low, chain.terms[at - 1], chain.terms[at])
-  }
-}
-
-// A cycle through the new link would have to come back from `broader` to `narrower` by old links.
-proof fn one_more_link_keeps_acyclic(
-  before: Hierarchy,
-  after: Hierarchy,
-  narrower: TermId,
-  broader: TermId,
-) {
-  require adds_link(before, after, narrower, broader), not before.is_under(broader, narrower)
-  claim if before.is_acyclic() { after.is_acyclic() }
-
-  prove every low: TermId {
-    every high: TermId {
-      every chain: Chain {
-        if before.is_acyclic() and after.has_link(low, high) and after.leads_up(chain, high, low) {
-          false
-        }
-      }
-    }
-  } by {
-    chain_with_new_link(before, after, narrower, broader, chain, high, low, chain.terms.size - 1)
-    if before.has_link(low, high)
-        and before.is_under(broader, low)
-        and before.is_under(high, narrower) {
-      // The cycle's old links join up into a chain from `broader` to `narrower`.
-      link_at_top(before, broader, low, high)
-      under_is_transitive(before, broader, high, narrower)
-    }
-  }
-}
-
-// What's true of a term, and is passed up by every link, is true of all its ancestors.
+// What's true of a term, and is passed up by every link, is true of all its ancestors. This is
+// the one induction along a chain, and the lemmas below use it.
 pub proof fn holds_above(h: Hierarchy, low: TermId, high: TermId, holds: fn(TermId) -> Bool) {
   require h.is_under(low, high), holds(low)
   require every from: TermId {
@@ -253,6 +81,98 @@ pub proof fn under_follows_links(h: Hierarchy) {
   }
 
   under_is_reflexive(h)
+}
+
+proof fn steps_extend_reach(h: Hierarchy, direction: Direction, term: TermId) {
+  claim every start: TermId {
+    every next: TermId {
+      if h.reaches(direction, start, term) and h.is_step(direction, term, next) {
+        h.reaches(direction, start, next)
+      }
+    }
+  } by {
+    if direction is :up {
+      link_at_top(h, start, term, next)
+    } else {
+      link_at_bottom(h, next, term, start)
+    }
+  }
+}
+
+spec fn is_closed(h: Hierarchy, direction: Direction, set: Set<TermId>) -> Bool {
+  every from: TermId {
+    every to: TermId {
+      if set.has(from) and h.is_step(direction, from, to) { set.has(to) }
+    }
+  }
+}
+
+proof fn closed_set_has_all_reached(h: Hierarchy, direction: Direction, set: Set<TermId>) {
+  require is_closed(h, direction, set)
+  claim every from: TermId {
+    every to: TermId {
+      if set.has(from) and h.reaches(direction, from, to) { set.has(to) }
+    }
+  } by {
+    if direction is :up {
+      holds_above(h, from, to, term => set.has(term))
+    } else {
+      holds_above(h, to, from, term => set.has(to) or not set.has(term))
+    }
+  }
+}
+
+spec fn adds_link(before: Hierarchy, after: Hierarchy, narrower: TermId, broader: TermId) -> Bool {
+  every low: TermId {
+    every high: TermId {
+      if after.has_link(low, high) {
+        before.has_link(low, high) or (low == narrower and high == broader)
+      }
+    }
+  }
+}
+
+pub proof fn under_is_transitive(h: Hierarchy, low: TermId, middle: TermId, high: TermId) {
+  require h.is_under(low, middle), h.is_under(middle, high)
+  claim h.is_under(low, high)
+
+  under_follows_links(h)
+  holds_above(h, middle, high, term => h.is_under(low, term))
+}
+
+// A cycle through the new link would have to come back from `broader` to `narrower` by old links.
+proof fn one_more_link_keeps_acyclic(
+  before: Hierarchy,
+  after: Hierarchy,
+  narrower: TermId,
+  broader: TermId,
+) {
+  require adds_link(before, after, narrower, broader), not before.is_under(broader, narrower)
+  claim if before.is_acyclic() { after.is_acyclic() }
+
+  prove every low: TermId {
+    every high: TermId {
+      if before.is_acyclic() and after.has_link(low, high) and after.is_under(high, low) { false }
+    }
+  } by {
+    // A path either keeps to the old links, or takes the new one on its way.
+    under_follows_links(before)
+    holds_above(
+      after,
+      high,
+      low,
+      term => before.is_under(high, term)
+        or (before.is_under(high, narrower) and before.is_under(broader, term)),
+    )
+
+    if before.has_link(low, high)
+        and before.is_under(broader, low)
+        and before.is_under(high, narrower) {
+      // The cycle's old links join up into a chain from `broader` to `narrower`.
+      link_at_top(before, broader, low, high)
+      under_is_transitive(before, broader, high, narrower)
+    }
+  }
 }
 
 // If only this term's own links are new, then any new path passes through it.
