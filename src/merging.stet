@@ -208,22 +208,7 @@ fn move_searches(edit state: State, source: TermId, target: TermId) {
 
 fn move_tags(edit state: State, source: TermId, target: TermId) {
   require source != target
-
-  // The target is on exactly the items that had either term, and no other tag changes.
-  claim every item: Text {
-    not state.has_tag(item, source)
-      and state.has_tag(item, target)
-        == ((old state).has_tag(item, source) or (old state).has_tag(item, target))
-  }
-
-  claim every item: Text {
-    every other: TermId {
-      other == source
-        or other == target
-        or state.has_tag(item, other) == (old state).has_tag(item, other)
-    }
-  }
-
+  claim tags_moved(old state, state, source, target)
   claim every item: Text {
     every term: TermId {
       if state.is_queued(item, term) != (old state).is_queued(item, term) {
@@ -235,9 +220,14 @@ fn move_tags(edit state: State, source: TermId, target: TermId) {
   tagged = matching.items_tagged(state, source)
   for done, item in tagged {
     invariant every each: Text {
-      state.has_tag(each, source) == (tagged.has(each) and not tagged[..done].has(each))
-        and state.has_tag(each, target)
-          == (tagged[..done].has(each) or (old state).has_tag(each, target))
+      every term: TermId {
+        state.has_tag(each, term)
+          == if tagged[..done].has(each) {
+            term != source and ((old state).has_tag(each, term) or term == target)
+          } else {
+            (old state).has_tag(each, term)
+          }
+      }
     }
 
     state.tags.remove((item, source))
