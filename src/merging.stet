@@ -80,9 +80,9 @@ pub fn merge(edit state: State, source: TermId, target: TermId) {
   proof if before.hierarchy.is_acyclic() {
     hierarchy.under_is_reflexive(before.hierarchy)
     merge_keeps_meaning(before, state, source, target)
-    merge_gains_only_above(before, state, source, target)
-    if before.obeys_groups() { groups.others_stay_obeyed(before, state, [target]) }
   }
+
+  proof if before.is_valid() { groups.checked_groups_suffice(before, state, [target]) }
 }
 
 // Whatever refers to `source` refers to `target` instead. The caller has to check the groups.

@@ -114,10 +114,7 @@ pub fn split(edit state: State, edit tx: Tx, source: TermId, new: NewParts) -> O
   }
 
   groups.check_above(state, ids)
-  proof if before.is_valid() {
-    split_gains_only_above(before, state, source, ids)
-    groups.others_stay_obeyed(before, state, ids)
-  }
+  proof if before.is_valid() { groups.checked_groups_suffice(before, state, ids) }
 
   queued = state.tags.count_by(it => it.term, source)
   Outcome { parts: ids, moved: before.tags.count_by(it => it.term, source) - queued, queued }

@@ -194,10 +194,7 @@ pub fn change(edit state: State, id: TermId, changes: TermChanges) {
     state.hierarchy.unlink_broader(id)
     add_broader(edit state, id, broader)
     groups.check_above(state, [id])
-    proof if (old state).is_valid() {
-      hierarchy.new_paths_pass_through(old state.hierarchy, state.hierarchy, id)
-      groups.others_stay_obeyed(old state, state, [id])
-    }
+    proof if (old state).is_valid() { groups.checked_groups_suffice(old state, state, [id]) }
   }
 
   // The old label still leads to the term, unless the synonyms are replaced too.

@@ -19,12 +19,12 @@ spec fn has_no_clash<K: Key>(state: State, taken: Map<K, List<TermId>>) -> Bool 
   }
 }
 
-pub spec fn is_above_any(state: State, changed: [TermId], term: TermId) -> Bool {
+spec fn is_above_any(state: State, changed: [TermId], term: TermId) -> Bool {
   any low in changed { state.hierarchy.is_under(low, term) }
 }
 
 // The term is in no more groups than it was, and no more items count under it.
-pub spec fn gains_nothing(before: State, after: State, term: TermId) -> Bool {
+spec fn gains_nothing(before: State, after: State, term: TermId) -> Bool {
   (every group: GroupKey {
     if after.has_member(group, term) { before.has_member(group, term) }
   })
@@ -33,7 +33,8 @@ pub spec fn gains_nothing(before: State, after: State, term: TermId) -> Bool {
     }
 }
 
-// A change only has to check the groups above the terms that gained something.
+// A change only has to check the groups above the terms that gained something. Most edits should
+// use `checked_groups_suffice`. This is for one that adds links and doesn't call `check_above`.
 pub proof fn others_stay_obeyed(before: State, after: State, changed: [TermId]) {
   require before.obeys_groups()
   require every group: GroupKey {
@@ -103,6 +104,7 @@ pub spec fn adds_only_to(before: State, after: State, changed: [TermId]) -> Bool
     }
 }
 
+// The lemma for an edit that ends with `check_above(after, changed)`.
 pub proof fn checked_groups_suffice(before: State, after: State, changed: [TermId]) {
   require before.obeys_groups(), after.members_exist(), adds_only_to(before, after, changed)
   require every group: GroupKey {

@@ -320,24 +320,3 @@ proof fn merge_keeps_meaning(before: State, after: State, source: TermId, target
     }
   }
 }
-
-// Only the target and the terms above it gain items or groups.
-proof fn merge_gains_only_above(before: State, after: State, source: TermId, target: TermId) {
-  require is_merge(before, after, source, target)
-  claim every term: TermId {
-    if not after.hierarchy.is_under(target, term) { groups.gains_nothing(before, after, term) }
-  } by {
-    prove every tag: TermId {
-      if after.hierarchy.is_under(tag, term) { before.hierarchy.is_under(tag, term) }
-    } by {
-      hierarchy.under_follows_links(before.hierarchy)
-      hierarchy.under_follows_links(after.hierarchy)
-      hierarchy.holds_above(
-        after.hierarchy,
-        tag,
-        term,
-        each => before.hierarchy.is_under(tag, each) or after.hierarchy.is_under(target, each),
-      )
-    }
-  }
-}

@@ -241,22 +241,3 @@ proof fn split_stays_consistent(before: State, after: State, source: TermId, ids
     }
   }
 }
-
-// Only the new terms and those above them gain items or groups.
-proof fn split_gains_only_above(before: State, after: State, source: TermId, ids: [TermId]) {
-  require is_split(before, after, source, ids), memberships_split(before, after, source, ids)
-  claim every term: TermId {
-    if not groups.is_above_any(after, ids, term) { groups.gains_nothing(before, after, term) }
-  } by {
-    hierarchy.under_is_reflexive(after.hierarchy)
-    prove every item: Text {
-      every tag: TermId {
-        if after.has_tag(item, tag) and after.hierarchy.is_under(tag, term) {
-          before.takes(item, term)
-        }
-      }
-    } by {
-      path_was_there(before.hierarchy, after.hierarchy, source, ids, tag, term)
-    }
-  }
-}
