@@ -49,7 +49,6 @@ pub fn tag(edit state: State, id: Str, added: [TermId]) {
 
   if not state.items.has(id) { fail error.not_found() }
   for done, term in added {
-    invariant if (old state).tags_are_sound() { state.tags_are_sound() }
     invariant adds_tags(old state, state, id, added[..done])
 
     terms.check_not_split(state, term)

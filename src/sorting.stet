@@ -170,7 +170,6 @@ fn give_verdicts(edit state: State, before: State, source: TermId, parts: [Part]
 
     // allow(slow-guard): a split has at most ten parts.
     sort_item(edit state, item, facts, source, parts)
-    prove is_sorted(before, state, source, parts, item)
   }
 }
 
@@ -194,7 +193,6 @@ fn decide(parts: [Part], facts: Facts) -> Verdict {
   for i, part in parts {
     invariant every j in 0..i { fitting.has(j) == parts[j].condition.fits(facts) }
     invariant every j in fitting { j < i }
-    invariant fitting.size < 2 or fitting[0] < fitting[1]
 
     if part.condition.fits(facts) { fitting.push(i) }
   }

@@ -62,16 +62,6 @@ pub proof fn others_stay_obeyed(before: State, after: State, changed: [TermId]) 
   // A group was either checked, or has no member that gained anything.
   prove every item: Text {
     every group: GroupKey { after.obeys_group(item, group) }
-  } by {
-    if not is_affected(after, changed, group) {
-      prove every term: TermId {
-        if after.has_member(group, term) { gains_nothing(before, after, term) }
-      } by {
-        prove not reaches(after, changed, group, term)
-      }
-
-      prove before.obeys_group(item, group)
-    }
   }
 }
 

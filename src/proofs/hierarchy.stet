@@ -115,8 +115,10 @@ proof fn closed_set_has_all_reached(h: Hierarchy, direction: Direction, set: Set
     }
   } by {
     if direction is :up {
+      // Being in the set is passed up by every link.
       holds_above(h, from, to, term => set.has(term))
     } else {
+      // Here it's being outside the set that's passed up.
       holds_above(h, to, from, term => set.has(to) or not set.has(term))
     }
   }
@@ -168,8 +170,9 @@ proof fn one_more_link_keeps_acyclic(
     if before.has_link(low, high)
         and before.is_under(broader, low)
         and before.is_under(high, narrower) {
-      // The cycle's old links join up into a chain from `broader` to `narrower`.
       link_at_top(before, broader, low, high)
+
+      // The cycle's old links join up into a chain from `broader` to `narrower`.
       under_is_transitive(before, broader, high, narrower)
     }
   }

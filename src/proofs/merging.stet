@@ -151,9 +151,9 @@ proof fn paths_after_merge(
     path_survives(before, after, source, target, low, high)
     path_survives(before, after, source, target, low, source)
     path_survives(before, after, source, target, low, target)
-    path_survives(before, after, source, target, source, high)
 
     // A path may go on from either term.
+    path_survives(before, after, source, target, source, high)
     path_survives(before, after, source, target, target, high)
     if after.is_under(bottom, target) and after.is_under(target, top) {
       hierarchy.under_is_transitive(after, bottom, target, top)

@@ -53,7 +53,6 @@ proof fn choice_follows_conditions(
   claim is_chosen(parts, facts, ids[i])
     == belongs_to(before, links, source, conditions, ids, item, i)
 
-  prove is_only_fit(parts, i, facts) == fits_only(before, item, conditions, i)
   prove parts[i].is_barred(facts)
     == any tag: TermId { before.has_tag(item, tag) and parts[i].rivals.has(tag) }
 }
