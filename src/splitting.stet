@@ -106,6 +106,7 @@ pub fn split(edit state: State, edit tx: Tx, source: TermId, new: NewParts) -> O
   join_groups(edit state, source, ids)
   link_parts(edit state, source, ids, children)
 
+  // allow(slow-guard): a split has at most ten parts.
   sorting.sort_items(edit state, before, source, conditions, ids)
   proof if before.is_consistent() {
     prove terms_split(before, state, source, ids)
