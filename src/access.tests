@@ -149,6 +149,8 @@ test "no reply tells a curator whether a saved search was touched" with scenario
       expect_undone(curator, undo_path(curator))
       expect merge_into(curator, "Java", "JavaScript").status() == 200
       expect split_mercury(curator).status() == 200
+      ruling = `{"as":"Planet","reason":"none_fit"}`
+      expect curator.post("{topics}/Mercury/settle", ruling).status() == 200
       expect_undone(curator, undo_path(curator))
       _ = curator.post("/vocabularies", `{"name":"spare"}`)
       expect curator.delete("/vocabularies/spare").status() == 204
